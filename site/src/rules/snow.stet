@@ -22,6 +22,13 @@ pub fn Snow.new() -> Snow {
   Snow { lying: List.filled(cell_count, 0), snowmen: List.filled(cell_count, 0), airborne: total }
 }
 
+// What it takes to clear each cell, since a snowman that's in the way has to be shoveled too.
+pub fn Snow.to_shovel(self) -> Layer {
+  claim every cell: Cell { result[cell] == @lying[cell] + @snowmen[cell] }
+
+  List.filled_by(cell_count, cell => Units(@lying[cell] + @snowmen[cell]))
+}
+
 // Each of these moves as much as is wanted, or all that there is if that's less.
 
 pub fn Snow.lift(edit self, cell: Cell, wanted: Size) {

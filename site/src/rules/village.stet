@@ -104,13 +104,6 @@ pub fn Village.remove(edit self, cell: Cell) {
   @cottages.retain((_, home) => not home.plot.covers(cell))
 }
 
-// Whether everything stands in the same place, whoever lives there.
-pub fn Village.has_layout_of(self, other: Village) -> Bool {
-  @props == other.props
-    and @cottages.size == other.cottages.size
-    and @cottages.all((id, home) => other.cottages.get(id)?.plot == home.plot)
-}
-
 fn Village.find_plot(self, id: CottageId, middle: Cell, preferred: Direction) -> Plot {
   claim if succeeds { result.is_under_glass() and @has_room(id, result) }
 

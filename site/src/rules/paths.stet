@@ -1,0 +1,96 @@
+// The shared network of paths is a set of cleared cells. A cottage is cut off until its doorstep is
+// one of them.
+import ./cottage { Cottage }
+import ./grid { Cell, cell_count }
+import ./routes { Route, end_of, is_way, snow_on }
+import ./snow { Snow }
+import ./village { Village }
+
+pub fn open_ground(village: Village) -> Set<Cell> {
+  claim every cell: Cell { result.has(cell) == village.is_open(cell) }
+
+  var open = Set<Cell>()
+  for cell in 0..cell_count {
+    if village.is_open(cell) { open.add(cell) }
+  }
+
+  open
+}
+
+pub fn cut_off(village: Village, cleared: Set<Cell>) -> List<Cottage> {
+  village.cottages.values().filter(home => not cleared.has(home.plot.doorstep))
+}
+
+pub fn connected(village: Village, cleared: Set<Cell>) -> List<Cottage> {
+  village.cottages.values().filter(home => cleared.has(home.plot.doorstep))
+}
+
+// Diggers next connect whichever cut-off house takes the least shoveling to reach from the cleared
+// paths.
+pub fn next_route(village: Village, snow: Snow, cleared: Set<Cell>) -> Route? {
+  spec open = open_ground(village)
+
+  // The route leads from the paths to a house that's cut off.
+  claim if result is some(route) {
+    is_way(open, cleared, route.cells) and is_cut_off_door(village, cleared, end_of(route.cells))
+  }
+
+  // No way to any cut-off house has less snow on it, and they only give up if there's no way at
+  // all.
+  claim every way: List<Cell> {
+    if is_way(open, cleared, way) and is_cut_off_door(village, cleared, end_of(way)) {
+      result is some(route)
+        and snow_on(snow.to_shovel(), route.cells) <= snow_on(snow.to_shovel(), way)
+    }
+  }
+
+  routes.cheapest(snow.to_shovel(), open_ground(village), cleared, cut_off_doors(village, cleared))
+}
+
+fn cut_off_doors(village: Village, cleared: Set<Cell>) -> List<Cell> {
+  claim every cell: Cell { result.has(cell) == is_cut_off_door(village, cleared, cell) }
+
+  var doors = List<Cell>()
+  for _, home in village.cottages {
+    invariant every door in doors { is_cut_off_door(village, cleared, door) }
+    invariant every id, done in village.cottages {
+      _rest.has(id) or cleared.has(done.plot.doorstep) or doors.has(done.plot.doorstep)
+    }
+
+    if not cleared.has(home.plot.doorstep) { doors.push(home.plot.doorstep) }
+  }
+
+  doors
+}
+
+pub spec fn is_cut_off_door(village: Village, cleared: Set<Cell>, cell: Cell) -> Bool {
+  not cleared.has(cell) and any _, home in village.cottages { home.plot.doorstep == cell }
+}
+
+// Fences can split some ground into parts. This returns the part that has the most doorsteps, or
+// nothing if none has any.
+pub fn busiest_part(village: Village, ground: Set<Cell>) -> Set<Cell> {
+  claim every cell in result { ground.has(cell) }
+
+  var busiest = Set<Cell>()
+  for home in connected(village, ground) {
+    part = part_around(ground, home.plot.doorstep)
+    if connected(village, part).size > connected(village, busiest).size { busiest = part }
+  }
+
+  busiest
+}
+
+fn part_around(ground: Set<Cell>, first: Cell) -> Set<Cell> {
+  claim every cell in result { ground.has(cell) }
+
+  var part = Set<Cell>(), waiting: List<Cell> = [first]
+  while waiting.pop() is some(cell) {
+    if ground.has(cell) and not part.has(cell) {
+      part.add(cell)
+      waiting.extend(grid.neighbors(cell))
+    }
+  }
+
+  part
+}
