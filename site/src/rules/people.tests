@@ -1,0 +1,33 @@
+import ./grid { at }
+
+// Rose Cottage has three residents, and The Bakery has two.
+fn two_cottages() -> Village {
+  var street = Village()
+  for x in [0, 4] { street.add_cottage(at(x, 0), :south) }
+  street
+}
+
+fn lane_to(last_x: Int) -> Set<Cell> { Set.of(List.filled_by(last_x + 1, x => at(x, 2))) }
+
+test "only those whose cottage has been reached come out" {
+  expect turn_out(two_cottages(), lane_to(3), []).map(person => person.who.home) == [0, 0, 0]
+  expect turn_out(two_cottages(), lane_to(4), []).size == 5
+}
+
+test "someone whose path has gone stops, or goes home if they were standing on it" {
+  ada = Person { who: Resident { home: 0, number: 0 }, at: at(1, 2), ahead: [at(2, 2), at(3, 2)] }
+  tom = Person { who: Resident { home: 0, number: 1 }, at: at(3, 2) }
+  out = turn_out(two_cottages(), lane_to(2), [ada, tom])
+  expect out[0] == Person { ..ada, ahead: [] } and out[1].at == at(0, 2)
+}
+
+test "a stroller keeps to the path, and sees all of it" {
+  var ada = Person { who: Resident { home: 0, number: 0 }, at: at(0, 2) }
+  var rng = random.new(1), seen = Set<Cell>()
+  for _ in 0..5000 {
+    ada.stroll(lane_to(4), edit rng)
+    seen.add(ada.at)
+  }
+
+  expect seen == lane_to(4)
+}
