@@ -67,6 +67,19 @@ pub spec fn is_cut_off_door(village: Village, cleared: Set<Cell>, cell: Cell) ->
   not cleared.has(cell) and any _, home in village.cottages { home.plot.doorstep == cell }
 }
 
+// Whether this cell is fit to be part of a path, with nothing built on it and no snow.
+pub fn is_bare(village: Village, snow: Snow, cell: Cell) -> Bool {
+  village.is_open(cell) and snow.lying[cell] == 0 and snow.snowmen[cell] == 0
+}
+
+// What's left of a network of paths once things have been built on it.
+pub fn still_usable(village: Village, snow: Snow, take cleared: Set<Cell>) -> Set<Cell> {
+  claim every cell in result { is_bare(village, snow, cell) }
+
+  cleared.retain(cell => is_bare(village, snow, cell))
+  busiest_part(village, cleared)
+}
+
 // Fences can split some ground into parts. This returns the part that has the most doorsteps, or
 // nothing if none has any.
 pub fn busiest_part(village: Village, ground: Set<Cell>) -> Set<Cell> {

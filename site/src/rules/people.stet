@@ -53,7 +53,8 @@ pub fn turn_out(village: Village, cleared: Set<Cell>, already_out: [Person]) -> 
   for home in paths.connected(village, cleared) {
     for number in 0..min(home.residents().size, most_out_per_cottage) {
       who = Resident { home: home.id, number }
-      found = already_out.first_where(person => person.who == who and cleared.has(person.at))
+      found: read Person? =
+        already_out.first_where(person => person.who == who and cleared.has(person.at))
       out.push(match found {
         some(person) if person.ahead.all(cell => cleared.has(cell)) => person
         some(person) => Person { who, at: person.at }

@@ -1,12 +1,14 @@
 // Where a digger puts the snow that comes off a path.
-import ./grid { Cell }
+import ./grid { Cell, x_of, y_of }
 import ./snow { Snow }
 import ./village { Village }
 
 pub const snowman_size = 18
 
-// A digger would rather throw one cell further than onto a bank that's this much higher.
-const height_worth_a_step = 26
+// These are measured against the height of a bank, so a digger would rather throw to a corner cell
+// than onto a bank alongside that's 14 units higher.
+const effort_per_square_step = 14
+const reluctance_to_be_rude = 150
 
 // The nearest low place for a shovelful. It's only a roof if there's no ground within a few cells.
 pub fn bank(village: Village, snow: Snow, keep_clear: Set<Cell>, from: Cell) -> Cell {
@@ -20,7 +22,10 @@ pub fn bank(village: Village, snow: Snow, keep_clear: Set<Cell>, from: Cell) -> 
 
 fn effort(village: Village, snow: Snow, from: Cell, to: Cell) -> Int {
   is_rude = snow.snowmen[to] > 0 or village.cottages.any((_, home) => home.plot.includes(to))
-  (grid.distance(from, to) + if is_rude { 4 } else { 0 }) * height_worth_a_step + snow.lying[to]
+  square_steps = (x_of(to) - x_of(from)).pow(2) + (y_of(to) - y_of(from)).pow(2)
+  square_steps * effort_per_square_step
+    + snow.lying[to]
+    + if is_rude { reluctance_to_be_rude } else { 0 }
 }
 
 // A spot beside the start of a route that's well away from the other snowmen, if there is one.

@@ -13,7 +13,10 @@ test "spoil goes on the lower side of the path" {
 test "spoil isn't heaped on a neighbor's doorstep" {
   var street = Village(), fallen = Snow()
   street.add_cottage(at(0, 0), :south)
-  fallen.land(at(0, 4), 20)
+  for cell in grid.floor {
+    if grid.distance(cell, at(0, 3)) <= 4 and cell != at(0, 2) { fallen.land(cell, 20) }
+  }
+
   expect bank(street, fallen, Set.of(lane), at(0, 3)) == at(0, 4)
 }
 

@@ -1,0 +1,157 @@
+// One morning's digging, a tick at a time. One cottage is dug to at once, so that each choice is
+// made from the paths and the banks that the one before has left.
+import random { Rng }
+import ./cottage { CottageId }
+import ./grid { Cell }
+import ./paths
+import ./people { Person, Resident }
+import ./routes { Route }
+import ./snow { Snow }
+import ./spoil
+import ./village { Village }
+
+pub type News =
+  | first_out(who: Resident, shovelfuls: Int)
+  | reached(who: Resident, host: CottageId, shovelfuls: Int)
+  | built_snowman(who: Resident)
+  | finished
+
+const digger_pace = 2
+
+pub type Digging {
+  pub readonly cleared: Set<Cell>,
+  // The digger's cells ahead end at the doorstep that they're making for.
+  pub readonly digger: Person? = none,
+  pub readonly strollers: List<Person> = [],
+  pub readonly is_finished: Bool = false,
+  // Where the latest shovelful went, if the digger is shoveling now.
+  pub readonly thrown_to: Cell? = none,
+  snowman: Cell? = none,
+  // This counts from when the last cottage was reached.
+  shovelfuls: Int = 0,
+  rng: Rng,
+}
+
+// Begins from whichever of these cells still make one clear network.
+pub fn Digging.new(village: Village, snow: Snow, cleared: Set<Cell>, seed: Int) -> Digging {
+  var digging = Digging { cleared, rng: random.new(seed) }
+  digging.look_around(village, snow)
+  digging
+}
+
+// Call this whenever the village changes. Paths that are now blocked are given up, and the next
+// tick chooses a cottage afresh.
+pub fn Digging.look_around(edit self, village: Village, snow: Snow) {
+  @cleared = paths.still_usable(village, snow, @cleared)
+  @put_down_shovel(village)
+  @is_finished = false
+}
+
+pub fn Digging.tick(edit self, village: Village, edit snow: Snow) -> News? {
+  for edit person in @strollers { person.stroll(@cleared, edit @rng) }
+  @thrown_to = none
+  if @is_finished { return none }
+
+  digger = @digger else {
+    if @cleared.is_empty() { @wake_first_riser(village) } else { @start_next_route(village, snow) }
+    @is_finished = @digger is none
+    return if @is_finished { :finished } else { none }
+  }
+
+  next = digger.ahead.first() else panic("a digger stops at the last cell")
+  if snow.lying[next] + snow.snowmen[next] > 0 {
+    @shovel(village, edit snow, digger, next)
+  } else {
+    @step_forward(village, digger)
+  }
+}
+
+// There are no paths yet, so someone clears their own step. They're chosen from the largest group
+// of cottages that can reach each other, or one fenced-in household could strand everybody else.
+fn Digging.wake_first_riser(edit self, village: Village) {
+  neighborhood = paths.busiest_part(village, paths.open_ground(village))
+  home = @rng.choice(paths.connected(village, neighborhood)) else return
+  who = Resident { home: home.id, number: 0 }
+  @digger = Person { who, at: home.plot.hallway(), ahead: [home.plot.doorstep] }
+}
+
+// The job goes to whoever is nearest to where the route leaves the paths.
+fn Digging.start_next_route(edit self, village: Village, snow: Snow) {
+  route = paths.next_route(village, snow, @cleared) else return
+  walk = people.shortest_walk(@cleared, @strollers.map(person => person.at), route.cells[0])
+    else panic("the paths are all joined, and someone is out on them")
+  nearest =
+    @strollers.find_where(person => person.at == walk[0]) else panic("a walk begins at a start")
+  @digger = Person {
+    who: @strollers.remove(nearest).who,
+    at: walk[0],
+    ahead: walk[1..] + route.cells[1..],
+  }
+
+  if @snowman is none { @plan_snowman(village, snow, route) }
+}
+
+fn Digging.plan_snowman(edit self, village: Village, snow: Snow, route: Route) {
+  if route.shoveling >= 2 * spoil.snowman_size and @rng.chance(0.6) {
+    @snowman = spoil.snowman_site(village, snow, @cleared_and(route.cells), route.cells)
+  }
+}
+
+// Every other shovelful goes into the snowman until it's built, and the rest go on the banks.
+fn Digging.shovel(
+  edit self,
+  village: Village,
+  edit snow: Snow,
+  digger: Person,
+  cell: Cell,
+) -> News? {
+  keep_clear = @cleared_and(digger.ahead)
+  if @snowman is some(site) and (keep_clear.has(site) or not village.is_vacant(site)) {
+    @snowman = none
+  }
+
+  snow.topple_snowman(cell)
+  @shovelfuls += 1
+
+  if @snowman is some(site) and @shovelfuls % 2 == 0 {
+    snow.pack_snowman(cell, site, 1)
+    @thrown_to = site
+    if snow.snowmen[site] < spoil.snowman_size { return none }
+    @snowman = none
+    return :built_snowman(digger.who)
+  }
+
+  bank = spoil.bank(village, snow, keep_clear, cell)
+  snow.shift(cell, bank, 1)
+  @thrown_to = bank
+  none
+}
+
+fn Digging.step_forward(edit self, village: Village, take digger: Person) -> News? {
+  digger.walk(digger_pace)
+  @digger = digger
+  if digger.stride > 0 { return none }
+  @cleared.add(digger.at)
+  if not digger.ahead.is_empty() { return none }
+
+  host = village.cottages.values().first_where(home => home.plot.doorstep == digger.at)
+    else panic("a route ends at a doorstep")
+  shovelfuls = replace(edit @shovelfuls, 0)
+  @put_down_shovel(village)
+  if host.id == digger.who.home {
+    :first_out(digger.who, shovelfuls)
+  } else {
+    :reached(digger.who, host.id, shovelfuls)
+  }
+}
+
+fn Digging.put_down_shovel(edit self, village: Village) {
+  if @digger.take() is some(digger) { @strollers.push(Person { who: digger.who, at: digger.at }) }
+  @strollers = people.turn_out(village, @cleared, @strollers)
+}
+
+fn Digging.cleared_and(self, planned: [Cell]) -> Set<Cell> {
+  var cells = @cleared
+  for cell in planned { cells.add(cell) }
+  cells
+}
