@@ -1,0 +1,117 @@
+// The diary has a page for each morning. Its sentences are written as things happen, so an old page
+// keeps the names that were true then.
+import ./cottage { Cottage }
+import ./digging { News }
+import ./drifts { Wind }
+import ./grid { Cell }
+import ./paths
+import ./people { Resident }
+import ./snow { Snow }
+import ./village { Village }
+
+pub const pages_kept = 30
+
+pub data Entry { time: Text, text: Text, shovelfuls: Int? = none }
+
+// `ending` is none while the digging goes on.
+pub data Morning { key number: Int, weather: Text, entries: List<Entry> = [], ending: Text? = none }
+
+pub data Diary { mornings: List<Morning> = [] }
+
+pub fn Diary.begin_morning(edit self, report: Str) {
+  number = (@mornings.last()?.number else 0) + 1
+  @mornings.push(Morning { number, weather: report })
+  if @mornings.size > pages_kept { _ = @mornings.remove(0) }
+}
+
+pub fn Diary.record(edit self, news: News, minutes: Int, village: Village, cleared: Set<Cell>) {
+  if @mornings.is_empty() { return }
+  edit today = @mornings[@mornings.size - 1]
+  time = clock_time(minutes)
+  match news {
+    :first_out(who, shovelfuls) => {
+      home = village.cottages[who.home]
+      text = "{name_of(who, village)} was first out, and cleared the step at {home.name()}."
+      today.entries.push(Entry { time, text, shovelfuls })
+    }
+    :reached(who, host, shovelfuls) => {
+      home = village.cottages[host]
+      hosts = listed(home.residents())
+      text = "{name_of(who, village)} {verb_for(shovelfuls)} {hosts} at {home.name()}."
+      today.entries.push(Entry { time, text, shovelfuls })
+    }
+    :built_snowman(who) => {
+      remark = snowman_remarks[minutes.floor_mod(snowman_remarks.size)]
+      today.entries.push(Entry { time, text: "{name_of(who, village)} made a snowman {remark}." })
+    }
+    :finished => today.ending = ending(village, paths.cut_off(village, cleared))
+  }
+}
+
+// There may be more to dig after the village has changed.
+pub fn Diary.reopen(edit self) {
+  if not @mornings.is_empty() { @mornings[@mornings.size - 1].ending = none }
+}
+
+pub fn Diary.interrupt(edit self, waiting: [Cottage]) {
+  if @mornings.last() is some(today) and today.ending is none {
+    @mornings[@mornings.size - 1].ending = if waiting.is_empty() {
+      "Then the snow came again."
+    } else {
+      "Then the snow came again, with {names_of(waiting)} still cut off."
+    }
+  }
+}
+
+pub fn weather(wind: Wind, most_airborne: Int, fallen: Snow) -> Text {
+  storm = storm_name(most_airborne * 100 / snow.total)
+  deepest = fallen.lying.max() else 0
+  "{storm} from the {wind.name}. The deepest drift stood {deepest} shovelfuls high."
+}
+
+table storm_name(percent_lifted: Int) -> Str {
+  0..=29  => "A flurry"
+  30..=74 => "A snowstorm"
+  else    => "A blizzard"
+}
+
+table verb_for(shovelfuls: Int) -> Str {
+  0       => "walked over to"
+  1..=39  => "soon reached"
+  40..=89 => "dug through to"
+  else    => "battled through to"
+}
+
+const snowman_remarks: List<Text> = [
+  "from the spoil",
+  "and lent it a scarf",
+  "to keep watch on the path",
+  "with the last carrot",
+  "that looked like the mayor",
+]
+
+fn ending(village: Village, stranded: [Cottage]) -> Text {
+  if village.cottages.size == 0 {
+    "Nobody lives here yet, and the snow lay untouched."
+  } else if not stranded.is_empty() {
+    "There was no way through to {names_of(stranded)}, so they waved from the window."
+  } else if village.cottages.size == 1 {
+    "With no neighbors to dig to, it was a quiet day."
+  } else {
+    "Every door was joined to every other, and the kettles went on."
+  }
+}
+
+// Each morning begins at seven.
+fn clock_time(minutes: Int) -> Text { "{(7 + minutes / 60) % 24}:{(minutes % 60).zero_pad(2)}" }
+
+pub fn name_of(who: Resident, village: Village) -> Text {
+  village.cottages[who.home].residents()[who.number]
+}
+
+fn names_of(homes: [Cottage]) -> Text { listed(homes.map(home => home.name())) }
+
+pub fn listed(names: [Text]) -> Text {
+  if names.size < 2 { return names.join("") }
+  "{names[..names.size - 1].join(", ")} and {names[names.size - 1]}"
+}

@@ -1,0 +1,54 @@
+import ./grid { at }
+
+fn two_cottages() -> Village {
+  var street = Village()
+  for x in [0, 4] { street.add_cottage(at(x, 0), :south) }
+  street
+}
+
+test "an entry says who reached whom, and when" {
+  var diary = Diary {}
+  diary.begin_morning("Cold.")
+  diary.record(:reached(Resident { home: 1, number: 1 }, 0, 52), 65, two_cottages(), Set())
+  expect diary.mornings[0].entries == [
+    Entry {
+      time: "8:05",
+      text: "Milena dug through to Ada, Tom and Pip at Rose Cottage.",
+      shovelfuls: 52,
+    },
+  ]
+}
+
+test "the ending names whoever couldn't be reached, and a later storm doesn't rewrite it" {
+  var diary = Diary {}
+  diary.begin_morning("Cold.")
+  diary.record(:finished, 0, two_cottages(), Set.of([at(0, 2)]))
+  diary.interrupt([])
+  expect diary.mornings[0].ending
+    == "There was no way through to The Bakery, so they waved from the window."
+}
+
+test "a morning that's cut short names those who were still waiting" {
+  var diary = Diary {}
+  diary.begin_morning("Cold.")
+  diary.interrupt(two_cottages().cottages.values())
+  expect diary.mornings[0].ending
+    == "Then the snow came again, with Rose Cottage and The Bakery still cut off."
+}
+
+test "the last thirty mornings are kept, under their own numbers" {
+  var diary = Diary {}
+  for _ in 0..33 { diary.begin_morning("Cold.") }
+  expect diary.mornings.size == 30
+    and diary.mornings[0].number == 4
+    and diary.mornings[29].number == 33
+}
+
+test "the weather gives the storm's size, its wind and its deepest drift" {
+  var fallen = Snow()
+  fallen.land(at(0, 0), 12)
+  fallen.land(at(1, 0), 31)
+  expect weather(:northwest, 1000, fallen)
+    == "A flurry from the northwest. The deepest drift stood 31 shovelfuls high."
+  expect weather(:east, 4000, fallen).starts_with("A blizzard from the east.")
+}
