@@ -1,0 +1,90 @@
+// Everything under the glass, as one value. A shake raises a storm, and each storm ends in a
+// morning.
+import ./diary { Diary }
+import ./digging { Digging }
+import ./drifts { Wind }
+import ./grid { Cell }
+import ./paths
+import ./snow { Snow }
+import ./storm { Storm }
+import ./village { Village }
+
+pub const ticks_per_second = 30
+const ticks_per_diary_minute = 4
+
+pub type Phase = storm(Storm) | morning(Digging)
+
+pub type Globe {
+  pub readonly village: Village,
+  pub readonly snow: Snow,
+  pub readonly phase: Phase,
+  pub readonly diary: Diary = Diary {},
+  // How long this morning's digging has taken so far.
+  ticks_dug: Int = 0,
+}
+  // Shaking never moves a building or changes who lives there, and nor does anything else that
+  // happens in the globe.
+  claim every method except [rebuild] { identical(@village, old @village) }
+
+// A new globe's snow is all in the air, and about to settle.
+pub fn Globe.new(take village: Village, wind: Wind, seed: Int) -> Globe {
+  Globe { phase: :storm(Storm(village, wind, seed)), village, snow: Snow() }
+}
+
+// The seed is only used if this begins a storm. Shaking during one adds to it.
+pub fn Globe.shake(edit self, wind: Wind, energy: F64, seed: Int) {
+  if @phase is :morning(_) {
+    @diary.interrupt(paths.cut_off(@village, @cleared()))
+    @phase = :storm(Storm(@village, wind, seed))
+  }
+
+  if edit @phase is :storm(blowing) { blowing.stir(@village, wind, energy) }
+}
+
+// Returns whether the diary has anything new in it.
+pub fn Globe.tick(edit self) -> ignorable Bool {
+  match edit @phase {
+    :storm(blowing) => {
+      blowing.tick(edit @snow)
+      if not blowing.is_over(@snow) { return false }
+      @diary.begin_morning(diary.weather(blowing.wind, blowing.most_airborne, @snow))
+      @ticks_dug = 0
+      @phase = :morning(Digging(@village, @snow, Set(), blowing.seed))
+    }
+    :morning(work) => {
+      if not work.is_finished { @ticks_dug += 1 }
+      news = work.tick(@village, edit @snow) else return false
+      @diary.record(news, @ticks_dug / ticks_per_diary_minute, @village, work.cleared)
+    }
+  }
+
+  true
+}
+
+// Skips to the end of the morning, which turns out just as it would have.
+pub fn Globe.hurry(edit self) {
+  while not @is_at_rest() { @tick() }
+}
+
+pub fn Globe.rebuild(edit self, take village: Village) {
+  claim identical(@village, village)
+
+  @village = village
+  for cell in grid.floor {
+    if not @village.is_vacant(cell) { @snow.topple_snowman(cell) }
+  }
+
+  match edit @phase {
+    :storm(blowing) => blowing.blow_around(@village)
+    :morning(work) => {
+      work.look_around(@village, @snow)
+      @diary.reopen()
+    }
+  }
+}
+
+pub fn Globe.is_at_rest(self) -> Bool { @phase is :morning(work) and work.is_finished }
+
+pub fn Globe.cleared(self) -> Set<Cell> {
+  if @phase is :morning(work) { work.cleared } else { Set() }
+}

@@ -1,0 +1,132 @@
+import ./alder_lane
+import ./cottage { Household }
+import ./grid { Direction, at, cell_count }
+import ./village { Prop }
+
+fn first_morning(seed: Int) -> Globe {
+  var globe = Globe(alder_lane.village(), :west, seed)
+  globe.hurry()
+  globe
+}
+
+test "a morning in Alder Lane reaches each of its cottages once" {
+  globe = first_morning(1)
+  [morning] = globe.diary.mornings else panic("there has been one storm")
+  for _, home in globe.village.cottages {
+    expect morning.entries.count(entry => entry.text.ends_with(" at {home.name()}.")) == 1
+  }
+
+  expect morning.ending == "Every door was joined to every other, and the kettles went on."
+}
+
+test "the same shake gives a different morning each time" {
+  var globe = first_morning(0), seen = List<Snow>()
+  for seed in 1..=12 {
+    globe.shake(:west, 1.0, seed)
+    globe.hurry()
+    expect not seen.has(globe.snow)
+    seen.push(globe.snow)
+  }
+
+  pages = globe.diary.mornings.map(morning => morning.entries)
+  expect pages.size == 13 and pages.all(page => pages.count(other => other == page) == 1)
+}
+
+// A slow model of the diggers' choice, which shares no code with it. A flood spreads from the paths
+// and melts one unit from every cell that it touches in each round, until it's at a cut-off door.
+fn least_shoveling(globe: Globe) -> Int? {
+  var flooded = globe.cleared()
+  var left = List.filled_by(cell_count, cell => globe.snow.lying[cell] + globe.snow.snowmen[cell])
+  doors = globe.village.cottages.values()
+    .map(home => home.plot.doorstep)
+    .filter(door => not flooded.has(door))
+  open = grid.floor.filter(cell => globe.village.is_open(cell))
+  var rounds = 0
+  while not doors.any(door => flooded.has(door)) {
+    shore = open.filter(
+      cell => not flooded.has(cell) and [-1, 1, -27, 27].any(step => flooded.has(cell + step))
+    )
+    if shore.is_empty() { return none }
+    melted = shore.filter(cell => left[cell] == 0)
+    for cell in melted { flooded.add(cell) }
+    if melted.is_empty() {
+      for cell in shore { left[cell] -= 1 }
+      rounds += 1
+    }
+  }
+
+  rounds
+}
+
+test "each dig takes exactly the least shoveling that was possible" {
+  set_time_limit(2m)
+  wind = each(Wind.all)
+  var globe = Globe(alder_lane.village(), wind, Int(wind)), expected = List<Int>()
+  while not globe.is_at_rest() {
+    is_choosing = globe.phase is :morning(work) and work.digger is none
+    if is_choosing and least_shoveling(globe) is some(least) { expected.push(least) }
+    globe.tick()
+  }
+
+  // The first entry is for the first riser's own step.
+  written = globe.diary.mornings[0].entries.filter_map(entry => entry.shovelfuls)
+  expect written.size == 6 and written[1..] == expected
+}
+
+type Near = Int where -7 <= it <= 7
+
+type Meddling =
+  | shake(Wind, percent: u8)
+  | wait(ticks: u8)
+  | add_prop(Near, Near, Prop)
+  | add_cottage(Near, Near, Direction)
+  | move(Near, Near, Near, Near)
+  | remove(Near, Near)
+  | block_digger
+  | evict_digger
+  | demolish_diggers_home
+
+fn Globe.meddle(edit self, meddling: Meddling) {
+  var changed = @village
+  digger = if @phase is :morning(work) { work.digger } else { none }
+  match meddling {
+    :shake(wind, percent) => return @shake(wind, F64(percent) / 100.0, percent)
+    :wait(ticks) => {
+      for _ in 0..ticks { @tick() }
+      return
+    }
+    :add_prop(x, y, prop) => changed.add_prop(at(x, y), prop)
+    :add_cottage(x, y, direction) => changed.add_cottage(at(x, y), direction)
+    :move(x, y, to_x, to_y) => changed.move(at(x, y), at(to_x, to_y))
+    :remove(x, y) => changed.remove(at(x, y))
+    :block_digger => changed.add_prop((digger else return).ahead[0], :fence)
+    :evict_digger => changed.set_household((digger else return).who.home, Household {
+      name: "",
+      residents: "",
+      paint: :red,
+    })
+    :demolish_diggers_home =>
+      changed.remove(changed.cottages[(digger else return).who.home].plot.middle)
+  }
+
+  @rebuild(changed)
+}
+
+test "however a morning is meddled with, it ends with one network that reaches all it can" (
+  meddlings: List<Meddling>,
+  seed: u8,
+) {
+  set_time_limit(2m)
+  var globe = Globe(alder_lane.village(), :north, seed)
+  while globe.cleared().size < 4 { globe.tick() }
+  for meddling in meddlings {
+    globe.meddle(meddling) catch _ { continue }
+    for _ in 0..20 { globe.tick() }
+  }
+
+  globe.hurry()
+  expect least_shoveling(globe) is none
+  expect paths.busiest_part(globe.village, globe.cleared()) == globe.cleared()
+  expect grid.floor.all(cell => globe.snow.snowmen[cell] == 0 or globe.village.is_vacant(cell))
+  expect globe.diary.mornings.all(morning => morning.ending is not none)
+}
