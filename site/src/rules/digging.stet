@@ -32,8 +32,23 @@ pub type Digging {
   rng: Rng,
 }
 
+// The paths are really clear, and the digger isn't about to walk through anything.
+pub spec fn Digging.is_true_to(self, village: Village, snow: Snow) -> Bool {
+  (every cell in @cleared { paths.is_bare(village, snow, cell) }) and @has_open_way(village)
+}
+
+spec fn Digging.has_open_way(self, village: Village) -> Bool {
+  if @digger is some(digger) {
+    every cell in digger.ahead { village.is_open(cell) }
+  } else {
+    true
+  }
+}
+
 // Begins from whichever of these cells still make one clear network.
 pub fn Digging.new(village: Village, snow: Snow, cleared: Set<Cell>, seed: Int) -> Digging {
+  claim result.is_true_to(village, snow)
+
   var digging = Digging { cleared, rng: random.new(seed) }
   digging.look_around(village, snow)
   digging
@@ -42,12 +57,17 @@ pub fn Digging.new(village: Village, snow: Snow, cleared: Set<Cell>, seed: Int) 
 // Call this whenever the village changes. Paths that are now blocked are given up, and the next
 // tick chooses a cottage afresh.
 pub fn Digging.look_around(edit self, village: Village, snow: Snow) {
+  claim @is_true_to(village, snow)
+
   @cleared = paths.still_usable(village, snow, @cleared)
   @put_down_shovel(village)
   @is_finished = false
 }
 
 pub fn Digging.tick(edit self, village: Village, edit snow: Snow) -> News? {
+  proved require @is_true_to(village, snow)
+  claim @is_true_to(village, snow)
+
   for edit person in @strollers { person.stroll(@cleared, edit @rng) }
   @thrown_to = none
   if @is_finished { return none }
@@ -69,6 +89,9 @@ pub fn Digging.tick(edit self, village: Village, edit snow: Snow) -> News? {
 // There are no paths yet, so someone clears their own step. They're chosen from the largest group
 // of cottages that can reach each other, or one fenced-in household could strand everybody else.
 fn Digging.wake_first_riser(edit self, village: Village) {
+  proved require @digger is none
+  claim @has_open_way(village) and identical(@cleared, old @cleared)
+
   neighborhood = paths.busiest_part(village, paths.open_ground(village))
   home = @rng.choice(paths.connected(village, neighborhood)) else return
   who = Resident { home: home.id, number: 0 }
@@ -77,6 +100,9 @@ fn Digging.wake_first_riser(edit self, village: Village) {
 
 // The job goes to whoever is nearest to where the route leaves the paths.
 fn Digging.start_next_route(edit self, village: Village, snow: Snow) {
+  proved require @digger is none and every cell in @cleared { village.is_open(cell) }
+  claim @has_open_way(village) and identical(@cleared, old @cleared)
+
   route = paths.next_route(village, snow, @cleared) else return
   walk = people.shortest_walk(@cleared, @strollers.map(person => person.at), route.cells[0])
     else panic("the paths are all joined, and someone is out on them")
@@ -105,6 +131,9 @@ fn Digging.shovel(
   digger: Person,
   cell: Cell,
 ) -> News? {
+  proved require @is_true_to(village, snow) and not @cleared.has(cell)
+  claim @is_true_to(village, snow)
+
   keep_clear = @cleared_and(digger.ahead)
   if @snowman is some(site) and (keep_clear.has(site) or not village.is_vacant(site)) {
     @snowman = none
@@ -128,6 +157,10 @@ fn Digging.shovel(
 }
 
 fn Digging.step_forward(edit self, village: Village, take digger: Person) -> News? {
+  proved require digger.ahead.size > 0 and every cell in digger.ahead { village.is_open(cell) }
+  claim @has_open_way(village)
+  claim every cell in @cleared { (old @cleared).has(cell) or cell == old digger.ahead[0] }
+
   digger.walk(digger_pace)
   @digger = digger
   if digger.stride > 0 { return none }
@@ -151,6 +184,8 @@ fn Digging.put_down_shovel(edit self, village: Village) {
 }
 
 fn Digging.cleared_and(self, planned: [Cell]) -> Set<Cell> {
+  claim every cell in @cleared { result.has(cell) }
+
   var cells = @cleared
   for cell in planned { cells.add(cell) }
   cells

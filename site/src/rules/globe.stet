@@ -25,6 +25,8 @@ pub type Globe {
   // Shaking never moves a building or changes who lives there, and nor does anything else that
   // happens in the globe.
   claim every method except [rebuild] { identical(@village, old @village) }
+  // A path that counts as cleared has no snow on it, and nothing built on it.
+  claim if @phase is :morning(work) { work.is_true_to(@village, @snow) }
 
 // A new globe's snow is all in the air, and about to settle.
 pub fn Globe.new(take village: Village, wind: Wind, seed: Int) -> Globe {

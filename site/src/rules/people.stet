@@ -20,10 +20,10 @@ pub data Person {
   at: Cell,
   // The cells that they've yet to walk, and how many ticks they are into the step to the first.
   ahead: List<Cell> = [],
-  stride: Int = 0,
+  stride: Size = 0,
 }
 
-pub fn Person.walk(edit self, pace: Int) {
+pub fn Person.walk(edit self, pace: Size) {
   if @ahead.is_empty() { return }
   @stride += pace
   if @stride >= ticks_per_step {
@@ -43,6 +43,10 @@ pub fn Person.stroll(edit self, cleared: Set<Cell>, edit rng: Rng) {
 
 // The cells from the nearest of the starts to the goal, including both.
 pub fn shortest_walk(cleared: Set<Cell>, starts: [Cell], goal: Cell) -> List<Cell>? {
+  claim if result is some(cells) {
+    every i in 1..cells.size { cleared.has(cells[i]) }
+  }
+
   routes.cheapest(List.filled(cell_count, 0), cleared, Set.of(starts), [goal])?.cells
 }
 
