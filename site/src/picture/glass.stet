@@ -1,0 +1,91 @@
+// The ornament itself: the sky inside it, the shine on its glass and its wooden base.
+import browser
+import math { pi, tau }
+import random
+import ./camera { Point, floor_center, glass_center, glass_radius }
+import ./color { hex, snow_white }
+import ./painter { Painter }
+
+const night_sky = [0x0b1436, 0x172759, 0x2b3d78, 0x46558e]
+const dawn_sky = [0x2c4a8c, 0x7189c4, 0xe9b3b0, 0xffdcae]
+
+pub fn clip_to_glass(painter: Painter) {
+  painter.pen.begin_path()
+  painter.pen.arc(glass_center.x, glass_center.y, glass_radius, 0, tau)
+  painter.pen.clip()
+}
+
+pub fn sky(painter: Painter) {
+  bands = List.filled_by(4, i => hex(night_sky[i]).toward(hex(dawn_sky[i]), painter.daylight).css())
+  painter.pen.fill_style = painter.gradient(Point {}, Point { y: 350.0 }, bands)
+  painter.pen.fill_rect(0, 0, camera.width, camera.height)
+
+  var rng = random.new(7)
+  for _ in 0..60 {
+    star = Point { x: 40.0 + rng.float() * 640.0, y: rng.float() * 230.0 }
+    twinkle = 0.75 + 0.25 * (painter.seconds * 1.5 + rng.float() * tau).sin()
+    opacity = max(twinkle - painter.daylight * (0.15 + star.y / 160.0), 0.0)
+    painter.dot(star, 0.6 + rng.float() * 0.8, snow_white.css(opacity: opacity))
+  }
+}
+
+// The molded bowl that the village stands on.
+pub fn bowl(painter: Painter) {
+  rim = floor_center.y + 22.0
+  sides = [0x6f83bb, 0x9fb0dc, 0xc2cdea, 0xccd3ec, 0x8e9fd0].map(code => painter.lit(hex(code)))
+  painter.pen.fill_style = painter.gradient(Point {}, Point { x: camera.width }, sides)
+  painter.pen.fill_rect(0, rim, camera.width, camera.height - rim)
+}
+
+pub fn shine(painter: Painter) {
+  (pen, x, y) = (painter.pen, glass_center.x, glass_center.y)
+  edge = pen.create_radial_gradient(x, y, glass_radius * 0.84, x, y, glass_radius)
+  edge.add_color_stop(0, "rgb(190 215 255 / 0)")
+  edge.add_color_stop(0.7, "rgb(190 215 255 / 0.14)")
+  edge.add_color_stop(0.93, "rgb(70 95 160 / 0.4)")
+  edge.add_color_stop(1, "rgb(235 245 255 / 0.85)")
+  pen.fill_style = edge
+  pen.fill_rect(0, 0, camera.width, camera.height)
+
+  highlight(pen, 1.13, 1.33, 15.0, 0.32)
+  highlight(pen, 1.365, 1.385, 15.0, 0.32)
+  highlight(pen, 1.82, 1.97, 5.0, 0.22)
+}
+
+// The two ends are in half turns, clockwise from the right.
+fn highlight(pen: CanvasRenderingContext2D, from: F64, to: F64, width: F64, opacity: F64) {
+  pen.begin_path()
+  pen.arc(glass_center.x, glass_center.y, glass_radius - 30.0, from * pi, to * pi)
+  pen.line_width = width
+  pen.stroke_style = "rgb(255 255 255 / {opacity})"
+  pen.stroke()
+}
+
+// The base is turned on a lathe, so each part of it lies between the front halves of two rings.
+data Ring { y: F64, radius: F64 }
+
+const ring_slant = 0.38
+const walnut: List<Text> = ["#1e0f0b", "#4e2819", "#7a4429", "#62341f", "#3f2015", "#1a0d09"]
+const brass: List<Text> = ["#5d4217", "#c79a45", "#f8e2a0", "#d6ab55", "#a17830", "#4f3813"]
+
+// The top of the base, which shows on either side of the glass.
+pub fn socket(painter: Painter) {
+  painter.oval(Point { x: glass_center.x, y: 555.0 }, 269.0, 269.0 * ring_slant, "#7a5a22")
+}
+
+pub fn base(painter: Painter) {
+  band(painter, Ring { y: 656.0, radius: 290.0 }, Ring { y: 678.0, radius: 298.0 }, walnut)
+  band(painter, Ring { y: 650.0, radius: 286.0 }, Ring { y: 657.0, radius: 290.0 }, brass)
+  band(painter, Ring { y: 568.0, radius: 266.0 }, Ring { y: 652.0, radius: 286.0 }, walnut)
+  band(painter, Ring { y: 554.0, radius: 269.0 }, Ring { y: 570.0, radius: 271.0 }, brass)
+}
+
+fn band(painter: Painter, upper: Ring, lower: Ring, colors: [Text]) {
+  (pen, x) = (painter.pen, glass_center.x)
+  pen.begin_path()
+  pen.ellipse(x, upper.y, upper.radius, upper.radius * ring_slant, 0, 0, pi)
+  pen.ellipse(x, lower.y, lower.radius, lower.radius * ring_slant, 0, pi, 0, counterclockwise: true)
+  pen.fill_style =
+    painter.gradient(Point { x: x - lower.radius }, Point { x: x + lower.radius }, colors)
+  pen.fill()
+}
