@@ -1,10 +1,11 @@
-import test_tabs { css, open_tab, wait }
+import test_tabs { wait }
+import ./helpers { color_of, is_red, is_snowy, open_globe, rose_cottage_wall }
 
 with test_tabs
 
-test "the first snow settles on the floor of the globe" {
-  tab = open_tab("/")
-  tab.set_frame_rate(4)
-  wait(6s)
-  expect tab.color_at(css("canvas"), 345.0, 420.0).b > 220
+test "the page opens on Alder Lane, as its first snow settles" {
+  tab = open_globe()
+  wait(8s)
+  expect is_snowy(color_of(tab, 9.0, 8.0, 0.3))
+  expect is_red(rose_cottage_wall(tab))
 }

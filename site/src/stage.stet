@@ -1,8 +1,8 @@
 // The canvas, and the loop that draws it.
 import browser
 import ./picture/camera { Camera }
-import ./picture/glass
 import ./picture/painter { Painter }
+import ./picture/scene
 import ./picture/snowfield { Snowfield }
 import ./winter
 
@@ -24,16 +24,14 @@ fn animate(canvas: HTMLCanvasElement) {
     last_frame = now
     winter.advance(seconds)
     prepare(canvas, pen)
-    brush = Painter { pen, camera: Camera(0.42), daylight: 1.0, seconds: now / 1000.0 }
-    glass.socket(brush)
-    pen.save()
-    glass.clip_to_glass(brush)
-    glass.sky(brush)
-    glass.bowl(brush)
-    field.paint(brush, winter.world, false)
-    glass.shine(brush)
-    pen.restore()
-    glass.base(brush)
+    brush = Painter {
+      pen,
+      camera: Camera(camera.first_angle),
+      daylight: 1.0,
+      seconds: now / 1000.0,
+    }
+
+    scene.draw(brush, winter.world, edit field, false)
   }
 }
 

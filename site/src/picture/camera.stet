@@ -14,6 +14,9 @@ pub const floor_radius = 13.35
 pub const cell_size = 24.0
 pub const slant = 0.58
 
+// The village begins a little turned, so that each cottage shows two walls.
+pub const first_angle = 0.42
+
 // A place in the picture.
 pub data Point { x: F64 = 0.0, y: F64 = 0.0 }
 

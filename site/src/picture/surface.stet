@@ -17,7 +17,7 @@ pub data Surface { height: Field, sun: Field, bare: Field }
 
 pub fn Surface.new(village: Village, lying: Layer, cleared: Set<Cell>) -> Surface {
   var height = Field.smoothed(undisturbed_depths(village, lying, cleared))
-  var bare = trenches(cleared)
+  var bare = trenches(village, cleared)
   for i in 0..side * side {
     depth = height.samples[i]
     height.samples[i] = depth * (1.0 - bare.samples[i]) * unit_height
@@ -53,20 +53,24 @@ fn undisturbed_depths(village: Village, lying: Layer, cleared: Set<Cell>) -> Lis
   })
 }
 
-fn trenches(cleared: Set<Cell>) -> Field {
+fn trenches(village: Village, cleared: Set<Cell>) -> Field {
   var cut = Field()
+  for home in paths.connected(village, cleared) {
+    dig(edit cut, Spot.of(home.plot.hallway()), path_spot(cleared, home.plot.doorstep))
+  }
+
   for cell in cleared {
     here = path_spot(cleared, cell)
-    cut.stroke(here, here, 0.34, 0.8)
+    dig(edit cut, here, here)
     for other in grid.neighbors(cell) {
-      if other > cell and cleared.has(other) {
-        cut.stroke(here, path_spot(cleared, other), 0.34, 0.8)
-      }
+      if other > cell and cleared.has(other) { dig(edit cut, here, path_spot(cleared, other)) }
     }
   }
 
   cut
 }
+
+fn dig(edit cut: Field, from: Spot, to: Spot) { cut.stroke(from, to, 0.36, 0.82) }
 
 fn shadows(village: Village) -> Field {
   var cast = Field()

@@ -1,0 +1,30 @@
+import test_tabs { BrowserTab, TestColor, css, open_tab }
+import ./picture/camera { Camera, Point, Spot }
+
+// A few frames a second are enough, since the globe goes by the clock.
+pub fn open_globe() -> BrowserTab {
+  tab = open_tab("/")
+  tab.set_frame_rate(4)
+  tab
+}
+
+pub fn canvas() -> Text { css("canvas") }
+
+// Where a place in the village is on the canvas, before the village has been turned.
+pub fn on_canvas(tab: BrowserTab, spot: Spot) -> Point {
+  scale = tab.bounding_box(css(".stage")).width / camera.width
+  point = Camera(camera.first_angle).project(spot)
+  Point { x: point.x * scale, y: point.y * scale }
+}
+
+pub fn color_of(tab: BrowserTab, x: F64, y: F64, z: F64) -> TestColor {
+  point = on_canvas(tab, Spot { x, y, z })
+  tab.color_at(canvas(), point.x, point.y)
+}
+
+pub fn is_snowy(color: TestColor) -> Bool { color.r > 170 and color.b > 215 }
+
+pub fn is_red(color: TestColor) -> Bool { color.r > 100 and color.r > 2 * color.g }
+
+// The color of Rose Cottage's front wall, above its door.
+pub fn rose_cottage_wall(tab: BrowserTab) -> TestColor { color_of(tab, -4.5, -2.78, 1.8) }

@@ -1,0 +1,192 @@
+// Draws a cottage as a solid, so that it looks right from every side.
+import browser
+import /site/src/rules/cottage { Cottage, Paint }
+import /site/src/rules/grid { Direction }
+import ./camera { Point, Spot }
+import ./color { Color, hex, lamplight, snow_white }
+import ./painter { Painter }
+import ./surface { Surface, toward_sun }
+
+// These are in cells.
+const half_width = 1.22
+const eaves = 1.95
+pub const ridge = 3.2
+const overhang = 0.2
+
+const trim = hex(0xf7f0e2)
+const dark_wood = hex(0x4a3029)
+const brick = hex(0xa8604a)
+
+pub table color_of(paint: Paint) -> Color {
+  :red    => hex(0xc4443a)
+  :ochre  => hex(0xe6ac48)
+  :blue   => hex(0x5b8cb8)
+  :green  => hex(0x5f9273)
+  :cream  => hex(0xf0d9b5)
+  :timber => hex(0x94603f)
+}
+
+// One of the four walls. `out` and `along` are level vectors, one cell long.
+data Wall { middle: Spot, out: Spot, along: Spot, has_gable: Bool, has_door: Bool }
+
+fn Wall.of(home: Cottage, facing: Direction) -> Wall {
+  out = Spot { x: F64(facing.dx), y: F64(facing.dy) }
+  Wall {
+    middle: Spot.of(home.plot.middle).moved(out, half_width),
+    out,
+    along: Spot { x: out.y, y: -out.x },
+    // Every other cottage turns its gable to the street.
+    has_gable: (Int(facing) + Int(home.plot.direction()) + home.id) % 2 == 0,
+    has_door: facing == home.plot.direction(),
+  }
+}
+
+fn Wall.spot(self, sideways: F64, z: F64) -> Spot { @middle.moved(@along, sideways).raised(z) }
+
+fn Wall.sun(self) -> F64 {
+  (0.5 + 0.6 * (@out.x * toward_sun.x + @out.y * toward_sun.y)).clamp(0.1, 1.0)
+}
+
+fn Wall.panel(self, left: F64, right: F64, bottom: F64, top: F64) -> List<Spot> {
+  [@spot(left, bottom), @spot(right, bottom), @spot(right, top), @spot(left, top)]
+}
+
+pub fn draw(painter: Painter, ground: Surface, home: Cottage, roof_snow: Int, is_reached: Bool) {
+  walls = Direction.all
+    .map(facing => Wall.of(home, facing))
+    .sorted_by(wall => painter.camera.nearness(wall.out))
+  slopes = walls.filter(wall => not wall.has_gable)
+
+  // The far slope is steeper than our line of sight unless we see the ridge nearly end on.
+  is_far_slope_hidden = painter.camera.nearness(slopes[0].out) < -0.55
+  if is_far_slope_hidden { roof(painter, slopes[0], roof_snow) }
+  for wall in walls[2..] {
+    side(painter, ground, wall, color_of(home.household.paint), is_reached)
+  }
+
+  if not is_far_slope_hidden { roof(painter, slopes[0], roof_snow) }
+  roof(painter, slopes[1], roof_snow)
+
+  gable = Spot { x: slopes[0].along.x.abs(), y: slopes[0].along.y.abs() }
+  chimney(painter, Spot.of(home.plot.middle).moved(gable, -0.55).raised(ridge), F64(home.id))
+}
+
+fn side(painter: Painter, ground: Surface, wall: Wall, color: Color, is_reached: Bool) {
+  painter.pen.save()
+  painter.polygon(painter.points(outline(ground, wall)), painter.lit(color, sun: wall.sun()))
+  painter.pen.clip()
+  for board in 1..11 {
+    z = F64(board) * 0.28
+    painter.line(
+      painter.points([wall.spot(-half_width, z), wall.spot(half_width, z)]),
+      0.8,
+      "rgb(30 10 30 / 0.14)",
+    )
+  }
+
+  for corner in [-half_width, half_width] {
+    painter.line(
+      painter.points([wall.spot(corner, 0.0), wall.spot(corner, eaves)]),
+      4.0,
+      painter.lit(trim, sun: wall.sun()),
+    )
+  }
+
+  if wall.has_door { door(painter, wall, is_reached) }
+  for sign in [-1.0, 1.0] {
+    if wall.has_door {
+      casement(painter, wall, sign * 0.76, 0.9, 0.17)
+    } else {
+      casement(painter, wall, sign * 0.52, 0.85, 0.25)
+    }
+  }
+
+  if wall.has_gable { casement(painter, wall, 0.0, 1.9, 0.2) }
+  painter.pen.restore()
+}
+
+// A wall's lower edge follows the snow that's heaped against it.
+fn outline(ground: Surface, wall: Wall) -> List<Spot> {
+  var spots = List.filled_by(13, i => ground.under(wall.spot(half_width * F64(i - 6) / 6.0, 0.0)))
+  spots.push(wall.spot(half_width, eaves))
+  if wall.has_gable { spots.push(wall.spot(0.0, ridge)) }
+  spots.push(wall.spot(-half_width, eaves))
+  spots
+}
+
+// A door stands open once the path has reached it.
+fn door(painter: Painter, wall: Wall, is_open: Bool) {
+  opening = painter.points(wall.panel(-0.28, 0.28, 0.0, 1.3))
+  painter.cushion(opening, 3.0, painter.lit(trim, sun: wall.sun()))
+  painter.polygon(opening, if is_open { lamplight.css() } else { painter.lit(dark_wood) })
+  painter.polygon(painter.points(wall.panel(-0.28, -0.08, 0.0, 1.3)), painter.lit(dark_wood))
+}
+
+fn casement(painter: Painter, wall: Wall, at: F64, sill: F64, half: F64) {
+  frame = painter.lit(trim, sun: wall.sun())
+  panes = painter.points(wall.panel(at - half, at + half, sill, sill + 0.52))
+  painter.glow(
+    painter.camera.project(wall.spot(at, sill + 0.26)),
+    20.0,
+    lamplight,
+    0.6 - 0.4 * painter.daylight,
+  )
+  painter.cushion(panes, 2.4, frame)
+  painter.polygon(panes, lamplight.css())
+  bars = painter.lit(brick)
+  painter.line(painter.points([wall.spot(at, sill), wall.spot(at, sill + 0.52)]), 0.9, bars)
+  painter.line(
+    painter.points([wall.spot(at - half, sill + 0.26), wall.spot(at + half, sill + 0.26)]),
+    0.9,
+    bars,
+  )
+}
+
+fn roof(painter: Painter, wall: Wall, snow_units: Int) {
+  reach = half_width + overhang
+  (left, right) = (wall.spot(-reach, 0.0), wall.spot(reach, 0.0))
+  slope = painter.points([
+    left.moved(wall.out, overhang).raised(eaves - overhang),
+    right.moved(wall.out, overhang).raised(eaves - overhang),
+    right.moved(wall.out, -half_width).raised(ridge),
+    left.moved(wall.out, -half_width).raised(ridge),
+  ])
+  painter.cushion(slope, 3.0, painter.lit(dark_wood, sun: wall.sun()))
+  painter.polygon(slope, painter.lit(hex(0x7d5a52), sun: wall.sun()))
+  if snow_units == 0 { return }
+
+  thickness = F64(min(snow_units, 9))
+  painter.pen.save()
+  painter.pen.global_alpha = painter.pen.global_alpha * min(thickness / 3.0, 1.0)
+  painter.cushion(
+    slope.map(point => point.plus(0.0, -0.6 * thickness)),
+    thickness,
+    painter.lit(snow_white, sun: 0.35),
+  )
+  painter.cushion(
+    slope.map(point => point.plus(0.0, -thickness)),
+    thickness * 0.8,
+    painter.lit(snow_white, sun: 0.5 + wall.sun() / 2.0),
+  )
+  painter.pen.restore()
+}
+
+fn chimney(painter: Painter, foot: Spot, phase: F64) {
+  at = painter.camera.project(foot)
+  painter.polygon(
+    [at.plus(-5.0, -3.0), at.plus(0.0, 0.0), at.plus(0.0, -19.0), at.plus(-5.0, -19.0)],
+    painter.lit(brick, sun: 0.1),
+  )
+  painter.polygon(
+    [at.plus(5.0, -3.0), at.plus(0.0, 0.0), at.plus(0.0, -19.0), at.plus(5.0, -19.0)],
+    painter.lit(brick),
+  )
+  painter.oval(at.plus(0.0, -19.5), 6.2, 3.0, painter.lit(snow_white))
+  painter.oval(at.plus(0.0, -19.8), 3.0, 1.3, painter.lit(dark_wood))
+  for puff in 0..7 {
+    age = (painter.seconds * 0.14 + F64(puff) / 7.0 + phase * 0.37) % 1.0
+    drift = age * age * 22.0 + (age * 7.0 + phase).sin() * 4.0 * age
+    smoke = snow_white.lit(painter.daylight, 0.6).css(opacity: 0.42 * (1.0 - age))
+    painter.dot(at.plus(drift, -23.0 - age * 52.0), 2.2 + age * 9.0, smoke)
+  }
+}
