@@ -1,11 +1,14 @@
 // Puts the whole picture together, from the back to the front.
 import browser
 import /site/src/rules/cottage { CottageId }
+import /site/src/rules/digging { Digging }
 import /site/src/rules/globe { Globe }
 import /site/src/rules/grid { Cell }
+import /site/src/rules/people { Person }
 import /site/src/rules/village { Prop }
 import ./camera { Spot }
 import ./cottages
+import ./folk
 import ./glass
 import ./painter { Painter }
 import ./props
@@ -13,7 +16,12 @@ import ./snowfield { Snowfield }
 import ./surface { Surface }
 
 // Something that stands on the snow, and hides what's behind it.
-type Figure = cottage(CottageId) | prop(Cell, Prop)
+type Figure =
+  | cottage(CottageId)
+  | prop(Cell, Prop)
+  | snowman(units: Int)
+  | person(Person)
+  | shovel(face: Cell, heap: Cell)
 
 pub fn draw(painter: Painter, globe: Globe, edit field: Snowfield, is_hectic: Bool) {
   glass.socket(painter)
@@ -26,8 +34,16 @@ pub fn draw(painter: Painter, globe: Globe, edit field: Snowfield, is_hectic: Bo
     if prop == :lamp { props.lamp_pool(painter, field.surface, cell) }
   }
 
-  for (_, figure) in figures(globe).sorted_by(((spot, _)) => painter.camera.nearness(spot)) {
-    figure.draw(painter, globe, field.surface)
+  if globe.digging() is some(work) and work.digger is some(digger) {
+    folk.planned_route(
+      painter,
+      field.surface,
+      digger.ahead.filter(cell => not work.cleared.has(cell)),
+    )
+  }
+
+  for (spot, figure) in figures(globe).sorted_by(((spot, _)) => painter.camera.nearness(spot)) {
+    figure.draw(painter, globe, field.surface, spot)
   }
 
   glass.shine(painter)
@@ -39,10 +55,28 @@ fn figures(globe: Globe) -> List<(Spot, Figure)> {
   var all = List<(Spot, Figure)>()
   for id, home in globe.village.cottages { all.push((Spot.of(home.plot.middle), :cottage(id))) }
   for cell, prop in globe.village.props { all.push((Spot.of(cell), :prop(cell, prop))) }
+  for cell in grid.floor {
+    if globe.snow.snowmen[cell] > 0 {
+      all.push((Spot.of(cell), :snowman(globe.snow.snowmen[cell])))
+    }
+  }
+
+  if globe.digging() is some(work) { all + residents(work) } else { all }
+}
+
+fn residents(work: Digging) -> List<(Spot, Figure)> {
+  var all =
+    work.strollers.map(person => (folk.spot_of(person, work.cleared), Figure.person(person)))
+  if work.digger is some(digger) {
+    spot = folk.spot_of(digger, work.cleared)
+    all.push((spot, :person(digger)))
+    if work.thrown_to is some(heap) { all.push((spot, :shovel(digger.ahead[0], heap))) }
+  }
+
   all
 }
 
-fn Figure.draw(self, painter: Painter, globe: Globe, ground: Surface) {
+fn Figure.draw(self, painter: Painter, globe: Globe, ground: Surface, spot: Spot) {
   match self {
     :cottage(id) => {
       home = globe.village.cottages[id]
@@ -52,5 +86,9 @@ fn Figure.draw(self, painter: Painter, globe: Globe, ground: Surface) {
     :prop(cell, :fence) => props.fence(painter, ground, globe.village, cell)
     :prop(cell, :fir) => props.fir(painter, cell, globe.snow.lying[cell])
     :prop(cell, :lamp) => props.lamp(painter, ground, cell)
+    :snowman(units) => folk.snowman(painter, ground.under(spot), units)
+    :person(person) => folk.resident(painter, ground, person, spot)
+    :shovel(face, heap) =>
+      folk.shoveling(painter, spot, ground.under(Spot.of(face)), ground.under(Spot.of(heap)))
   }
 }

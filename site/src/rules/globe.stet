@@ -87,6 +87,10 @@ pub fn Globe.rebuild(edit self, take village: Village) {
 
 pub fn Globe.is_at_rest(self) -> Bool { @phase is :morning(work) and work.is_finished }
 
+pub fn Globe.digging(self) -> read Digging? {
+  if @phase is :morning(work) { work } else { none }
+}
+
 pub fn Globe.cleared(self) -> Set<Cell> {
   if @phase is :morning(work) { work.cleared } else { Set() }
 }
