@@ -7,6 +7,11 @@
   --font-heading: var(--serif);
   --cream: #f6ead2;
   --mist: #a9b4d0;
+  --brass: #ecc879;
+  --ink: #32281f;
+  --faded-ink: #6c5b48;
+  --red-ink: #9c3524;
+  --ruling: #dccdb0;
 }
 
 body {
@@ -41,3 +46,25 @@ h1 { color: var(--cream); font-size: 2.1rem; font-weight: 400; font-style: itali
 }
 
 .stage canvas { display: block; width: 100%; aspect-ratio: 0.9 }
+
+.notebook {
+  grid-area: notebook;
+  display: flex;
+  flex-direction: column;
+  gap: 0.5rem;
+  align-self: center;
+  height: min(100%, 52rem);
+}
+
+.paper {
+  flex: 1;
+  display: flex;
+  flex-direction: column;
+  min-height: 0;
+  border-radius: 3px 12px 12px 3px;
+  background: linear-gradient(90deg, #dfcfae, #f6edd9 0.9rem, #f9f2e2);
+  box-shadow: -5px 0 0 #7c2c22, 0 14px 40px #0008;
+  color: var(--ink);
+}
+
+.sheet { flex: 1; min-height: 0; margin: 0; padding: 0.7rem 1.1rem 1rem; overflow-y: auto }

@@ -1,3 +1,5 @@
+import ./journal { Journal }
+import ./report { Report }
 import ./stage { Stage }
 
 view Page() {
@@ -7,5 +9,9 @@ view Page() {
       <p>"Rebuild a street you remember. Shake it, and watch the neighbors dig each other out."</p>
     </header>
     <Stage/>
+    <aside class="notebook">
+      <div class="paper light"><div class="sheet"><Journal/></div></div>
+      <Report/>
+    </aside>
   </main>
 }

@@ -8,6 +8,15 @@ pub fn open_globe() -> BrowserTab {
   tab
 }
 
+pub fn headline(tab: BrowserTab) -> Text { tab.texts(css(".headline"))[0] }
+
+// The snow that's lying, in the air, in snowmen and in all.
+pub fn ledger(tab: BrowserTab) -> List<Int> {
+  tab.texts(css(".ledger dd")).filter_map(text => text.replace(",", "").to_int())
+}
+
+pub fn entries(tab: BrowserTab) -> List<Text> { tab.texts(css(".entries span")) }
+
 pub fn canvas() -> Text { css("canvas") }
 
 // Where a place in the village is on the canvas, before the village has been turned.

@@ -9,6 +9,8 @@ var ticks_due = 0.0
 
 fn new_seed() -> Int { Random.below(1 << 40) }
 
+pub fn hurry() { @world.hurry() }
+
 pub fn advance(seconds: F64) {
   @ticks_due += seconds * F64(ticks_per_second)
   while @ticks_due >= 1.0 {

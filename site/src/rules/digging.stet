@@ -1,7 +1,7 @@
 // One morning's digging, a tick at a time. One cottage is dug to at once, so that each choice is
 // made from the paths and the banks that the one before has left.
 import random { Rng }
-import ./cottage { CottageId }
+import ./cottage { Cottage, CottageId }
 import ./grid { Cell }
 import ./paths
 import ./people { Person, Resident }
@@ -86,6 +86,11 @@ pub fn Digging.tick(edit self, village: Village, edit snow: Snow) -> News? {
   }
 }
 
+// The cottage that's being dug out.
+pub fn Digging.bound_for(self, village: Village) -> Cottage? {
+  village.behind_door(try (try @digger).ahead.last())
+}
+
 // There are no paths yet, so someone clears their own step. They're chosen from the largest group
 // of cottages that can reach each other, or one fenced-in household could strand everybody else.
 fn Digging.wake_first_riser(edit self, village: Village) {
@@ -167,8 +172,7 @@ fn Digging.step_forward(edit self, village: Village, take digger: Person) -> New
   @cleared.add(digger.at)
   if not digger.ahead.is_empty() { return none }
 
-  host = village.cottages.values().first_where(home => home.plot.doorstep == digger.at)
-    else panic("a route ends at a doorstep")
+  host = village.behind_door(digger.at) else panic("a route ends at a doorstep")
   shovelfuls = replace(edit @shovelfuls, 0)
   @put_down_shovel(village)
   if host.id == digger.who.home {

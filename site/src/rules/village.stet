@@ -38,6 +38,10 @@ pub fn Village.cottage_at(self, cell: Cell) -> CottageId? {
   none
 }
 
+pub fn Village.behind_door(self, doorstep: Cell) -> Cottage? {
+  @cottages.values().first_where(home => home.plot.doorstep == doorstep)
+}
+
 // Whether someone could stand on this cell, once it's been shoveled.
 pub fn Village.is_open(self, cell: Cell) -> Bool {
   grid.is_on_floor(cell)

@@ -1,0 +1,38 @@
+import test_tabs { css, wait }
+import ./helpers { entries, headline, ledger, open_globe }
+
+with test_tabs
+
+const cottages: List<Text> = [
+  "Rose Cottage", "The Bakery", "Wren House", "The Old Forge", "The Schoolhouse", "Holly End",
+]
+
+test "the diary tells of each cottage once, and its snowmen are the ledger's" {
+  tab = open_globe()
+  expect tab.is_visible("The first page will be written once the snow has settled.")
+  expect ledger(tab) == [0, 5000, 0, 5000]
+
+  tab.click("Hurry")
+  expect tab.is_visible("Morning 1")
+    and tab.has_text(css(".weather"), "A blizzard from the northwest.")
+  for name in cottages {
+    expect entries(tab).count(entry => entry.ends_with(" at {name}.")) == 1
+  }
+
+  expect tab.is_visible("Every door was joined to every other, and the kettles went on.")
+  expect headline(tab) == "6 of 6 cottages dug out." and tab.is_disabled("Hurry")
+
+  snowmen = entries(tab).count(entry => entry.contains("made a snowman"))
+  expect snowmen > 0 and ledger(tab) == [5000 - 18 * snowmen, 0, 18 * snowmen, 5000]
+}
+
+test "whoever is said to be digging is the next to be written of" {
+  tab = open_globe()
+  expect headline(tab) == "The snow is settling."
+  wait(7s)
+  (digger, some(place)) =
+    headline(tab).cut_text(" is digging out ") else panic("someone is digging by now")
+  expect not entries(tab).any(entry => entry.ends_with(place))
+  tab.click("Hurry")
+  expect entries(tab).any(entry => entry.starts_with(digger) and entry.ends_with(place))
+}
