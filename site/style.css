@@ -43,9 +43,17 @@ h1 { color: var(--cream); font-size: 2.1rem; font-weight: 400; font-style: itali
   grid-area: stage;
   place-self: center;
   width: min(100%, (100dvh - 2.5rem) * 0.9);
+  z-index: 1;
+  cursor: grab;
+  touch-action: none;
+  user-select: none;
 }
 
-.stage canvas { display: block; width: 100%; aspect-ratio: 0.9 }
+.stage canvas { display: block; width: 100%; aspect-ratio: 0.9; transform-origin: 50% 85% }
+
+@media (prefers-reduced-motion: reduce) {
+  .stage canvas { translate: none !important; rotate: none !important }
+}
 
 .notebook {
   grid-area: notebook;

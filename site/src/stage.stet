@@ -1,20 +1,37 @@
 // The canvas, and the loop that draws it.
 import browser
-import ./picture/camera { Camera }
-import ./picture/painter { Painter }
-import ./picture/scene
-import ./picture/snowfield { Snowfield }
+import ./hand
+import ./picture/camera
+import ./picture/scene { Scene }
+import ./sway { Sway }
 import ./winter
 
+var swaying = Sway()
+
 pub view Stage() {
-  <div class="stage">
-    <canvas role="img" aria-label="The snow globe" on.mount={await animate(element)}></canvas>
+  live offset = @swaying.offset
+
+  // The handlers are on a wrapper that stays still, since the canvas moves under the pointer.
+  <div
+    class="stage"
+    on.pointerdown={hand.press(event)}
+    on.pointermove={hand.move(event)}
+    on.pointerup={hand.let_go(event)}
+    on.pointercancel={hand.let_go(event)}
+  >
+    <canvas
+      role="img"
+      aria-label="The snow globe"
+      style.translate="{@offset.x}px {@offset.y}px"
+      style.rotate="{@offset.x / 12.0}deg"
+      on.mount={await animate(element)}
+    ></canvas>
   </div>
 }
 
 fn animate(canvas: HTMLCanvasElement) {
   pen = canvas.get_context("2d") else return
-  var field = Snowfield(winter.world)
+  var picture = Scene(winter.world)
   var last_frame = await Window.next_frame()
   loop {
     now = await Window.next_frame()
@@ -23,15 +40,10 @@ fn animate(canvas: HTMLCanvasElement) {
     seconds = min(now - last_frame, 250.0) / 1000.0
     last_frame = now
     winter.advance(seconds)
+    @swaying.advance(hand.pull, seconds)
+    picture.advance(winter.world, seconds)
     prepare(canvas, pen)
-    brush = Painter {
-      pen,
-      camera: Camera(camera.first_angle),
-      daylight: 1.0,
-      seconds: now / 1000.0,
-    }
-
-    scene.draw(brush, winter.world, edit field, false)
+    picture.draw(pen, winter.world)
   }
 }
 

@@ -39,6 +39,9 @@ pub fn Spot.toward(self, other: Spot, share: F64) -> Spot {
 
 pub fn Point.plus(self, x: F64, y: F64) -> Point { Point { x: @x + x, y: @y + y } }
 
+pub fn Point.minus(self, other: Point) -> Point { @plus(-other.x, -other.y) }
+pub fn Point.length(self) -> F64 { @x.hypot(@y) }
+
 pub fn mix(from: F64, to: F64, share: F64) -> F64 { from + (to - from) * share }
 
 pub type Camera { cos: F64, sin: F64 }

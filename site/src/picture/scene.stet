@@ -1,94 +1,51 @@
-// Puts the whole picture together, from the back to the front.
+// The whole picture, and the things about it that change slowly and are no part of the rules.
 import browser
-import /site/src/rules/cottage { CottageId }
-import /site/src/rules/digging { Digging }
 import /site/src/rules/globe { Globe }
-import /site/src/rules/grid { Cell }
-import /site/src/rules/people { Person }
-import /site/src/rules/village { Prop }
-import ./camera { Spot }
-import ./cottages
-import ./folk
+import ./camera { Camera }
+import ./figures
+import ./flakes { Current }
 import ./glass
 import ./painter { Painter }
-import ./props
 import ./snowfield { Snowfield }
-import ./surface { Surface }
 
-// Something that stands on the snow, and hides what's behind it.
-type Figure =
-  | cottage(CottageId)
-  | prop(Cell, Prop)
-  | snowman(units: Int)
-  | person(Person)
-  | shovel(face: Cell, heap: Cell)
+const seconds_to_dawn = 1.6
+const seconds_to_dusk = 0.5
 
-pub fn draw(painter: Painter, globe: Globe, edit field: Snowfield, is_hectic: Bool) {
-  glass.socket(painter)
-  painter.pen.save()
-  glass.clip_to_glass(painter)
-  glass.sky(painter)
-  glass.bowl(painter)
-  field.paint(painter, globe, is_hectic)
-  for cell, prop in globe.village.props {
-    if prop == :lamp { props.lamp_pool(painter, field.surface, cell) }
-  }
+pub type Scene { field: Snowfield, current: Current = Current(), daylight: F64, seconds: F64 = 0.0 }
 
-  if globe.digging() is some(work) and work.digger is some(digger) {
-    folk.planned_route(
-      painter,
-      field.surface,
-      digger.ahead.filter(cell => not work.cleared.has(cell)),
-    )
-  }
-
-  for (spot, figure) in figures(globe).sorted_by(((spot, _)) => painter.camera.nearness(spot)) {
-    figure.draw(painter, globe, field.surface, spot)
-  }
-
-  glass.shine(painter)
-  painter.pen.restore()
-  glass.base(painter)
+pub fn Scene.new(globe: Globe) -> Scene {
+  Scene { field: Snowfield(globe), daylight: if globe.phase is :storm(_) { 0.0 } else { 1.0 } }
 }
 
-fn figures(globe: Globe) -> List<(Spot, Figure)> {
-  var all = List<(Spot, Figure)>()
-  for id, home in globe.village.cottages { all.push((Spot.of(home.plot.middle), :cottage(id))) }
-  for cell, prop in globe.village.props { all.push((Spot.of(cell), :prop(cell, prop))) }
-  for cell in grid.floor {
-    if globe.snow.snowmen[cell] > 0 {
-      all.push((Spot.of(cell), :snowman(globe.snow.snowmen[cell])))
-    }
+pub fn Scene.advance(edit self, globe: Globe, seconds: F64) {
+  @seconds += seconds
+  @current.advance(globe, seconds)
+  brightening = if globe.phase is :storm(_) {
+    -seconds / seconds_to_dusk
+  } else {
+    seconds / seconds_to_dawn
   }
 
-  if globe.digging() is some(work) { all + residents(work) } else { all }
+  @daylight = (@daylight + brightening).clamp(0.0, 1.0)
 }
 
-fn residents(work: Digging) -> List<(Spot, Figure)> {
-  var all =
-    work.strollers.map(person => (folk.spot_of(person, work.cleared), Figure.person(person)))
-  if work.digger is some(digger) {
-    spot = folk.spot_of(digger, work.cleared)
-    all.push((spot, :person(digger)))
-    if work.thrown_to is some(heap) { all.push((spot, :shovel(digger.ahead[0], heap))) }
+pub fn Scene.draw(edit self, pen: CanvasRenderingContext2D, globe: Globe) {
+  brush = Painter {
+    pen,
+    camera: Camera(camera.first_angle),
+    daylight: @daylight,
+    seconds: @seconds,
   }
 
-  all
-}
-
-fn Figure.draw(self, painter: Painter, globe: Globe, ground: Surface, spot: Spot) {
-  match self {
-    :cottage(id) => {
-      home = globe.village.cottages[id]
-      is_reached = globe.cleared().has(home.plot.doorstep)
-      cottages.draw(painter, ground, home, globe.snow.lying[home.plot.middle], is_reached)
-    }
-    :prop(cell, :fence) => props.fence(painter, ground, globe.village, cell)
-    :prop(cell, :fir) => props.fir(painter, cell, globe.snow.lying[cell])
-    :prop(cell, :lamp) => props.lamp(painter, ground, cell)
-    :snowman(units) => folk.snowman(painter, ground.under(spot), units)
-    :person(person) => folk.resident(painter, ground, person, spot)
-    :shovel(face, heap) =>
-      folk.shoveling(painter, spot, ground.under(Spot.of(face)), ground.under(Spot.of(heap)))
-  }
+  glass.socket(brush)
+  pen.save()
+  glass.clip_to_glass(brush)
+  glass.sky(brush)
+  glass.bowl(brush)
+  @field.paint(brush, globe, @daylight < 1.0)
+  figures.draw(brush, globe, @field.surface)
+  flakes.draw(brush, @current, globe.snow.airborne)
+  glass.shine(brush)
+  pen.restore()
+  glass.base(brush)
 }

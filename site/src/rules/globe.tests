@@ -32,6 +32,14 @@ test "the same shake gives a different morning each time" {
   expect pages.size == 13 and pages.all(page => pages.count(other => other == page) == 1)
 }
 
+test "even the lightest shake leaves every household something to dig" {
+  var globe = first_morning(0)
+  globe.shake(:east, 0.001, 1)
+  globe.hurry()
+  dug = globe.diary.mornings[1].entries.filter_map(entry => entry.shovelfuls)
+  expect dug.size == 6 and dug.all(shovelfuls => shovelfuls > 0)
+}
+
 // A slow model of the diggers' choice, which shares no code with it. A flood spreads from the paths
 // and melts one unit from every cell that it touches in each round, until it's at a cut-off door.
 fn least_shoveling(globe: Globe) -> Int? {

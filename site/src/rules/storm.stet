@@ -8,9 +8,12 @@ import ./village { Village }
 
 // These are rates for one tick.
 const energy_lost = 0.014
-const share_lifted = 0.1
-const share_falling = 0.016
-const least_falling = 14.0
+const share_lifted = 0.09
+const share_falling = 0.011
+const least_falling = 10.0
+
+// Even the lightest shake lifts enough snow to cover the paths again.
+const least_energy = 0.25
 
 // A gentler storm leaves snowmen standing.
 const toppling_energy = 0.45
@@ -42,7 +45,7 @@ pub fn Storm.new(village: Village, wind: Wind, seed: Int) -> Storm {
 }
 
 pub fn Storm.stir(edit self, village: Village, wind: Wind, energy: F64) {
-  if energy > 0.0 { @energy = min(@energy + energy, 1.0) }
+  @energy = (@energy + energy).clamp(least_energy, 1.0)
   if wind != @wind {
     @wind = wind
     @blow_around(village)

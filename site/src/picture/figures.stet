@@ -1,0 +1,78 @@
+// Draws all that's on the snow, from the back to the front.
+import /site/src/rules/cottage { CottageId }
+import /site/src/rules/digging { Digging }
+import /site/src/rules/globe { Globe }
+import /site/src/rules/grid { Cell }
+import /site/src/rules/people { Person }
+import /site/src/rules/village { Prop }
+import ./camera { Spot }
+import ./cottages
+import ./folk
+import ./painter { Painter }
+import ./props
+import ./snowfield { Snowfield }
+import ./surface { Surface }
+
+// Something that stands on the snow, and hides what's behind it.
+type Figure =
+  | cottage(CottageId)
+  | prop(Cell, Prop)
+  | snowman(units: Int)
+  | person(Person)
+  | shovel(face: Cell, heap: Cell)
+
+pub fn draw(painter: Painter, globe: Globe, ground: Surface) {
+  for cell, prop in globe.village.props {
+    if prop == :lamp { props.lamp_pool(painter, ground, cell) }
+  }
+
+  if globe.digging() is some(work) and work.digger is some(digger) {
+    folk.planned_route(painter, ground, digger.ahead.filter(cell => not work.cleared.has(cell)))
+  }
+
+  for (spot, figure) in everything(globe).sorted_by(((spot, _)) => painter.camera.nearness(spot)) {
+    figure.draw(painter, globe, ground, spot)
+  }
+}
+
+fn everything(globe: Globe) -> List<(Spot, Figure)> {
+  var all = List<(Spot, Figure)>()
+  for id, home in globe.village.cottages { all.push((Spot.of(home.plot.middle), :cottage(id))) }
+  for cell, prop in globe.village.props { all.push((Spot.of(cell), :prop(cell, prop))) }
+  for cell in grid.floor {
+    if globe.snow.snowmen[cell] > 0 {
+      all.push((Spot.of(cell), :snowman(globe.snow.snowmen[cell])))
+    }
+  }
+
+  if globe.digging() is some(work) { all + residents(work) } else { all }
+}
+
+fn residents(work: Digging) -> List<(Spot, Figure)> {
+  var all =
+    work.strollers.map(person => (folk.spot_of(person, work.cleared), Figure.person(person)))
+  if work.digger is some(digger) {
+    spot = folk.spot_of(digger, work.cleared)
+    all.push((spot, :person(digger)))
+    if work.thrown_to is some(heap) { all.push((spot, :shovel(digger.ahead[0], heap))) }
+  }
+
+  all
+}
+
+fn Figure.draw(self, painter: Painter, globe: Globe, ground: Surface, spot: Spot) {
+  match self {
+    :cottage(id) => {
+      home = globe.village.cottages[id]
+      is_reached = globe.cleared().has(home.plot.doorstep)
+      cottages.draw(painter, ground, home, globe.snow.lying[home.plot.middle], is_reached)
+    }
+    :prop(cell, :fence) => props.fence(painter, ground, globe.village, cell)
+    :prop(cell, :fir) => props.fir(painter, cell, globe.snow.lying[cell])
+    :prop(cell, :lamp) => props.lamp(painter, ground, cell)
+    :snowman(units) => folk.snowman(painter, ground.under(spot), units)
+    :person(person) => folk.resident(painter, ground, person, spot)
+    :shovel(face, heap) =>
+      folk.shoveling(painter, spot, ground.under(Spot.of(face)), ground.under(Spot.of(heap)))
+  }
+}
