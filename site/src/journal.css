@@ -1,6 +1,6 @@
 header { display: flex; align-items: center; justify-content: space-between }
-h2 { font-size: 1.5rem; font-weight: 400 }
-p { font-family: var(--serif); font-size: 1rem; line-height: 1.3; overflow-wrap: anywhere }
+h2 { margin: 0; font-family: var(--serif); font-size: 1.5rem; font-weight: 400 }
+p { margin: 0; text-wrap: wrap; font-family: var(--serif); font-size: 1rem; line-height: 1.3; overflow-wrap: anywhere }
 
 .weather, .ending, .waiting { font-style: italic; text-align: center; text-wrap: balance }
 .weather { margin-block: 0.2rem 0.7rem; color: var(--faded-ink) }

@@ -3,6 +3,7 @@ section { padding-inline: 0.25rem }
 .now button { flex: none }
 
 .headline {
+  margin: 0;
   color: var(--cream);
   font-family: var(--serif);
   font-size: 1.05rem;

@@ -41,7 +41,7 @@ pub fn Diary.record(edit self, news: News, minutes: Int, village: Village, clear
       today.entries.push(Entry { time, text, shovelfuls })
     }
     :built_snowman(who) => {
-      remark = snowman_remarks[minutes.floor_mod(snowman_remarks.size)]
+      remark = snowman_remarks[(today.number + today.entries.size).floor_mod(snowman_remarks.size)]
       today.entries.push(Entry { time, text: "{name_of(who, village)} made a snowman {remark}." })
     }
     :finished => today.ending = ending(village, paths.cut_off(village, cleared))
@@ -76,18 +76,18 @@ table storm_name(percent_lifted: Int) -> Str {
 }
 
 table verb_for(shovelfuls: Int) -> Str {
-  0       => "walked over to"
-  1..=39  => "soon reached"
-  40..=89 => "dug through to"
-  else    => "battled through to"
+  0        => "walked over to"
+  1..=69   => "soon reached"
+  70..=109 => "dug through to"
+  else     => "battled through to"
 }
 
 const snowman_remarks: List<Text> = [
   "from the spoil",
-  "and lent it a scarf",
-  "to keep watch on the path",
-  "with the last carrot",
-  "that looked like the mayor",
+  "with a red scarf",
+  "to keep watch",
+  "in a top hat",
+  "on the way",
 ]
 
 fn ending(village: Village, stranded: [Cottage]) -> Text {

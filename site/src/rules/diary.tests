@@ -9,12 +9,12 @@ fn two_cottages() -> Village {
 test "an entry says who reached whom, and when" {
   var diary = Diary {}
   diary.begin_morning("Cold.")
-  diary.record(:reached(Resident { home: 1, number: 1 }, 0, 52), 65, two_cottages(), Set())
+  diary.record(:reached(Resident { home: 1, number: 1 }, 0, 82), 65, two_cottages(), Set())
   expect diary.mornings[0].entries == [
     Entry {
       time: "8:05",
       text: "Milena dug through to Ada, Tom and Pip at Rose Cottage.",
-      shovelfuls: 52,
+      shovelfuls: 82,
     },
   ]
 }

@@ -26,6 +26,7 @@ pub type Digging {
   pub readonly is_finished: Bool = false,
   // Where the latest shovelful went, if the digger is shoveling now.
   pub readonly thrown_to: Cell? = none,
+  resting: Resident? = none,
   snowman: Cell? = none,
   // This counts from when the last cottage was reached.
   shovelfuls: Int = 0,
@@ -103,27 +104,26 @@ fn Digging.wake_first_riser(edit self, village: Village) {
   @digger = Person { who, at: home.plot.hallway(), ahead: [home.plot.doorstep] }
 }
 
-// The job goes to whoever is nearest to where the route leaves the paths.
+// The job goes to whoever is nearest to where the route leaves the paths, unless they dug the last.
 fn Digging.start_next_route(edit self, village: Village, snow: Snow) {
   proved require @digger is none and every cell in @cleared { village.is_open(cell) }
   claim @has_open_way(village) and identical(@cleared, old @cleared)
 
   route = paths.next_route(village, snow, @cleared) else return
-  walk = people.shortest_walk(@cleared, @strollers.map(person => person.at), route.cells[0])
+  willing = @strollers.filter(person => person.who != @resting or @strollers.size == 1)
+  walk = people.shortest_walk(@cleared, willing.map(person => person.at), route.cells[0])
     else panic("the paths are all joined, and someone is out on them")
-  nearest =
-    @strollers.find_where(person => person.at == walk[0]) else panic("a walk begins at a start")
-  @digger = Person {
-    who: @strollers.remove(nearest).who,
-    at: walk[0],
-    ahead: walk[1..] + route.cells[1..],
-  }
-
+  who = willing.first_where(person => person.at == walk[0])?.who
+    else panic("a walk begins at a start")
+  @strollers.retain(person => person.who != who)
+  @digger = Person { who, at: walk[0], ahead: walk[1..] + route.cells[1..] }
   if @snowman is none { @plan_snowman(village, snow, route) }
 }
 
+// Each snowman that's standing makes another less likely, and three are enough.
 fn Digging.plan_snowman(edit self, village: Village, snow: Snow, route: Route) {
-  if route.shoveling >= 2 * spoil.snowman_size and @rng.chance(0.6) {
+  standing = snow.snowmen.count(units => units > 0)
+  if route.shoveling >= 2 * spoil.snowman_size and @rng.below(4) > standing {
     @snowman = spoil.snowman_site(village, snow, @cleared_and(route.cells), route.cells)
   }
 }
@@ -173,6 +173,7 @@ fn Digging.step_forward(edit self, village: Village, take digger: Person) -> New
   if not digger.ahead.is_empty() { return none }
 
   host = village.behind_door(digger.at) else panic("a route ends at a doorstep")
+  @resting = digger.who
   shovelfuls = replace(edit @shovelfuls, 0)
   @put_down_shovel(village)
   if host.id == digger.who.home {

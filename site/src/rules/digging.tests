@@ -49,6 +49,12 @@ test "the cottage four cells away is reached before the one six away" (seed: Int
   expect fallen.snowmen.sum() == 18 * news.count(item => item is :built_snowman(_))
 }
 
+test "whoever has just dug hands the shovel on" (seed: Int) {
+  var fallen = even_snow(), digging = from_the_bakery(terrace(), edit fallen, seed: seed)
+  news = digging.finish(terrace(), edit fallen).filter(item => item is :reached(_, _, _))
+  expect news is [:reached(first, _, _), :reached(second, _, _)] and first != second
+}
+
 test "a fenced-in household never wakes first, and is reached once there's a gap" (seed: Int) {
   var street = terrace(), fallen = even_snow()
   for cell in [at(3, 2), at(5, 2), at(4, 3)] { street.add_prop(cell, :fence) }
