@@ -1,0 +1,56 @@
+// Works out what the pointer is over.
+import /site/src/rules/grid { Cell }
+import /site/src/rules/village { Prop, Village }
+import ./camera { Camera, Point, Spot, cell_size }
+import ./cottages
+
+// The usual height of the snow, which is what someone means to point at.
+pub const snow_level = 0.3
+
+pub fn ground_at(view_from: Camera, point: Point) -> Cell? {
+  view_from.spot_at(point, snow_level).cell()
+}
+
+// The middle cell of the nearest thing that's drawn at this point, so a roof counts as its cottage.
+pub fn piece_at(view_from: Camera, village: Village, point: Point) -> Cell? {
+  var hits = List<Cell>()
+  for _, home in village.cottages {
+    if is_within(view_from, home.plot.middle, cottage_outline, point) {
+      hits.push(home.plot.middle)
+    }
+  }
+
+  for cell, prop in village.props {
+    if is_within(view_from, cell, outline_of(prop), point) { hits.push(cell) }
+  }
+
+  hits.max_by(cell => view_from.nearness(Spot.of(cell)))
+}
+
+// A rough shape in cells, which narrows from its foot to its top.
+data Outline { half_foot: F64, half_top: F64, height: F64 }
+
+const cottage_outline = Outline { half_foot: 1.6, half_top: 1.2, height: cottages.ridge + 0.6 }
+
+table outline_of(prop: Prop) -> Outline {
+  :fence => Outline { half_foot: 0.5, half_top: 0.5, height: 1.3 }
+  :fir   => Outline { half_foot: 1.1, half_top: 0.2, height: 3.6 }
+  :lamp  => Outline { half_foot: 0.35, half_top: 0.35, height: 2.8 }
+}
+
+fn is_within(view_from: Camera, cell: Cell, outline: Outline, point: Point) -> Bool {
+  offset = point.minus(view_from.project(Spot.of(cell)))
+  up = -offset.y / cell_size
+  half = camera.mix(outline.half_foot, outline.half_top, up / outline.height)
+  -outline.half_foot / 3.0 <= up <= outline.height and offset.x.abs() / cell_size <= half
+}
+
+test "a roof picks its cottage, unless a lamp is in front of it" {
+  var street = Village()
+  street.add_cottage(grid.at(0, 0), :north)
+  street.add_prop(grid.at(1, 2), :lamp)
+  front = Camera(0.0)
+  expect piece_at(front, street, front.project(Spot { x: 0.0, y: 0.0, z: 3.0 })) == grid.at(0, 0)
+  expect piece_at(front, street, front.project(Spot { x: 1.0, y: 2.0, z: 2.3 })) == grid.at(1, 2)
+  expect piece_at(front, street, front.project(Spot { x: 4.0, y: 0.0 })) is none
+}

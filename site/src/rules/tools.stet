@@ -1,0 +1,54 @@
+// What each tool does to the village. A stroke is worked out in the same way for its preview and
+// for the real thing.
+import ./grid { Cell, Direction, x_of, y_of }
+import ./village { Refusal, Village }
+
+// A tool that `is_dragged` is used by dragging, so it only shakes the globe when it has nothing to
+// take hold of.
+pub table Tool | label: Str | is_dragged: Bool {
+  hand         | "Hold"     | false
+  cottage      | "Cottage"  | false
+  fence        | "Fence"    | true
+  fir          | "Fir"      | false
+  lamp         | "Lamp"     | false
+  move         | "Move"     | true
+  remove       | "Remove"   | true
+}
+
+// For a click, `from` and `to` are the same. `facing` is the way that a new door should face.
+pub data Stroke { tool: Tool, from: Cell, to: Cell, facing: Direction }
+
+pub fn Stroke.applied_to(self, take village: Village) -> Village {
+  match @tool {
+    :hand => {}
+    :cottage => village.add_cottage(@to, @facing)
+    :fence => run_fence(edit village, @from, @to)
+    :fir => village.add_prop(@to, :fir)
+    :lamp => village.add_prop(@to, :lamp)
+    :move => village.move(@from, @to)
+    :remove => for cell in line(@from, @to) { village.remove(cell) }
+  }
+
+  village
+}
+
+// A fence skips whatever is in its way, and is only refused if none of it fits.
+fn run_fence(edit village: Village, from: Cell, to: Cell) {
+  posts = line(from, to).filter(cell => village.is_vacant(cell))
+  if posts.is_empty() { fail Refusal.occupied }
+  for cell in posts { village.add_prop(cell, :fence) }
+}
+
+fn line(from: Cell, to: Cell) -> List<Cell> {
+  (dx, dy) = (x_of(to) - x_of(from), y_of(to) - y_of(from))
+  steps = max(dx.abs(), dy.abs())
+  if steps == 0 { return [from] }
+  List.filled_by(
+    steps + 1,
+    step => grid.at(x_of(from) + nearest(dx * step, steps), y_of(from) + nearest(dy * step, steps)),
+  )
+}
+
+fn nearest(numerator: Int, denominator: Int) -> Int {
+  (2 * numerator + denominator).floor_div(2 * denominator)
+}
