@@ -49,11 +49,14 @@ h1 { color: var(--cream); font-size: 2.1rem; font-weight: 400; font-style: itali
   user-select: none;
 }
 
+.stage.aimed { cursor: pointer }
 .stage canvas { display: block; width: 100%; aspect-ratio: 0.9; transform-origin: 50% 85% }
 
 @media (prefers-reduced-motion: reduce) {
   .stage canvas { translate: none !important; rotate: none !important }
 }
+
+.toasts { --toasts-inset: auto auto 1rem 1rem }
 
 .notebook {
   grid-area: notebook;

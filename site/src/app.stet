@@ -1,8 +1,9 @@
-import icons { Icon }
-import ./hand
+import widgets/toasts
+import widgets/tooltips
 import ./journal { Journal }
 import ./report { Report }
 import ./stage { Stage }
+import ./toolbox { Toolbox }
 
 view Page() {
   <main class="room dark">
@@ -10,15 +11,13 @@ view Page() {
       <h1>"One Winter Under Glass"</h1>
       <p>"Rebuild a street you remember. Shake it, and watch the neighbors dig each other out."</p>
     </header>
-    <div class="tools">
-      <button class="primary" on.click={hand.shake_well()}>
-        <Icon name={icons.snowflake}/>"Shake the globe"
-      </button>
-    </div>
+    <Toolbox/>
     <Stage/>
     <aside class="notebook">
       <div class="paper light"><div class="sheet"><Journal/></div></div>
       <Report/>
     </aside>
+    <toasts.ToastList/>
+    <tooltips.Tooltips/>
   </main>
 }

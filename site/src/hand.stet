@@ -1,13 +1,22 @@
-// What the pointer is doing to the globe.
-import ./picture/camera { Camera, Point }
+// What the pointer is doing: shaking the globe, or using a tool in it.
+import ./picture/camera { Point, Spot }
+import ./picture/picking
 import ./rules/drifts { Wind }
+import ./rules/grid { Cell }
 import ./winter
+import ./workshop
 
 // The hand has to travel this many pixels to raise a gust, so that an unsteady click is no shake.
 const gust_distance = 24.0
 
-// These points are in the window's pixels.
-data Grip { pointer: Int, began: Point, last_gust: Point }
+// `began` and `last_gust` are in the window's pixels, and `to_foot` is in the picture's units.
+data Grip { pointer: Int, began: Point, gesture: Gesture }
+
+type Gesture =
+  | click
+  | shake(last_gust: Point)
+  // A cottage that's held by its roof is aimed by its foot, so that it doesn't jump.
+  | drag_tool(to_foot: Point)
 
 var grip: Grip? = none
 
@@ -15,27 +24,71 @@ var grip: Grip? = none
 pub var pull = Point {}
 
 pub fn press(event: PointerEvent) {
-  if event.button != 0 or @grip is not none { return }
-  @grip = Grip { pointer: event.id, began: in_window(event), last_gust: in_window(event) }
+  if event.button != 0 or (@grip is some(held) and held.pointer != event.id) { return }
+  workshop.cancel()
+  workshop.aim_at(target_of(event))
+  var gesture = Gesture.click
+  if workshop.tool.is_dragged and workshop.aim is some(cell) {
+    workshop.begin_stroke()
+    foot = workshop.view_from.project(Spot.of(cell).raised(picking.snow_level))
+    gesture = :drag_tool(foot.minus(in_picture(event)))
+  }
+
+  @grip = Grip { pointer: event.id, began: in_window(event), gesture }
 }
 
 pub fn move(event: PointerEvent) {
-  held = @grip else return
+  held = @grip else return workshop.aim_at(target_of(event))
   if held.pointer != event.id { return }
-  here = in_window(event)
-  @pull = here.minus(held.began)
-  stroke = here.minus(held.last_gust)
-  if stroke.length() < gust_distance { return }
-
-  blowing = Camera(camera.first_angle).on_floor(stroke.x, stroke.y)
-  winter.shake(Wind.toward(blowing.x, blowing.y), stroke.length() / event.width)
-  @grip = Grip { ..held, last_gust: here }
+  match held.gesture {
+    :click => swing(held, held.began, event)
+    :shake(last_gust) => swing(held, last_gust, event)
+    :drag_tool(to_foot) => workshop.aim_at(
+      picking.ground_at(workshop.view_from, in_picture(event).plus(to_foot.x, to_foot.y))
+    )
+  }
 }
 
+pub fn release(event: PointerEvent) {
+  held = @grip else return
+  if held.pointer != event.id { return }
+  if held.gesture is :click or workshop.anchor is not none { workshop.finish_stroke() }
+  let_go(event)
+}
+
+// Ends the gesture without using the tool.
 pub fn let_go(event: PointerEvent) {
   if @grip?.pointer != event.id { return }
   @grip = none
   @pull = Point {}
+  workshop.cancel()
+  workshop.aim_at(none)
+}
+
+pub fn leave() {
+  if @grip is none { workshop.aim_at(none) }
+}
+
+fn swing(held: Grip, last_gust: Point, event: PointerEvent) {
+  here = in_window(event)
+  @pull = here.minus(held.began)
+  stroke = here.minus(last_gust)
+  if stroke.length() < gust_distance { return }
+
+  blowing = workshop.view_from.on_floor(stroke.x, stroke.y)
+  winter.shake(Wind.toward(blowing.x, blowing.y), stroke.length() / event.width)
+  workshop.aim_at(none)
+  @grip = Grip { ..held, gesture: :shake(here) }
+}
+
+// The cell that the tool would be used on.
+fn target_of(event: PointerEvent) -> Cell? {
+  if workshop.tool is :hand | :move | :remove {
+    return picking.piece_at(workshop.view_from, winter.world.village, in_picture(event))
+  }
+
+  cell = try picking.ground_at(workshop.view_from, in_picture(event))
+  if grid.is_on_floor(cell) { cell } else { none }
 }
 
 // Shakes the globe for someone who can't drag it, or would rather not.
@@ -53,3 +106,8 @@ pub action shake_well() {
 }
 
 fn in_window(event: PointerEvent) -> Point { Point { x: event.client_x, y: event.client_y } }
+
+fn in_picture(event: PointerEvent) -> Point {
+  scale = camera.width / event.width
+  Point { x: event.x * scale, y: event.y * scale }
+}

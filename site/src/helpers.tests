@@ -1,4 +1,4 @@
-import test_tabs { BrowserTab, TestColor, css, open_tab }
+import test_tabs { BrowserTab, TestColor, css, open_tab, wait }
 import ./picture/camera { Camera, Point, Spot }
 
 // A few frames a second are enough, since the globe goes by the clock.
@@ -24,6 +24,25 @@ pub fn on_canvas(tab: BrowserTab, spot: Spot) -> Point {
   scale = tab.bounding_box(css(".stage")).width / camera.width
   point = Camera(camera.first_angle).project(spot)
   Point { x: point.x * scale, y: point.y * scale }
+}
+
+pub fn point_to(tab: BrowserTab, x: F64, y: F64, z: F64 = 0.3) {
+  point = on_canvas(tab, Spot { x, y, z })
+  tab.point_at(css(".stage"), point.x, point.y)
+}
+
+pub fn click_on(tab: BrowserTab, x: F64, y: F64, z: F64 = 0.3) {
+  point_to(tab, x, y, z: z)
+  tab.pointer_down()
+  tab.pointer_up()
+}
+
+// The first morning is over, and the sun is up.
+pub fn open_dug_out() -> BrowserTab {
+  tab = open_globe()
+  tab.click("Hurry")
+  wait(2500ms)
+  tab
 }
 
 pub fn color_of(tab: BrowserTab, x: F64, y: F64, z: F64) -> TestColor {

@@ -5,6 +5,7 @@ import ./picture/camera
 import ./picture/scene { Scene }
 import ./sway { Sway }
 import ./winter
+import ./workshop
 
 var swaying = Sway()
 
@@ -14,10 +15,12 @@ pub view Stage() {
   // The handlers are on a wrapper that stays still, since the canvas moves under the pointer.
   <div
     class="stage"
+    class.aimed={workshop.aim is not none}
     on.pointerdown={hand.press(event)}
     on.pointermove={hand.move(event)}
-    on.pointerup={hand.let_go(event)}
+    on.pointerup={hand.release(event)}
     on.pointercancel={hand.let_go(event)}
+    on.pointerleave={hand.leave()}
   >
     <canvas
       role="img"
@@ -43,7 +46,7 @@ fn animate(canvas: HTMLCanvasElement) {
     @swaying.advance(hand.pull, seconds)
     picture.advance(winter.world, seconds)
     prepare(canvas, pen)
-    picture.draw(pen, winter.world)
+    picture.draw(pen, winter.world, workshop.shown_hints)
   }
 }
 

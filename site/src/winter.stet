@@ -1,9 +1,16 @@
 // The page's one globe, and the clock that moves it.
+import extra/undo
 import ./rules/alder_lane
 import ./rules/drifts { Wind }
 import ./rules/globe { Globe, ticks_per_second }
+import ./rules/village { Village }
 
 pub var world = Globe(alder_lane.village(), :northwest, new_seed())
+
+// Undo is for building. Nobody can take back a storm.
+var history = undo.History<Village>.new(max_steps: 200)
+pub live can_undo = @history.can_undo()
+pub live can_redo = @history.can_redo()
 
 // The part of a tick that's left over from the last frame.
 var ticks_due = 0.0
@@ -11,6 +18,22 @@ var ticks_due = 0.0
 fn new_seed() -> Int { Random.below(1 << 40) }
 
 pub fn shake(wind: Wind, energy: F64) { @world.shake(wind, energy, new_seed()) }
+
+pub fn rebuild(changed: Village) {
+  if changed == @world.village { return }
+  @history.record(@world.village)
+  @world.rebuild(changed)
+}
+
+pub fn undo_step() {
+  var street = @world.village
+  if @history.undo(edit street) { @world.rebuild(street) }
+}
+
+pub fn redo_step() {
+  var street = @world.village
+  if @history.redo(edit street) { @world.rebuild(street) }
+}
 
 pub fn hurry() { @world.hurry() }
 

@@ -1,27 +1,28 @@
 // Draws all that's on the snow, from the back to the front.
-import /site/src/rules/cottage { CottageId }
+import browser
+import /site/src/rules/cottage { Cottage }
 import /site/src/rules/digging { Digging }
 import /site/src/rules/globe { Globe }
 import /site/src/rules/grid { Cell }
 import /site/src/rules/people { Person }
-import /site/src/rules/village { Prop }
+import /site/src/rules/village { Prop, Village }
 import ./camera { Spot }
 import ./cottages
 import ./folk
 import ./painter { Painter }
 import ./props
-import ./snowfield { Snowfield }
 import ./surface { Surface }
 
 // Something that stands on the snow, and hides what's behind it.
 type Figure =
-  | cottage(CottageId)
+  | cottage(Cottage)
   | prop(Cell, Prop)
   | snowman(units: Int)
   | person(Person)
   | shovel(face: Cell, heap: Cell)
 
-pub fn draw(painter: Painter, globe: Globe, ground: Surface) {
+// Whatever `preview` would add or take away is drawn faintly.
+pub fn draw(painter: Painter, globe: Globe, preview: Village, ground: Surface) {
   for cell, prop in globe.village.props {
     if prop == :lamp { props.lamp_pool(painter, ground, cell) }
   }
@@ -30,15 +31,32 @@ pub fn draw(painter: Painter, globe: Globe, ground: Surface) {
     folk.planned_route(painter, ground, digger.ahead.filter(cell => not work.cleared.has(cell)))
   }
 
-  for (spot, figure) in everything(globe).sorted_by(((spot, _)) => painter.camera.nearness(spot)) {
-    figure.draw(painter, globe, ground, spot)
+  (standing, planned) = (built(globe.village), built(preview))
+  all = standing + planned.filter(piece => not standing.has(piece)) + snowmen_and_residents(globe)
+  for piece in all.sorted_by(((spot, _)) => painter.camera.nearness(spot)) {
+    (spot, figure) = piece
+    painter.pen.global_alpha = opacity(standing.has(piece), planned.has(piece))
+    figure.draw(painter, globe, preview, ground, spot)
   }
+
+  painter.pen.global_alpha = 1
 }
 
-fn everything(globe: Globe) -> List<(Spot, Figure)> {
+table opacity(is_standing: Bool, is_planned: Bool) -> F64 {
+  true  | false => 0.3
+  false | true  => 0.7
+  _     | _     => 1.0
+}
+
+fn built(street: Village) -> List<(Spot, Figure)> {
   var all = List<(Spot, Figure)>()
-  for id, home in globe.village.cottages { all.push((Spot.of(home.plot.middle), :cottage(id))) }
-  for cell, prop in globe.village.props { all.push((Spot.of(cell), :prop(cell, prop))) }
+  for _, home in street.cottages { all.push((Spot.of(home.plot.middle), :cottage(home))) }
+  for cell, prop in street.props { all.push((Spot.of(cell), :prop(cell, prop))) }
+  all
+}
+
+fn snowmen_and_residents(globe: Globe) -> List<(Spot, Figure)> {
+  var all = List<(Spot, Figure)>()
   for cell in grid.floor {
     if globe.snow.snowmen[cell] > 0 {
       all.push((Spot.of(cell), :snowman(globe.snow.snowmen[cell])))
@@ -60,14 +78,20 @@ fn residents(work: Digging) -> List<(Spot, Figure)> {
   all
 }
 
-fn Figure.draw(self, painter: Painter, globe: Globe, ground: Surface, spot: Spot) {
+fn Figure.draw(
+  self,
+  painter: Painter,
+  globe: Globe,
+  preview: Village,
+  ground: Surface,
+  spot: Spot,
+) {
   match self {
-    :cottage(id) => {
-      home = globe.village.cottages[id]
+    :cottage(home) => {
       is_reached = globe.cleared().has(home.plot.doorstep)
       cottages.draw(painter, ground, home, globe.snow.lying[home.plot.middle], is_reached)
     }
-    :prop(cell, :fence) => props.fence(painter, ground, globe.village, cell)
+    :prop(cell, :fence) => props.fence(painter, ground, preview, cell)
     :prop(cell, :fir) => props.fir(painter, cell, globe.snow.lying[cell])
     :prop(cell, :lamp) => props.lamp(painter, ground, cell)
     :snowman(units) => folk.snowman(painter, ground.under(spot), units)

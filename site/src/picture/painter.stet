@@ -4,6 +4,8 @@ import math { tau }
 import ./camera { Camera, Point, Spot }
 import ./color { Color }
 
+pub const serif = `"Iowan Old Style", Palatino, Georgia, "Liberation Serif", serif`
+
 // `daylight` goes from 0 in a storm to 1 in the morning, and `seconds` moves smoke and glints.
 pub data Painter { pen: CanvasRenderingContext2D, camera: Camera, daylight: F64, seconds: F64 }
 

@@ -5,6 +5,7 @@ import ./camera { Camera }
 import ./figures
 import ./flakes { Current }
 import ./glass
+import ./hints { Hints }
 import ./painter { Painter }
 import ./snowfield { Snowfield }
 
@@ -29,7 +30,7 @@ pub fn Scene.advance(edit self, globe: Globe, seconds: F64) {
   @daylight = (@daylight + brightening).clamp(0.0, 1.0)
 }
 
-pub fn Scene.draw(edit self, pen: CanvasRenderingContext2D, globe: Globe) {
+pub fn Scene.draw(edit self, pen: CanvasRenderingContext2D, globe: Globe, hints: Hints) {
   brush = Painter {
     pen,
     camera: Camera(camera.first_angle),
@@ -43,9 +44,11 @@ pub fn Scene.draw(edit self, pen: CanvasRenderingContext2D, globe: Globe) {
   glass.sky(brush)
   glass.bowl(brush)
   @field.paint(brush, globe, @daylight < 1.0)
-  figures.draw(brush, globe, @field.surface)
+  hints.draw_square(brush)
+  figures.draw(brush, globe, hints.preview else globe.village, @field.surface)
   flakes.draw(brush, @current, globe.snow.airborne)
   glass.shine(brush)
   pen.restore()
   glass.base(brush)
+  hints.draw_name(brush)
 }

@@ -1,0 +1,25 @@
+.toolbox { grid-area: tools; display: flex; flex-direction: column; gap: 0.9rem }
+.primary { min-height: 2.75rem; font-size: 1rem }
+
+.tools { display: grid; grid-template-columns: 1fr 1fr; gap: 0.4rem }
+.tools button:first-child { grid-column: 1 / -1 }
+
+.tools button {
+  display: flex;
+  flex-direction: column;
+  align-items: center;
+  gap: 0.3rem;
+  padding: 0.6rem 0 0.5rem;
+  border: 1px solid #ffffff1c;
+  border-radius: 10px;
+  background: #ffffff0a;
+  color: var(--mist);
+  font-size: 0.8125rem;
+}
+
+.tools :global(svg) { width: 1.4rem; height: 1.4rem }
+.tools button:hover { background: #ffffff18; color: var(--cream) }
+.tools button[aria-pressed="true"] { border-color: var(--brass); background: #ecc8791c; color: var(--brass) }
+
+.advice { min-height: 3lh; margin: 0; color: var(--cream); font: italic 1rem / 1.3 var(--serif) }
+.extras { display: flex; justify-content: space-between }

@@ -1,0 +1,60 @@
+// The buttons beside the globe.
+import icons { Icon }
+import ./hand
+import ./rules/tools { Tool }
+import ./winter
+import ./workshop
+
+table icon_of(tool: Tool) -> icons.Drawing {
+  :hand    => icons.hand
+  :cottage => icons.house
+  :fence   => icons.fence
+  :fir     => icons.tree_pine
+  :lamp    => icons.lamp_floor
+  :move    => icons.move
+  :remove  => icons.eraser
+}
+
+table advice_for(tool: Tool) -> Str {
+  :hand    => "Drag the globe to raise a storm. Your last stroke sets the wind."
+  :cottage => "Click the snow to build a cottage, with its door toward you."
+  :fence   => "Drag across the snow to run a fence. Nobody can climb it."
+  :fir     => "Click the snow to plant a fir. Drifts gather behind it."
+  :lamp    => "Click the snow to light a lamp."
+  :move    => "Drag anything that's built to a new place."
+  :remove  => "Click something to take it away, or drag along a row."
+}
+
+pub view Toolbox() {
+  <div class="toolbox">
+    <button class="primary" on.click={hand.shake_well()}>
+      <Icon name={icons.snowflake}/>"Shake the globe"
+    </button>
+    <div class="tools" role="group" aria-label="Tools">
+      for tool in Tool.all {
+        <button class="plain" aria-pressed={workshop.tool == tool} on.click={workshop.choose(tool)}>
+          <Icon name={icon_of(tool)}/>{tool.label}
+        </button>
+      }
+    </div>
+    <p class="advice">{advice_for(workshop.tool)}</p>
+    <div class="extras">
+      <IconButton
+        label="Undo"
+        icon={icons.undo_2}
+        disabled={not winter.can_undo}
+        on.click={winter.undo_step()}
+      />
+      <IconButton
+        label="Redo"
+        icon={icons.redo_2}
+        disabled={not winter.can_redo}
+        on.click={winter.redo_step()}
+      />
+    </div>
+  </div>
+}
+
+view IconButton(label: Str, icon: icons.Drawing, ...button) {
+  <button class="ghost icon" aria-label={label} data-tip={label} ...><Icon name={icon}/></button>
+}

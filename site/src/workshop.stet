@@ -1,0 +1,58 @@
+// The tool that's in use, and where it's aimed.
+import widgets/toasts
+import ./picture/camera { Camera, Spot }
+import ./picture/hints { Hints }
+import ./rules/cottage { max_cottages }
+import ./rules/grid { Cell, Direction }
+import ./rules/tools { Stroke, Tool }
+import ./rules/village { Refusal, Village }
+import ./winter
+
+pub var tool = Tool.hand
+pub var aim: Cell? = none
+
+// Where the stroke that's being dragged began.
+pub var anchor: Cell? = none
+
+pub live view_from = Camera(camera.first_angle)
+
+live street = winter.world.village
+
+live stroke = if @aim is some(to) {
+  some(Stroke { tool: @tool, from: @anchor else to, to, facing: on_screen(0.0, 1.0) })
+} else {
+  none
+}
+
+pub live shown_hints = Hints(@street, @stroke)
+
+// The direction that looks most like this one on the screen.
+fn on_screen(right: F64, down: F64) -> Direction {
+  wanted = @view_from.on_floor(right, down)
+  Direction.all.max_by(way => F64(way.dx) * wanted.x + F64(way.dy) * wanted.y)
+    else panic("there are four")
+}
+
+pub fn choose(chosen: Tool) {
+  @tool = chosen
+  cancel()
+}
+
+pub fn aim_at(cell: Cell?) { @aim = cell }
+pub fn begin_stroke() { @anchor = @aim }
+pub fn cancel() { @anchor = none }
+
+pub fn finish_stroke() {
+  finished = @stroke
+  @anchor = none
+  changed = (finished else return).applied_to(@street) catch refusal { return explain(refusal) }
+  winter.rebuild(changed)
+}
+
+pub fn explain(refusal: Refusal) {
+  toasts.show(match refusal {
+    :against_glass => "That's too close to the glass."
+    :occupied => "There's no room there. Doorsteps are kept clear, too."
+    :too_many_cottages => "The globe holds {max_cottages} cottages at most."
+  })
+}

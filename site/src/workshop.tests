@@ -1,0 +1,104 @@
+import test_tabs { BrowserTab, css, wait }
+import ./helpers {
+  click_on, color_of, entries, headline, is_red, is_snowy, ledger, on_canvas, open_dug_out,
+  point_to, rose_cottage_wall,
+}
+
+with test_tabs
+
+fn has_fir(tab: BrowserTab, x: F64, y: F64) -> Bool {
+  wait(500ms)
+  color = color_of(tab, x, y, 0.8)
+  color.r < 60 and color.g > color.r + 20
+}
+
+test "a new cottage is dug out the same morning, and no snow is made or lost" {
+  tab = open_dug_out()
+  tab.click("Cottage")
+  click_on(tab, 1.0, -2.0)
+  tab.click("Hurry")
+  expect headline(tab) == "7 of 7 cottages dug out." and tab.is_visible("Morning 1")
+  expect entries(tab).any(entry => entry.ends_with("Mrs. Bell and Otto at The Post Office."))
+  expect ledger(tab)[3] == 5000
+}
+
+test "a fir appears where it's planted, and Undo and Redo take it away and bring it back" {
+  tab = open_dug_out()
+  expect not has_fir(tab, 9.0, 8.0) and tab.is_disabled("Undo")
+  tab.click("Fir")
+  click_on(tab, 9.0, 8.0)
+  expect has_fir(tab, 9.0, 8.0)
+
+  click_on(tab, 9.0, 8.0)
+  expect tab.is_visible("There's no room there. Doorsteps are kept clear, too.")
+  tab.click("Undo")
+  expect not has_fir(tab, 9.0, 8.0) and tab.is_disabled("Undo")
+  tab.click("Redo")
+  expect has_fir(tab, 9.0, 8.0)
+}
+
+test "a cottage at the very edge is refused, and a click on the sky does nothing" {
+  tab = open_dug_out()
+  tab.click("Cottage")
+  click_on(tab, 0.0, 0.0, z: 14.0)
+  expect tab.count(css(".toast")) == 0
+  click_on(tab, 0.0, 12.0)
+  expect tab.is_visible("That's too close to the glass.") and tab.is_disabled("Undo")
+}
+
+test "a fenced-in household waves from the window until a post is taken out" {
+  tab = open_dug_out()
+  tab.click("Fence")
+  click_on(tab, 6.0, -1.0)
+  click_on(tab, 8.0, -1.0)
+  point_to(tab, 6.0, 0.0)
+  tab.pointer_down()
+  point_to(tab, 8.0, 0.0)
+  tab.pointer_up()
+  tab.click("Hurry")
+  expect headline(tab) == "5 of 6 cottages dug out."
+  expect tab.is_visible("There was no way through to Wren House, so they waved from the window.")
+
+  tab.click("Remove")
+  click_on(tab, 6.0, -1.0, z: 1.1)
+  tab.click("Hurry")
+  expect headline(tab) == "6 of 6 cottages dug out."
+}
+
+test "a cottage can be carried by its roof, and stays put if there's no room to set it down" {
+  tab = open_dug_out()
+  tab.click("Move")
+  for (x, y, has_moved) in [(1.0, -7.0, false), (1.0, -2.0, true)] {
+    point_to(tab, -5.0, -4.0, z: 3.0)
+    tab.pointer_down()
+    point_to(tab, x, y, z: 3.0)
+    tab.pointer_up()
+    wait(500ms)
+    expect is_red(rose_cottage_wall(tab)) != has_moved
+    expect is_red(color_of(tab, 1.5, -0.78, 1.8)) == has_moved
+  }
+}
+
+test "dragging with the fir tool shakes the globe, and plants nothing" {
+  tab = open_dug_out()
+  tab.click("Fir")
+  point_to(tab, 9.0, 8.0)
+  tab.pointer_down()
+  point_to(tab, 3.0, 9.0)
+  tab.pointer_up()
+  expect headline(tab).starts_with("The wind is in the") and tab.is_disabled("Undo")
+}
+
+test "a fence whose touch is interrupted isn't built" {
+  tab = open_dug_out()
+  tab.click("Fence")
+  (from, to) = (on_canvas(tab, Spot { x: 9.0, y: 8.0 }), on_canvas(tab, Spot { x: 3.0, y: 9.0 }))
+  tab.finger_down(css(".stage"), from.x, from.y)
+  tab.finger_move(css(".stage"), to.x, to.y)
+  tab.cancel_touch()
+  expect tab.is_disabled("Undo") and headline(tab) == "6 of 6 cottages dug out."
+
+  tab.finger_down(css(".stage"), from.x, from.y)
+  tab.finger_up()
+  expect tab.is_enabled("Undo")
+}
