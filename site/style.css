@@ -44,6 +44,7 @@ h1 { color: var(--cream); font-size: 2.1rem; font-weight: 400; font-style: itali
   place-self: center;
   width: min(100%, (100dvh - 2.5rem) * 0.9);
   z-index: 1;
+  border-radius: 1.5rem;
   cursor: grab;
   touch-action: none;
   user-select: none;
@@ -55,6 +56,9 @@ h1 { color: var(--cream); font-size: 2.1rem; font-weight: 400; font-style: itali
 @media (prefers-reduced-motion: reduce) {
   .stage canvas { translate: none !important; rotate: none !important }
 }
+
+.help { width: min(38rem, 100vw - 2rem); max-width: none }
+.help .shortcuts { display: block; columns: 13rem; column-gap: 2rem }
 
 .toasts { --toasts-inset: auto auto 1rem 1rem }
 

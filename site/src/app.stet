@@ -1,12 +1,13 @@
 import widgets/toasts
 import widgets/tooltips
 import ./journal { Journal }
+import ./keys
 import ./report { Report }
 import ./stage { Stage }
 import ./toolbox { Toolbox }
 
 view Page() {
-  <main class="room dark">
+  <main class="room dark" on.keydown={keys.press(event)}>
     <header>
       <h1>"One Winter Under Glass"</h1>
       <p>"Rebuild a street you remember. Shake it, and watch the neighbors dig each other out."</p>
@@ -17,6 +18,7 @@ view Page() {
       <div class="paper light"><div class="sheet"><Journal/></div></div>
       <Report/>
     </aside>
+    <keys.Help/>
     <toasts.ToastList/>
     <tooltips.Tooltips/>
   </main>

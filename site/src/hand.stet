@@ -61,12 +61,13 @@ pub fn let_go(event: PointerEvent) {
   if @grip?.pointer != event.id { return }
   @grip = none
   @pull = Point {}
-  workshop.cancel()
-  workshop.aim_at(none)
+  leave()
 }
 
 pub fn leave() {
-  if @grip is none { workshop.aim_at(none) }
+  if @grip is not none { return }
+  workshop.cancel()
+  workshop.aim_at(none)
 }
 
 fn swing(held: Grip, last_gust: Point, event: PointerEvent) {

@@ -1,6 +1,7 @@
 // The canvas, and the loop that draws it.
 import browser
 import ./hand
+import ./keys
 import ./picture/camera
 import ./picture/scene { Scene }
 import ./sway { Sway }
@@ -16,6 +17,11 @@ pub view Stage() {
   <div
     class="stage"
     class.aimed={workshop.aim is not none}
+    tabindex="0"
+    role="application"
+    aria-label="The snow globe. Aim with the arrow keys, and use the tool with Enter."
+    on.keydown={keys.press_on_globe(event)}
+    on.blur={hand.leave()}
     on.pointerdown={hand.press(event)}
     on.pointermove={hand.move(event)}
     on.pointerup={hand.release(event)}
@@ -24,7 +30,7 @@ pub view Stage() {
   >
     <canvas
       role="img"
-      aria-label="The snow globe"
+      aria-label="A village under a glass dome"
       style.translate="{@offset.x}px {@offset.y}px"
       style.rotate="{@offset.x / 12.0}deg"
       on.mount={await animate(element)}
@@ -44,7 +50,7 @@ fn animate(canvas: HTMLCanvasElement) {
     last_frame = now
     winter.advance(seconds)
     @swaying.advance(hand.pull, seconds)
-    picture.advance(winter.world, seconds)
+    picture.advance(winter.world, workshop.angle, seconds)
     prepare(canvas, pen)
     picture.draw(pen, winter.world, workshop.shown_hints)
   }

@@ -1,6 +1,7 @@
 // The buttons beside the globe.
 import icons { Icon }
 import ./hand
+import ./keys
 import ./rules/tools { Tool }
 import ./winter
 import ./workshop
@@ -39,6 +40,8 @@ pub view Toolbox() {
     </div>
     <p class="advice">{advice_for(workshop.tool)}</p>
     <div class="extras">
+      <IconButton label="Turn left" icon={icons.rotate_cw} on.click={workshop.turn(1)}/>
+      <IconButton label="Turn right" icon={icons.rotate_ccw} on.click={workshop.turn(-1)}/>
       <IconButton
         label="Undo"
         icon={icons.undo_2}
@@ -51,6 +54,7 @@ pub view Toolbox() {
         disabled={not winter.can_redo}
         on.click={winter.redo_step()}
       />
+      <IconButton label="Help" icon={icons.circle_question_mark} on.click={keys.show_help()}/>
     </div>
   </div>
 }

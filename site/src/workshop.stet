@@ -1,4 +1,5 @@
 // The tool that's in use, and where it's aimed.
+import math { tau }
 import widgets/toasts
 import ./picture/camera { Camera, Spot }
 import ./picture/hints { Hints }
@@ -14,7 +15,9 @@ pub var aim: Cell? = none
 // Where the stroke that's being dragged began.
 pub var anchor: Cell? = none
 
-pub live view_from = Camera(camera.first_angle)
+// How far the village has been turned on its base.
+pub var angle = camera.first_angle
+pub live view_from = Camera(@angle)
 
 live street = winter.world.village
 
@@ -36,6 +39,15 @@ fn on_screen(right: F64, down: F64) -> Direction {
 pub fn choose(chosen: Tool) {
   @tool = chosen
   cancel()
+}
+
+pub fn turn(eighths: Int) { @angle += F64(eighths) * tau / 8.0 }
+
+// Moves the aim by one cell. It starts from the middle of the globe.
+pub fn nudge(right: F64, down: F64) {
+  (from, way) = (@aim else grid.at(0, 0), on_screen(right, down))
+  next = grid.find(grid.x_of(from) + way.dx, grid.y_of(from) + way.dy) else return
+  if grid.is_on_floor(next) { @aim = next }
 }
 
 pub fn aim_at(cell: Cell?) { @aim = cell }

@@ -1,16 +1,10 @@
 import test_tabs { BrowserTab, css, wait }
 import ./helpers {
-  click_on, color_of, entries, headline, is_red, is_snowy, ledger, on_canvas, open_dug_out,
+  click_on, color_of, entries, has_fir, headline, is_red, is_snowy, ledger, on_canvas, open_dug_out,
   point_to, rose_cottage_wall,
 }
 
 with test_tabs
-
-fn has_fir(tab: BrowserTab, x: F64, y: F64) -> Bool {
-  wait(500ms)
-  color = color_of(tab, x, y, 0.8)
-  color.r < 60 and color.g > color.r + 20
-}
 
 test "a new cottage is dug out the same morning, and no snow is made or lost" {
   tab = open_dug_out()

@@ -2,9 +2,9 @@
 import browser
 import math { pi, tau }
 import random
-import ./camera { Point, floor_center, glass_center, glass_radius }
+import ./camera { Point, Spot, floor_center, glass_center, glass_radius }
 import ./color { hex, snow_white }
-import ./painter { Painter }
+import ./painter { Painter, serif }
 
 const night_sky = [0x0b1436, 0x172759, 0x2b3d78, 0x46558e]
 const dawn_sky = [0x2c4a8c, 0x7189c4, 0xe9b3b0, 0xffdcae]
@@ -35,6 +35,18 @@ pub fn bowl(painter: Painter) {
   sides = [0x6f83bb, 0x9fb0dc, 0xc2cdea, 0xccd3ec, 0x8e9fd0].map(code => painter.lit(hex(code)))
   painter.pen.fill_style = painter.gradient(Point {}, Point { x: camera.width }, sides)
   painter.pen.fill_rect(0, rim, camera.width, camera.height - rim)
+}
+
+// The points of the compass are molded into the bowl, so the diary's winds can be placed.
+pub fn compass(painter: Painter) {
+  painter.pen.font = "italic 17px {serif}"
+  painter.pen.text_align = :center
+  painter.pen.fill_style = painter.lit(hex(0x4d5f9c))
+  for (letter, x, y) in [("N", 0.0, -1.0), ("E", 1.0, 0.0), ("S", 0.0, 1.0), ("W", -1.0, 0.0)] {
+    spot = Spot { x: x * 13.1, y: y * 13.1, z: -1.05 }
+    at = painter.camera.project(spot)
+    if painter.camera.nearness(spot) > 9.0 { painter.pen.fill_text(letter, at.x, at.y) }
+  }
 }
 
 pub fn shine(painter: Painter) {

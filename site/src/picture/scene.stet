@@ -12,13 +12,22 @@ import ./snowfield { Snowfield }
 const seconds_to_dawn = 1.6
 const seconds_to_dusk = 0.5
 
-pub type Scene { field: Snowfield, current: Current = Current(), daylight: F64, seconds: F64 = 0.0 }
+pub type Scene {
+  field: Snowfield,
+  current: Current = Current(),
+  daylight: F64,
+  angle: F64 = camera.first_angle,
+  is_turning: Bool = false,
+  seconds: F64 = 0.0,
+}
 
 pub fn Scene.new(globe: Globe) -> Scene {
   Scene { field: Snowfield(globe), daylight: if globe.phase is :storm(_) { 0.0 } else { 1.0 } }
 }
 
-pub fn Scene.advance(edit self, globe: Globe, seconds: F64) {
+pub fn Scene.advance(edit self, globe: Globe, angle: F64, seconds: F64) {
+  @is_turning = (angle - @angle).abs() > 0.003
+  @angle = if @is_turning { camera.mix(@angle, angle, min(seconds * 9.0, 1.0)) } else { angle }
   @seconds += seconds
   @current.advance(globe, seconds)
   brightening = if globe.phase is :storm(_) {
@@ -31,19 +40,15 @@ pub fn Scene.advance(edit self, globe: Globe, seconds: F64) {
 }
 
 pub fn Scene.draw(edit self, pen: CanvasRenderingContext2D, globe: Globe, hints: Hints) {
-  brush = Painter {
-    pen,
-    camera: Camera(camera.first_angle),
-    daylight: @daylight,
-    seconds: @seconds,
-  }
+  brush = Painter { pen, camera: Camera(@angle), daylight: @daylight, seconds: @seconds }
 
   glass.socket(brush)
   pen.save()
   glass.clip_to_glass(brush)
   glass.sky(brush)
   glass.bowl(brush)
-  @field.paint(brush, globe, @daylight < 1.0)
+  @field.paint(brush, globe, @daylight < 1.0 or @is_turning)
+  glass.compass(brush)
   hints.draw_square(brush)
   figures.draw(brush, globe, hints.preview else globe.village, @field.surface)
   flakes.draw(brush, @current, globe.snow.airborne)

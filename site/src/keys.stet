@@ -1,0 +1,80 @@
+// The keyboard, and the help that lists its keys.
+import widgets/dialog
+import widgets/shortcuts { Command }
+import ./hand
+import ./rules/snow
+import ./rules/tools { Tool }
+import ./winter
+import ./workshop
+
+type Order = shake | hurry | choose(Tool) | turn(eighths: Int) | undo | redo | help
+
+const commands: List<Command<Order>> = [
+  Command { id: :shake, label: "Shake the globe", keys: "s" },
+  Command { id: :hurry, label: "Hurry the morning", keys: "h" },
+  Command { id: :choose(:hand), label: "Hold", keys: "1" },
+  Command { id: :choose(:cottage), label: "Cottage", keys: "2" },
+  Command { id: :choose(:fence), label: "Fence", keys: "3" },
+  Command { id: :choose(:fir), label: "Fir", keys: "4" },
+  Command { id: :choose(:lamp), label: "Lamp", keys: "5" },
+  Command { id: :choose(:move), label: "Move", keys: "6" },
+  Command { id: :choose(:remove), label: "Remove", keys: "7" },
+  Command { id: :turn(1), label: "Turn left", keys: "[" },
+  Command { id: :turn(-1), label: "Turn right", keys: "]" },
+  Command { id: :undo, label: "Undo", keys: "mod+z" },
+  Command { id: :redo, label: "Redo", keys: "mod+shift+z" },
+  Command { id: :help, label: "Help", keys: "?" },
+]
+
+var listener = shortcuts.Listener()
+var is_helping = false
+
+pub fn show_help() { @is_helping = true }
+
+// These keys work anywhere on the page.
+pub fn press(event: KeyEvent) {
+  match @listener.press(event, commands) else return {
+    :shake => hand.shake_well()
+    :hurry => winter.hurry()
+    :choose(tool) => workshop.choose(tool)
+    :turn(eighths) => workshop.turn(eighths)
+    :undo => winter.undo_step()
+    :redo => winter.redo_step()
+    :help => show_help()
+  }
+}
+
+// These work while the globe has the focus.
+pub fn press_on_globe(event: KeyEvent) {
+  match event.key {
+    "ArrowLeft" => workshop.nudge(-1.0, 0.0)
+    "ArrowRight" => workshop.nudge(1.0, 0.0)
+    "ArrowUp" => workshop.nudge(0.0, -1.0)
+    "ArrowDown" => workshop.nudge(0.0, 1.0)
+    "Enter" | " " if workshop.tool.is_dragged and workshop.anchor is none => workshop.begin_stroke()
+    "Enter" | " " => workshop.finish_stroke()
+    "Escape" => workshop.cancel()
+    else => return
+  }
+
+  event.prevent_default()
+}
+
+pub view Help() {
+  if @is_helping {
+    <dialog.Dialog class="help" aria-label="How it works" on.close={@is_helping = false}>
+      <h2>"How it works"</h2>
+      <p>
+        "The globe holds {snow.total.with_commas()} shovelfuls of snow, and never gains or loses one. "
+        "After each storm, the neighbors dig to whichever cut-off cottage takes the least shoveling to "
+        "reach from their paths, and then to the next."
+      </p>
+      <p>
+        "To build by keyboard, Tab to the globe, aim with the arrows and press Enter. For Fence, Move "
+        "and Remove, press it once at each end, or Escape to give up."
+      </p>
+      <shortcuts.Sheet commands={commands}/>
+      <footer><button on.click={@is_helping = false}>"Close"</button></footer>
+    </dialog.Dialog>
+  }
+}

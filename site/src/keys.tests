@@ -1,0 +1,39 @@
+import test_tabs { BrowserTab, css, wait }
+import ./helpers { click_on, has_fir, headline, open_dug_out }
+
+with test_tabs
+
+fn press_all(tab: BrowserTab, names: [Str]) {
+  for name in names { tab.press_in(css(".stage"), name) }
+}
+
+test "a fir can be planted and moved by keyboard, and Escape puts it back down" {
+  tab = open_dug_out()
+  press_all(tab, ["4", "up", "enter"])
+  expect has_fir(tab, 0.0, -1.0)
+  press_all(tab, ["6", "enter", "right", "right", "escape"])
+  expect has_fir(tab, 0.0, -1.0) and not has_fir(tab, 2.0, -1.0)
+  press_all(tab, ["left", "left", "enter", "right", "right", "enter"])
+  expect has_fir(tab, 2.0, -1.0) and not has_fir(tab, 0.0, -1.0)
+  tab.press("ctrl+z")
+  expect has_fir(tab, 0.0, -1.0)
+}
+
+test "after half a turn, a click lands on the other side of the village" {
+  tab = open_dug_out()
+  for _ in 0..4 { tab.click("Turn left") }
+  tab.click("Fir")
+  click_on(tab, -1.0, 1.0)
+  expect has_fir(tab, -1.0, 1.0)
+  for _ in 0..4 { tab.press("]") }
+  expect has_fir(tab, 1.0, -1.0)
+}
+
+test "the help opens and closes, and S shakes the globe as it says" {
+  tab = open_dug_out()
+  tab.click("Help")
+  expect tab.has_text(css("dialog"), "The globe holds 5,000 shovelfuls")
+  tab.click("Close")
+  tab.press("s")
+  expect headline(tab).starts_with("The wind is in the")
+}
