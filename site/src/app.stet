@@ -1,7 +1,7 @@
 import widgets/toasts
 import widgets/tooltips
-import ./journal { Journal }
 import ./keys
+import ./notebook { Notebook }
 import ./report { Report }
 import ./stage { Stage }
 import ./toolbox { Toolbox }
@@ -15,7 +15,7 @@ view Page() {
     <Toolbox/>
     <Stage/>
     <aside class="notebook">
-      <div class="paper light"><div class="sheet"><Journal/></div></div>
+      <Notebook/>
       <Report/>
     </aside>
     <keys.Help/>

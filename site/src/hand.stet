@@ -85,7 +85,12 @@ fn swing(held: Grip, last_gust: Point, event: PointerEvent) {
 // The cell that the tool would be used on.
 fn target_of(event: PointerEvent) -> Cell? {
   if workshop.tool is :hand | :move | :remove {
-    return picking.piece_at(workshop.view_from, winter.world.village, in_picture(event))
+    piece = try picking.piece_at(workshop.view_from, winter.world.village, in_picture(event))
+    return if workshop.tool == :hand and winter.world.village.props.has(piece) {
+      none
+    } else {
+      piece
+    }
   }
 
   cell = try picking.ground_at(workshop.view_from, in_picture(event))

@@ -66,6 +66,7 @@ pub view Help() {
       <h2>"How it works"</h2>
       <p>
         "The globe holds {snow.total.with_commas()} shovelfuls of snow, and never gains or loses one. "
+        "Your last stroke sets the wind, and drifts gather behind whatever stands in its way. "
         "After each storm, the neighbors dig to whichever cut-off cottage takes the least shoveling to "
         "reach from their paths, and then to the next."
       </p>

@@ -17,7 +17,7 @@ table icon_of(tool: Tool) -> icons.Drawing {
 }
 
 table advice_for(tool: Tool) -> Str {
-  :hand    => "Drag the globe to raise a storm. Your last stroke sets the wind."
+  :hand    => "Drag the globe to raise a storm. Click a cottage to say who lives there."
   :cottage => "Click the snow to build a cottage, with its door toward you."
   :fence   => "Drag across the snow to run a fence. Nobody can climb it."
   :fir     => "Click the snow to plant a fir. Drifts gather behind it."

@@ -1,9 +1,10 @@
 // The tool that's in use, and where it's aimed.
 import math { tau }
 import widgets/toasts
+import ./notebook
 import ./picture/camera { Camera, Spot }
 import ./picture/hints { Hints }
-import ./rules/cottage { max_cottages }
+import ./rules/cottage { CottageId, max_cottages }
 import ./rules/grid { Cell, Direction }
 import ./rules/tools { Stroke, Tool }
 import ./rules/village { Refusal, Village }
@@ -14,6 +15,9 @@ pub var aim: Cell? = none
 
 // Where the stroke that's being dragged began.
 pub var anchor: Cell? = none
+
+// The cottage whose household is being edited.
+var pointed_out: CottageId? = none
 
 // How far the village has been turned on its base.
 pub var angle = camera.first_angle
@@ -27,7 +31,10 @@ live stroke = if @aim is some(to) {
   none
 }
 
-pub live shown_hints = Hints(@street, @stroke)
+live held_over = if @tool == :hand and @aim is some(cell) { @street.cottage_at(cell) } else { none }
+
+pub live shown_hints =
+  Hints(@street, @stroke, if @held_over is none { @pointed_out } else { @held_over })
 
 // The direction that looks most like this one on the screen.
 fn on_screen(right: F64, down: F64) -> Direction {
@@ -50,18 +57,20 @@ pub fn nudge(right: F64, down: F64) {
   if grid.is_on_floor(next) { @aim = next }
 }
 
+pub fn point_out(id: CottageId?) { @pointed_out = id }
 pub fn aim_at(cell: Cell?) { @aim = cell }
 pub fn begin_stroke() { @anchor = @aim }
 pub fn cancel() { @anchor = none }
 
 pub fn finish_stroke() {
+  if @held_over is some(id) { return notebook.open_at_cottage(id) }
   finished = @stroke
   @anchor = none
   changed = (finished else return).applied_to(@street) catch refusal { return explain(refusal) }
   winter.rebuild(changed)
 }
 
-pub fn explain(refusal: Refusal) {
+fn explain(refusal: Refusal) {
   toasts.show(match refusal {
     :against_glass => "That's too close to the glass."
     :occupied => "There's no room there. Doorsteps are kept clear, too."

@@ -101,3 +101,20 @@ fn band(painter: Painter, upper: Ring, lower: Ring, colors: [Text]) {
     painter.gradient(Point { x: x - lower.radius }, Point { x: x + lower.radius }, colors)
   pen.fill()
 }
+
+pub fn plaque(painter: Painter, engraving: Str) {
+  (pen, middle) = (painter.pen, Point { x: glass_center.x, y: 710.0 })
+  pen.begin_path()
+  pen.round_rect(middle.x - 128.0, middle.y - 20.0, 256, 40, 9)
+  pen.fill_style = painter.gradient(middle.plus(-260.0, 0.0), middle.plus(320.0, 0.0), brass)
+  pen.fill()
+  pen.line_width = 1.5
+  pen.stroke_style = walnut[0]
+  pen.stroke()
+  for side in [-118.0, 118.0] { painter.dot(middle.plus(side, 0.0), 2.4, brass[0]) }
+
+  pen.font = "italic 23px {serif}"
+  pen.text_align = :center
+  pen.fill_style = "#3a250c"
+  pen.fill_text(engraving, middle.x, middle.y + 7.0, max_width: 218)
+}

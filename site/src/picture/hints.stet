@@ -1,6 +1,6 @@
 // What the picture shows of a tool before it's used.
 import browser
-import /site/src/rules/cottage { Cottage }
+import /site/src/rules/cottage { Cottage, CottageId }
 import /site/src/rules/diary
 import /site/src/rules/grid { Cell }
 import /site/src/rules/tools { Stroke }
@@ -14,18 +14,20 @@ import ./picking { snow_level }
 pub data Hints { preview: Village? = none, square: Square? = none, named: Cottage? = none }
 pub data Square { middle: Cell, half: F64 }
 
-pub fn Hints.new(village: Village, aimed: Stroke?) -> Hints {
-  stroke = aimed else return Hints {}
-  preview = some(stroke.applied_to(village)) catch _ { none }
-  if stroke.tool == :hand and village.cottage_at(stroke.to) is some(id) {
-    return Hints { named: village.cottages[id] }
+pub fn Hints.new(village: Village, aimed: Stroke?, named: CottageId?) -> Hints {
+  var hints = Hints {}
+  if named is some(id) { hints.named = village.cottages.get(id) }
+  if aimed is some(stroke) {
+    hints.preview = some(stroke.applied_to(village)) catch _ { none }
+    if grid.is_on_floor(stroke.to) {
+      hints.square = Square {
+        middle: stroke.to,
+        half: if stroke.tool == :cottage { 1.5 } else { 0.5 },
+      }
+    }
   }
 
-  square = Square { middle: stroke.to, half: if stroke.tool == :cottage { 1.5 } else { 0.5 } }
-  Hints {
-    preview,
-    square: if grid.is_on_floor(stroke.to) and stroke.tool != :hand { square } else { none },
-  }
+  hints
 }
 
 pub fn Hints.draw_square(self, painter: Painter) {

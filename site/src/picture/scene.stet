@@ -55,5 +55,6 @@ pub fn Scene.draw(edit self, pen: CanvasRenderingContext2D, globe: Globe, hints:
   glass.shine(brush)
   pen.restore()
   glass.base(brush)
+  glass.plaque(brush, globe.village.name)
   hints.draw_name(brush)
 }

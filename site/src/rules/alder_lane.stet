@@ -22,6 +22,7 @@ pub fn village() -> Village {
 
 fn build() -> Village {
   var lane = Village()
+  lane.name = "Alder Lane, 1987"
   for (x, y, direction) in cottages { lane.add_cottage(grid.at(x, y), direction) }
   for (x, y) in firs { lane.add_prop(grid.at(x, y), :fir) }
   for (x, y) in lamps { lane.add_prop(grid.at(x, y), :lamp) }

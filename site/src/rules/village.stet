@@ -8,6 +8,7 @@ pub type Prop = fence | fir | lamp
 pub type Refusal = against_glass | occupied | too_many_cottages
 
 pub type Village {
+  pub name: Text = "",
   pub readonly cottages: Map<CottageId, Cottage>,
   pub readonly props: Map<Cell, Prop>,
 }

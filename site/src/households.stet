@@ -1,0 +1,92 @@
+// The notebook's page for naming the street, and saying who lives in it.
+import icons { Icon }
+import widgets/toasts
+import ./rules/alder_lane
+import ./rules/cottage { Cottage, CottageId, Household, Paint }
+import ./rules/village { Village }
+import ./winter
+import ./workshop
+
+pub view Households() {
+  live street = winter.world.village
+
+  <label>
+    "Engraved on the base"
+    <input
+      maxlength="32"
+      placeholder="Your street, and the year"
+      value={@street.name}
+      on.input={engrave(value)}
+    />
+  </label>
+  if @street.cottages.size == 0 {
+    <p>"Nobody lives here yet. Choose Cottage, and click the snow."</p>
+  } else {
+    <p>"Who lived where? Put commas between the names."</p>
+  }
+  <ul>
+    for home in @street.cottages.values() { <HouseholdRow home={home}/> }
+  </ul>
+  <footer>
+    <button class="small" on.click={start_over(Village())}>"Empty the globe"</button>
+    <button class="small" on.click={start_over(alder_lane.village())}>"Reset to Alder Lane"</button>
+  </footer>
+}
+
+view HouseholdRow(home: Cottage) {
+  number = home.id + 1
+
+  <li on.focusin={workshop.point_out(home.id)} on.focusout={workshop.point_out(none)}>
+    <input
+      id="cottage-{home.id}"
+      class="name"
+      aria-label="Name of cottage {number}"
+      maxlength="28"
+      placeholder="No. {number}"
+      value={home.household.name}
+      on.input={change_household(home.id, "name", it => it.name = copy value)}
+    />
+    <select
+      aria-label="Paint of cottage {number}"
+      value={home.household.paint}
+      on.change={change_household(home.id, "paint", it => it.paint = value)}
+    >
+      for paint in Paint.all { <option value={paint.name}>{paint.name}</option> }
+    </select>
+    <input
+      aria-label="Residents of cottage {number}"
+      maxlength="80"
+      placeholder="Somebody"
+      value={home.household.residents}
+      on.input={change_household(home.id, "residents", it => it.residents = copy value)}
+    />
+    <button class="ghost small" aria-label="Turn cottage {number}" on.click={turn(home.id)}>
+      <Icon name={icons.rotate_cw}/>"Turn"
+    </button>
+  </li>
+}
+
+fn engrave(name: Str) {
+  var changed = copy winter.world.village
+  changed.name = name
+  winter.retype("engraving", changed)
+}
+
+fn change_household(id: CottageId, field: Str, change: fn(edit Household)) {
+  var changed = copy winter.world.village
+  var household = copy (changed.cottages.get(id) else return).household
+  change(edit household)
+  changed.set_household(id, household)
+  winter.retype("{field} {id}", changed)
+}
+
+fn turn(id: CottageId) {
+  var changed = copy winter.world.village
+  changed.turn_cottage(id) catch _ { return toasts.show("No other side has room for a doorstep.") }
+  winter.rebuild(changed)
+}
+
+fn start_over(street: Village) {
+  if street != winter.world.village { toasts.show("Undo will bring your street back.") }
+  winter.rebuild(street)
+}

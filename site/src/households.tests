@@ -1,0 +1,71 @@
+import test_tabs { BrowserTab, wait }
+import ./helpers {
+  click_on, entries, headline, is_red, ledger, open_dug_out, open_globe, rose_cottage_wall,
+}
+
+with test_tabs
+
+fn next_morning(tab: BrowserTab) {
+  tab.click("Shake the globe")
+  wait(1s)
+  tab.click("Hurry")
+  tab.click("Diary")
+}
+
+test "a clicked cottage can be renamed, and its household outlasts a storm" {
+  tab = open_dug_out()
+  click_on(tab, -5.0, -4.0, z: 2.0)
+  expect tab.is_focused("Name of cottage 1")
+
+  // These have letters that are shortcuts elsewhere.
+  tab.type("Name of cottage 1", "our house")
+  tab.type("Residents of cottage 1", "Mum,  Dad, Josie,")
+  expect headline(tab) == "6 of 6 cottages dug out."
+  next_morning(tab)
+  expect entries(tab).any(
+    entry => entry.ends_with("Mum, Dad and Josie at our house.")
+      or entry == "Mum was first out, and cleared the step at our house."
+  )
+
+  tab.click("Earlier morning")
+  expect entries(tab).any(entry => entry.ends_with("at Rose Cottage."))
+}
+
+test "each field's typing is one step to undo" {
+  tab = open_globe()
+  tab.click("Who lives here")
+  tab.type("Engraved on the base", "Mill Road")
+  tab.type("Name of cottage 2", "The Shop")
+  tab.click("Undo")
+  expect tab.value("Name of cottage 2") == "The Bakery"
+    and tab.value("Engraved on the base") == "Mill Road"
+  tab.click("Undo")
+  expect tab.value("Engraved on the base") == "Alder Lane, 1987" and tab.is_disabled("Undo")
+}
+
+test "a cottage can be repainted, and once it's turned its new door is dug out" {
+  tab = open_dug_out()
+  tab.click("Who lives here")
+  tab.type("Paint of cottage 1", "blue")
+  wait(500ms)
+  expect rose_cottage_wall(tab).b > rose_cottage_wall(tab).r + 40
+
+  tab.click("Turn cottage 6")
+  expect headline(tab) == "5 of 6 cottages dug out."
+  tab.click("Hurry")
+  expect headline(tab) == "6 of 6 cottages dug out."
+}
+
+test "an emptied globe keeps its snow, can be shaken, and can be filled again by Undo" {
+  tab = open_dug_out()
+  tab.click("Who lives here")
+  tab.click("Empty the globe")
+  expect tab.is_visible("Nobody lives here yet. Choose Cottage, and click the snow.")
+  next_morning(tab)
+  expect tab.is_visible("Nobody lives here yet, and the snow lay untouched.")
+  expect ledger(tab) == [5000, 0, 0, 5000] and not is_red(rose_cottage_wall(tab))
+
+  tab.click("Undo")
+  tab.click("Hurry")
+  expect headline(tab) == "6 of 6 cottages dug out."
+}

@@ -1,0 +1,41 @@
+// The notebook beside the globe, which has the diary and the list of households.
+import widgets/tabs
+import ./households { Households }
+import ./journal { Journal }
+import ./rules/cottage { CottageId }
+import ./winter
+
+table Section | title: Str {
+  diary       | "Diary"
+  street      | "Who lives here"
+}
+
+var section = Section.diary
+
+pub fn open_at_cottage(id: CottageId) {
+  @section = :street
+  Window.focus("cottage-{id}")
+}
+
+pub view Notebook() {
+  <div class="paper light">
+    <tabs.Tabs
+      id="notebook"
+      aria-label="Notebook"
+      items={Section.all}
+      selected={@section}
+      on.select={@section = value}
+    >
+      view label(tab) { {tab.title} }
+    </tabs.Tabs>
+    <tabs.Panel id="notebook">
+      match @section {
+        // A long morning scrolls to keep its newest entry in sight.
+        :diary => <div class="leaf" follow={winter.world.diary.mornings.last()?.number else 0}>
+          <Journal/>
+        </div>
+        :street => <div class="leaf"><Households/></div>
+      }
+    </tabs.Panel>
+  </div>
+}
