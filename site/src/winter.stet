@@ -1,11 +1,23 @@
-// The page's one globe, and the clock that moves it.
+// The page's one globe, the clock that moves it, and what the browser keeps of it.
+import storage
 import extra/undo
 import ./rules/alder_lane
 import ./rules/drifts { Wind }
-import ./rules/globe { Globe, ticks_per_second }
+import ./rules/globe { Globe, Keepsake, ticks_per_second }
+import ./rules/snow { Snow }
 import ./rules/village { Village }
 
-pub var world = Globe(alder_lane.village(), :northwest, new_seed())
+// The street is saved by itself, and only when it's changed, so that no tab's digging can overwrite
+// what was built in another.
+live saved_street = storage.slot("street", alder_lane.village(), on.outside_change: take_street())
+
+live saved_winter = storage.slot(
+  "winter",
+  Keepsake { snow: Snow(), wind: :northwest },
+  on.outside_change: take_winter(),
+)
+
+pub var world = Globe.resume(@saved_street.value, @saved_winter.value, new_seed())
 
 // Undo is for building. Nobody can take back a storm.
 var history = undo.History<Village>.new(max_steps: 200)
@@ -48,14 +60,36 @@ pub fn redo_step() {
 fn set_village(street: Village) {
   @world.rebuild(street)
   @typed_in = none
+  @saved_street.set(street)
 }
 
-pub fn hurry() { @world.hurry() }
+fn take_street() {
+  @world.rebuild(@saved_street.value)
+  @typed_in = none
+  @history.clear()
+}
+
+// A storm that was raised in this tab is left to blow.
+fn take_winter() {
+  if @world.phase is :morning(_) {
+    @world = Globe.resume(@world.village, @saved_winter.value, new_seed())
+  }
+}
+
+fn save_winter() {
+  kept = @world.keepsake()
+  if kept != @saved_winter.value { @saved_winter.set(kept) }
+}
+
+pub fn hurry() {
+  @world.hurry()
+  save_winter()
+}
 
 pub fn advance(seconds: F64) {
   @ticks_due += seconds * F64(ticks_per_second)
   while @ticks_due >= 1.0 {
     @ticks_due -= 1.0
-    @world.tick()
+    if @world.tick() { save_winter() }
   }
 }

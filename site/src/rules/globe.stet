@@ -1,5 +1,6 @@
 // Everything under the glass, as one value. A shake raises a storm, and each storm ends in a
 // morning.
+import json { Json }
 import ./diary { Diary }
 import ./digging { Digging }
 import ./drifts { Wind }
@@ -20,7 +21,7 @@ pub type Globe {
   pub readonly phase: Phase,
   pub readonly diary: Diary = Diary {},
   // How long this morning's digging has taken so far.
-  ticks_dug: Int = 0,
+  ticks_dug: Size = 0,
 }
   // Shaking never moves a building or changes who lives there, and nor does anything else that
   // happens in the globe.
@@ -31,6 +32,39 @@ pub type Globe {
 // A new globe's snow is all in the air, and about to settle.
 pub fn Globe.new(take village: Village, wind: Wind, seed: Int) -> Globe {
   Globe { phase: :storm(Storm(village, wind, seed)), village, snow: Snow() }
+}
+
+// All that's needed, apart from the village, to carry on at a later visit. `wind` is none unless
+// there's a storm.
+pub data Keepsake {
+  snow: Snow,
+  wind: Wind?,
+  diary: Diary = Diary {},
+  cleared: List<Cell> = [],
+  ticks_dug: Size = 0,
+}
+
+pub Keepsake is Json
+
+pub fn Globe.keepsake(self) -> Keepsake {
+  wind = if @phase is :storm(blowing) { some(blowing.wind) } else { none }
+  cleared = @cleared()
+  Keepsake {
+    snow: @snow,
+    wind,
+    diary: @diary,
+    cleared: grid.floor.filter(cell => cleared.has(cell)),
+    ticks_dug: @ticks_dug,
+  }
+}
+
+pub fn Globe.resume(take village: Village, kept: Keepsake, seed: Int) -> Globe {
+  phase: Phase = match kept.wind {
+    some(wind) => :storm(Storm(village, wind, seed))
+    none => :morning(Digging(village, kept.snow, Set.of(kept.cleared), seed))
+  }
+
+  Globe { village, snow: kept.snow, phase, diary: kept.diary, ticks_dug: kept.ticks_dug }
 }
 
 // The seed is only used if this begins a storm. Shaking during one adds to it.
@@ -54,7 +88,7 @@ pub fn Globe.tick(edit self) -> ignorable Bool {
       @phase = :morning(Digging(@village, @snow, Set(), blowing.seed))
     }
     :morning(work) => {
-      if not work.is_finished { @ticks_dug += 1 }
+      if work.digger is not none { @ticks_dug += 1 }
       news = work.tick(@village, edit @snow) else return false
       @diary.record(news, @ticks_dug / ticks_per_diary_minute, @village, work.cleared)
     }

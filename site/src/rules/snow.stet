@@ -1,4 +1,5 @@
 // All the snow in the globe, in whole units. One unit is one shovelful.
+import json { Json }
 import ./grid { Cell, cell_count }
 
 pub const total = 5000
@@ -16,6 +17,8 @@ pub type Snow {
 }
   // The globe always holds the same whole number of snow units.
   claim @lying.sum() + @snowmen.sum() + @airborne == total
+
+pub Snow is Json
 
 // A new globe has all its snow in the air.
 pub fn Snow.new() -> Snow {

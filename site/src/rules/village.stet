@@ -1,4 +1,5 @@
 // What has been built in the globe, and who lives there.
+import json { Json }
 import ./cottage { Cottage, CottageId, Household, Plot, max_cottages }
 import ./grid { Cell, Direction }
 
@@ -17,12 +18,16 @@ pub type Village {
   claim every _, home in @cottages { home.plot.is_under_glass() }
   claim every cell, _ in @props { grid.is_on_floor(cell) }
   // Nothing stands on a cottage or on its doorstep.
+  // allow(slow-guard): There are at most ten cottages.
   claim every id, home in @cottages {
     every other_id, other in @cottages { id == other_id or home.plot.is_clear_of(other.plot) }
   }
+  // allow(slow-guard): There are at most ten cottages.
   claim every _, home in @cottages {
     every cell, _ in @props { not home.plot.includes(cell) }
   }
+
+pub Village is Json
 
 // This ties the quick test that the claims above use to what it's meant to rule out.
 pub proof fn clear_plots_share_no_cell(a: Plot, b: Plot, cell: Cell) {

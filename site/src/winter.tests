@@ -1,0 +1,53 @@
+import test_tabs { wait }
+import ./helpers { click_on, entries, has_fir, headline, ledger, open_dug_out, open_globe }
+
+with test_tabs
+
+test "the street, the snow and the diary are all there after a reload" {
+  tab = open_dug_out()
+  tab.click("Fir")
+  click_on(tab, 9.0, 8.0)
+  before = (entries(tab), ledger(tab))
+  tab.reload()
+  expect has_fir(tab, 9.0, 8.0) and headline(tab) == "6 of 6 cottages dug out."
+  expect (entries(tab), ledger(tab)) == before
+}
+
+test "a morning that's reloaded halfway carries on, and reaches nobody twice" {
+  tab = open_globe()
+  wait(12s)
+  begun = entries(tab)
+  tab.reload()
+  tab.click("Hurry")
+  expect begun.size >= 2 and entries(tab)[..begun.size] == begun
+  expect entries(tab).count(entry => not entry.contains("snowman")) == 6
+}
+
+test "saved snow that doesn't add up is thrown out, and the street is kept" {
+  tab = open_dug_out()
+  tab.click("Remove")
+  click_on(tab, -5.0, -4.0, z: 2.0)
+  tab.click("Hurry")
+  saved = tab.stored(:local, "winter") else panic("the morning was saved")
+  tab.store(:local, "winter", saved.replace(`"airborne":0`, `"airborne":7`), is_heard: false)
+  tab.reload()
+  expect ledger(tab) == [0, 5000, 0, 5000]
+  tab.click("Hurry")
+  expect headline(tab) == "5 of 5 cottages dug out."
+}
+
+test "two tabs that dig at once agree, and neither can undo the other's building" {
+  set_time_limit(2m)
+  (first, second) = (open_globe(), open_globe())
+  wait(10s)
+  first.click("Fir")
+  click_on(first, 9.0, 8.0)
+  second.click("Fir")
+  click_on(second, 1.0, -1.0)
+  expect first.is_disabled("Undo") and second.is_enabled("Undo")
+
+  wait(3s)
+  second.click("Hurry")
+  for tab in [first, second] { expect has_fir(tab, 9.0, 8.0) and has_fir(tab, 1.0, -1.0) }
+  expect entries(first) == entries(second) and headline(first) == "6 of 6 cottages dug out."
+}
