@@ -12,10 +12,11 @@
   --faded-ink: #6c5b48;
   --red-ink: #9c3524;
   --ruling: #dccdb0;
+  background: #0a0d1c;
 }
 
 body {
-  background: radial-gradient(ellipse 60% 70% at 47% 42%, #24305a, #121830 60%, #0a0d1c) fixed #0a0d1c;
+  background: radial-gradient(ellipse 60% 70dvh at 47% 42dvh, #24305a, #121830 60%, #0a0d1c);
 }
 
 /* The tools are on the left, the globe is in the middle and the notebook is on the right. */
@@ -57,10 +58,11 @@ h1 { color: var(--cream); font-size: 2.1rem; font-weight: 400; font-style: itali
   .stage canvas { translate: none !important; rotate: none !important }
 }
 
-.help { width: min(38rem, 100vw - 2rem); max-width: none }
+.help { width: min(38rem, 100vw - 2rem); max-width: none; background: #171e3a }
+.help p { color: var(--cream) }
 .help .shortcuts { display: block; columns: 13rem; column-gap: 2rem }
 
-.toasts { --toasts-inset: auto auto 1rem 1rem }
+.toasts { --toasts-inset: 1rem auto auto 50%; translate: -50% }
 
 .notebook {
   grid-area: notebook;
@@ -86,3 +88,20 @@ h1 { color: var(--cream); font-size: 2.1rem; font-weight: 400; font-style: itali
 .paper [role="tab"] { flex: 1; justify-content: center; font-size: 1rem }
 .paper [role="tabpanel"] { flex: 1; display: flex; min-height: 0; margin: 0; padding: 0 }
 .leaf { flex: 1; min-width: 0; padding: 0.7rem 1.1rem 1rem; overflow-y: auto }
+
+/* On a narrow screen everything is in one column, with the tools just under the globe. */
+@media (max-width: 62rem) {
+  .room {
+    grid-template: "title" "stage" "tools" "notebook" / minmax(0, 1fr);
+    gap: 0.75rem;
+    height: auto;
+    max-width: 44rem;
+    padding: 1rem 0.6rem;
+  }
+
+  .room > header { text-align: center }
+  h1 { font-size: 1.75rem }
+  .stage { width: min(100%, max(70dvh, 18rem)) }
+  .notebook { flex-direction: column-reverse; height: auto; padding-inline: 0.4rem }
+  .paper { flex: none; min-height: 20rem }
+}

@@ -57,8 +57,9 @@ pub fn is_red(color: TestColor) -> Bool { color.r > 100 and color.r > 2 * color.
 // The color of Rose Cottage's front wall, above its door.
 pub fn rose_cottage_wall(tab: BrowserTab) -> TestColor { color_of(tab, -4.5, -2.78, 1.8) }
 
+// This looks at the needles under a fir's lowest cap of snow.
 pub fn has_fir(tab: BrowserTab, x: F64, y: F64) -> Bool {
   wait(500ms)
-  color = color_of(tab, x, y, 0.8)
+  color = color_of(tab, x, y, 0.73)
   color.r < 60 and color.g > color.r + 20
 }

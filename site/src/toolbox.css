@@ -2,7 +2,7 @@
 .primary { min-height: 2.75rem; font-size: 1rem }
 
 .tools { display: grid; grid-template-columns: 1fr 1fr; gap: 0.4rem }
-.tools button:first-child { grid-column: 1 / -1 }
+.tools button:first-child { grid-column: 1 / -1; flex-direction: row; justify-content: center }
 
 .tools button {
   display: flex;
@@ -23,3 +23,11 @@
 
 .advice { min-height: 3lh; margin: 0; color: var(--cream); font: italic 1rem / 1.3 var(--serif) }
 .extras { display: flex; justify-content: space-between }
+
+@media (max-width: 62rem) {
+  .toolbox { display: grid; grid-template-columns: 1fr auto; gap: 0.6rem 0.2rem; align-items: center }
+  .tools { order: -2; grid-column: 1 / -1; grid-template-columns: repeat(7, 1fr); gap: 0.25rem }
+  .tools button:first-child { grid-column: auto; flex-direction: column }
+  .tools button { font-size: min(0.8rem, 2.8vw) }
+  .advice { order: -1; grid-column: 1 / -1; min-height: 2lh; text-align: center }
+}

@@ -6,7 +6,7 @@ pub const snow_white = hex(0xfffdfb)
 pub const lamplight = hex(0xffc964)
 
 const shade = hex(0x9db4f0)
-const night = hex(0x8493c8)
+const night = hex(0x8f9fd2)
 
 pub fn hex(code: Int) -> Color {
   Color { red: F64((code >> 16) & 255), green: F64((code >> 8) & 255), blue: F64(code & 255) }

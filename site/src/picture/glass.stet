@@ -1,32 +1,14 @@
-// The ornament itself: the sky inside it, the shine on its glass and its wooden base.
+// The ornament itself: the bowl inside it, the shine on its glass and its wooden base.
 import browser
 import math { pi, tau }
-import random
 import ./camera { Point, Spot, floor_center, glass_center, glass_radius }
-import ./color { hex, snow_white }
+import ./color { hex }
 import ./painter { Painter, serif }
-
-const night_sky = [0x0b1436, 0x172759, 0x2b3d78, 0x46558e]
-const dawn_sky = [0x2c4a8c, 0x7189c4, 0xe9b3b0, 0xffdcae]
 
 pub fn clip_to_glass(painter: Painter) {
   painter.pen.begin_path()
   painter.pen.arc(glass_center.x, glass_center.y, glass_radius, 0, tau)
   painter.pen.clip()
-}
-
-pub fn sky(painter: Painter) {
-  bands = List.filled_by(4, i => hex(night_sky[i]).toward(hex(dawn_sky[i]), painter.daylight).css())
-  painter.pen.fill_style = painter.gradient(Point {}, Point { y: 350.0 }, bands)
-  painter.pen.fill_rect(0, 0, camera.width, camera.height)
-
-  var rng = random.new(7)
-  for _ in 0..60 {
-    star = Point { x: 40.0 + rng.float() * 640.0, y: rng.float() * 230.0 }
-    twinkle = 0.75 + 0.25 * (painter.seconds * 1.5 + rng.float() * tau).sin()
-    opacity = max(twinkle - painter.daylight * (0.15 + star.y / 160.0), 0.0)
-    painter.dot(star, 0.6 + rng.float() * 0.8, snow_white.css(opacity: opacity))
-  }
 }
 
 // The molded bowl that the village stands on.

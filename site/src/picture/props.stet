@@ -22,7 +22,7 @@ pub fn fir(painter: Painter, cell: Cell, snow_units: Int) {
     painter.cushion(boughs(tip, half, drop), 1.5, painter.lit(needles, sun: 0.0))
     painter.polygon(boughs(tip, half, drop)[3..], painter.lit(needles))
     if snow_units > 0 {
-      cover = F64(min(snow_units, 8)) * 0.085
+      cover = F64(min(snow_units, 5)) * 0.14
       painter.cushion(
         boughs(tip, half * cover, drop * cover),
         2.0,

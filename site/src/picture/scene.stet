@@ -6,6 +6,7 @@ import ./figures
 import ./flakes { Current }
 import ./glass
 import ./hints { Hints }
+import ./horizon
 import ./painter { Painter }
 import ./snowfield { Snowfield }
 
@@ -45,7 +46,7 @@ pub fn Scene.draw(edit self, pen: CanvasRenderingContext2D, globe: Globe, hints:
   glass.socket(brush)
   pen.save()
   glass.clip_to_glass(brush)
-  glass.sky(brush)
+  horizon.draw(brush)
   glass.bowl(brush)
   @field.paint(brush, globe, @daylight < 1.0 or @is_turning)
   glass.compass(brush)

@@ -7,7 +7,7 @@ import ./camera { Spot }
 import ./field { Field, side }
 
 // How high one unit of snow is, in cells.
-pub const unit_height = 0.03
+const unit_height = 0.034
 
 // The sun is low in the southeast.
 pub const toward_sun = Spot { x: 0.86, y: 0.5 }
@@ -98,8 +98,8 @@ fn sunlight(height: Field, shadow: Field) -> Field {
     east = height.samples[i + 1] - height.samples[i - 1]
     south = height.samples[i + side] - height.samples[i - side]
     rise_toward_sun = (east * toward_sun.x + south * toward_sun.y) * F64(field.detail) / 2.0
-    open_sky = 0.7 + 0.3 * height.samples[i] - 1.1 * rise_toward_sun
-    sun.samples[i] = (open_sky - 0.42 * shadow.samples[i]).clamp(0.0, 1.0)
+    open_sky = 0.56 + 0.55 * height.samples[i] - 1.2 * rise_toward_sun
+    sun.samples[i] = (open_sky - 0.36 * shadow.samples[i]).clamp(0.0, 1.0)
   }
 
   sun

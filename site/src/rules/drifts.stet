@@ -29,9 +29,9 @@ fn Wind.along(self, x: F64, y: F64) -> F64 {
 const roof_share = 0.6
 
 // The extra share at one, two or more cells downwind of each obstacle.
-const behind_cottage: List<F64> = [2.6, 2.4, 1.7, 0.9, 0.3]
-const behind_fence: List<F64> = [2.0, 2.2, 1.2, 0.4]
-const behind_fir: List<F64> = [2.0, 1.6, 0.7]
+const behind_cottage: List<F64> = [3.2, 3.2, 2.3, 1.0, 0.3]
+const behind_fence: List<F64> = [2.8, 3.2, 1.6, 0.4]
+const behind_fir: List<F64> = [3.0, 2.6, 1.0]
 const behind_lamp: List<F64> = [0.4]
 
 // Each cell's share of the snow that falls in this wind. The seed sets the dunes on open ground.
