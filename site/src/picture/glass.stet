@@ -1,14 +1,15 @@
 // The ornament itself: the bowl inside it, the shine on its glass and its wooden base.
 import browser
-import math { pi, tau }
+import math { pi }
 import ./camera { Point, Spot, floor_center, glass_center, glass_radius }
 import ./color { hex }
 import ./painter { Painter, serif }
 
-pub fn clip_to_glass(painter: Painter) {
-  painter.pen.begin_path()
-  painter.pen.arc(glass_center.x, glass_center.y, glass_radius, 0, tau)
-  painter.pen.clip()
+// Rubs out all that's been drawn outside the glass. That's quicker than clipping each shape to it.
+pub fn trim(painter: Painter) {
+  painter.pen.global_composite_operation = :destination_in
+  painter.dot(glass_center, glass_radius, "black")
+  painter.pen.global_composite_operation = :source_over
 }
 
 // The molded bowl that the village stands on.
@@ -63,11 +64,14 @@ const walnut: List<Text> = ["#1e0f0b", "#4e2819", "#7a4429", "#62341f", "#3f2015
 const brass: List<Text> = ["#5d4217", "#c79a45", "#f8e2a0", "#d6ab55", "#a17830", "#4f3813"]
 
 // The top of the base, which shows on either side of the glass.
-pub fn socket(painter: Painter) {
+fn socket(painter: Painter) {
+  painter.pen.global_composite_operation = :destination_over
   painter.oval(Point { x: glass_center.x, y: 555.0 }, 269.0, 269.0 * ring_slant, "#7a5a22")
+  painter.pen.global_composite_operation = :source_over
 }
 
 pub fn base(painter: Painter) {
+  socket(painter)
   band(painter, Ring { y: 656.0, radius: 290.0 }, Ring { y: 678.0, radius: 298.0 }, walnut)
   band(painter, Ring { y: 650.0, radius: 286.0 }, Ring { y: 657.0, radius: 290.0 }, brass)
   band(painter, Ring { y: 568.0, radius: 266.0 }, Ring { y: 652.0, radius: 286.0 }, walnut)

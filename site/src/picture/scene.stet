@@ -43,9 +43,6 @@ pub fn Scene.advance(edit self, globe: Globe, angle: F64, seconds: F64) {
 pub fn Scene.draw(edit self, pen: CanvasRenderingContext2D, globe: Globe, hints: Hints) {
   brush = Painter { pen, camera: Camera(@angle), daylight: @daylight, seconds: @seconds }
 
-  glass.socket(brush)
-  pen.save()
-  glass.clip_to_glass(brush)
   horizon.draw(brush)
   glass.bowl(brush)
   @field.paint(brush, globe, @daylight < 1.0 or @is_turning)
@@ -54,7 +51,7 @@ pub fn Scene.draw(edit self, pen: CanvasRenderingContext2D, globe: Globe, hints:
   figures.draw(brush, globe, hints.preview else globe.village, @field.surface)
   flakes.draw(brush, @current, globe.snow.airborne)
   glass.shine(brush)
-  pen.restore()
+  glass.trim(brush)
   glass.base(brush)
   glass.plaque(brush, globe.village.name)
   hints.draw_name(brush)

@@ -9,12 +9,16 @@ import ./painter { Painter }
 import ./surface { Surface }
 import ./terrain
 
+// One shovelful makes too little difference to be worth drawing.
+const seconds_between_shapes = 0.08
+
 data Shape { village: Village, lying: Layer, cleared: Set<Cell> }
 data Viewpoint { camera: Camera, daylight: F64, coarseness: Int }
 
 pub type Snowfield {
   pub readonly surface: Surface,
   shape: Shape,
+  shaped_at: F64 = 0.0,
   sheet: OffscreenCanvas,
   drawn_from: Viewpoint? = none,
 }
@@ -32,7 +36,8 @@ pub fn Snowfield.new(globe: Globe) -> Snowfield {
 // time.
 pub fn Snowfield.paint(edit self, painter: Painter, globe: Globe, is_hectic: Bool) {
   shape = shape_of(globe)
-  if shape != @shape {
+  if painter.seconds - @shaped_at >= seconds_between_shapes and shape != @shape {
+    @shaped_at = painter.seconds
     @surface = shape.surface()
     @shape = shape
     @drawn_from = none
