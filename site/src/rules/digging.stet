@@ -28,7 +28,8 @@ pub type Digging {
   pub readonly thrown_to: Cell? = none,
   resting: Resident? = none,
   snowman: Cell? = none,
-  // This counts from when the last cottage was reached.
+  // The doorstep that was last dug toward, and how much has been shoveled on the way to it.
+  goal: Cell? = none,
   shovelfuls: Int = 0,
   rng: Rng,
 }
@@ -76,6 +77,7 @@ pub fn Digging.tick(edit self, village: Village, edit snow: Snow) -> News? {
   digger = @digger else {
     if @cleared.is_empty() { @wake_first_riser(village) } else { @start_next_route(village, snow) }
     @is_finished = @digger is none
+    @start_counting()
     return if @is_finished { :finished } else { none }
   }
 
@@ -85,6 +87,13 @@ pub fn Digging.tick(edit self, village: Village, edit snow: Snow) -> News? {
   } else {
     @step_forward(village, digger)
   }
+}
+
+// A dig that was interrupted by building keeps its count only if it's taken up again.
+fn Digging.start_counting(edit self) {
+  goal = if @digger is some(digger) { digger.ahead.last() } else { none }
+  if goal != @goal { @shovelfuls = 0 }
+  @goal = goal
 }
 
 // The cottage that's being dug out.

@@ -78,6 +78,15 @@ test "a fence across a finished path is dug around" {
   expect not digging.cleared.has(at(-3, 2))
 }
 
+test "an interrupted dig keeps its count, but doesn't pass it on to another cottage" {
+  (removed, expected) = each((at(9, 9), (2, 36)), (at(4, 0), (0, 54)))
+  var street = terrace(), fallen = even_snow(), digging = from_the_bakery(street, edit fallen)
+  for _ in 0..20 { _ = digging.tick(street, edit fallen) }
+  street.remove(removed)
+  digging.look_around(street, fallen)
+  expect arrivals(digging.finish(street, edit fallen))[0] == expected
+}
+
 test "with no cottages, the morning is over at once" {
   var fallen = even_snow(), digging = Digging(Village(), fallen, Set(), 1)
   expect digging.finish(Village(), edit fallen) == [:finished]
