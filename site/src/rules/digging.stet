@@ -118,6 +118,12 @@ fn Digging.start_next_route(edit self, village: Village, snow: Snow) {
   proved require @digger is none and every cell in @cleared { village.is_open(cell) }
   claim @has_open_way(village) and identical(@cleared, old @cleared)
 
+  // Someone sets out whenever there's a route, and it's the one that takes the least shoveling.
+  claim match paths.next_route(village, snow, old @cleared) {
+    some(best) => @digger is some(digger) and digger.ahead.ends_with(best.cells[1..])
+    none => @digger is none
+  }
+
   route = paths.next_route(village, snow, @cleared) else return
   willing = @strollers.filter(person => person.who != @resting or @strollers.size == 1)
   walk = people.shortest_walk(@cleared, willing.map(person => person.at), route.cells[0])

@@ -59,6 +59,8 @@ pub fn Globe.keepsake(self) -> Keepsake {
 }
 
 pub fn Globe.resume(take village: Village, kept: Keepsake, seed: Int) -> Globe {
+  claim identical(result.village, village) and identical(result.snow, kept.snow)
+
   phase: Phase = match kept.wind {
     some(wind) => :storm(Storm(village, wind, seed))
     none => :morning(Digging(village, kept.snow, Set.of(kept.cleared), seed))
