@@ -104,3 +104,13 @@ fn sunlight(height: Field, shadow: Field) -> Field {
 
   sun
 }
+
+test "the snow is drawn as deep as it lies, and a path goes down to the ground" {
+  lying: Layer =
+    List.filled_by(cell_count, cell => snow.Units(if grid.x_of(cell) < 0 { 10 } else { 30 }))
+  drawn = Surface(Village(), lying, Set.of([grid.at(-5, 5), grid.at(-4, 5)]))
+  units = [(-5.0, 0.0), (5.0, 0.0), (-4.5, 5.0)].map(
+    ((x, y)) => (drawn.height.at(x, y) / unit_height).round()
+  )
+  expect units == [10.0, 30.0, 0.0]
+}

@@ -1,0 +1,87 @@
+import json
+import test_tabs { BrowserTab, TestColor, open_blank_tab, wait }
+import ./helpers { canvas, color_of, is_snowy, ledger, open_dug_out, open_globe, point_to }
+import ./rules/globe { Keepsake }
+import ./rules/grid { at }
+import ./rules/snow { Snow }
+import ./rules/village { Village }
+
+with test_tabs
+
+// Nine units lie everywhere, but for a path that runs south from one cottage as far as y = 4. Its
+// spoil is in a snowman.
+fn open_prepared() -> BrowserTab {
+  var street = Village(), fallen = Snow()
+  street.add_cottage(at(0, -6), :south)
+  for cell in grid.floor { fallen.land(cell, 9) }
+  for cell in grid.floor { fallen.land(cell, 5) }
+  path = List.filled_by(9, i => at(0, i - 4))
+  for cell in path { fallen.pack_snowman(cell, at(6, 0), 9) }
+
+  tab = open_blank_tab()
+  tab.store(:local, "street", json.encode(street))
+  tab.store(:local, "winter", json.encode(Keepsake { snow: fallen, wind: none, cleared: path }))
+  tab.visit("/")
+  wait(100ms)
+  tab
+}
+
+test "a path and a snowman are drawn just where they are" {
+  tab = open_prepared()
+  for y in -4..=4 {
+    expect not is_snowy(color_of(tab, 0.0, F64(y) - 0.3, 0.0))
+    expect is_snowy(color_of(tab, -2.0, F64(y), 0.3)) and is_snowy(color_of(tab, 2.0, F64(y), 0.3))
+  }
+
+  expect is_snowy(color_of(tab, 0.0, 6.0, 0.0))
+  top_hat = color_of(tab, 6.0, 0.0, 1.65)
+  expect top_hat.b < 80 and ledger(tab) == [4919, 0, 81, 5000]
+}
+
+fn flakes_in_sky(tab: BrowserTab) -> Int {
+  row = List.filled_by(80, i => tab.color_at(canvas(), 200.0 + 3.0 * F64(i), 150.0))
+  row.count(color => color.g > 225 and color.b > 225)
+}
+
+test "the sky fills with flakes only while there's snow in the air" {
+  tab = open_dug_out()
+  expect flakes_in_sky(tab) == 0
+  tab.click("Shake the globe")
+  wait(2s)
+  expect flakes_in_sky(tab) > 0
+}
+
+test "random clicking and typing breaks nothing, and loses no snow" {
+  set_time_limit(5m)
+  tab = open_globe()
+  tab.run_random_steps(40)
+  expect ledger(tab)[3] == 5000
+}
+
+test "a door stands open only once it has been reached" {
+  tab = open_globe()
+  wait(8s)
+  expect color_of(tab, 7.1, -1.78, 1.2).r < 100
+  tab.click("Hurry")
+  wait(1s)
+  expect color_of(tab, 7.1, -1.78, 1.2).r == 255
+}
+
+fn has_engraving(tab: BrowserTab) -> Bool {
+  wait(500ms)
+  List.filled_by(20, i => tab.color_at(canvas(), 285.0 + F64(i), 676.0)).any(color => color.r < 130)
+}
+
+test "the base shows the engraving, and a cottage under the pointer gets a name tag" {
+  tab = open_dug_out()
+  expect has_engraving(tab)
+  tab.click("Who lives here")
+  tab.type("Engraved on the base", "")
+  expect not has_engraving(tab)
+
+  paper = TestColor { r: 249, g: 242, b: 226, a: 255 }
+  expect color_of(tab, 7.0, 5.0, 4.7) != paper
+  point_to(tab, 7.0, 5.0, z: 2.0)
+  wait(500ms)
+  expect color_of(tab, 7.0, 5.0, 4.7) == paper
+}
