@@ -1,10 +1,22 @@
-import test_tabs { BrowserTab, TestColor, css, open_tab, wait }
+import json
+import test_tabs { BrowserTab, TestColor, css, open_blank_tab, open_tab, wait }
 import ./picture/camera { Camera, Point, Spot }
+import ./rules/globe { Keepsake }
+import ./rules/village { Village }
 
 // A few frames a second are enough, since the globe goes by the clock.
 pub fn open_globe() -> BrowserTab {
   tab = open_tab("/")
   tab.set_frame_rate(4)
+  tab
+}
+
+pub fn open_saved(street: Village, kept: Keepsake) -> BrowserTab {
+  tab = open_blank_tab()
+  tab.store(:local, "street", json.encode(street))
+  tab.store(:local, "winter", json.encode(kept))
+  tab.visit("/")
+  wait(100ms)
   tab
 }
 

@@ -1,5 +1,9 @@
 import test_tabs { css, wait }
-import ./helpers { entries, headline, ledger, open_globe }
+import ./helpers { entries, headline, ledger, open_globe, open_saved }
+import ./rules/globe { Keepsake }
+import ./rules/grid
+import ./rules/snow { Snow }
+import ./rules/village { Village }
 
 with test_tabs
 
@@ -35,4 +39,21 @@ test "whoever is said to be digging is the next to be written of" {
   expect not entries(tab).any(entry => entry.ends_with(place))
   tab.click("Hurry")
   expect entries(tab).any(entry => entry.starts_with(digger) and entry.ends_with(place))
+}
+
+test "the diary counts the shovelfuls between two doors in snow that's nine deep" {
+  var street = Village(), fallen = Snow(), pages = diary.Diary {}
+  for x in [0, 4] { street.add_cottage(grid.at(x, 0), :south) }
+
+  // The snow that's left over lands at the far north.
+  for depth in [9, 5] {
+    for cell in grid.floor { fallen.land(cell, Size(depth)) }
+  }
+
+  pages.begin_morning("Cold.")
+  tab = open_saved(street, Keepsake { snow: fallen, wind: none, diary: pages })
+  tab.click("Hurry")
+
+  // The way is four cells long, and a third of the first step's spoil has been thrown on it.
+  expect tab.texts(css(".entries small")) == ["9 shovelfuls", "39 shovelfuls"]
 }

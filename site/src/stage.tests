@@ -1,6 +1,7 @@
-import json
-import test_tabs { BrowserTab, TestColor, open_blank_tab, wait }
-import ./helpers { canvas, color_of, is_snowy, ledger, open_dug_out, open_globe, point_to }
+import test_tabs { BrowserTab, TestColor, wait }
+import ./helpers {
+  canvas, color_of, is_snowy, ledger, open_dug_out, open_globe, open_saved, point_to,
+}
 import ./rules/globe { Keepsake }
 import ./rules/grid { at }
 import ./rules/snow { Snow }
@@ -18,12 +19,7 @@ fn open_prepared() -> BrowserTab {
   path = List.filled_by(9, i => at(0, i - 4))
   for cell in path { fallen.pack_snowman(cell, at(6, 0), 9) }
 
-  tab = open_blank_tab()
-  tab.store(:local, "street", json.encode(street))
-  tab.store(:local, "winter", json.encode(Keepsake { snow: fallen, wind: none, cleared: path }))
-  tab.visit("/")
-  wait(100ms)
-  tab
+  open_saved(street, Keepsake { snow: fallen, wind: none, cleared: path })
 }
 
 test "a path and a snowman are drawn just where they are" {

@@ -14,6 +14,11 @@ test "a new cottage is dug out the same morning, and no snow is made or lost" {
   expect headline(tab) == "7 of 7 cottages dug out." and tab.is_visible("Morning 1")
   expect entries(tab).any(entry => entry.ends_with("Mrs. Bell and Otto at The Post Office."))
   expect ledger(tab)[3] == 5000
+
+  // Its door faces us, as the advice says, so the cell in front of it is a doorstep.
+  tab.click("Lamp")
+  click_on(tab, 1.0, 0.0)
+  expect tab.is_visible("There's no room there. Doorsteps are kept clear, too.")
 }
 
 test "a fir appears where it's planted, and Undo and Redo take it away and bring it back" {
