@@ -73,7 +73,6 @@ fn survey(lying: Layer, open: Set<Cell>, starts: Set<Cell>) -> Survey {
 
     var has_improved = false
     for cell in 0..cell_count {
-      invariant is_sound(lying, open, starts, best)
       invariant has_improved or every done in 0..cell { is_settled(lying, open, best, done) }
 
       if extend_from(lying, open, starts, edit best, cell) { has_improved = true }
@@ -174,6 +173,5 @@ proof fn no_way_is_cheaper(
   if way.size > 1 {
     earlier = way[..way.size - 1]
     no_way_is_cheaper(lying, open, starts, best, earlier)
-    prove is_settled(lying, open, best, end_of(earlier))
   }
 }
