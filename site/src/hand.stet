@@ -94,7 +94,9 @@ fn target_of(event: PointerEvent) -> Cell? {
   }
 
   cell = try picking.ground_at(workshop.view_from, in_picture(event))
-  if grid.is_on_floor(cell) { cell } else { none }
+
+  // The snow is drawn a little past the floor, and a click there deserves an answer.
+  if grid.neighbors(cell).any(grid.is_on_floor) { cell } else { none }
 }
 
 // Shakes the globe for someone who can't drag it, or would rather not.

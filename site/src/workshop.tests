@@ -45,6 +45,13 @@ test "a cottage at the very edge is refused, and a click on the sky does nothing
   expect tab.is_visible("That's too close to the glass.") and tab.is_disabled("Undo")
 }
 
+test "a click on the very rim of the snow says why nothing was built" {
+  tab = open_dug_out()
+  tab.click("Fence")
+  click_on(tab, 5.0, 12.0)
+  expect tab.is_visible("That's too close to the glass.") and tab.is_disabled("Undo")
+}
+
 test "a fenced-in household waves from the window until a post is taken out" {
   tab = open_dug_out()
   tab.click("Fence")
