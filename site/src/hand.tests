@@ -1,14 +1,9 @@
 import test_tabs { BrowserTab, css, wait }
-import ./helpers { canvas, entries, headline, is_red, ledger, open_globe, rose_cottage_wall }
+import ./helpers {
+  canvas, drag_through, entries, headline, is_red, ledger, open_globe, rose_cottage_wall,
+}
 
 with test_tabs
-
-fn drag_through(tab: BrowserTab, xs: [F64]) {
-  tab.point_at(css(".stage"), xs[0], 120.0)
-  tab.pointer_down()
-  for x in xs[1..] { tab.point_at(css(".stage"), x, 120.0 + (x - xs[0]) / 4.0) }
-  tab.pointer_up()
-}
 
 test "dragging raises a storm that blows the way of the last stroke, and brings a new morning" {
   tab = open_globe()

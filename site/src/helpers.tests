@@ -5,8 +5,8 @@ import ./rules/globe { Keepsake }
 import ./rules/village { Village }
 
 // A few frames a second are enough, since the globe goes by the clock.
-pub fn open_globe() -> BrowserTab {
-  tab = open_tab("/")
+pub fn open_globe(browser: Str = "tab") -> BrowserTab {
+  tab = open_tab("/", browser: browser)
   tab.set_frame_rate(4)
   tab
 }
@@ -46,6 +46,14 @@ pub fn point_to(tab: BrowserTab, x: F64, y: F64, z: F64 = 0.3) {
 pub fn click_on(tab: BrowserTab, x: F64, y: F64, z: F64 = 0.3) {
   point_to(tab, x, y, z: z)
   tab.pointer_down()
+  tab.pointer_up()
+}
+
+// Drags from side to side across the sky.
+pub fn drag_through(tab: BrowserTab, xs: [F64]) {
+  tab.point_at(css(".stage"), xs[0], 120.0)
+  tab.pointer_down()
+  for x in xs[1..] { tab.point_at(css(".stage"), x, 120.0 + (x - xs[0]) / 4.0) }
   tab.pointer_up()
 }
 

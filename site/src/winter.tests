@@ -1,5 +1,8 @@
-import test_tabs { wait }
-import ./helpers { click_on, entries, has_fir, headline, ledger, open_dug_out, open_globe }
+import json
+import test_tabs { BrowserTab, wait }
+import ./helpers {
+  click_on, drag_through, entries, has_fir, headline, ledger, open_dug_out, open_globe,
+}
 
 with test_tabs
 
@@ -50,4 +53,33 @@ test "two tabs that dig at once agree, and neither can undo the other's building
   second.click("Hurry")
   for tab in [first, second] { expect has_fir(tab, 9.0, 8.0) and has_fir(tab, 1.0, -1.0) }
   expect entries(first) == entries(second) and headline(first) == "6 of 6 cottages dug out."
+}
+
+fn saved_winter_of(tab: BrowserTab) -> Keepsake {
+  saved = tab.stored(:local, "winter") else panic("a morning has been saved")
+  json.try_decode<Keepsake>(saved) else panic("the page saves what it can read")
+}
+
+// Each try begins from the same snow and the same diary, so only the seed can tell them apart.
+test "the very same drag of the very same globe brings different snow and different digging" {
+  tab = open_globe()
+  tab.click("Hurry")
+  evening = json.encode(saved_winter_of(tab))
+  var seen = List<(Snow, List<Text>)>()
+  for _ in 0..3 {
+    tab.store(:local, "winter", evening)
+    drag_through(tab, [300.0, 340.0])
+    tab.click("Hurry")
+    expect tab.is_visible("Morning 2")
+    (fallen, told) = (saved_winter_of(tab).snow, entries(tab))
+    expect seen.all(earlier => earlier.0 != fallen and earlier.1 != told)
+    seen.push((fallen, told))
+  }
+}
+
+test "two people's first mornings are different" {
+  (mine, yours) = (open_globe(), open_globe(browser: "yours"))
+  for tab in [mine, yours] { tab.click("Hurry") }
+  expect saved_winter_of(mine).snow != saved_winter_of(yours).snow
+  expect entries(mine) != entries(yours)
 }

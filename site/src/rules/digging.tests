@@ -55,6 +55,18 @@ test "whoever has just dug hands the shovel on" (seed: Int) {
   expect news is [:reached(first, _, _), :reached(second, _, _)] and first != second
 }
 
+test "each household is first out about as often as the others" {
+  var firsts = [0, 0, 0]
+  for seed in 0..150 {
+    var fallen = even_snow(), digging = Digging(terrace(), fallen, Set(), seed)
+    _ = digging.tick(terrace(), edit fallen)
+    firsts[(digging.digger else panic("someone wakes at once")).who.home] += 1
+  }
+
+  // A fair draw gives each of them 50, give or take 6.
+  expect firsts.all(count => 32 <= count <= 68)
+}
+
 test "a fenced-in household never wakes first, and is reached once there's a gap" (seed: Int) {
   var street = terrace(), fallen = even_snow()
   for cell in [at(3, 2), at(5, 2), at(4, 3)] { street.add_prop(cell, :fence) }

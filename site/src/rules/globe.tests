@@ -32,6 +32,21 @@ test "the same shake gives a different morning each time" {
   expect pages.size == 13 and pages.all(page => pages.count(other => other == page) == 1)
 }
 
+test "a shake's seed decides the drifts and who's first out" {
+  evening = first_morning(0)
+  var drifts = List<Snow>(), risers = Set<Int>()
+  for seed in 1..=30 {
+    var globe = copy evening
+    globe.shake(:west, 0.0, seed)
+    while globe.digging()?.digger is none { globe.tick() }
+    expect not drifts.has(globe.snow)
+    drifts.push(globe.snow)
+    risers.add((globe.digging()?.digger else panic("someone has woken")).who.home)
+  }
+
+  expect risers.size == 6
+}
+
 test "even the lightest shake leaves every household something to dig" {
   var globe = first_morning(0)
   globe.shake(:east, 0.001, 1)
