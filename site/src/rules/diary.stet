@@ -66,8 +66,28 @@ pub fn Diary.interrupt(edit self, waiting: [Cottage]) {
 pub fn weather(wind: Wind, most_airborne: Int, fallen: Snow) -> Text {
   storm = storm_name(most_airborne * 100 / snow.total)
   deepest = fallen.lying.max() else 0
-  "{storm} from the {wind.name}. The deepest drift stood {deepest} shovelfuls high."
+  "{storm} from the {wind.name}. The deepest drift stood {deepest} shovelfuls high, "
+    + "and {most_airborne.with_commas()} had been in the air."
 }
+
+// A cell where more snow would keep the coming morning from repeating another, or none if it's new
+// already. Its weather has to differ from every page's, and its first dig from yesterday's.
+pub fn Diary.where_it_repeats(self, report: Str, village: Village, fallen: Snow) -> Cell? {
+  if @mornings.any(morning => morning.weather == report) {
+    return grid.floor.max_by(cell => fallen.lying[cell]) else panic("the globe has a floor")
+  }
+
+  yesterday = try @first_dig()
+  for _, home in village.cottages {
+    step = home.plot.doorstep
+    if fallen.lying[step] + fallen.snowmen[step] == yesterday { return step }
+  }
+
+  none
+}
+
+// How many shovelfuls the latest morning began with.
+fn Diary.first_dig(self) -> Int? { (try (try @mornings.last()).entries.first()).shovelfuls }
 
 table storm_name(percent_lifted: Int) -> Str {
   0..=29  => "A flurry"

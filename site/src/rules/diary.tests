@@ -44,11 +44,27 @@ test "the last thirty mornings are kept, under their own numbers" {
     and diary.mornings[29].number == 33
 }
 
-test "the weather gives the storm's size, its wind and its deepest drift" {
+test "the weather gives the storm's size, its wind, its deepest drift and how much it lifted" {
   var fallen = Snow()
   fallen.land(at(0, 0), 12)
   fallen.land(at(1, 0), 31)
   expect weather(:northwest, 1000, fallen)
-    == "A flurry from the northwest. The deepest drift stood 31 shovelfuls high."
+    == "A flurry from the northwest. The deepest drift stood 31 shovelfuls high, "
+      + "and 1,000 had been in the air."
   expect weather(:east, 4000, fallen).starts_with("A blizzard from the east.")
+}
+
+test "a morning repeats if any page has its weather, or a step has yesterday's first count" {
+  var diary = Diary {}, fallen = Snow()
+  fallen.land(at(5, 5), 20)
+  fallen.land(at(4, 2), 3)
+  for (report, shovelfuls) in [("Cold.", 0), ("Mild.", 3)] {
+    diary.begin_morning(report)
+    diary.record(:first_out(Resident { home: 0, number: 0 }, shovelfuls), 1, two_cottages(), Set())
+  }
+
+  expect diary.where_it_repeats("Cold.", two_cottages(), fallen) == at(5, 5)
+  expect diary.where_it_repeats("Raw.", two_cottages(), fallen) == at(4, 2)
+  fallen.land(at(4, 2), 1)
+  expect diary.where_it_repeats("Raw.", two_cottages(), fallen) is none
 }

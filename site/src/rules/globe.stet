@@ -85,7 +85,13 @@ pub fn Globe.tick(edit self) -> ignorable Bool {
     :storm(blowing) => {
       blowing.tick(edit @snow)
       if not blowing.is_over(@snow) { return false }
-      @diary.begin_morning(diary.weather(blowing.wind, blowing.most_airborne, @snow))
+      report = diary.weather(blowing.wind, blowing.most_airborne, @snow)
+      if @diary.where_it_repeats(report, @village, @snow) is some(cell) {
+        blowing.last_gust(edit @snow, cell)
+        return false
+      }
+
+      @diary.begin_morning(report)
       @ticks_dug = 0
       @phase = :morning(Digging(@village, @snow, Set(), blowing.seed))
     }

@@ -32,6 +32,42 @@ test "the same shake gives a different morning each time" {
   expect pages.size == 13 and pages.all(page => pages.count(other => other == page) == 1)
 }
 
+fn hamlet(xs: [Int]) -> Globe {
+  var street = Village()
+  for x in xs { street.add_cottage(at(x, 0), :south) }
+  var globe = Globe(street, :west, 0)
+  globe.hurry()
+  globe
+}
+
+fn Globe.today(self) -> diary.Morning { @diary.mornings.last() else panic("a storm has ended") }
+
+// Left to chance, four of these mornings were word for word the same as the one before.
+test "two hundred light shakes of two cottages never repeat a page, or yesterday's first dig" {
+  set_time_limit(2m)
+  var globe = hamlet([-3, 3])
+  for seed in 1..=200 {
+    (earlier, yesterday) = (copy globe.diary.mornings, globe.today())
+    globe.shake(:west, 0.0, seed)
+    globe.hurry()
+    today = globe.today()
+    expect today.number == seed + 1 and earlier.all(page => page.weather != today.weather)
+    expect today.entries[0].shovelfuls != yesterday.entries[0].shovelfuls
+  }
+}
+
+test "even with the same seed and hardly anyone to dig, the storm ends and no page repeats" {
+  set_time_limit(2m)
+  var globe = if each(true, false) { hamlet([]) } else { hamlet([0]) }
+  energy = each(0.0, 1.0)
+  for _ in 0..40 {
+    globe.shake(:west, energy, 7)
+    globe.hurry()
+  }
+
+  expect Set.of(globe.diary.mornings.map(page => page.weather)).size == 30
+}
+
 test "a shake's seed decides the drifts and who's first out" {
   evening = first_morning(0)
   var drifts = List<Snow>(), risers = Set<Int>()

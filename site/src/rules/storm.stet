@@ -2,7 +2,7 @@
 // only ever lent the village to read.
 import random { Rng }
 import ./drifts { Wind }
-import ./grid { cell_count }
+import ./grid { Cell, cell_count }
 import ./snow { Snow }
 import ./village { Village }
 
@@ -65,6 +65,14 @@ pub fn Storm.tick(edit self, edit snow: Snow) {
 }
 
 pub fn Storm.is_over(self, snow: Snow) -> Bool { @energy <= 0.0 and snow.airborne == 0 }
+
+// Carries one unit to this cell from another. If no other has any, the storm has to blow again.
+pub fn Storm.last_gust(edit self, edit snow: Snow, to: Cell) {
+  match @rng.choice(grid.floor.filter(cell => cell != to and snow.lying[cell] > 0)) {
+    some(from) => snow.shift(from, to, 1)
+    none => @energy = 1.0
+  }
+}
 
 fn Storm.lift(edit self, edit snow: Snow) {
   for cell in grid.floor {

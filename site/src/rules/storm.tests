@@ -54,3 +54,13 @@ test "a hard shake lifts most of the snow and topples snowmen, and a gentle one 
   (after_hard, hard) = after_shaking(before, 1.0)
   expect hard.most_airborne > 4000 and after_hard.snowmen.sum() == 0
 }
+
+test "a last gust moves one unit, or blows hard if there's none to be had" {
+  var fallen = Snow(), storm = Storm(Village(), :west, 1)
+  fallen.land(at(0, 0), 4999)
+  fallen.land(at(5, 5), 1)
+  storm.last_gust(edit fallen, at(0, 0))
+  expect fallen.lying[at(0, 0)] == 5000 and storm.is_over(fallen)
+  storm.last_gust(edit fallen, at(0, 0))
+  expect not storm.is_over(fallen)
+}
