@@ -18,7 +18,39 @@ pub data Morning { key number: Int, weather: Text, entries: List<Entry> = [], en
 
 pub data Diary { mornings: List<Morning> = [] }
 
+// Each page opens with its weather, so no two of these read the same.
+pub spec fn Diary.has_no_repeats(self) -> Bool {
+  every later in 0..@mornings.size {
+    every earlier in 0..later { @mornings[earlier].weather != @mornings[later].weather }
+  }
+}
+
+// There's one more page than `before` had, though its oldest may have made room.
+pub spec fn Diary.has_new_page(self, before: Diary) -> Bool {
+  @mornings.last() is some(today)
+    and today.entries.is_empty()
+    and (every page in before.mornings { page.weather != today.weather })
+    and @mornings[..@mornings.size - 1]
+      == before.mornings[if before.mornings.size < pages_kept { 0 } else { 1 }..]
+}
+
+// No step has as much snow on it as the latest morning's first dig took.
+pub spec fn Diary.needs_new_first_dig(self, village: Village, fallen: Snow) -> Bool {
+  if @mornings.last() is some(yesterday)
+      and yesterday.entries.first() is some(first)
+      and first.shovelfuls is some(count) {
+    every _, home in village.cottages {
+      fallen.lying[home.plot.doorstep] + fallen.snowmen[home.plot.doorstep] != count
+    }
+  } else {
+    true
+  }
+}
+
 pub fn Diary.begin_morning(edit self, report: Str) {
+  proved require every page in @mornings { page.weather != report }
+  claim @has_new_page(old self)
+
   number = (@mornings.last()?.number else 0) + 1
   @mornings.push(Morning { number, weather: report })
   if @mornings.size > pages_kept { _ = @mornings.remove(0) }
@@ -73,6 +105,10 @@ pub fn weather(wind: Wind, most_airborne: Int, fallen: Snow) -> Text {
 // A cell where more snow would keep the coming morning from repeating another, or none if it's new
 // already. Its weather has to differ from every page's, and its first dig from yesterday's.
 pub fn Diary.where_it_repeats(self, report: Str, village: Village, fallen: Snow) -> Cell? {
+  claim if result is none {
+    (every page in @mornings { page.weather != report }) and @needs_new_first_dig(village, fallen)
+  }
+
   if @mornings.any(morning => morning.weather == report) {
     return grid.floor.max_by(cell => fallen.lying[cell]) else panic("the globe has a floor")
   }

@@ -50,6 +50,7 @@ spec fn Digging.has_open_way(self, village: Village) -> Bool {
 // Begins from whichever of these cells still make one clear network.
 pub fn Digging.new(village: Village, snow: Snow, cleared: Set<Cell>, seed: Int) -> Digging {
   claim result.is_true_to(village, snow)
+  claim every cell in result.cleared { cleared.has(cell) }
 
   var digging = Digging { cleared, rng: random.new(seed) }
   digging.look_around(village, snow)
@@ -60,6 +61,7 @@ pub fn Digging.new(village: Village, snow: Snow, cleared: Set<Cell>, seed: Int) 
 // tick chooses a cottage afresh.
 pub fn Digging.look_around(edit self, village: Village, snow: Snow) {
   claim @is_true_to(village, snow)
+  claim every cell in @cleared { (old @cleared).has(cell) }
 
   @cleared = paths.still_usable(village, snow, @cleared)
   @put_down_shovel(village)

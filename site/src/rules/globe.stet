@@ -26,6 +26,10 @@ pub type Globe {
   // Shaking never moves a building or changes who lives there, and nor does anything else that
   // happens in the globe.
   claim every method except [rebuild] { identical(@village, old @village) }
+  // No page of the diary ever comes to read like another.
+  claim every method {
+    if old @diary.has_no_repeats() { @diary.has_no_repeats() }
+  }
   // A path that counts as cleared has no snow on it, and nothing built on it.
   claim if @phase is :morning(work) { work.is_true_to(@village, @snow) }
 
@@ -71,6 +75,8 @@ pub fn Globe.resume(take village: Village, kept: Keepsake, seed: Int) -> Globe {
 
 // The seed is only used if this begins a storm. Shaking during one adds to it.
 pub fn Globe.shake(edit self, wind: Wind, energy: F64, seed: Int) {
+  claim @phase is :storm(_)
+
   if @phase is :morning(_) {
     @diary.interrupt(paths.cut_off(@village, @cleared()))
     @phase = :storm(Storm(@village, wind, seed))
@@ -81,6 +87,14 @@ pub fn Globe.shake(edit self, wind: Wind, energy: F64, seed: Int) {
 
 // Returns whether the diary has anything new in it.
 pub fn Globe.tick(edit self) -> ignorable Bool {
+  // A storm can only end in a different morning, which begins with no paths.
+  claim if old @phase is :storm(_) and @phase is :morning(work) {
+    @diary.has_new_page(old @diary)
+      and (old @diary).needs_new_first_dig(@village, @snow)
+      and (every cell: Cell { not work.cleared.has(cell) })
+      and result
+  }
+
   match edit @phase {
     :storm(blowing) => {
       blowing.tick(edit @snow)

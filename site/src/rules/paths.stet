@@ -74,7 +74,7 @@ pub fn is_bare(village: Village, snow: Snow, cell: Cell) -> Bool {
 
 // What's left of a network of paths once things have been built on it.
 pub fn still_usable(village: Village, snow: Snow, take cleared: Set<Cell>) -> Set<Cell> {
-  claim every cell in result { is_bare(village, snow, cell) }
+  claim every cell in result { cleared.has(cell) and is_bare(village, snow, cell) }
 
   cleared.retain(cell => is_bare(village, snow, cell))
   busiest_part(village, cleared)
