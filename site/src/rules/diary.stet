@@ -34,6 +34,19 @@ pub spec fn Diary.has_new_page(self, before: Diary) -> Bool {
       == before.mornings[if before.mornings.size < pages_kept { 0 } else { 1 }..]
 }
 
+// The pages are those that `before` had, and whatever has been added is stamped with this time.
+pub spec fn Diary.carries_on_from(self, before: Diary, minutes: Int) -> Bool {
+  @mornings.size == before.mornings.size and every i, page in @mornings {
+    earlier = before.mornings[i]
+    page.number == earlier.number
+      and page.weather == earlier.weather
+      and page.entries.starts_with(earlier.entries)
+      and every j in earlier.entries.size..page.entries.size {
+        page.entries[j].time == clock_time(minutes)
+      }
+  }
+}
+
 // No step has as much snow on it as the latest morning's first dig took.
 pub spec fn Diary.needs_new_first_dig(self, village: Village, fallen: Snow) -> Bool {
   if @mornings.last() is some(yesterday)
@@ -57,6 +70,8 @@ pub fn Diary.begin_morning(edit self, report: Str) {
 }
 
 pub fn Diary.record(edit self, news: News, minutes: Int, village: Village, cleared: Set<Cell>) {
+  claim @carries_on_from(old self, minutes)
+
   if @mornings.is_empty() { return }
   edit today = @mornings[@mornings.size - 1]
   time = clock_time(minutes)
@@ -158,7 +173,7 @@ fn ending(village: Village, stranded: [Cottage]) -> Text {
   }
 }
 
-// Each morning begins at seven.
+// Each morning begins at seven. One that's kept going by building can run past midnight.
 fn clock_time(minutes: Int) -> Text { "{(7 + minutes / 60) % 24}:{(minutes % 60).zero_pad(2)}" }
 
 pub fn name_of(who: Resident, village: Village) -> Text {

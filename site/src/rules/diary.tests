@@ -68,3 +68,11 @@ test "a morning repeats if any page has its weather, or a step has yesterday's f
   fallen.land(at(4, 2), 1)
   expect diary.where_it_repeats("Raw.", two_cottages(), fallen) is none
 }
+
+test clock_time {
+  0    => "7:00"
+  59   => "7:59"
+  60   => "8:00"
+  1019 => "23:59"
+  1020 => "0:00"
+}

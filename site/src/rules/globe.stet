@@ -30,6 +30,16 @@ pub type Globe {
   claim every method {
     if old @diary.has_no_repeats() { @diary.has_no_repeats() }
   }
+  // Within a morning the diary's clock never runs backward, and entries are only ever added, with
+  // the time that it shows. Hurrying takes many ticks at once, and may add entries at each.
+  claim every method {
+    if old @phase is :morning(_) { @ticks_dug >= old @ticks_dug }
+  }
+  claim every method except [hurry] {
+    if old @phase is :morning(_) or @phase is :storm(_) {
+      @diary.carries_on_from(old @diary, @ticks_dug / ticks_per_diary_minute)
+    }
+  }
   // A path that counts as cleared has no snow on it, and nothing built on it.
   claim if @phase is :morning(work) { work.is_true_to(@village, @snow) }
 
@@ -51,6 +61,9 @@ pub data Keepsake {
 pub Keepsake is Json
 
 pub fn Globe.keepsake(self) -> Keepsake {
+  claim identical(result.snow, @snow)
+  claim identical(result.diary, @diary) and result.ticks_dug == @ticks_dug
+
   wind = if @phase is :storm(blowing) { some(blowing.wind) } else { none }
   cleared = @cleared()
   Keepsake {
@@ -64,6 +77,7 @@ pub fn Globe.keepsake(self) -> Keepsake {
 
 pub fn Globe.resume(take village: Village, kept: Keepsake, seed: Int) -> Globe {
   claim identical(result.village, village) and identical(result.snow, kept.snow)
+  claim identical(result.diary, kept.diary) and result.ticks_dug == kept.ticks_dug
 
   phase: Phase = match kept.wind {
     some(wind) => :storm(Storm(village, wind, seed))
@@ -87,11 +101,14 @@ pub fn Globe.shake(edit self, wind: Wind, energy: F64, seed: Int) {
 
 // Returns whether the diary has anything new in it.
 pub fn Globe.tick(edit self) -> ignorable Bool {
-  // A storm can only end in a different morning, which begins with no paths.
+  claim if old @phase is :morning(_) { @phase is :morning(_) }
+
+  // A storm can only end in a different morning, which begins at seven with no paths.
   claim if old @phase is :storm(_) and @phase is :morning(work) {
     @diary.has_new_page(old @diary)
       and (old @diary).needs_new_first_dig(@village, @snow)
       and (every cell: Cell { not work.cleared.has(cell) })
+      and @ticks_dug == 0
       and result
   }
 
@@ -121,11 +138,18 @@ pub fn Globe.tick(edit self) -> ignorable Bool {
 
 // Skips to the end of the morning, which turns out just as it would have.
 pub fn Globe.hurry(edit self) {
-  while not @is_at_rest() { @tick() }
+  while not @is_at_rest() {
+    invariant if old @phase is :morning(_) {
+      @phase is :morning(_) and @ticks_dug >= old @ticks_dug
+    }
+
+    @tick()
+  }
 }
 
 pub fn Globe.rebuild(edit self, take village: Village) {
   claim identical(@village, village)
+  claim (@phase is :storm(_)) == (old @phase is :storm(_))
 
   @village = village
   for cell in grid.floor {

@@ -132,6 +132,39 @@ test "each dig takes exactly the least shoveling that was possible" {
   expect written.size == 6 and written[1..] == expected
 }
 
+// The minutes since seven o'clock, as a reader would work them out from the page.
+fn times_in(morning: diary.Morning) -> List<Int> {
+  morning.entries.map(entry => {
+    (hours, some(minutes)) = entry.time.cut(':') else panic("a time has a colon")
+    ((hours.to_int() else panic("bad hours")) - 7) * 60
+      + (minutes.to_int() else panic("bad minutes"))
+  })
+}
+
+test "the diary's clock goes on through building and a reload, and starts again with each morning" {
+  var globe = first_morning(1), street = copy globe.village
+  finished_at = times_in(globe.today()).last() else panic("someone dug")
+  if each(false, true) { globe = Globe.resume(street, globe.keepsake(), 2) }
+
+  // The clock stands still while nobody digs.
+  for _ in 0..1000 { globe.tick() }
+  street.add_cottage(at(1, -2), :south)
+  globe.rebuild(street)
+  var ticks = 0
+  while not globe.is_at_rest() {
+    globe.tick()
+    ticks += 1
+  }
+
+  // A minute is four ticks, and two went on choosing the route and on finding no other.
+  taken = (times_in(globe.today()).last() else panic("someone dug")) - finished_at
+  expect taken > 0 and (ticks - 2) / 4 <= taken <= (ticks - 2).ceil_div(4)
+
+  globe.shake(:west, 0.0, 3)
+  globe.hurry()
+  expect times_in(globe.today())[0] < 10
+}
+
 type Near = Int where -7 <= it <= 7
 
 type Meddling =
@@ -188,4 +221,5 @@ test "however a morning is meddled with, it ends with one network that reaches a
   expect paths.busiest_part(globe.village, globe.cleared()) == globe.cleared()
   expect grid.floor.all(cell => globe.snow.snowmen[cell] == 0 or globe.village.is_vacant(cell))
   expect globe.diary.mornings.all(morning => morning.ending is not none)
+  expect globe.diary.mornings.all(morning => times_in(morning) == times_in(morning).sorted())
 }
