@@ -34,9 +34,25 @@ pub type Digging {
   rng: Rng,
 }
 
-// The paths are really clear, and the digger isn't about to walk through anything.
+// The paths are really clear, the strollers are on them, and the digger isn't about to walk through
+// anything. Nobody has stopped while there's a cottage left to reach.
 pub spec fn Digging.is_true_to(self, village: Village, snow: Snow) -> Bool {
-  (every cell in @cleared { paths.is_bare(village, snow, cell) }) and @has_open_way(village)
+  (every cell in @cleared { paths.is_bare(village, snow, cell) })
+    and @keeps_to_paths()
+    and @has_open_way(village)
+    and if @is_finished { @digger is none and paths.has_no_way_out(village, @cleared) }
+}
+
+spec fn Digging.keeps_to_paths(self) -> Bool {
+  every person in @strollers { person.keeps_to(@cleared) }
+}
+
+// Someone has set out by the way that takes the least shoveling, unless there's no way at all.
+pub spec fn Digging.has_set_out(self, village: Village, snow: Snow) -> Bool {
+  match @digger {
+    some(digger) => paths.takes_least_shoveling(village, snow, @cleared, [digger.at] + digger.ahead)
+    none => paths.has_no_way_out(village, @cleared)
+  }
 }
 
 spec fn Digging.has_open_way(self, village: Village) -> Bool {
@@ -71,6 +87,9 @@ pub fn Digging.look_around(edit self, village: Village, snow: Snow) {
 pub fn Digging.tick(edit self, village: Village, edit snow: Snow) -> News? {
   proved require @is_true_to(village, snow)
   claim @is_true_to(village, snow)
+  claim if old @digger is none and not old @cleared.is_empty() {
+    identical(@cleared, old @cleared) and identical(snow, old snow) and @has_set_out(village, snow)
+  }
 
   for edit person in @strollers { person.stroll(@cleared, edit @rng) }
   @thrown_to = none
@@ -108,6 +127,7 @@ pub fn Digging.bound_for(self, village: Village) -> Cottage? {
 fn Digging.wake_first_riser(edit self, village: Village) {
   proved require @digger is none
   claim @has_open_way(village) and identical(@cleared, old @cleared)
+  claim identical(@strollers, old @strollers)
 
   neighborhood = paths.busiest_part(village, paths.open_ground(village))
   home = @rng.choice(paths.connected(village, neighborhood)) else return
@@ -117,28 +137,30 @@ fn Digging.wake_first_riser(edit self, village: Village) {
 
 // The job goes to whoever is nearest to where the route leaves the paths, unless they dug the last.
 fn Digging.start_next_route(edit self, village: Village, snow: Snow) {
-  proved require @digger is none and every cell in @cleared { village.is_open(cell) }
-  claim @has_open_way(village) and identical(@cleared, old @cleared)
-
-  // Someone sets out whenever there's a route, and it's the one that takes the least shoveling.
-  claim match paths.next_route(village, snow, old @cleared) {
-    some(best) => @digger is some(digger) and digger.ahead.ends_with(best.cells[1..])
-    none => @digger is none
-  }
+  proved require @digger is none and not @is_finished and @is_true_to(village, snow)
+  claim @has_open_way(village) and @keeps_to_paths() and identical(@cleared, old @cleared)
+  claim @has_set_out(village, snow)
 
   route = paths.next_route(village, snow, @cleared) else return
   willing = @strollers.filter(person => person.who != @resting or @strollers.size == 1)
   walk = people.shortest_walk(@cleared, willing.map(person => person.at), route.cells[0])
     else panic("the paths are all joined, and someone is out on them")
+  prove @cleared.has(walk[0])
+  proof paths.walking_is_free(village, snow, @cleared, walk, route.cells)
   who = willing.first_where(person => person.at == walk[0])?.who
     else panic("a walk begins at a start")
   @strollers.retain(person => person.who != who)
   @digger = Person { who, at: walk[0], ahead: walk[1..] + route.cells[1..] }
+  prove @digger is some(digger) and [digger.at] + digger.ahead == walk + route.cells[1..]
+  prove every cell in walk[1..] { village.is_open(cell) }
+  prove every cell in route.cells[1..] { village.is_open(cell) }
   if @snowman is none { @plan_snowman(village, snow, route) }
 }
 
 // Each snowman that's standing makes another less likely, and three are enough.
 fn Digging.plan_snowman(edit self, village: Village, snow: Snow, route: Route) {
+  claim identical(self, Digging { ..old self, snowman: @snowman, rng: @rng })
+
   standing = snow.snowmen.count(units => units > 0)
   if route.shoveling >= 2 * spoil.snowman_size and @rng.below(4) > standing {
     @snowman = spoil.snowman_site(village, snow, @cleared_and(route.cells), route.cells)
@@ -180,7 +202,8 @@ fn Digging.shovel(
 
 fn Digging.step_forward(edit self, village: Village, take digger: Person) -> News? {
   proved require digger.ahead.size > 0 and every cell in digger.ahead { village.is_open(cell) }
-  claim @has_open_way(village)
+  proved require @keeps_to_paths()
+  claim @has_open_way(village) and @keeps_to_paths() and @is_finished == old @is_finished
   claim every cell in @cleared { (old @cleared).has(cell) or cell == old digger.ahead[0] }
 
   digger.walk(digger_pace)

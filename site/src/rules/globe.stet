@@ -40,7 +40,8 @@ pub type Globe {
       @diary.carries_on_from(old @diary, @ticks_dug / ticks_per_diary_minute)
     }
   }
-  // A path that counts as cleared has no snow on it, and nothing built on it.
+  // A path that counts as cleared has no snow on it, and nothing built on it. The digging
+  // isn't over while a cut-off cottage can be reached from one.
   claim if @phase is :morning(work) { work.is_true_to(@village, @snow) }
 
 // A new globe's snow is all in the air, and about to settle.
@@ -102,6 +103,17 @@ pub fn Globe.shake(edit self, wind: Wind, energy: F64, seed: Int) {
 // Returns whether the diary has anything new in it.
 pub fn Globe.tick(edit self) -> ignorable Bool {
   claim if old @phase is :morning(_) { @phase is :morning(_) }
+
+  // Diggers next connect whichever cut-off house takes the least shoveling to reach from the
+  // cleared paths. They set out at the first tick that finds nobody digging.
+  claim if old @phase is :morning(before)
+      and before.digger is none
+      and not before.cleared.is_empty() {
+    @phase is :morning(work)
+      and identical(work.cleared, before.cleared)
+      and identical(@snow, old @snow)
+      and work.has_set_out(@village, @snow)
+  }
 
   // A storm can only end in a different morning, which begins at seven with no paths.
   claim if old @phase is :storm(_) and @phase is :morning(work) {

@@ -25,26 +25,60 @@ pub fn connected(village: Village, cleared: Set<Cell>) -> List<Cottage> {
   village.cottages.values().filter(home => cleared.has(home.plot.doorstep))
 }
 
+// The way leads over open ground, from the paths to a house that's cut off.
+pub spec fn is_way_out(village: Village, cleared: Set<Cell>, way: [Cell]) -> Bool {
+  is_way(open_ground(village), cleared, way) and is_cut_off_door(village, cleared, end_of(way))
+}
+
+pub spec fn has_no_way_out(village: Village, cleared: Set<Cell>) -> Bool {
+  every way: List<Cell> { not is_way_out(village, cleared, way) }
+}
+
+// It's a way out, and no way to any cut-off house has less snow on it.
+pub spec fn takes_least_shoveling(
+  village: Village,
+  snow: Snow,
+  cleared: Set<Cell>,
+  way: [Cell],
+) -> Bool {
+  is_way_out(village, cleared, way) and every other: List<Cell> {
+    if is_way_out(village, cleared, other) {
+      snow_on(snow.to_shovel(), way) <= snow_on(snow.to_shovel(), other)
+    }
+  }
+}
+
 // Diggers next connect whichever cut-off house takes the least shoveling to reach from the cleared
 // paths.
 pub fn next_route(village: Village, snow: Snow, cleared: Set<Cell>) -> Route? {
-  spec open = open_ground(village)
-
-  // The route leads from the paths to a house that's cut off.
-  claim if result is some(route) {
-    is_way(open, cleared, route.cells) and is_cut_off_door(village, cleared, end_of(route.cells))
-  }
-
-  // No way to any cut-off house has less snow on it, and they only give up if there's no way at
-  // all.
-  claim every way: List<Cell> {
-    if is_way(open, cleared, way) and is_cut_off_door(village, cleared, end_of(way)) {
-      result is some(route)
-        and snow_on(snow.to_shovel(), route.cells) <= snow_on(snow.to_shovel(), way)
-    }
+  claim match result {
+    some(route) => takes_least_shoveling(village, snow, cleared, route.cells)
+    none => has_no_way_out(village, cleared)
   }
 
   routes.cheapest(snow.to_shovel(), open_ground(village), cleared, cut_off_doors(village, cleared))
+}
+
+// Walking along the paths to where a route begins adds no shoveling to it.
+pub proof fn walking_is_free(
+  village: Village,
+  snow: Snow,
+  cleared: Set<Cell>,
+  walk: List<Cell>,
+  route: List<Cell>,
+) {
+  require every cell in cleared { is_bare(village, snow, cell) }
+  require is_way(cleared, cleared, walk) and takes_least_shoveling(village, snow, cleared, route)
+  require end_of(walk) == route[0]
+  claim takes_least_shoveling(village, snow, cleared, walk + route[1..])
+
+  whole = walk + route[1..]
+  prove every i in 0..walk.size { cleared.has(walk[i]) }
+  prove is_way(open_ground(village), cleared, whole)
+  prove end_of(whole) == end_of(route)
+  routes.bare_cells_cost_nothing(snow.to_shovel(), walk)
+  prove snow_on(snow.to_shovel(), route[1..]) <= snow_on(snow.to_shovel(), route)
+  prove snow_on(snow.to_shovel(), whole) <= snow_on(snow.to_shovel(), route)
 }
 
 fn cut_off_doors(village: Village, cleared: Set<Cell>) -> List<Cell> {

@@ -23,6 +23,10 @@ pub data Person {
   stride: Size = 0,
 }
 
+pub spec fn Person.keeps_to(self, cleared: Set<Cell>) -> Bool {
+  cleared.has(@at) and every cell in @ahead { cleared.has(cell) }
+}
+
 pub fn Person.walk(edit self, pace: Size) {
   if @ahead.is_empty() { return }
   @stride += pace
@@ -34,6 +38,8 @@ pub fn Person.walk(edit self, pace: Size) {
 
 // Someone who has nowhere to go stands for a while, and then wanders off along the paths.
 pub fn Person.stroll(edit self, cleared: Set<Cell>, edit rng: Rng) {
+  claim if (old self).keeps_to(cleared) { @keeps_to(cleared) }
+
   @walk(1)
   if @ahead.is_empty() and rng.chance(0.008) {
     goal = rng.choice(grid.floor.filter(cell => cleared.has(cell))) else return
@@ -44,7 +50,7 @@ pub fn Person.stroll(edit self, cleared: Set<Cell>, edit rng: Rng) {
 // The cells from the nearest of the starts to the goal, including both.
 pub fn shortest_walk(cleared: Set<Cell>, starts: [Cell], goal: Cell) -> List<Cell>? {
   claim if result is some(cells) {
-    every i in 1..cells.size { cleared.has(cells[i]) }
+    routes.is_way(cleared, Set.of(starts), cells) and routes.end_of(cells) == goal
   }
 
   routes.cheapest(List.filled(cell_count, 0), cleared, Set.of(starts), [goal])?.cells
@@ -53,6 +59,8 @@ pub fn shortest_walk(cleared: Set<Cell>, starts: [Cell], goal: Cell) -> List<Cel
 // Everyone who can be out on these paths. Those who already were stay where they are, if it's still
 // on a path, and the others start on their doorsteps.
 pub fn turn_out(village: Village, cleared: Set<Cell>, already_out: [Person]) -> List<Person> {
+  claim every person in result { person.keeps_to(cleared) }
+
   var out = List<Person>()
   for home in paths.connected(village, cleared) {
     for number in 0..min(home.residents().size, most_out_per_cottage) {
