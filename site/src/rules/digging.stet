@@ -55,6 +55,51 @@ pub spec fn Digging.has_set_out(self, village: Village, snow: Snow) -> Bool {
   }
 }
 
+// One tick of a dig. The digger takes one unit off the next cell of their route, or walks on if
+// it's bare. They never leave the route, and no snow is thrown onto it.
+pub spec fn Digging.has_dug_on(self, before: Digging, was: Snow, now: Snow) -> Bool {
+  before.digger is some(digger)
+    and digger.ahead.first() is some(next)
+    and if was.depth(next) > 0 {
+      @has_shoveled(before, digger.ahead, next, was, now)
+    } else {
+      identical(now, was) and @has_walked(before, digger, next)
+    }
+}
+
+spec fn Digging.has_shoveled(
+  self,
+  before: Digging,
+  route: [Cell],
+  next: Cell,
+  was: Snow,
+  now: Snow,
+) -> Bool {
+  @digger == before.digger
+    and identical(@cleared, before.cleared)
+    and @shovelfuls == before.shovelfuls + 1
+    and now.depth(next) == was.depth(next) - 1
+    and every cell in route { cell == next or now.depth(cell) == was.depth(cell) }
+}
+
+// A step takes a few ticks, and adds its cell to the paths. The dig is over after the last.
+spec fn Digging.has_walked(self, before: Digging, digger: Person, next: Cell) -> Bool {
+  is_step_over = digger.stride + digger_pace >= people.ticks_per_step
+  (every cell: Cell {
+    @cleared.has(cell) == (before.cleared.has(cell) or (is_step_over and cell == next))
+  })
+    and match @digger {
+      some(moved) => moved.who == digger.who
+        and @shovelfuls == before.shovelfuls
+        and if is_step_over {
+          moved.at == next and moved.ahead == digger.ahead[1..]
+        } else {
+          moved.at == digger.at and moved.ahead == digger.ahead and moved.stride > digger.stride
+        }
+      none => is_step_over and digger.ahead.size == 1
+    }
+}
+
 spec fn Digging.has_open_way(self, village: Village) -> Bool {
   if @digger is some(digger) {
     every cell in digger.ahead { village.is_open(cell) }
@@ -90,6 +135,8 @@ pub fn Digging.tick(edit self, village: Village, edit snow: Snow) -> News? {
   claim if old @digger is none and not old @cleared.is_empty() {
     identical(@cleared, old @cleared) and identical(snow, old snow) and @has_set_out(village, snow)
   }
+
+  claim if old @digger is not none { @has_dug_on(old self, old snow, snow) }
 
   for edit person in @strollers { person.stroll(@cleared, edit @rng) }
   @thrown_to = none
@@ -175,8 +222,9 @@ fn Digging.shovel(
   digger: Person,
   cell: Cell,
 ) -> News? {
-  proved require @is_true_to(village, snow) and not @cleared.has(cell)
+  proved require @is_true_to(village, snow) and digger.ahead.has(cell) and snow.depth(cell) > 0
   claim @is_true_to(village, snow)
+  claim @has_shoveled(old self, digger.ahead, cell, old snow, snow)
 
   keep_clear = @cleared_and(digger.ahead)
   if @snowman is some(site) and (keep_clear.has(site) or not village.is_vacant(site)) {
@@ -204,7 +252,7 @@ fn Digging.step_forward(edit self, village: Village, take digger: Person) -> New
   proved require digger.ahead.size > 0 and every cell in digger.ahead { village.is_open(cell) }
   proved require @keeps_to_paths()
   claim @has_open_way(village) and @keeps_to_paths() and @is_finished == old @is_finished
-  claim every cell in @cleared { (old @cleared).has(cell) or cell == old digger.ahead[0] }
+  claim @has_walked(old self, digger, digger.ahead[0])
 
   digger.walk(digger_pace)
   @digger = digger
@@ -230,6 +278,7 @@ fn Digging.put_down_shovel(edit self, village: Village) {
 
 fn Digging.cleared_and(self, planned: [Cell]) -> Set<Cell> {
   claim every cell in @cleared { result.has(cell) }
+  claim every cell in planned { result.has(cell) }
 
   var cells = @cleared
   for cell in planned { cells.add(cell) }

@@ -115,6 +115,11 @@ pub fn Globe.tick(edit self) -> ignorable Bool {
       and work.has_set_out(@village, @snow)
   }
 
+  // They keep to that way, and dig just the snow that's on it.
+  claim if old @phase is :morning(before) and before.digger is not none {
+    @phase is :morning(work) and work.has_dug_on(before, old @snow, @snow)
+  }
+
   // A storm can only end in a different morning, which begins at seven with no paths.
   claim if old @phase is :storm(_) and @phase is :morning(work) {
     @diary.has_new_page(old @diary)

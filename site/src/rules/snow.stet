@@ -25,6 +25,8 @@ pub fn Snow.new() -> Snow {
   Snow { lying: List.filled(cell_count, 0), snowmen: List.filled(cell_count, 0), airborne: total }
 }
 
+pub spec fn Snow.depth(self, cell: Cell) -> Int { @lying[cell] + @snowmen[cell] }
+
 // What it takes to clear each cell, since a snowman that's in the way has to be shoveled too.
 pub fn Snow.to_shovel(self) -> Layer {
   claim every cell: Cell { result[cell] == @lying[cell] + @snowmen[cell] }
