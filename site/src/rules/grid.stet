@@ -50,6 +50,13 @@ fn list_floor() -> List<Cell> {
 // How many steps it takes to walk from one cell to the other, with nothing in the way.
 pub fn distance(a: Cell, b: Cell) -> Int { (x_of(a) - x_of(b)).abs() + (y_of(a) - y_of(b)).abs() }
 
+// The claims about routes measure with `distance`, so this ties it to the grid's coordinates.
+pub proof fn a_step_is_to_a_side(x: Int, y: Int, other_x: Int, other_y: Int) {
+  require x.abs() <= radius, y.abs() <= radius, other_x.abs() <= radius, other_y.abs() <= radius
+  claim (distance(at(x, y), at(other_x, other_y)) == 1)
+    == ((x == other_x and (y - other_y).abs() == 1) or (y == other_y and (x - other_x).abs() == 1))
+}
+
 // The cells that share a side with this one. Nobody squeezes between two corners.
 pub fn neighbors(cell: Cell) -> List<Cell> {
   claim every other: Cell { result.has(other) == (distance(cell, other) == 1) }

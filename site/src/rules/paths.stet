@@ -27,8 +27,15 @@ pub fn connected(village: Village, cleared: Set<Cell>) -> List<Cottage> {
 
 // The way leads over open ground, from the paths to a house that's cut off.
 pub spec fn is_way_out(village: Village, cleared: Set<Cell>, way: [Cell]) -> Bool {
-  is_way(open_ground(village), cleared, way) and is_cut_off_door(village, cleared, end_of(way))
+  way.size > 0
+    and cleared.has(way[0])
+    and (every i in 1..way.size {
+      village.is_open(way[i]) and grid.distance(way[i - 1], way[i]) == 1
+    })
+    and is_cut_off_door(village, cleared, end_of(way))
 }
+
+spec fn shoveling_on(snow: Snow, way: [Cell]) -> Int { way.sum(cell => snow.depth(cell)) }
 
 pub spec fn has_no_way_out(village: Village, cleared: Set<Cell>) -> Bool {
   every way: List<Cell> { not is_way_out(village, cleared, way) }
@@ -42,9 +49,7 @@ pub spec fn takes_least_shoveling(
   way: [Cell],
 ) -> Bool {
   is_way_out(village, cleared, way) and every other: List<Cell> {
-    if is_way_out(village, cleared, other) {
-      snow_on(snow.to_shovel(), way) <= snow_on(snow.to_shovel(), other)
-    }
+    if is_way_out(village, cleared, other) { shoveling_on(snow, way) <= shoveling_on(snow, other) }
   }
 }
 
@@ -56,7 +61,12 @@ pub fn next_route(village: Village, snow: Snow, cleared: Set<Cell>) -> Route? {
     none => has_no_way_out(village, cleared)
   }
 
-  routes.cheapest(snow.to_shovel(), open_ground(village), cleared, cut_off_doors(village, cleared))
+  (depths, open) = (snow.to_shovel(), open_ground(village))
+  prove every way: List<Cell> { snow_on(depths, way) == shoveling_on(snow, way) } by {
+    sum_same(way, cell => Int(depths[cell]), cell => snow.depth(cell))
+  }
+
+  routes.cheapest(depths, open, cleared, cut_off_doors(village, cleared))
 }
 
 // Walking along the paths to where a route begins adds no shoveling to it.
@@ -74,11 +84,28 @@ pub proof fn walking_is_free(
 
   whole = walk + route[1..]
   prove every i in 0..walk.size { cleared.has(walk[i]) }
-  prove is_way(open_ground(village), cleared, whole)
   prove end_of(whole) == end_of(route)
-  routes.bare_cells_cost_nothing(snow.to_shovel(), walk)
-  prove snow_on(snow.to_shovel(), route[1..]) <= snow_on(snow.to_shovel(), route)
-  prove snow_on(snow.to_shovel(), whole) <= snow_on(snow.to_shovel(), route)
+  prove every i in 0..walk.size { whole[i] == walk[i] }
+  prove every i in walk.size - 1..whole.size { whole[i] == route[i - walk.size + 1] }
+  prove every i in 1..walk.size {
+    village.is_open(whole[i]) and grid.distance(whole[i - 1], whole[i]) == 1
+  }
+
+  prove every i in walk.size..whole.size {
+    village.is_open(whole[i]) and grid.distance(whole[i - 1], whole[i]) == 1
+  }
+
+  prove is_way_out(village, cleared, whole)
+  bare_cells_cost_nothing(snow, walk)
+  prove shoveling_on(snow, route[1..]) <= shoveling_on(snow, route)
+  prove shoveling_on(snow, whole) <= shoveling_on(snow, route)
+}
+
+proof fn bare_cells_cost_nothing(snow: Snow, cells: [Cell]) {
+  require every i in 0..cells.size { snow.depth(cells[i]) == 0 }
+  claim shoveling_on(snow, cells) == 0
+
+  if cells.size > 0 { bare_cells_cost_nothing(snow, cells[..cells.size - 1]) }
 }
 
 fn cut_off_doors(village: Village, cleared: Set<Cell>) -> List<Cell> {
@@ -103,6 +130,8 @@ pub spec fn is_cut_off_door(village: Village, cleared: Set<Cell>, cell: Cell) ->
 
 // Whether this cell is fit to be part of a path, with nothing built on it and no snow.
 pub fn is_bare(village: Village, snow: Snow, cell: Cell) -> Bool {
+  claim result == (village.is_open(cell) and snow.depth(cell) == 0)
+
   village.is_open(cell) and snow.lying[cell] == 0 and snow.snowmen[cell] == 0
 }
 

@@ -175,10 +175,3 @@ proof fn no_way_is_cheaper(
     no_way_is_cheaper(lying, open, starts, best, earlier)
   }
 }
-
-pub proof fn bare_cells_cost_nothing(lying: Layer, cells: [Cell]) {
-  require every i in 0..cells.size { lying[cells[i]] == 0 }
-  claim snow_on(lying, cells) == 0
-
-  if cells.size > 0 { bare_cells_cost_nothing(lying, cells[..cells.size - 1]) }
-}

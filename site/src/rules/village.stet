@@ -34,6 +34,14 @@ pub proof fn clear_plots_share_no_cell(a: Plot, b: Plot, cell: Cell) {
   claim if a.is_clear_of(b) { not (a.includes(cell) and b.includes(cell)) }
 }
 
+// And this says which cells those are: three by three, and a doorstep that's not among them.
+pub proof fn a_cottage_is_three_cells_wide(plot: Plot, cell: Cell) {
+  spec east = grid.x_of(cell) - grid.x_of(plot.middle)
+  spec south = grid.y_of(cell) - grid.y_of(plot.middle)
+  claim plot.covers(cell) == (-1 <= east <= 1 and -1 <= south <= 1)
+  claim plot.includes(cell) == (plot.covers(cell) != (cell == plot.doorstep))
+}
+
 pub fn Village.new() -> Village { Village { cottages: Map(), props: Map() } }
 
 pub fn Village.cottage_at(self, cell: Cell) -> CottageId? {
@@ -50,6 +58,12 @@ pub fn Village.behind_door(self, doorstep: Cell) -> Cottage? {
 
 // Whether someone could stand on this cell, once it's been shoveled.
 pub fn Village.is_open(self, cell: Cell) -> Bool {
+  // Nobody passes through the glass, a prop of any kind or a cottage, and nothing else stops them.
+  claim (not result)
+    == (not grid.is_on_floor(cell)
+      or @props.get(cell) is not none
+      or any _, home in @cottages { home.plot.covers(cell) })
+
   grid.is_on_floor(cell)
     and not @props.has(cell)
     and not @cottages.any((_, home) => home.plot.covers(cell))
