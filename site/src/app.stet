@@ -1,10 +1,34 @@
 import widgets/toasts
 import widgets/tooltips
+import ./hand
+import ./households
 import ./keys
 import ./notebook { Notebook }
 import ./report { Report }
+import ./rules/globe { Globe }
 import ./stage { Stage }
 import ./toolbox { Toolbox }
+import ./winter
+
+// Shaking never moves a building or changes who lives there. The page only changes its street in
+// `set_village`, apart from taking the saved one when it opens or hears from another tab.
+claim never uses Globe.rebuild except [winter.set_village, winter.take_street]
+claim never uses Globe.new
+claim never uses Globe.resume except [winter.as_it_was_left, winter.take_winter]
+
+// Of all that the pointer does on the globe, only letting go can build.
+claim never uses winter.set_village except [
+  hand.release,
+  keys.press_on_globe,
+  keys.press,
+  households.Households,
+  toolbox.Toolbox,
+]
+
+// These are all the ways to shake it, and each has a claim that it doesn't rebuild the street.
+claim never uses Globe.shake except [winter.shake]
+claim never uses winter.shake except [hand.move, hand.shake_well]
+claim never uses hand.shake_well except [toolbox.ShakeButton, keys.press]
 
 view Page() {
   <main class="room dark" on.keydown={keys.press(event)}>

@@ -24,6 +24,8 @@ var grip: Grip? = none
 pub var pull = Point {}
 
 pub fn press(event: PointerEvent) {
+  claim identical(winter.world.village, old winter.world.village)
+
   if event.button != 0 or (@grip is some(held) and held.pointer != event.id) { return }
   workshop.cancel()
   workshop.aim_at(target_of(event))
@@ -38,6 +40,13 @@ pub fn press(event: PointerEvent) {
 }
 
 pub fn move(event: PointerEvent) {
+  claim identical(winter.world.village, old winter.world.village)
+
+  // Once a drag has shaken the globe it's a shake, until it's let go.
+  claim if winter.shake called or (old @grip is some(before) and before.gesture is :shake(_)) {
+    @grip is some(held) and held.gesture is :shake(_)
+  }
+
   held = @grip else return workshop.aim_at(target_of(event))
   if held.pointer != event.id { return }
   match held.gesture {
@@ -50,9 +59,19 @@ pub fn move(event: PointerEvent) {
 }
 
 pub fn release(event: PointerEvent) {
+  // Letting go of a shake doesn't use the tool.
+  claim if old @grip is some(held) and held.gesture is :shake(_) {
+    identical(winter.world.village, old winter.world.village)
+  }
+
   held = @grip else return
   if held.pointer != event.id { return }
-  if held.gesture is :click or workshop.anchor is not none { workshop.finish_stroke() }
+  match held.gesture {
+    :click => workshop.finish_stroke()
+    :drag_tool(_) => if workshop.anchor is not none { workshop.finish_stroke() }
+    :shake(_) => {}
+  }
+
   let_go(event)
 }
 
@@ -102,6 +121,8 @@ fn target_of(event: PointerEvent) -> Cell? {
 // Shakes the globe for someone who can't drag it, or would rather not.
 pub action shake_well() {
   skip if running
+
+  claim never uses winter.set_village
 
   wind = Wind.all[Random.below(Wind.all.size)]
   for stroke in 0..6 {

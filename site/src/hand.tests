@@ -1,7 +1,8 @@
 import test_tabs { BrowserTab, css, wait }
 import ./helpers {
-  canvas, drag_through, entries, headline, is_red, ledger, open_globe, rose_cottage_wall,
+  canvas, drag_through, entries, headline, is_red, ledger, open_globe, point_to, rose_cottage_wall,
 }
+import ./rules/tools { Tool }
 
 with test_tabs
 
@@ -62,4 +63,58 @@ test "a second finger doesn't shake it, and an interrupted touch lets it go" {
   tab.cancel_touch()
   wait(2s)
   expect tab.bounding_box(canvas()) == at_rest
+}
+
+fn households_shown(tab: BrowserTab) -> List<Text> {
+  List.filled_by(
+    6,
+    i => tab.value("Name of cottage {i + 1}") + ": " + tab.value("Residents of cottage {i + 1}"),
+  )
+}
+
+test "no way of shaking changes the street, whichever tool is in hand" {
+  set_time_limit(2m)
+  tab = open_globe()
+  tab.click("Hurry")
+  tab.click("Who lives here")
+  tab.type("Residents of cottage 2", "Mum, Dad")
+  tab.type("Engraved on the base", "Mill Road")
+  tab.click("Undo")
+  before = (tab.stored(:local, "street"), households_shown(tab))
+  for tool in Tool.all {
+    tab.click(tool.label)
+
+    // The drag begins in the sky, and ends over Rose Cottage or over bare snow.
+    for (x, y) in [(-5.0, -4.0), (9.0, 8.0)] {
+      tab.point_at(css(".stage"), 300.0, 120.0)
+      tab.pointer_down()
+      point_to(tab, x, y)
+      point_to(tab, x + 0.1, y)
+      tab.pointer_up()
+    }
+
+    expect headline(tab).starts_with("The wind is in the")
+    tab.click("Hurry")
+  }
+
+  tab.click("Shake the globe")
+  wait(1s)
+  tab.click("Hurry")
+  tab.press("s")
+  wait(1s)
+  tab.click("Hurry")
+  expect (tab.stored(:local, "street"), households_shown(tab)) == before and tab.is_enabled("Redo")
+  tab.click("Diary")
+  expect tab.is_visible("Morning 10")
+}
+
+test "letting go of a shake doesn't finish a fence that the keyboard began meanwhile" {
+  tab = open_globe()
+  tab.click("Fence")
+  tab.point_at(css(".stage"), 300.0, 120.0)
+  tab.pointer_down()
+  tab.point_at(css(".stage"), 400.0, 120.0)
+  for key in ["up", "enter", "right"] { tab.press_in(css(".stage"), key) }
+  tab.pointer_up()
+  expect headline(tab).starts_with("The wind is in the") and tab.is_disabled("Undo")
 }

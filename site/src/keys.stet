@@ -33,6 +33,11 @@ pub fn show_help() { @is_helping = true }
 
 // These keys work anywhere on the page.
 pub fn press(event: KeyEvent) {
+  // The key that shakes the globe doesn't rebuild the street.
+  claim never uses winter.set_village except [winter.undo_step, winter.redo_step]
+  claim not hand.shake_well called
+    or (winter.undo_step never called and winter.redo_step never called)
+
   match @listener.press(event, commands) else return {
     :shake => hand.shake_well()
     :hurry => winter.hurry()

@@ -28,9 +28,7 @@ table advice_for(tool: Tool) -> Str {
 
 pub view Toolbox() {
   <div class="toolbox">
-    <button class="primary" on.click={hand.shake_well()}>
-      <Icon name={icons.snowflake}/>"Shake the globe"
-    </button>
+    <ShakeButton/>
     <div class="tools" role="group" aria-label="Tools">
       for tool in Tool.all {
         <button class="plain" aria-pressed={workshop.tool == tool} on.click={workshop.choose(tool)}>
@@ -57,6 +55,14 @@ pub view Toolbox() {
       <IconButton label="Help" icon={icons.circle_question_mark} on.click={keys.show_help()}/>
     </div>
   </div>
+}
+
+view ShakeButton() {
+  claim never uses winter.set_village
+
+  <button class="primary" on.click={hand.shake_well()}>
+    <Icon name={icons.snowflake}/>"Shake the globe"
+  </button>
 }
 
 view IconButton(label: Str, icon: icons.Drawing, ...button) {

@@ -17,7 +17,7 @@ live saved_winter = storage.slot(
   on.outside_change: take_winter(),
 )
 
-pub var world = Globe.resume(@saved_street.value, @saved_winter.value, new_seed())
+pub var world = as_it_was_left()
 
 // Undo is for building. Nobody can take back a storm.
 var history = undo.History<Village>.new(max_steps: 200)
@@ -30,9 +30,20 @@ var typed_in: Text? = none
 // The part of a tick that's left over from the last frame.
 var ticks_due = 0.0
 
+fn as_it_was_left() -> Globe {
+  Globe.resume(@saved_street.value, @saved_winter.value, new_seed())
+}
+
 fn new_seed() -> Int { Random.below(1 << 40) }
 
-pub fn shake(wind: Wind, energy: F64) { @world.shake(wind, energy, new_seed()) }
+pub fn shake(wind: Wind, energy: F64) {
+  claim identical(@world.village, old @world.village) and @world.phase is :storm(_)
+
+  // Each shake has a seed of its own.
+  claim before Globe.shake(_, _, _, seed) { last Random.below returned drawn and drawn == seed }
+
+  @world.shake(wind, energy, new_seed())
+}
 
 pub fn rebuild(changed: Village) {
   if changed == @world.village { return }
@@ -71,6 +82,8 @@ fn take_street() {
 
 // A storm that was raised in this tab is left to blow.
 fn take_winter() {
+  claim identical(@world.village, old @world.village)
+
   if @world.phase is :morning(_) {
     @world = Globe.resume(@world.village, @saved_winter.value, new_seed())
   }
@@ -82,11 +95,15 @@ fn save_winter() {
 }
 
 pub fn hurry() {
+  claim never uses set_village
+
   @world.hurry()
   save_winter()
 }
 
 pub fn advance(seconds: F64) {
+  claim never uses set_village
+
   @ticks_due += seconds * F64(ticks_per_second)
   while @ticks_due >= 1.0 {
     @ticks_due -= 1.0
