@@ -173,8 +173,17 @@ fn ending(village: Village, stranded: [Cottage]) -> Text {
   }
 }
 
-// Each morning begins at seven. One that's kept going by building can run past midnight.
-fn clock_time(minutes: Int) -> Text { "{(7 + minutes / 60) % 24}:{(minutes % 60).zero_pad(2)}" }
+fn clock_time(minutes: Int) -> Text {
+  shown = minute_of_day(minutes)
+  "{shown / 60}:{(shown % 60).zero_pad(2)}"
+}
+
+// Each morning begins at seven. Building can keep it going, so the clock stops short of midnight.
+fn minute_of_day(minutes: Int) -> Int { 7 * 60 + min(minutes, 17 * 60 - 1) }
+
+pub proof fn the_clock_never_comes_round(earlier: Size, later: Size) {
+  claim if earlier <= later { minute_of_day(earlier) <= minute_of_day(later) < 24 * 60 }
+}
 
 pub fn name_of(who: Resident, village: Village) -> Text {
   village.cottages[who.home].residents()[who.number]

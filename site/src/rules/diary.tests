@@ -74,5 +74,6 @@ test clock_time {
   59   => "7:59"
   60   => "8:00"
   1019 => "23:59"
-  1020 => "0:00"
+  1020 => "23:59"
+  9000 => "23:59"
 }

@@ -165,6 +165,21 @@ test "the diary's clock goes on through building and a reload, and starts again 
   expect times_in(globe.today())[0] < 10
 }
 
+// The clock used to go round from 23:59 to 0:01.
+test "a morning that's kept going by building never shows an earlier time" {
+  var globe = hamlet([-6])
+  globe = Globe.resume(globe.village, Keepsake { ..globe.keepsake(), ticks_dug: 1000 * 4 }, 1)
+  for x in [0, 6] {
+    var street = copy globe.village
+    street.add_cottage(at(x, 0), :south)
+    globe.rebuild(street)
+    globe.hurry()
+  }
+
+  times = times_in(globe.today())
+  expect times == times.sorted() and times.last() == 1019
+}
+
 type Near = Int where -7 <= it <= 7
 
 type Meddling =
