@@ -27,6 +27,13 @@ test "dragging raises a storm that blows the way of the last stroke, and brings 
   expect tab.is_visible("Morning 2") and tab.is_disabled("Later morning")
 }
 
+test "after half a turn, the same stroke blows from the other side of the village" {
+  tab = open_globe()
+  for _ in 0..4 { tab.click("Turn left") }
+  drag_through(tab, [300.0, 550.0, 150.0])
+  expect headline(tab) == "The wind is in the west."
+}
+
 test "an unsteady click is no shake, and a short drag is only a flurry" {
   tab = open_globe()
   tab.click("Hurry")

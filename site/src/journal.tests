@@ -56,4 +56,9 @@ test "the diary counts the shovelfuls between two doors in snow that's nine deep
 
   // The way is four cells long, and a third of the first step's spoil has been thrown on it.
   expect tab.texts(css(".entries small")) == ["9 shovelfuls", "39 shovelfuls"]
+
+  // A shovelful takes a tick, and a step or a minute takes four. So they're done at 13 and 68
+  // ticks. If there's a snowman, it takes every other shovelful and is done at 61.
+  times = tab.texts(css(".entries time"))
+  expect times == if ledger(tab)[2] == 0 { ["7:03", "7:17"] } else { ["7:03", "7:15", "7:17"] }
 }

@@ -1,5 +1,5 @@
 import json
-import test_tabs { BrowserTab, wait }
+import test_tabs { BrowserTab, css, wait }
 import ./helpers {
   click_on, drag_through, entries, has_fir, headline, ledger, open_dug_out, open_globe,
 }
@@ -82,4 +82,13 @@ test "two people's first mornings are different" {
   for tab in [mine, yours] { tab.click("Hurry") }
   expect saved_winter_of(mine).snow != saved_winter_of(yours).snow
   expect entries(mine) != entries(yours)
+}
+
+test "a storm that's raised in one tab outlasts the other's digging, and then both have its morning" {
+  (first, second) = (open_globe(), open_globe())
+  drag_through(first, [300.0, 550.0, 150.0])
+  second.click("Hurry")
+  expect headline(first) == "The wind is in the east."
+  first.click("Hurry")
+  expect second.has_text(css(".weather"), "from the east.") and entries(second) == entries(first)
 }

@@ -77,3 +77,17 @@ test clock_time {
   1020 => "23:59"
   9000 => "23:59"
 }
+
+test storm_name {
+  29 => "A flurry"
+  30 => "A snowstorm"
+  74 => "A snowstorm"
+  75 => "A blizzard"
+}
+
+test "the ending suits a village of one cottage, or of two" {
+  var street = two_cottages()
+  expect ending(street, []) == "Every door was joined to every other, and the kettles went on."
+  street.remove(at(4, 0))
+  expect ending(street, []) == "With no neighbors to dig to, it was a quiet day."
+}

@@ -1,6 +1,7 @@
 import ./alder_lane
 import ./cottage { Household }
 import ./grid { Direction, at, cell_count }
+import ./people { Resident }
 import ./village { Prop }
 
 fn first_morning(seed: Int) -> Globe {
@@ -132,6 +133,80 @@ test "each dig takes exactly the least shoveling that was possible" {
   expect written.size == 6 and written[1..] == expected
 }
 
+// How many steps along the paths each of their cells is from this one. It shares no code with them.
+fn steps_from(start: Cell, cleared: Set<Cell>) -> Map<Int, Int> {
+  var steps = Map<Int, Int>(), waiting = Deque<Int>()
+  steps[start] = 0
+  waiting.push_back(start)
+  while waiting.pop_front() is some(cell) {
+    for next in [cell - 1, cell + 1, cell - 27, cell + 27] {
+      if cleared.has(next) and not steps.has(next) {
+        steps[next] = steps[cell] + 1
+        waiting.push_back(next)
+      }
+    }
+  }
+
+  steps
+}
+
+fn is_one_piece(cleared: Set<Cell>) -> Bool {
+  start = grid.floor.first_where(cell => cleared.has(cell)) else return cleared.is_empty()
+  steps_from(start, cleared).size == cleared.size
+}
+
+test "each job goes to whoever is nearest and didn't dig the last, and the diary names them" {
+  set_time_limit(2m)
+  seed = each(0..6)
+  var globe = Globe(alder_lane.village(), :south, seed), last: Resident? = none, jobs = 0
+  while not globe.is_at_rest() {
+    was_digging = copy globe.digging()?.digger
+    has_news = globe.tick()
+    work = globe.digging() else continue
+    if was_digging is some(digger) {
+      last = digger.who
+      name = globe.village.cottages[digger.who.home].residents()[digger.who.number]
+      if has_news {
+        expect globe.today().entries.last()?.text.starts_with("{name} ") == true
+      }
+    } else if work.digger is some(digger) and last is not none {
+      walk = digger.ahead.filter(cell => work.cleared.has(cell))
+      steps = steps_from(walk.last() else digger.at, work.cleared)
+      expect steps[digger.at] == walk.size
+      expect work.strollers.all(other => other.who == last or steps[other.at] >= walk.size)
+      expect digger.who != last or work.strollers.is_empty()
+      jobs += 1
+    }
+  }
+
+  expect jobs == 5
+}
+
+test "a hurried morning turns out just as one that's watched" {
+  var hurried = Globe(alder_lane.village(), :east, 4), watched = copy hurried
+  hurried.hurry()
+  for _ in 0..3000 { watched.tick() }
+  expect watched.keepsake() == hurried.keepsake()
+}
+
+test "snow piles up behind a cottage that's built while it falls" {
+  var globe = Globe(Village(), :west, 1), street = Village()
+  globe.tick()
+  street.add_cottage(at(0, 0), :south)
+  globe.rebuild(street)
+  while globe.phase is :storm(_) { globe.tick() }
+  expect globe.snow.lying[at(2, 0)] >= globe.snow.lying[at(-2, 0)] + 10
+}
+
+test "a new cottage reopens the morning, and a storm then names only those who are cut off" {
+  var globe = hamlet([-6, 0]), street = copy globe.village
+  street.add_cottage(at(6, 0), :south)
+  globe.rebuild(street)
+  expect globe.today().ending is none
+  globe.shake(:west, 1.0, 1)
+  expect globe.today().ending == "Then the snow came again, with Wren House still cut off."
+}
+
 // The minutes since seven o'clock, as a reader would work them out from the page.
 fn times_in(morning: diary.Morning) -> List<Int> {
   morning.entries.map(entry => {
@@ -229,11 +304,14 @@ test "however a morning is meddled with, it ends with one network that reaches a
   for meddling in meddlings {
     globe.meddle(meddling) catch _ { continue }
     for _ in 0..20 { globe.tick() }
+    expect is_one_piece(globe.cleared())
   }
 
   globe.hurry()
   expect least_shoveling(globe) is none
   expect paths.busiest_part(globe.village, globe.cleared()) == globe.cleared()
+  expect is_one_piece(globe.cleared())
+  expect globe.village.cottages.size == 0 or not globe.cleared().is_empty()
   expect grid.floor.all(cell => globe.snow.snowmen[cell] == 0 or globe.village.is_vacant(cell))
   expect globe.diary.mornings.all(morning => morning.ending is not none)
   expect globe.diary.mornings.all(morning => times_in(morning) == times_in(morning).sorted())

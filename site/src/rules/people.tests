@@ -1,3 +1,4 @@
+import ./cottage { Household }
 import ./grid { at }
 
 // Rose Cottage has three residents, and The Bakery has two.
@@ -30,4 +31,10 @@ test "a stroller keeps to the path, and sees all of it" {
   }
 
   expect seen == lane_to(4)
+}
+
+test "the first four of a large household come out" {
+  var street = two_cottages()
+  street.set_household(0, Household { name: "Home", residents: "A, B, C, D, E", paint: :red })
+  expect turn_out(street, lane_to(0), []).map(person => person.who.number) == [0, 1, 2, 3]
 }

@@ -64,3 +64,8 @@ test "a last gust moves one unit, or blows hard if there's none to be had" {
   storm.last_gust(edit fallen, at(0, 0))
   expect not storm.is_over(fallen)
 }
+
+test "even the lightest shake lifts about a fifth of the snow" (seed: Int) {
+  (_, storm) = after_shaking(settled(Village(), :west, seed), 0.0)
+  expect 750 <= storm.most_airborne <= 1250
+}

@@ -1,4 +1,5 @@
 import ./grid { at }
+import ./village { Prop }
 
 fn dragged(tool: Tool, from: Cell, to: Cell, street: Village) -> Village {
   Stroke { tool, from, to, facing: :south }.applied_to(street)
@@ -21,4 +22,12 @@ test "a fence leaves a gap at a doorstep, and a sweep of the eraser takes part o
 
   swept = dragged(:remove, at(-2, 2), at(1, 2), fenced)
   expect swept.props.keys() == [at(2, 2)] and swept.cottages.size == 1
+}
+
+test "each tool builds its own prop, which is still that prop once it's moved" {
+  (tool, prop) = each((Tool.fence, Prop.fence), (Tool.fir, Prop.fir), (Tool.lamp, Prop.lamp))
+  built = dragged(tool, at(1, 1), at(1, 1), Village())
+  moved = dragged(:move, at(1, 1), at(3, 4), built)
+  expect built.props.values() == [prop]
+  expect moved.props.values() == [prop] and moved.props.keys() == [at(3, 4)]
 }

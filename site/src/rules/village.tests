@@ -46,6 +46,14 @@ test "a cottage that's moved by its corner takes its household along" {
   expect village.cottages[0].residents() == ["Mum", "Me"]
 }
 
+test "a cottage that's turned keeps its household" {
+  var village = one_cottage()
+  ours = Household { name: "Home", residents: "Mum, Me", paint: :blue }
+  village.set_household(0, ours)
+  village.turn_cottage(0)
+  expect village.cottages[0].household == ours
+}
+
 test "a prop can be moved and removed" {
   var village = one_cottage()
   village.add_prop(at(5, 5), :lamp)
