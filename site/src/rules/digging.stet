@@ -34,6 +34,13 @@ pub type Digging {
   rng: Rng,
 }
 
+// What the digging has to remember across a reload, apart from its paths.
+pub data Progress { resting: Resident? = none, goal: Cell? = none, shovelfuls: Int = 0 }
+
+pub fn Digging.progress(self) -> Progress {
+  Progress { resting: @resting, goal: @goal, shovelfuls: @shovelfuls }
+}
+
 // The paths are really clear, the strollers are on them, and the digger isn't about to walk through
 // anything. Nobody has stopped while there's a cottage left to reach.
 pub spec fn Digging.is_true_to(self, village: Village, snow: Snow) -> Bool {
@@ -109,11 +116,18 @@ spec fn Digging.has_open_way(self, village: Village) -> Bool {
 }
 
 // Begins from whichever of these cells still make one clear network.
-pub fn Digging.new(village: Village, snow: Snow, cleared: Set<Cell>, seed: Int) -> Digging {
+pub fn Digging.new(
+  village: Village,
+  snow: Snow,
+  cleared: Set<Cell>,
+  seed: Int,
+  so_far: Progress = Progress {},
+) -> Digging {
   claim result.is_true_to(village, snow)
   claim every cell in result.cleared { cleared.has(cell) }
 
-  var digging = Digging { cleared, rng: random.new(seed) }
+  Progress { resting, goal, shovelfuls } = so_far
+  var digging = Digging { cleared, resting, goal, shovelfuls, rng: random.new(seed) }
   digging.look_around(village, snow)
   digging
 }

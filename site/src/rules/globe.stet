@@ -2,7 +2,7 @@
 // morning.
 import json { Json }
 import ./diary { Diary }
-import ./digging { Digging }
+import ./digging { Digging, Progress }
 import ./drifts { Wind }
 import ./grid { Cell }
 import ./paths
@@ -57,6 +57,7 @@ pub data Keepsake {
   diary: Diary = Diary {},
   cleared: List<Cell> = [],
   ticks_dug: Size = 0,
+  progress: Progress = Progress {},
 }
 
 pub Keepsake is Json
@@ -73,6 +74,7 @@ pub fn Globe.keepsake(self) -> Keepsake {
     diary: @diary,
     cleared: grid.floor.filter(cell => cleared.has(cell)),
     ticks_dug: @ticks_dug,
+    progress: if @phase is :morning(work) { work.progress() } else { Progress {} },
   }
 }
 
@@ -82,7 +84,7 @@ pub fn Globe.resume(take village: Village, kept: Keepsake, seed: Int) -> Globe {
 
   phase: Phase = match kept.wind {
     some(wind) => :storm(Storm(village, wind, seed))
-    none => :morning(Digging(village, kept.snow, Set.of(kept.cleared), seed))
+    none => :morning(Digging(village, kept.snow, Set.of(kept.cleared), seed, so_far: kept.progress))
   }
 
   Globe { village, snow: kept.snow, phase, diary: kept.diary, ticks_dug: kept.ticks_dug }

@@ -182,6 +182,40 @@ test "each job goes to whoever is nearest and didn't dig the last, and the diary
   expect jobs == 5
 }
 
+test "a reload forgets neither who dug last nor how much of a dig is done" {
+  set_time_limit(2m)
+  seed = each(0..4)
+  var globe = Globe(alder_lane.village(), :south, seed), last: Resident? = none
+  while not globe.is_at_rest() {
+    was_digging = copy globe.digging()?.digger
+    if not globe.tick() { continue }
+
+    // The page saves at each piece of news, so this is what a reload would find.
+    kept = json.try_decode<Keepsake>(json.encode(globe.keepsake())) else panic("it reads back")
+    var reloaded = Globe.resume(globe.village, kept, seed), stayed = copy globe
+    digger = was_digging else continue
+    if globe.digging()?.digger is none { last = digger.who }
+    reloaded.tick()
+    work = reloaded.digging() else panic("it's morning")
+    if work.digger is none { continue }
+    expect work.digger?.who != last or work.strollers.is_empty()
+    expect reloaded.next_count() == stayed.next_count()
+  }
+}
+
+test "a winter that was saved before the digging's progress was kept can still be read" {
+  kept = Keepsake { ..first_morning(1).keepsake(), progress: Progress {} }
+  (older, some(_)) = json.encode(kept).cut_text(`,"progress":`) else panic("it's the last field")
+  expect json.try_decode<Keepsake>(older + "}") == kept
+}
+
+// Goes on until the next door is reached, and returns the shovelfuls that the diary gives for it.
+fn Globe.next_count(edit self) -> Int {
+  loop {
+    if @tick() and @today().entries.last()?.shovelfuls is some(count) { return count }
+  }
+}
+
 test "a hurried morning turns out just as one that's watched" {
   var hurried = Globe(alder_lane.village(), :east, 4), watched = copy hurried
   hurried.hurry()
