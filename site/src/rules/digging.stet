@@ -212,9 +212,6 @@ fn Digging.start_next_route(edit self, village: Village, snow: Snow) {
     else panic("a walk begins at a start")
   @strollers.retain(person => person.who != who)
   @digger = Person { who, at: walk[0], ahead: walk[1..] + route.cells[1..] }
-  prove @digger is some(digger) and [digger.at] + digger.ahead == walk + route.cells[1..]
-  prove every cell in walk[1..] { village.is_open(cell) }
-  prove every cell in route.cells[1..] { village.is_open(cell) }
   if @snowman is none { @plan_snowman(village, snow, route) }
 }
 

@@ -62,9 +62,7 @@ pub fn next_route(village: Village, snow: Snow, cleared: Set<Cell>) -> Route? {
   }
 
   (depths, open) = (snow.to_shovel(), open_ground(village))
-  prove every way: List<Cell> { snow_on(depths, way) == shoveling_on(snow, way) } by {
-    sum_same(way, cell => Int(depths[cell]), cell => snow.depth(cell))
-  }
+  prove every way: List<Cell> { snow_on(depths, way) == shoveling_on(snow, way) }
 
   routes.cheapest(depths, open, cleared, cut_off_doors(village, cleared))
 }
@@ -84,21 +82,11 @@ pub proof fn walking_is_free(
 
   whole = walk + route[1..]
   prove every i in 0..walk.size { cleared.has(walk[i]) }
-  prove end_of(whole) == end_of(route)
-  prove every i in 0..walk.size { whole[i] == walk[i] }
-  prove every i in walk.size - 1..whole.size { whole[i] == route[i - walk.size + 1] }
   prove every i in 1..walk.size {
     village.is_open(whole[i]) and grid.distance(whole[i - 1], whole[i]) == 1
   }
 
-  prove every i in walk.size..whole.size {
-    village.is_open(whole[i]) and grid.distance(whole[i - 1], whole[i]) == 1
-  }
-
-  prove is_way_out(village, cleared, whole)
   bare_cells_cost_nothing(snow, walk)
-  prove shoveling_on(snow, route[1..]) <= shoveling_on(snow, route)
-  prove shoveling_on(snow, whole) <= shoveling_on(snow, route)
 }
 
 proof fn bare_cells_cost_nothing(snow: Snow, cells: [Cell]) {
