@@ -77,3 +77,13 @@ test "there's room for ten cottages, and removing one makes room again" {
   village.add_cottage(at(0, -6), :south)
   expect village.cottage_at(at(0, -6)) == 1
 }
+
+test "a saved street is refused if a fir stands on a cottage, on a doorstep or outside the glass" {
+  var village = one_cottage()
+  village.add_prop(at(5, 5), :fir)
+  saved = json.encode(village)
+  expect json.try_decode<Village>(saved) == village
+  for cell in [at(1, 1), at(0, 2), at(12, 12)] {
+    expect json.try_decode<Village>(saved.replace("{at(5, 5)}", "{cell}")) is none
+  }
+}
