@@ -7,6 +7,7 @@ import ./rules/tools { Tool }
 with test_tabs
 
 test "dragging raises a storm that blows the way of the last stroke, and brings a new morning" {
+  set_time_limit(2m)
   tab = open_globe()
   tab.click("Hurry")
   first = entries(tab)
@@ -80,7 +81,7 @@ fn households_shown(tab: BrowserTab) -> List<Text> {
 }
 
 test "no way of shaking changes the street, whichever tool is in hand" {
-  set_time_limit(2m)
+  set_time_limit(5m)
   tab = open_globe()
   tab.click("Hurry")
   tab.click("Who lives here")

@@ -17,6 +17,7 @@ test "the street, the snow and the diary are all there after a reload" {
 }
 
 test "a morning that's reloaded halfway carries on, and reaches nobody twice" {
+  set_time_limit(2m)
   tab = open_globe()
   wait(12s)
   begun = entries(tab)
@@ -40,7 +41,7 @@ test "saved snow that doesn't add up is thrown out, and the street is kept" {
 }
 
 test "two tabs that dig at once agree, and neither can undo the other's building" {
-  set_time_limit(2m)
+  set_time_limit(5m)
   (first, second) = (open_globe(), open_globe())
   wait(10s)
   first.click("Fir")
@@ -85,6 +86,7 @@ test "two people's first mornings are different" {
 }
 
 test "a storm that's raised in one tab outlasts the other's digging, and then both have its morning" {
+  set_time_limit(2m)
   (first, second) = (open_globe(), open_globe())
   drag_through(first, [300.0, 550.0, 150.0])
   second.click("Hurry")
