@@ -94,3 +94,22 @@ test "a storm that's raised in one tab outlasts the other's digging, and then bo
   first.click("Hurry")
   expect second.has_text(css(".weather"), "from the east.") and entries(second) == entries(first)
 }
+
+test "a tab that's left in a storm keeps the mornings that another has written meanwhile" {
+  set_time_limit(2m)
+  left = open_globe()
+  left.click("Hurry")
+  drag_through(left, [300.0, 550.0])
+  left.hide()
+  used = open_globe()
+  for _ in 0..2 {
+    drag_through(used, [300.0, 260.0])
+    used.click("Hurry")
+  }
+
+  written = saved_winter_of(used).diary.mornings
+  left.show()
+  left.click("Hurry")
+  expect written.size == 3 and saved_winter_of(left).diary.mornings.starts_with(written)
+  expect used.is_visible("Morning 4") and used.has_text(css(".weather"), "from the west.")
+}
