@@ -19,6 +19,9 @@ live saved_winter = storage.slot(
 
 pub var world = as_it_was_left()
 
+// This tab never falls behind the saved diary, so its next save can't take anything out of that.
+tested claim @world.diary.has_all_of(@saved_winter.value.diary)
+
 // Undo is for building. Nobody can take back a storm.
 var history = undo.History<Village>.new(max_steps: 200)
 pub live can_undo = @history.can_undo()

@@ -47,6 +47,18 @@ pub spec fn Diary.carries_on_from(self, before: Diary, minutes: Int) -> Bool {
   }
 }
 
+// All that's written in `other` is here too, apart from old pages that have had to make room.
+pub fn Diary.has_all_of(self, other: Diary) -> Bool {
+  other.mornings.all(theirs => {
+    has_made_room = @mornings.size >= pages_kept and theirs.number < @mornings[0].number
+    has_made_room or @mornings.any(
+      ours => ours.number == theirs.number
+        and ours.weather == theirs.weather
+        and ours.entries.starts_with(theirs.entries)
+    )
+  })
+}
+
 // No step has as much snow on it as the latest morning's first dig took.
 pub spec fn Diary.needs_new_first_dig(self, village: Village, fallen: Snow) -> Bool {
   if @mornings.last() is some(yesterday)
