@@ -83,13 +83,10 @@ fn take_street() {
   @history.clear()
 }
 
-// A storm that was raised in this tab is left to blow.
 fn take_winter() {
   claim identical(@world.village, old @world.village)
 
-  if @world.phase is :morning(_) {
-    @world = Globe.resume(@world.village, @saved_winter.value, new_seed())
-  }
+  @world = @world.caught_up(@saved_winter.value, new_seed())
 }
 
 fn save_winter() {

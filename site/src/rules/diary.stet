@@ -51,11 +51,12 @@ pub spec fn Diary.carries_on_from(self, before: Diary, minutes: Int) -> Bool {
 pub fn Diary.has_all_of(self, other: Diary) -> Bool {
   other.mornings.all(theirs => {
     has_made_room = @mornings.size >= pages_kept and theirs.number < @mornings[0].number
-    has_made_room or @mornings.any(
-      ours => ours.number == theirs.number
-        and ours.weather == theirs.weather
-        and ours.entries.starts_with(theirs.entries)
-    )
+    has_made_room
+      or @mornings.any(
+        ours => ours.number == theirs.number
+          and ours.weather == theirs.weather
+          and ours.entries.starts_with(theirs.entries)
+      )
   })
 }
 

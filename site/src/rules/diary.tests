@@ -44,6 +44,20 @@ test "the last thirty mornings are kept, under their own numbers" {
     and diary.mornings[29].number == 33
 }
 
+test "a diary has all of an earlier one, and not of a later one or another that went its own way" {
+  var earlier = Diary {}
+  for day in 0..each(1, 30) { earlier.begin_morning("Day {day}.") }
+  var dug = copy earlier, shaken = copy earlier, other = copy earlier
+  dug.record(:first_out(Resident { home: 0, number: 0 }, 3), 1, two_cottages(), Set())
+  shaken.begin_morning("Cold.")
+  other.begin_morning("Mild.")
+  for later in [dug, shaken] {
+    expect later.has_all_of(earlier) and not earlier.has_all_of(later)
+  }
+
+  expect not shaken.has_all_of(other) and not shaken.has_all_of(dug)
+}
+
 test "the weather gives the storm's size, its wind, its deepest drift and how much it lifted" {
   var fallen = Snow()
   fallen.land(at(0, 0), 12)

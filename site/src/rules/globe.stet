@@ -90,6 +90,20 @@ pub fn Globe.resume(take village: Village, kept: Keepsake, seed: Int) -> Globe {
   Globe { village, snow: kept.snow, phase, diary: kept.diary, ticks_dug: kept.ticks_dug }
 }
 
+// Carries on from what another tab has saved. A storm that was raised here is left to blow, and its
+// morning comes after theirs.
+pub fn Globe.caught_up(self, kept: Keepsake, seed: Int) -> Globe {
+  claim identical(result.village, @village) and result.diary.has_all_of(kept.diary)
+
+  if @phase is :storm(blowing) and blowing.was_shaken {
+    var theirs = kept.diary
+    theirs.interrupt(paths.cut_off(@village, Set.of(kept.cleared)))
+    return Globe { ..self, diary: theirs }
+  }
+
+  Globe.resume(@village, kept, seed)
+}
+
 // The seed is only used if this begins a storm. Shaking during one adds to it.
 pub fn Globe.shake(edit self, wind: Wind, energy: F64, seed: Int) {
   claim @phase is :storm(_)

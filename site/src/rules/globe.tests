@@ -209,6 +209,20 @@ test "a winter that was saved before the digging's progress was kept can still b
   expect json.try_decode<Keepsake>(older + "}") == kept
 }
 
+test "a storm that was raised here cuts short another tab's morning, and a new globe's gives way" {
+  var theirs = hamlet([-6, 0]), street = copy theirs.village
+  street.add_cottage(at(6, 0), :south)
+  theirs.rebuild(street)
+  var ours = Globe(street, :east, 1)
+  expect ours.caught_up(theirs.keepsake(), 2).keepsake() == theirs.keepsake()
+
+  ours.shake(:east, 0.5, 2)
+  ours = ours.caught_up(theirs.keepsake(), 2)
+  expect ours.today().ending == "Then the snow came again, with Wren House still cut off."
+  ours.hurry()
+  expect ours.today().number == 2 and ours.today().weather.contains("from the east")
+}
+
 // Goes on until the next door is reached, and returns the shovelfuls that the diary gives for it.
 fn Globe.next_count(edit self) -> Int {
   loop {

@@ -24,6 +24,8 @@ pub type Storm {
   // This goes from 0 in still water to 1 in the hardest shake.
   pub readonly energy: F64,
   pub readonly most_airborne: Int,
+  // Nobody raised the snow that settles in a new globe.
+  pub readonly was_shaken: Bool = false,
   rng: Rng,
   shares: List<F64>,
   // The fraction of a unit that each cell is due, which lands once it adds up to a whole one.
@@ -45,6 +47,7 @@ pub fn Storm.new(village: Village, wind: Wind, seed: Int) -> Storm {
 }
 
 pub fn Storm.stir(edit self, village: Village, wind: Wind, energy: F64) {
+  @was_shaken = true
   @energy = (@energy + energy).clamp(least_energy, 1.0)
   if wind != @wind {
     @wind = wind
