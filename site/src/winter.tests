@@ -3,6 +3,7 @@ import test_tabs { BrowserTab, css, wait }
 import ./helpers {
   click_on, drag_through, entries, has_fir, headline, ledger, open_dug_out, open_globe,
 }
+import ./rules/grid
 
 with test_tabs
 
@@ -112,4 +113,24 @@ test "a tab that's left in a storm keeps the mornings that another has written m
   left.click("Hurry")
   expect written.size == 3 and saved_winter_of(left).diary.mornings.starts_with(written)
   expect used.is_visible("Morning 4") and used.has_text(css(".weather"), "from the west.")
+}
+
+fn mill_road() -> Village {
+  var street = Village()
+  street.name = "Mill Road"
+  for x in [0, 4] {
+    street.add_cottage(grid.at(x, 0), :south) catch _ { panic("there's room") }
+  }
+
+  street
+}
+
+test "a tab that slept through another's building doesn't save its old street over that" {
+  tab = open_globe()
+  tab.store(:local, "street", json.encode(mill_road()), is_heard: false)
+  tab.click("Fir")
+  click_on(tab, 9.0, 8.0)
+  tab.reload()
+  tab.click("Who lives here")
+  expect tab.value("Engraved on the base") == "Mill Road"
 }
