@@ -134,3 +134,37 @@ test "a tab that slept through another's building doesn't save its old street ov
   tab.click("Who lives here")
   expect tab.value("Engraved on the base") == "Mill Road"
 }
+
+type Deafness = asleep | storage_was_full
+type Saving = typing | undoing | hurrying
+
+test "however a tab missed another's saves, nothing that it saves next erases them" {
+  set_time_limit(2m)
+  (deafness, saving) = (each(Deafness.all), each(Saving.all))
+  var theirs = Globe(mill_road(), :east, 1)
+  theirs.hurry()
+  tab = open_globe()
+  tab.click("Who lives here")
+  tab.set_storage_full(deafness == :storage_was_full)
+  tab.type("Engraved on the base", "A")
+  tab.click("Hurry")
+  tab.set_storage_full(false)
+  tab.press_in(css(".stage"), "s")
+  tab.store(:local, "street", json.encode(mill_road()), is_heard: deafness != :asleep)
+  tab.store(:local, "winter", json.encode(theirs.keepsake()), is_heard: deafness != :asleep)
+
+  match saving {
+    :typing => tab.type("Name of cottage 1", "B")
+    :undoing => tab.click("Undo")
+    :hurrying => tab.click("Hurry")
+  }
+
+  expect tab.stored(:local, "street") == json.encode(mill_road())
+  expect saved_winter_of(tab).diary.has_all_of(theirs.diary)
+
+  // A tab that can save has caught up, and one that can't says so.
+  expect match deafness {
+    :asleep => tab.value("Engraved on the base") == "Mill Road" and tab.is_disabled("Undo")
+    :storage_was_full => tab.is_visible("Your changes couldn't be saved on this device.")
+  }
+}
