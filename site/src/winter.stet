@@ -1,6 +1,7 @@
 // The page's one globe, the clock that moves it, and what the browser keeps of it.
 import storage
 import extra/undo
+import widgets/toasts
 import ./rules/alder_lane
 import ./rules/drifts { Wind }
 import ./rules/globe { Globe, Keepsake, ticks_per_second }
@@ -57,8 +58,7 @@ pub fn rebuild(changed: Village) {
 // All that's typed in one field is undone as one step.
 pub fn retype(field: Str, changed: Village) {
   if @typed_in != field { @history.record(@world.village) }
-  set_village(changed)
-  @typed_in = field
+  if set_village(changed) { @typed_in = field }
 }
 
 pub fn undo_step() {
@@ -71,10 +71,25 @@ pub fn redo_step() {
   if @history.redo(edit street) { set_village(street) }
 }
 
-fn set_village(street: Village) {
+// Returns false if another tab had changed the street unheard, since that one is taken instead.
+fn set_village(street: Village) -> ignorable Bool {
+  seen = copy @saved_street.value
+  if not @saved_street.change(saved => replace_if_seen(edit saved, seen, street)) {
+    toasts.show("The street was changed in another tab, so do that again.")
+    return false
+  }
+
   @world.rebuild(street)
   @typed_in = none
-  @saved_street.set(street)
+  true
+}
+
+// A tab that was frozen, or whose last save failed, may not have heard of another's. So it only
+// saves in place of what it has seen.
+fn replace_if_seen<T: Equal + Copy + Owned>(edit saved: T, seen: T, newer: T) -> Bool {
+  if saved != seen { return false }
+  saved = newer
+  true
 }
 
 fn take_street() {
@@ -90,8 +105,12 @@ fn take_winter() {
 }
 
 fn save_winter() {
-  kept = @world.keepsake()
-  if kept != @saved_winter.value { @saved_winter.set(kept) }
+  (seen, kept) = (copy @saved_winter.value, @world.keepsake())
+  if kept == seen { return }
+
+  // If there's another tab's winter to take, its paths only make sense in its street.
+  @saved_street.read_again()
+  _ = @saved_winter.change(saved => replace_if_seen(edit saved, seen, kept))
 }
 
 pub fn hurry() {
