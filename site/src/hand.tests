@@ -126,3 +126,13 @@ test "letting go of a shake doesn't finish a fence that the keyboard began meanw
   tab.pointer_up()
   expect headline(tab).starts_with("The wind is in the") and tab.is_disabled("Undo")
 }
+
+test "hurrying while the button is still shaking the globe gives one morning, and it stays" {
+  tab = open_globe()
+  tab.click("Hurry")
+  tab.click("Shake the globe")
+  wait(300ms)
+  tab.click("Hurry")
+  wait(1s)
+  expect headline(tab) == "6 of 6 cottages dug out." and tab.is_visible("Morning 2")
+}
