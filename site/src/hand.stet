@@ -124,6 +124,9 @@ pub action shake_well() {
 
   claim never uses winter.set_village
 
+  // One press is one shake. A second could come after Hurry, and make another morning.
+  claim winter.shake.calls.size <= 1
+
   wind = Wind.all[Random.below(Wind.all.size)]
   for stroke in 0..6 {
     winter.shake(wind, 0.25)
