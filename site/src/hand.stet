@@ -22,6 +22,7 @@ var grip: Grip? = none
 
 // How far the globe is being pulled from its place.
 pub var pull = Point {}
+var is_rattling = false
 
 pub fn press(event: PointerEvent) {
   claim identical(winter.world.village, old winter.world.village)
@@ -119,22 +120,30 @@ fn target_of(event: PointerEvent) -> Cell? {
 }
 
 // Shakes the globe for someone who can't drag it, or would rather not.
-pub action shake_well() {
-  skip if running
-
+pub fn shake_well() {
+  claim identical(winter.world.village, old winter.world.village)
   claim never uses winter.set_village
 
   // One press is one shake. A second could come after Hurry, and make another morning.
-  claim winter.shake.calls.size <= 1
+  claim winter.shake.calls.size <= 1 and winter.world.phase is :storm(_)
 
-  wind = Wind.all[Random.below(Wind.all.size)]
+  // A key that's held down would change the wind at each repeat.
+  if @is_rattling and winter.world.phase is :storm(_) { return }
+  winter.shake(Wind.all[Random.below(Wind.all.size)], 1.0)
+  @is_rattling = true
+}
+
+// This is only for show.
+task rattle {
+  run while @is_rattling
+
   for stroke in 0..6 {
-    winter.shake(wind, 0.25)
     @pull = if stroke % 2 == 0 { Point { x: 70.0, y: -40.0 } } else { Point { x: -70.0 } }
     await sleep(150ms)
   }
 
   @pull = Point {}
+  @is_rattling = false
 }
 
 fn in_window(event: PointerEvent) -> Point { Point { x: event.client_x, y: event.client_y } }

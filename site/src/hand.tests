@@ -136,3 +136,19 @@ test "hurrying while the button is still shaking the globe gives one morning, an
   wait(1s)
   expect headline(tab) == "6 of 6 cottages dug out." and tab.is_visible("Morning 2")
 }
+
+test "the button rattles the globe for a moment, and shakes it hard even straight after Hurry" {
+  tab = open_globe()
+  at_rest = tab.bounding_box(canvas())
+  for _ in 0..2 {
+    tab.click("Hurry")
+    tab.click("Shake the globe")
+  }
+
+  wait(500ms)
+  expect tab.bounding_box(canvas()) != at_rest
+  tab.click("Hurry")
+  expect tab.is_visible("Morning 3") and tab.has_text(css(".weather"), "A blizzard")
+  wait(2s)
+  expect tab.bounding_box(canvas()) == at_rest
+}
