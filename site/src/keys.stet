@@ -33,12 +33,18 @@ pub fn show_help() { @is_helping = true }
 
 // These keys work anywhere on the page.
 pub fn press(event: KeyEvent) {
-  // The key that shakes the globe doesn't rebuild the street.
-  claim never uses winter.set_village except [winter.undo_step, winter.redo_step]
-  claim not hand.shake_well called
-    or (winter.undo_step never called and winter.redo_step never called)
+  claim never uses hand.shake_well except [obey]
+  claim never uses winter.set_village except [obey]
 
-  match @listener.press(event, commands) else return {
+  obey(@listener.press(event, commands) else return)
+}
+
+fn obey(order: Order) {
+  // No key but those for Undo and Redo rebuilds the street, so the one that shakes it doesn't.
+  claim never uses winter.set_village except [winter.undo_step, winter.redo_step]
+  claim if order == :shake { identical(winter.world.village, old winter.world.village) }
+
+  match order {
     :shake => hand.shake_well()
     :hurry => winter.hurry()
     :choose(tool) => workshop.choose(tool)
