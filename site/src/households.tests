@@ -69,3 +69,13 @@ test "an emptied globe keeps its snow, can be shaken, and can be filled again by
   tab.click("Hurry")
   expect headline(tab) == "6 of 6 cottages dug out."
 }
+
+test "names that were typed earlier, and then typed over, come back with Undo" {
+  tab = open_globe()
+  tab.click("Who lives here")
+  tab.type("Residents of cottage 1", "Mum, Dad")
+  tab.click("Hurry")
+  tab.type("Residents of cottage 1", "x")
+  tab.click("Undo")
+  expect tab.value("Residents of cottage 1") == "Mum, Dad"
+}
