@@ -1,4 +1,4 @@
-import test_tabs { BrowserTab, wait }
+import test_tabs { BrowserTab, css, wait }
 import ./helpers {
   click_on, entries, headline, is_red, ledger, open_dug_out, open_globe, rose_cottage_wall,
 }
@@ -78,4 +78,45 @@ test "names that were typed earlier, and then typed over, come back with Undo" {
   tab.type("Residents of cottage 1", "x")
   tab.click("Undo")
   expect tab.value("Residents of cottage 1") == "Mum, Dad"
+}
+
+type Errand = other_field | diary | globe | button
+
+fn run_errand(tab: BrowserTab, errand: Errand) {
+  match errand {
+    :other_field => tab.focus("Name of cottage 2")
+    :diary => for page in ["Diary", "Who lives here"] { tab.click(page) }
+    :globe => tab.focus(css(".stage"))
+    :button => tab.click("Turn left")
+  }
+}
+
+test "whatever a field held when it was left, Undo and Redo both stop there" {
+  set_time_limit(2m)
+  field = each(
+    "Engraved on the base",
+    "Name of cottage 1",
+    "Residents of cottage 1",
+    "Paint of cottage 1",
+  )
+  tab = open_globe()
+  tab.click("Who lives here")
+  var held: List<Text> = [tab.value(field)]
+  for i, errand in Errand.all {
+    tab.type(field, ["blue", "green", "cream", "timber"][i])
+    held.push(tab.value(field))
+    run_errand(tab, errand)
+  }
+
+  tab.type(field, "ochre")
+  for text in reverse held {
+    tab.click("Undo")
+    expect tab.value(field) == text
+  }
+
+  expect tab.is_disabled("Undo")
+  for text in held[1..] + ["ochre"] {
+    tab.click("Redo")
+    expect tab.value(field) == text
+  }
 }
