@@ -44,12 +44,12 @@ view HouseholdRow(home: Cottage) {
       maxlength="28"
       placeholder="No. {number}"
       value={home.household.name}
-      on.input={change_household(home.id, "name", it => it.name = copy value)}
+      on.input={change_household(home.id, it => it.name = copy value)}
     />
     <select
       aria-label="Paint of cottage {number}"
       value={home.household.paint}
-      on.change={change_household(home.id, "paint", it => it.paint = value)}
+      on.change={change_household(home.id, it => it.paint = value)}
     >
       for paint in Paint.all { <option value={paint.name}>{paint.name}</option> }
     </select>
@@ -58,7 +58,7 @@ view HouseholdRow(home: Cottage) {
       maxlength="80"
       placeholder="Somebody"
       value={home.household.residents}
-      on.input={change_household(home.id, "residents", it => it.residents = copy value)}
+      on.input={change_household(home.id, it => it.residents = copy value)}
     />
     <button class="ghost small" aria-label="Turn cottage {number}" on.click={turn(home.id)}>
       <Icon name={icons.rotate_cw}/>"Turn"
@@ -69,15 +69,15 @@ view HouseholdRow(home: Cottage) {
 fn engrave(name: Str) {
   var changed = copy winter.world.village
   changed.name = name
-  winter.retype("engraving", changed)
+  winter.retype(changed)
 }
 
-fn change_household(id: CottageId, field: Str, change: fn(edit Household)) {
+fn change_household(id: CottageId, change: fn(edit Household)) {
   var changed = copy winter.world.village
   var household = copy (changed.cottages.get(id) else return).household
   change(edit household)
   changed.set_household(id, household)
-  winter.retype("{field} {id}", changed)
+  winter.retype(changed)
 }
 
 fn turn(id: CottageId) {

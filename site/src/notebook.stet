@@ -34,7 +34,7 @@ pub view Notebook() {
         :diary => <div class="leaf" follow={winter.world.diary.mornings.last()?.number else 0}>
           <Journal/>
         </div>
-        :street => <div class="leaf"><Households/></div>
+        :street => <div class="leaf" on.focusin={winter.enter_field()}><Households/></div>
       }
     </tabs.Panel>
   </div>

@@ -28,8 +28,8 @@ var history = undo.History<Village>.new(max_steps: 200)
 pub live can_undo = @history.can_undo()
 pub live can_redo = @history.can_redo()
 
-// The field that the latest step of the history was typed in, if it was.
-var typed_in: Text? = none
+// Whether the latest step of the history is typing that may still go on.
+var is_typing = false
 
 // The part of a tick that's left over from the last frame.
 var ticks_due = 0.0
@@ -55,11 +55,13 @@ pub fn rebuild(changed: Village) {
   set_village(changed)
 }
 
-// All that's typed in one field is undone as one step.
-pub fn retype(field: Str, changed: Village) {
-  if @typed_in != field { @history.record(@world.village) }
-  if set_village(changed) { @typed_in = field }
+// All that's typed in one visit to a field is undone as one step.
+pub fn retype(changed: Village) {
+  if not @is_typing { @history.record(@world.village) }
+  @is_typing = set_village(changed)
 }
+
+pub fn enter_field() { @is_typing = false }
 
 pub fn undo_step() {
   var street = copy @world.village
@@ -80,7 +82,7 @@ fn set_village(street: Village) -> ignorable Bool {
   }
 
   @world.rebuild(street)
-  @typed_in = none
+  @is_typing = false
   true
 }
 
@@ -94,7 +96,7 @@ fn replace_if_seen<T: Equal + Copy + Owned>(edit saved: T, seen: T, newer: T) ->
 
 fn take_street() {
   @world.rebuild(@saved_street.value)
-  @typed_in = none
+  @is_typing = false
   @history.clear()
 }
 
