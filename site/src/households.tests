@@ -120,3 +120,14 @@ test "whatever a field held when it was left, Undo and Redo both stop there" {
     expect tab.value(field) == text
   }
 }
+
+test "one stray click, and then a reload, doesn't lose the street" {
+  button = each("Empty the globe", "Reset to Alder Lane")
+  tab = open_globe()
+  tab.click("Who lives here")
+  tab.type("Engraved on the base", "Mill Road")
+  tab.click(button)
+  tab.reload()
+  tab.click("Who lives here")
+  expect tab.value("Engraved on the base") == "Mill Road"
+}
