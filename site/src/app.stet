@@ -1,3 +1,4 @@
+import widgets/dialog
 import widgets/toasts
 import widgets/tooltips
 import ./hand
@@ -6,6 +7,8 @@ import ./keys
 import ./notebook { Notebook }
 import ./report { Report }
 import ./rules/globe { Globe }
+import ./rules/tools { Stroke }
+import ./rules/village { Village }
 import ./stage { Stage }
 import ./toolbox { Toolbox }
 import ./winter
@@ -29,6 +32,12 @@ claim never uses winter.set_village except [
 claim never uses Globe.shake except [winter.shake]
 claim never uses winter.shake except [hand.move, hand.shake_well]
 claim never uses hand.shake_well except [toolbox.ShakeButton, keys.press]
+
+// Undo doesn't outlast a reload. So a change to the street is a tool's stroke or a cottage's turn,
+// or else it's asked about first.
+claim before winter.rebuild(_) {
+  Stroke.applied_to returned _ or Village.turn_cottage returned _ or dialog.confirm returned true
+}
 
 view Page() {
   <main class="room dark" on.keydown={keys.press(event)}>
