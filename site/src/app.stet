@@ -52,6 +52,7 @@ view Page() {
       <Report/>
     </aside>
     <keys.Help/>
+    <dialog.ConfirmDialog/>
     <toasts.ToastList/>
     <tooltips.Tooltips/>
   </main>

@@ -1,5 +1,6 @@
 // The notebook's page for naming the street, and saying who lives in it.
 import icons { Icon }
+import widgets/dialog
 import widgets/toasts
 import ./rules/alder_lane
 import ./rules/cottage { Cottage, CottageId, Household, Paint }
@@ -28,8 +29,15 @@ pub view Households() {
     for home in @street.cottages.values() { <HouseholdRow home={home}/> }
   </ul>
   <footer>
-    <button class="small" on.click={start_over(Village())}>"Empty the globe"</button>
-    <button class="small" on.click={start_over(alder_lane.village())}>"Reset to Alder Lane"</button>
+    <button class="small" on.click={start_over("Empty the globe?", "Empty it", Village())}>
+      "Empty the globe"
+    </button>
+    <button
+      class="small"
+      on.click={start_over("Reset to Alder Lane?", "Reset it", alder_lane.village())}
+    >
+      "Reset to Alder Lane"
+    </button>
   </footer>
 }
 
@@ -86,7 +94,11 @@ fn turn(id: CottageId) {
   winter.rebuild(changed)
 }
 
-fn start_over(street: Village) {
-  if street != winter.world.village { toasts.show("Undo will bring your street back.") }
-  winter.rebuild(street)
+action start_over(question: Str, answer: Str, street: Village) {
+  skip if running
+
+  detail = "Your street will be gone. Undo can bring it back, but not after you leave this page."
+  if await dialog.confirm(question, detail: detail, accept: answer, is_destructive: true) {
+    winter.rebuild(street)
+  }
 }

@@ -60,6 +60,7 @@ test "an emptied globe keeps its snow, can be shaken, and can be filled again by
   tab = open_dug_out()
   tab.click("Who lives here")
   tab.click("Empty the globe")
+  tab.click("Empty it")
   expect tab.is_visible("Nobody lives here yet. Choose Cottage, and click the snow.")
   next_morning(tab)
   expect tab.is_visible("Nobody lives here yet, and the snow lay untouched.")
@@ -130,4 +131,14 @@ test "one stray click, and then a reload, doesn't lose the street" {
   tab.reload()
   tab.click("Who lives here")
   expect tab.value("Engraved on the base") == "Mill Road"
+}
+
+test "the street is reset after a yes, and kept after a no" {
+  (answer, engraving) = each(("Reset it", "Alder Lane, 1987"), ("Cancel", "Mill Road"))
+  tab = open_globe()
+  tab.click("Who lives here")
+  tab.type("Engraved on the base", "Mill Road")
+  tab.click("Reset to Alder Lane")
+  tab.click(answer)
+  expect tab.value("Engraved on the base") == engraving
 }
