@@ -1,5 +1,5 @@
 import test_tabs { BrowserTab, css, wait }
-import ./helpers { click_on, has_fir, headline, open_dug_out }
+import ./helpers { click_on, has_fir, headline, ledger, open_dug_out, open_globe }
 
 with test_tabs
 
@@ -36,4 +36,16 @@ test "the help opens and closes, and S shakes the globe as it says" {
   tab.click("Close")
   tab.press("s")
   expect headline(tab).starts_with("The wind is in the")
+}
+
+test "the keyboard can raise a flurry from a chosen side, which leaves the snowmen standing" {
+  tab = open_globe()
+  tab.click("Hurry")
+  in_snowmen = ledger(tab)[2]
+  press_all(tab, ["shift+right"])
+  expect headline(tab) == "The wind is in the southwest."
+  wait(2s)
+  expect in_snowmen > 0 and ledger(tab)[2] == in_snowmen
+  tab.press("h")
+  expect tab.has_text(css(".weather"), "A flurry from the southwest.")
 }
