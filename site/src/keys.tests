@@ -49,3 +49,37 @@ test "the keyboard can raise a flurry from a chosen side, which leaves the snowm
   tab.press("h")
   expect tab.has_text(css(".weather"), "A flurry from the southwest.")
 }
+
+test "from every side, an arrow raises the wind that a drag would, and the arrows have all eight" {
+  set_time_limit(2m)
+  tab = open_globe()
+  var winds = Set<Text>()
+  for _ in 0..2 {
+    for (arrow, x, y) in [
+      ("left", -1.0, 0.0), ("up", 0.0, -1.0), ("right", 1.0, 0.0), ("down", 0.0, 1.0),
+    ] {
+      press_all(tab, ["shift+{arrow}"])
+      by_key = headline(tab)
+      expect tab.count(css(".stage.aimed")) == 0
+      tab.point_at(css(".stage"), 300.0, 120.0)
+      tab.pointer_down()
+      tab.point_at(css(".stage"), 300.0 + 40.0 * x, 120.0 + 40.0 * y)
+      tab.pointer_up()
+      expect by_key == headline(tab)
+      winds.add(by_key)
+    }
+
+    tab.press("[")
+  }
+
+  expect winds.size == 8
+}
+
+test "more presses of an arrow make a harder storm" {
+  (presses, storm) = each((1, "A flurry"), (2, "A snowstorm"), (5, "A blizzard"))
+  tab = open_globe()
+  tab.click("Hurry")
+  for _ in 0..presses { tab.press("shift+up") }
+  tab.press("h")
+  expect tab.is_visible("Morning 2") and tab.has_text(css(".weather"), storm)
+}
