@@ -23,15 +23,16 @@ claim never uses Globe.resume except [winter.as_it_was_left, winter.take_winter]
 claim never uses winter.set_village except [
   hand.release,
   keys.press_on_globe,
-  keys.press,
+  keys.obey,
   households.Households,
   toolbox.Toolbox,
 ]
 
 // These are all the ways to shake it, and each has a claim that it doesn't rebuild the street.
 claim never uses Globe.shake except [winter.shake]
-claim never uses winter.shake except [hand.move, hand.shake_well]
-claim never uses hand.shake_well except [toolbox.ShakeButton, keys.press]
+claim never uses winter.shake except [hand.move, hand.shake_well, hand.flick]
+claim never uses hand.shake_well except [toolbox.ShakeButton, keys.obey]
+claim never uses hand.flick except [keys.obey]
 
 // Undo doesn't outlast a reload. So a change to the street is a tool's stroke or a cottage's turn,
 // or else it's asked about first.

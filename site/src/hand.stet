@@ -96,10 +96,15 @@ fn swing(held: Grip, last_gust: Point, event: PointerEvent) {
   stroke = here.minus(last_gust)
   if stroke.length() < gust_distance { return }
 
-  blowing = workshop.view_from.on_floor(stroke.x, stroke.y)
-  winter.shake(Wind.toward(blowing.x, blowing.y), stroke.length() / event.width)
+  winter.shake(wind_along(stroke), stroke.length() / event.width)
   workshop.aim_at(none)
   @grip = Grip { ..held, gesture: :shake(here) }
+}
+
+// The wind that blows this way across the screen.
+fn wind_along(stroke: Point) -> Wind {
+  blowing = workshop.view_from.on_floor(stroke.x, stroke.y)
+  Wind.toward(blowing.x, blowing.y)
 }
 
 // The cell that the tool would be used on.
@@ -117,6 +122,14 @@ fn target_of(event: PointerEvent) -> Cell? {
 
   // The snow is drawn a little past the floor, and a click there deserves an answer.
   if grid.neighbors(cell).any(grid.is_on_floor) { cell } else { none }
+}
+
+// One short stroke, for someone who has only a keyboard.
+pub fn flick(right: F64, down: F64) {
+  claim identical(winter.world.village, old winter.world.village)
+  claim winter.shake.calls.size == 1
+
+  winter.shake(wind_along(Point { x: right, y: down }), 0.25)
 }
 
 // Shakes the globe for someone who can't drag it, or would rather not.

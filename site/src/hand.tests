@@ -111,9 +111,11 @@ test "no way of shaking changes the street, whichever tool is in hand" {
   tab.press("s")
   wait(1s)
   tab.click("Hurry")
+  tab.press_in(css(".stage"), "shift+left")
+  tab.click("Hurry")
   expect (tab.stored(:local, "street"), households_shown(tab)) == before and tab.is_enabled("Redo")
   tab.click("Diary")
-  expect tab.is_visible("Morning 10")
+  expect tab.is_visible("Morning 11")
 }
 
 test "letting go of a shake doesn't finish a fence that the keyboard began meanwhile" {

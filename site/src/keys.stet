@@ -7,10 +7,22 @@ import ./rules/tools { Tool }
 import ./winter
 import ./workshop
 
-type Order = shake | hurry | choose(Tool) | turn(eighths: Int) | undo | redo | help
+type Order =
+  | shake
+  | flick(right: Int, down: Int)
+  | hurry
+  | choose(Tool)
+  | turn(eighths: Int)
+  | undo
+  | redo
+  | help
 
-const commands: List<Command<Order>> = [
+live commands: List<Command<Order>> = [
   Command { id: :shake, label: "Shake the globe", keys: "s" },
+  Command { id: :flick(-1, 0), label: "Gust to the left", keys: "shift+left" },
+  Command { id: :flick(1, 0), label: "Gust to the right", keys: "shift+right" },
+  Command { id: :flick(0, -1), label: "Gust to the back", keys: "shift+up" },
+  Command { id: :flick(0, 1), label: "Gust to the front", keys: "shift+down" },
   Command { id: :hurry, label: "Hurry the morning", keys: "h" },
   Command { id: :choose(:hand), label: "Hold", keys: "1" },
   Command { id: :choose(:cottage), label: "Cottage", keys: "2" },
@@ -32,20 +44,18 @@ var is_helping = false
 pub fn show_help() { @is_helping = true }
 
 // These keys work anywhere on the page.
-pub fn press(event: KeyEvent) {
-  claim never uses hand.shake_well except [obey]
-  claim never uses winter.set_village except [obey]
-
-  obey(@listener.press(event, commands) else return)
-}
+pub fn press(event: KeyEvent) { obey(@listener.press(event, @commands) else return) }
 
 fn obey(order: Order) {
-  // No key but those for Undo and Redo rebuilds the street, so the one that shakes it doesn't.
+  // No key but those for Undo and Redo rebuilds the street, so those that shake it don't.
   claim never uses winter.set_village except [winter.undo_step, winter.redo_step]
-  claim if order == :shake { identical(winter.world.village, old winter.world.village) }
+  claim if order is :shake | :flick(_, _) {
+    identical(winter.world.village, old winter.world.village)
+  }
 
   match order {
     :shake => hand.shake_well()
+    :flick(right, down) => hand.flick(F64(right), F64(down))
     :hurry => winter.hurry()
     :choose(tool) => workshop.choose(tool)
     :turn(eighths) => workshop.turn(eighths)
@@ -57,6 +67,8 @@ fn obey(order: Order) {
 
 // These work while the globe has the focus.
 pub fn press_on_globe(event: KeyEvent) {
+  // With Shift, an arrow is a gust.
+  if event.shift and event.key.starts_with("Arrow") { return }
   match event.key {
     "ArrowLeft" => workshop.nudge(-1.0, 0.0)
     "ArrowRight" => workshop.nudge(1.0, 0.0)
@@ -85,7 +97,7 @@ pub view Help() {
         "To build by keyboard, Tab to the globe, aim with the arrows and press Enter. For Fence, Move "
         "and Remove, press it once at each end, or Escape to give up."
       </p>
-      <shortcuts.Sheet commands={commands}/>
+      <shortcuts.Sheet commands={@commands}/>
       <footer><button on.click={@is_helping = false}>"Close"</button></footer>
     </dialog.Dialog>
   }
