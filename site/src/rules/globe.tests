@@ -255,6 +255,18 @@ test "a new cottage reopens the morning, and a storm then names only those who a
   expect globe.today().ending == "Then the snow came again, with Wren House still cut off."
 }
 
+test "a street that's emptied and begun again has one first riser, and its snow was touched" {
+  var globe = first_morning(1), street = Village()
+  globe.rebuild(street)
+  globe.hurry()
+  expect globe.today().ending == "Nobody lives here now."
+  street.add_cottage(at(0, -3), :south)
+  globe.rebuild(street)
+  globe.hurry()
+  expect globe.today().entries.last()?.text == "Ada came out, and cleared the step at Rose Cottage."
+  expect globe.today().ending == "There was nobody else to dig to."
+}
+
 // The minutes since seven o'clock, as a reader would work them out from the page.
 fn times_in(morning: diary.Morning) -> List<Int> {
   morning.entries.map(entry => {
