@@ -327,6 +327,7 @@ type Meddling =
   | block_digger
   | evict_digger
   | demolish_diggers_home
+  | demolish_all_but(keeps_one: Bool)
 
 fn Globe.meddle(edit self, meddling: Meddling) {
   var changed = @village
@@ -349,9 +350,24 @@ fn Globe.meddle(edit self, meddling: Meddling) {
     })
     :demolish_diggers_home =>
       changed.remove(changed.cottages[(digger else return).who.home].plot.middle)
+    :demolish_all_but(keeps_one) => for i, home in @village.cottages.values() {
+      if i > 0 or not keeps_one { changed.remove(home.plot.middle) }
+    }
   }
 
   @rebuild(changed)
+}
+
+// What a page says of its morning has to fit the entries that are on it.
+fn agrees_with_itself(page: diary.Morning) -> Bool {
+  digs = page.entries.filter(entry => entry.shovelfuls is not none)
+  ending = page.ending else ""
+  for i, entry in digs {
+    if entry.text.contains("first out") != (i == 0) { return false }
+  }
+
+  (digs.is_empty() or not ending.contains("untouched"))
+    and (digs.size <= 1 or not ending.contains("quiet"))
 }
 
 test "however a morning is meddled with, it ends with one network that reaches all it can" (
@@ -375,4 +391,5 @@ test "however a morning is meddled with, it ends with one network that reaches a
   expect grid.floor.all(cell => globe.snow.snowmen[cell] == 0 or globe.village.is_vacant(cell))
   expect globe.diary.mornings.all(morning => morning.ending is not none)
   expect globe.diary.mornings.all(morning => times_in(morning) == times_in(morning).sorted())
+  expect globe.diary.mornings.all(agrees_with_itself)
 }
