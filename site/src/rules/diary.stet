@@ -91,7 +91,10 @@ pub fn Diary.record(edit self, news: News, minutes: Int, village: Village, clear
   match news {
     :first_out(who, shovelfuls) => {
       home = village.cottages[who.home]
-      text = "{name_of(who, village)} was first out, and cleared the step at {home.name()}."
+
+      // If building has taken away all the paths, someone has to begin again.
+      verb = if today.entries.is_empty() { "was first out" } else { "came out" }
+      text = "{name_of(who, village)} {verb}, and cleared the step at {home.name()}."
       today.entries.push(Entry { time, text, shovelfuls })
     }
     :reached(who, host, shovelfuls) => {
@@ -104,7 +107,7 @@ pub fn Diary.record(edit self, news: News, minutes: Int, village: Village, clear
       remark = snowman_remarks[(today.number + today.entries.size).floor_mod(snowman_remarks.size)]
       today.entries.push(Entry { time, text: "{name_of(who, village)} made a snowman {remark}." })
     }
-    :finished => today.ending = ending(village, paths.cut_off(village, cleared))
+    :finished => today.ending = ending(village, paths.cut_off(village, cleared), today.entries)
   }
 }
 
@@ -174,13 +177,18 @@ const snowman_remarks: List<Text> = [
   "on the way",
 ]
 
-fn ending(village: Village, stranded: [Cottage]) -> Text {
-  if village.cottages.size == 0 {
+// The entries may tell of cottages that have since been removed.
+fn ending(village: Village, stranded: [Cottage], entries: [Entry]) -> Text {
+  if village.cottages.size == 0 and entries.is_empty() {
     "Nobody lives here yet, and the snow lay untouched."
+  } else if village.cottages.size == 0 {
+    "Nobody lives here now."
   } else if not stranded.is_empty() {
     "There was no way through to {names_of(stranded)}, so they waved from the window."
-  } else if village.cottages.size == 1 {
+  } else if village.cottages.size == 1 and entries.size <= 1 {
     "With no neighbors to dig to, it was a quiet day."
+  } else if village.cottages.size == 1 {
+    "There was nobody else to dig to."
   } else {
     "Every door was joined to every other, and the kettles went on."
   }

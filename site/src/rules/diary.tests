@@ -101,7 +101,7 @@ test storm_name {
 
 test "the ending suits a village of one cottage, or of two" {
   var street = two_cottages()
-  expect ending(street, []) == "Every door was joined to every other, and the kettles went on."
+  expect ending(street, [], []) == "Every door was joined to every other, and the kettles went on."
   street.remove(at(4, 0))
-  expect ending(street, []) == "With no neighbors to dig to, it was a quiet day."
+  expect ending(street, [], []) == "With no neighbors to dig to, it was a quiet day."
 }

@@ -255,6 +255,10 @@ test "a new cottage reopens the morning, and a storm then names only those who a
   expect globe.today().ending == "Then the snow came again, with Wren House still cut off."
 }
 
+test "a cottage that has always stood alone has a quiet day" {
+  expect hamlet([0]).today().ending == "With no neighbors to dig to, it was a quiet day."
+}
+
 test "a street that's emptied and begun again has one first riser, and its snow was touched" {
   var globe = first_morning(1), street = Village()
   globe.rebuild(street)
