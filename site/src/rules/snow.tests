@@ -19,3 +19,13 @@ test "nobody can move more snow than there is" {
   snow.shift(here, there, 9999)
   expect (snow.airborne, snow.lying[here], snow.lying[there]) == (0, 0, 5000)
 }
+
+// The grid's first cell is a corner.
+test "saved snow is refused if any of it is outside the glass" {
+  layer = each("lying", "snowmen")
+  saved = json.encode(Snow())
+  leaked =
+    saved.replace(`"airborne":5000`, `"airborne":4993`).replace("{layer}\":[0,", "{layer}\":[7,")
+  expect json.try_decode<Snow>(saved) == Snow() and leaked.contains("[7,")
+  expect json.try_decode<Snow>(leaked) is none
+}
