@@ -17,6 +17,10 @@ pub type Snow {
 }
   // The globe always holds the same whole number of snow units.
   claim @lying.sum() + @snowmen.sum() + @airborne == total
+  // None of it is in the grid's corners, which are outside the glass.
+  claim every cell in 0..cell_count {
+    grid.is_on_floor(cell) or (@lying[cell] == 0 and @snowmen[cell] == 0)
+  }
 
 pub Snow is Json
 
