@@ -140,6 +140,8 @@ pub fn Diary.where_it_repeats(self, report: Str, village: Village, fallen: Snow)
     (every page in @mornings { page.weather != report }) and @needs_new_first_dig(village, fallen)
   }
 
+  claim if result is some(cell) { grid.is_on_floor(cell) }
+
   if @mornings.any(morning => morning.weather == report) {
     return grid.floor.max_by(cell => fallen.lying[cell]) else panic("the globe has a floor")
   }

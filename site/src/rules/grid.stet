@@ -39,6 +39,8 @@ pub fn is_on_floor(cell: Cell) -> Bool { is_under_glass(x_of(cell), y_of(cell)) 
 pub const floor: List<Cell> = list_floor()
 
 fn list_floor() -> List<Cell> {
+  claim every cell: Cell { result.has(cell) == is_on_floor(cell) }
+
   var cells = List<Cell>()
   for cell in 0..cell_count {
     if is_on_floor(cell) { cells.push(cell) }

@@ -47,18 +47,24 @@ pub fn Snow.lift(edit self, cell: Cell, wanted: Size) {
 }
 
 pub fn Snow.land(edit self, cell: Cell, wanted: Size) {
+  proved require grid.is_on_floor(cell)
+
   amount = min(wanted, @airborne)
   @airborne -= amount
   @lying[cell] += amount
 }
 
 pub fn Snow.shift(edit self, from: Cell, to: Cell, wanted: Size) {
+  proved require grid.is_on_floor(to)
+
   amount = min(wanted, @lying[from])
   @lying[from] -= amount
   @lying[to] += amount
 }
 
 pub fn Snow.pack_snowman(edit self, from: Cell, snowman: Cell, wanted: Size) {
+  proved require grid.is_on_floor(snowman)
+
   amount = min(wanted, @lying[from])
   @lying[from] -= amount
   @snowmen[snowman] += amount

@@ -12,8 +12,8 @@ const reluctance_to_be_rude = 150
 
 // The nearest low place for a shovelful. It's only a roof if there's no ground within a few cells.
 pub fn bank(village: Village, snow: Snow, keep_clear: Set<Cell>, from: Cell) -> Cell {
-  // Nobody throws snow onto a path.
-  claim not keep_clear.has(result)
+  // Nobody throws snow onto a path, or out of the globe.
+  claim not keep_clear.has(result) and grid.is_on_floor(result)
 
   places = grid.floor.filter(cell => not keep_clear.has(cell))
   places.min_by(cell => effort(village, snow, from, cell))

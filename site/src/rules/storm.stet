@@ -71,6 +71,8 @@ pub fn Storm.is_over(self, snow: Snow) -> Bool { @energy <= 0.0 and snow.airborn
 
 // Carries one unit to this cell from another. If no other has any, the storm has to blow again.
 pub fn Storm.last_gust(edit self, edit snow: Snow, to: Cell) {
+  proved require grid.is_on_floor(to)
+
   match @rng.choice(grid.floor.filter(cell => cell != to and snow.lying[cell] > 0)) {
     some(from) => snow.shift(from, to, 1)
     none => @energy = 1.0
