@@ -223,6 +223,17 @@ test "a storm that was raised here cuts short another tab's morning, and a new g
   expect ours.today().number == 2 and ours.today().weather.contains("from the east")
 }
 
+// The street is saved at once, and the snow only with the diary's next entry.
+test "a snowman that was built on isn't standing again after a reload" {
+  globe = first_morning(1)
+  site = grid.floor.first_where(cell => globe.snow.snowmen[cell] > 0) else panic("one was made")
+  var street = copy globe.village
+  street.add_prop(site, :fir)
+  reloaded = Globe.resume(street, globe.keepsake(), 2).snow
+  expect reloaded.snowmen[site] == 0 and reloaded.lying[site] == globe.snow.lying[site] + 18
+  expect reloaded.snowmen.sum() == globe.snow.snowmen.sum() - 18
+}
+
 // Goes on until the next door is reached, and returns the shovelfuls that the diary gives for it.
 fn Globe.next_count(edit self) -> Int {
   loop {
