@@ -43,6 +43,8 @@ pub type Globe {
   // A path that counts as cleared has no snow on it, and nothing built on it. The digging
   // isn't over while a cut-off cottage can be reached from one.
   claim if @phase is :morning(work) { work.is_true_to(@village, @snow) }
+  // No snowman stands where something is built, or on a doorstep.
+  claim every cell: Cell { @snow.snowmen[cell] == 0 or @village.is_vacant(cell) }
 
 // A new globe's snow is all in the air, and about to settle.
 pub fn Globe.new(take village: Village, wind: Wind, seed: Int) -> Globe {
