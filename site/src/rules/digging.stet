@@ -151,6 +151,7 @@ pub fn Digging.tick(edit self, village: Village, edit snow: Snow) -> News? {
   }
 
   claim if old @digger is not none { @has_dug_on(old self, old snow, snow) }
+  claim if spoil.snowmen_have_room(village, old snow) { spoil.snowmen_have_room(village, snow) }
 
   for edit person in @strollers { person.stroll(@cleared, edit @rng) }
   @thrown_to = none
@@ -236,6 +237,7 @@ fn Digging.shovel(
   proved require @is_true_to(village, snow) and digger.ahead.has(cell) and snow.depth(cell) > 0
   claim @is_true_to(village, snow)
   claim @has_shoveled(old self, digger.ahead, cell, old snow, snow)
+  claim if spoil.snowmen_have_room(village, old snow) { spoil.snowmen_have_room(village, snow) }
 
   keep_clear = @cleared_and(digger.ahead)
   if @snowman is some(site) and (keep_clear.has(site) or not village.is_vacant(site)) {

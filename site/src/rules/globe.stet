@@ -7,6 +7,7 @@ import ./drifts { Wind }
 import ./grid { Cell }
 import ./paths
 import ./snow { Snow }
+import ./spoil
 import ./storm { Storm }
 import ./village { Village }
 
@@ -44,7 +45,7 @@ pub type Globe {
   // isn't over while a cut-off cottage can be reached from one.
   claim if @phase is :morning(work) { work.is_true_to(@village, @snow) }
   // No snowman stands where something is built, or on a doorstep.
-  claim every cell: Cell { @snow.snowmen[cell] == 0 or @village.is_vacant(cell) }
+  claim spoil.snowmen_have_room(@village, @snow)
 
 // A new globe's snow is all in the air, and about to settle.
 pub fn Globe.new(take village: Village, wind: Wind, seed: Int) -> Globe {
@@ -81,15 +82,23 @@ pub fn Globe.keepsake(self) -> Keepsake {
 }
 
 pub fn Globe.resume(take village: Village, kept: Keepsake, seed: Int) -> Globe {
-  claim identical(result.village, village) and identical(result.snow, kept.snow)
-  claim identical(result.diary, kept.diary) and result.ticks_dug == kept.ticks_dug
-
-  phase: Phase = match kept.wind {
-    some(wind) => :storm(Storm(village, wind, seed))
-    none => :morning(Digging(village, kept.snow, Set.of(kept.cleared), seed, so_far: kept.progress))
+  claim identical(result.village, village)
+  claim every cell: Cell { result.snow.depth(cell) == kept.snow.depth(cell) }
+  claim every cell: Cell {
+    if village.is_vacant(cell) { result.snow.snowmen[cell] == kept.snow.snowmen[cell] }
   }
 
-  Globe { village, snow: kept.snow, phase, diary: kept.diary, ticks_dug: kept.ticks_dug }
+  claim identical(result.diary, kept.diary) and result.ticks_dug == kept.ticks_dug
+
+  // The street may have been saved later than the snow.
+  var fallen = kept.snow
+  spoil.topple_those_built_on(village, edit fallen)
+  phase: Phase = match kept.wind {
+    some(wind) => :storm(Storm(village, wind, seed))
+    none => :morning(Digging(village, fallen, Set.of(kept.cleared), seed, so_far: kept.progress))
+  }
+
+  Globe { village, snow: fallen, phase, diary: kept.diary, ticks_dug: kept.ticks_dug }
 }
 
 // Carries on from what another tab has saved. A storm that was raised here is left to blow, and its
@@ -187,10 +196,7 @@ pub fn Globe.rebuild(edit self, take village: Village) {
   claim (@phase is :storm(_)) == (old @phase is :storm(_))
 
   @village = village
-  for cell in grid.floor {
-    if not @village.is_vacant(cell) { @snow.topple_snowman(cell) }
-  }
-
+  spoil.topple_those_built_on(@village, edit @snow)
   match edit @phase {
     :storm(blowing) => blowing.blow_around(@village)
     :morning(work) => {

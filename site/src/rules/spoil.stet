@@ -1,5 +1,5 @@
 // Where a digger puts the snow that comes off a path.
-import ./grid { Cell, x_of, y_of }
+import ./grid { Cell, cell_count, x_of, y_of }
 import ./snow { Snow }
 import ./village { Village }
 
@@ -40,4 +40,19 @@ pub fn snowman_site(village: Village, snow: Snow, keep_clear: Set<Cell>, route: 
   }
 
   none
+}
+
+pub spec fn snowmen_have_room(village: Village, snow: Snow) -> Bool {
+  every cell in 0..cell_count { snow.snowmen[cell] == 0 or village.is_vacant(cell) }
+}
+
+pub fn topple_those_built_on(village: Village, edit snow: Snow) {
+  claim every cell: Cell {
+    snow.depth(cell) == old snow.depth(cell)
+      and snow.snowmen[cell] == if village.is_vacant(cell) { old snow.snowmen[cell] } else { 0 }
+  }
+
+  for cell in 0..cell_count {
+    if not village.is_vacant(cell) { snow.topple_snowman(cell) }
+  }
 }

@@ -61,6 +61,8 @@ pub fn Storm.blow_around(edit self, village: Village) {
 }
 
 pub fn Storm.tick(edit self, edit snow: Snow) {
+  claim every cell: Cell { snow.snowmen[cell] <= old snow.snowmen[cell] }
+
   if @energy > 0.0 { @lift(edit snow) }
   @most_airborne = max(@most_airborne, snow.airborne)
   @let_fall(edit snow)
