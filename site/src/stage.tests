@@ -1,6 +1,6 @@
 import test_tabs { BrowserTab, TestColor, wait }
 import ./helpers {
-  canvas, color_of, is_snowy, ledger, open_dug_out, open_globe, open_saved, point_to,
+  canvas, click_on, color_of, is_snowy, ledger, open_dug_out, open_globe, open_saved, point_to,
 }
 import ./rules/globe { Keepsake }
 import ./rules/grid { at }
@@ -68,6 +68,8 @@ fn has_engraving(tab: BrowserTab) -> Bool {
   List.filled_by(20, i => tab.color_at(canvas(), 285.0 + F64(i), 676.0)).any(color => color.r < 130)
 }
 
+const paper = TestColor { r: 249, g: 242, b: 226, a: 255 }
+
 test "the base shows the engraving, and a cottage under the pointer gets a name tag" {
   tab = open_dug_out()
   expect has_engraving(tab)
@@ -75,9 +77,24 @@ test "the base shows the engraving, and a cottage under the pointer gets a name 
   tab.type("Engraved on the base", "")
   expect not has_engraving(tab)
 
-  paper = TestColor { r: 249, g: 242, b: 226, a: 255 }
   expect color_of(tab, 7.0, 5.0, 4.7) != paper
   point_to(tab, 7.0, 5.0, z: 2.0)
   wait(500ms)
   expect color_of(tab, 7.0, 5.0, 4.7) == paper
+}
+
+test "a name tag isn't left hanging when Undo takes away the row that has the focus" {
+  set_time_limit(2m)
+  tab = open_dug_out()
+  tab.click("Cottage")
+  click_on(tab, 1.0, -2.0)
+  tab.click("Who lives here")
+  tab.focus("Turn cottage 7")
+  wait(500ms)
+  expect color_of(tab, 1.0, -2.0, 4.7) == paper
+  tab.press("ctrl+z")
+  tab.click("Diary")
+  tab.click("Redo")
+  wait(500ms)
+  expect color_of(tab, 1.0, -2.0, 4.7) != paper
 }
