@@ -18,6 +18,7 @@ pub var anchor: Cell? = none
 
 // The cottage whose household is being edited.
 var pointed_out: CottageId? = none
+tested claim if @pointed_out is some(id) { winter.world.village.cottages.has(id) }
 
 // How far the village has been turned on its base.
 pub var angle = camera.first_angle
