@@ -20,6 +20,13 @@ pub var anchor: Cell? = none
 var pointed_out: CottageId? = none
 tested claim if @pointed_out is some(id) { winter.world.village.cottages.has(id) }
 
+// A row that's removed while it has the focus doesn't hear the focus go.
+task forget_removed_cottage {
+  run while @pointed_out is some(id) and not @street.cottages.has(id)
+
+  @pointed_out = none
+}
+
 // How far the village has been turned on its base.
 pub var angle = camera.first_angle
 pub live view_from = Camera(@angle)
