@@ -2,6 +2,7 @@ import test_tabs { BrowserTab, TestColor, wait }
 import ./helpers {
   canvas, click_on, color_of, is_snowy, ledger, open_dug_out, open_globe, open_saved, point_to,
 }
+import ./rules/cottage { Household }
 import ./rules/globe { Keepsake }
 import ./rules/grid { at }
 import ./rules/snow { Snow }
@@ -32,6 +33,22 @@ test "a path and a snowman are drawn just where they are" {
   expect is_snowy(color_of(tab, 0.0, 6.0, 0.0))
   top_hat = color_of(tab, 6.0, 0.0, 1.65)
   expect top_hat.b < 80 and ledger(tab) == [4919, 0, 81, 5000]
+}
+
+// With only a doorstep to stand on, the fourth resident is just in front of the first.
+test "a child is drawn shorter than a grown-up" {
+  var street = Village(), fallen = Snow()
+  street.add_cottage(at(0, -6), :south)
+  street.set_household(0, Household { name: "Home", residents: "Mum, Dad, Jo, Kit", paint: :blue })
+  for cell in grid.floor {
+    if cell != at(0, -4) { fallen.land(cell, 10) }
+  }
+
+  tab = open_saved(street, Keepsake { snow: fallen, wind: none, cleared: [at(0, -4)] })
+  yellow_hat = TestColor { r: 234, g: 168, b: 32, a: 255 }
+  orange_hat = TestColor { r: 232, g: 111, b: 45, a: 255 }
+  expect color_of(tab, 0.22, -4.0, 1.0) == yellow_hat
+  expect color_of(tab, 0.22, -4.0, 0.76) == orange_hat
 }
 
 fn flakes_in_sky(tab: BrowserTab) -> Int {
