@@ -69,6 +69,27 @@ test "even with the same seed and hardly anyone to dig, the storm ends and no pa
   expect Set.of(globe.diary.mornings.map(page => page.weather)).size == 30
 }
 
+test "storms end even when all the snow is in one heap, or in one snowman" {
+  set_time_limit(2m)
+  (heap, is_snowman) =
+    each((at(0, 0), false), (at(0, 2), false), (at(12, 0), false), (at(5, 5), true))
+  var globe = hamlet([0]), fallen = Snow()
+  fallen.land(heap, 5000)
+  if is_snowman { fallen.pack_snowman(heap, heap, 5000) }
+
+  // Each storm begins from the same snow, so that last gusts have to tell the mornings apart.
+  for number in 2..=5 {
+    globe =
+      Globe.resume(globe.village, Keepsake { snow: fallen, wind: none, diary: globe.diary }, 1)
+    globe.shake(:west, 0.0, 1)
+    for _ in 0..1000 {
+      if globe.phase is :storm(_) { globe.tick() }
+    }
+
+    expect globe.today().number == number
+  }
+}
+
 test "a shake's seed decides the drifts and who's first out" {
   evening = first_morning(0)
   var drifts = List<Snow>(), risers = Set<Int>()
