@@ -22,6 +22,8 @@ var grip: Grip? = none
 
 // How far the globe is being pulled from its place.
 pub var pull = Point {}
+
+// Whether it's still moving from a press of the button.
 var is_rattling = false
 
 pub fn press(event: PointerEvent) {

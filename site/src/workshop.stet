@@ -18,7 +18,7 @@ pub var anchor: Cell? = none
 
 // The cottage whose household is being edited.
 var pointed_out: CottageId? = none
-tested claim if @pointed_out is some(id) { winter.world.village.cottages.has(id) }
+tested claim if @pointed_out is some(id) { @street.cottages.has(id) }
 
 // A row that's removed while it has the focus doesn't hear the focus go.
 task forget_removed_cottage {
