@@ -49,6 +49,13 @@ pub fn click_on(tab: BrowserTab, x: F64, y: F64, z: F64 = 0.3) {
   tab.pointer_up()
 }
 
+pub fn drag_between(tab: BrowserTab, from: (F64, F64), to: (F64, F64)) {
+  point_to(tab, from.0, from.1)
+  tab.pointer_down()
+  point_to(tab, to.0, to.1)
+  tab.pointer_up()
+}
+
 // Drags from side to side across the sky.
 pub fn drag_through(tab: BrowserTab, xs: [F64]) {
   tab.point_at(css(".stage"), xs[0], 120.0)
@@ -63,6 +70,21 @@ pub fn open_dug_out() -> BrowserTab {
   tab.click("Hurry")
   wait(2500ms)
   tab
+}
+
+pub fn open_emptied() -> BrowserTab {
+  tab = open_globe()
+  tab.click("Hurry")
+  tab.click("Who lives here")
+  tab.click("Empty the globe")
+  tab.click("Empty it")
+  tab.click("Diary")
+  tab
+}
+
+pub fn saved_street_of(tab: BrowserTab) -> Village {
+  saved = tab.stored(:local, "street") else panic("a street has been saved")
+  json.try_decode<Village>(saved) else panic("the page saves what it can read")
 }
 
 pub fn color_of(tab: BrowserTab, x: F64, y: F64, z: F64) -> TestColor {

@@ -1,7 +1,7 @@
 import test_tabs { BrowserTab, css, wait }
 import ./helpers {
   click_on, color_of, entries, has_fir, headline, is_red, is_snowy, ledger, on_canvas, open_dug_out,
-  point_to, rose_cottage_wall,
+  point_to, rose_cottage_wall, drag_between, open_emptied, saved_street_of,
 }
 
 with test_tabs
@@ -107,4 +107,48 @@ test "a fence whose touch is interrupted isn't built" {
   tab.finger_down(css(".stage"), from.x, from.y)
   tab.finger_up()
   expect tab.is_enabled("Undo")
+}
+
+fn props_in(tab: BrowserTab) -> List<(Int, Int)> {
+  saved_street_of(tab).props.keys().map(cell => (grid.x_of(cell), grid.y_of(cell)))
+}
+
+test "a fence that's let go on the rim or the base stops at the glass, and so does Remove" {
+  set_time_limit(2m)
+  tab = open_emptied()
+  tab.click("Fence")
+  for y in [14.0, 18.0] {
+    drag_between(tab, (0.0, 0.0), (0.0, y))
+    expect props_in(tab) == List.filled_by(13, south => (0, Int(south)))
+    tab.click("Undo")
+    expect props_in(tab).is_empty()
+  }
+
+  tab.click("Redo")
+  tab.click("Remove")
+  drag_between(tab, (0.0, 0.0), (0.0, 18.0))
+  expect props_in(tab) == []
+}
+
+test "a fir that's let go beyond the snow stays where it was, and the page says why" {
+  set_time_limit(2m)
+  tab = open_emptied()
+  tab.click("Fir")
+  click_on(tab, 0.0, 0.0)
+  tab.click("Move")
+  drag_between(tab, (0.0, 0.0), (0.0, 16.0))
+  expect props_in(tab) == [(0, 0)] and tab.is_visible("That's too close to the glass.")
+}
+
+test "a fence's preview runs to the glass while the pointer is beyond it" {
+  set_time_limit(2m)
+  tab = open_emptied()
+  tab.click("Fence")
+  wait(2500ms)
+  expect is_snowy(color_of(tab, 0.0, 12.0, 0.9))
+  point_to(tab, 0.0, 0.0)
+  tab.pointer_down()
+  point_to(tab, 0.0, 18.0)
+  wait(500ms)
+  expect not is_snowy(color_of(tab, 0.0, 12.0, 0.9)) and props_in(tab).is_empty()
 }
