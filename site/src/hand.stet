@@ -50,6 +50,11 @@ pub fn move(event: PointerEvent) {
     @grip is some(held) and held.gesture is :shake(_)
   }
 
+  // A tool that's being dragged is aimed somewhere, however far the pointer has gone.
+  claim if old @grip is some(held) and held.pointer == event.id and held.gesture is :drag_tool(_) {
+    workshop.aim is not none
+  }
+
   held = @grip else return workshop.aim_at(target_of(event))
   if held.pointer != event.id { return }
   match held.gesture {

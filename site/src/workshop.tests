@@ -1,3 +1,4 @@
+import math { tau }
 import test_tabs { BrowserTab, css, wait }
 import ./helpers {
   click_on, color_of, entries, has_fir, headline, is_red, is_snowy, ledger, on_canvas, open_dug_out,
@@ -151,4 +152,31 @@ test "a fence's preview runs to the glass while the pointer is beyond it" {
   point_to(tab, 0.0, 18.0)
   wait(500ms)
   expect not is_snowy(color_of(tab, 0.0, 12.0, 0.9)) and props_in(tab).is_empty()
+}
+
+test "whichever way it's dragged and however far, a fence runs toward the pointer as far as the glass" {
+  set_time_limit(5m)
+  tab = open_emptied()
+  for turn in 0..12 {
+    (x, y) = [(0.0, 0.0), (7.0, -4.0), (-3.0, 9.0), (-11.0, 0.0)][turn % 4]
+    (east, south) = ((F64(turn) * tau / 12.0).cos(), (F64(turn) * tau / 12.0).sin())
+    reach = [26.0, 40.0, 300.0][turn % 3]
+    tab.press("3")
+    drag_between(tab, (x, y), (x + east * reach, y + south * reach))
+    posts = props_in(tab).map(((post_x, post_y)) => (F64(post_x), F64(post_y)))
+    expect posts.first() == (x, y)
+    for i, (post_x, post_y) in posts {
+      expect max((post_x - x).abs(), (post_y - y).abs()) == F64(i)
+      expect ((post_x - x) * south - (post_y - y) * east).abs() <= 1.0
+      expect (post_x - x) * east + (post_y - y) * south >= 0.0
+    }
+
+    // Nobody could walk round its end.
+    (last_x, last_y) = props_in(tab)[posts.size - 1]
+    expect not grid.is_under_glass(last_x.abs() + 1, last_y.abs() + 1)
+
+    tab.press("7")
+    drag_between(tab, (x, y), (x + east * reach, y + south * reach))
+    expect props_in(tab) == []
+  }
 }
