@@ -16,7 +16,7 @@ type Gesture =
   | click
   | shake(last_gust: Point)
   // A cottage that's held by its roof is aimed by its foot, so that it doesn't jump.
-  | drag_tool(to_foot: Point)
+  | drag_tool(from: Cell, to_foot: Point)
 
 var grip: Grip? = none
 
@@ -36,7 +36,7 @@ pub fn press(event: PointerEvent) {
   if workshop.tool.is_dragged and workshop.aim is some(cell) {
     workshop.begin_stroke()
     foot = workshop.view_from.project(Spot.of(cell).raised(picking.snow_level))
-    gesture = :drag_tool(foot.minus(in_picture(event)))
+    gesture = :drag_tool(cell, foot.minus(in_picture(event)))
   }
 
   @grip = Grip { pointer: event.id, began: in_window(event), gesture }
@@ -51,7 +51,7 @@ pub fn move(event: PointerEvent) {
   }
 
   // A tool that's being dragged is aimed somewhere, however far the pointer has gone.
-  claim if old @grip is some(held) and held.pointer == event.id and held.gesture is :drag_tool(_) {
+  claim if old @grip is some(held) and held.pointer == event.id and held.gesture is :drag_tool(_, _) {
     workshop.aim is not none
   }
 
@@ -60,8 +60,8 @@ pub fn move(event: PointerEvent) {
   match held.gesture {
     :click => swing(held, held.began, event)
     :shake(last_gust) => swing(held, last_gust, event)
-    :drag_tool(to_foot) => workshop.aim_at(
-      picking.ground_at(workshop.view_from, in_picture(event).plus(to_foot.x, to_foot.y))
+    :drag_tool(from, to_foot) => workshop.aim_at(
+      picking.ground_toward(workshop.view_from, from, in_picture(event).plus(to_foot.x, to_foot.y))
     )
   }
 }
@@ -76,7 +76,7 @@ pub fn release(event: PointerEvent) {
   if held.pointer != event.id { return }
   match held.gesture {
     :click => workshop.finish_stroke()
-    :drag_tool(_) => if workshop.anchor is not none { workshop.finish_stroke() }
+    :drag_tool(_, _) => if workshop.anchor is not none { workshop.finish_stroke() }
     :shake(_) => {}
   }
 

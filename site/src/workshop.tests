@@ -157,17 +157,21 @@ test "a fence's preview runs to the glass while the pointer is beyond it" {
 test "whichever way it's dragged and however far, a fence runs toward the pointer as far as the glass" {
   set_time_limit(5m)
   tab = open_emptied()
+
+  // In this window the globe is small, so the pointer can go a long way past it.
+  tab.resize(1000, 1000)
   for turn in 0..12 {
     (x, y) = [(0.0, 0.0), (7.0, -4.0), (-3.0, 9.0), (-11.0, 0.0)][turn % 4]
-    (east, south) = ((F64(turn) * tau / 12.0).cos(), (F64(turn) * tau / 12.0).sin())
-    reach = [26.0, 40.0, 300.0][turn % 3]
+    (bearing, reach) = (F64(turn) * tau / 12.0, [14.0, 19.0, 32.0][turn % 3])
+    end = (bearing.cos() * reach, bearing.sin() * reach)
+    (east, south) = (end.0 - x, end.1 - y)
     tab.press("3")
-    drag_between(tab, (x, y), (x + east * reach, y + south * reach))
+    drag_between(tab, (x, y), end)
     posts = props_in(tab).map(((post_x, post_y)) => (F64(post_x), F64(post_y)))
     expect posts.first() == (x, y)
     for i, (post_x, post_y) in posts {
       expect max((post_x - x).abs(), (post_y - y).abs()) == F64(i)
-      expect ((post_x - x) * south - (post_y - y) * east).abs() <= 1.0
+      expect ((post_x - x) * south - (post_y - y) * east).abs() <= east.hypot(south)
       expect (post_x - x) * east + (post_y - y) * south >= 0.0
     }
 
@@ -176,7 +180,7 @@ test "whichever way it's dragged and however far, a fence runs toward the pointe
     expect not grid.is_under_glass(last_x.abs() + 1, last_y.abs() + 1)
 
     tab.press("7")
-    drag_between(tab, (x, y), (x + east * reach, y + south * reach))
+    drag_between(tab, (x, y), end)
     expect props_in(tab) == []
   }
 }

@@ -11,6 +11,20 @@ pub fn ground_at(view_from: Camera, point: Point) -> Cell? {
   view_from.spot_at(point, snow_level).cell()
 }
 
+// Where a stroke from this cell toward this point ends. One that would leave the grid is cut short
+// at its edge, which is outside the glass.
+pub fn ground_toward(view_from: Camera, from: Cell, point: Point) -> Cell {
+  (start, end) = (Spot.of(from), view_from.spot_at(point, snow_level))
+  if end.cell() is some(cell) { return cell }
+  share = min(share_on_grid(start.x, end.x), share_on_grid(start.y, end.y))
+  start.toward(end, share).cell() else panic("that much of the stroke is on the grid")
+}
+
+fn share_on_grid(from: F64, to: F64) -> F64 {
+  edge = F64(grid.radius)
+  if to.abs() <= edge { 1.0 } else { (to.clamp(-edge, edge) - from) / (to - from) }
+}
+
 // The middle cell of the nearest thing that's drawn at this point, so a roof counts as its cottage.
 pub fn piece_at(view_from: Camera, village: Village, point: Point) -> Cell? {
   var hits = List<Cell>()
@@ -53,4 +67,23 @@ test "a roof picks its cottage, unless a lamp is in front of it" {
   expect piece_at(front, street, front.project(Spot { x: 0.0, y: 0.0, z: 3.0 })) == grid.at(0, 0)
   expect piece_at(front, street, front.project(Spot { x: 1.0, y: 2.0, z: 2.3 })) == grid.at(1, 2)
   expect piece_at(front, street, front.project(Spot { x: 4.0, y: 0.0 })) is none
+}
+
+test "a stroke ends under the pointer, or else outside the glass on the way to it" (
+  from: Cell,
+  x: i16,
+  y: i16,
+  tenths: i8,
+) {
+  (view_from, point) = (Camera(F64(tenths) / 10.0), Point { x: F64(x), y: F64(y) })
+  to = ground_toward(view_from, from, point)
+  if ground_at(view_from, point) is some(cell) {
+    expect to == cell
+  } else {
+    (start, end, wanted) = (Spot.of(from), Spot.of(to), view_from.spot_at(point, snow_level))
+    (east, south) = (wanted.x - start.x, wanted.y - start.y)
+    aside = ((end.x - start.x) * south - (end.y - start.y) * east) / east.hypot(south)
+    expect not grid.is_on_floor(to) and aside.abs() <= 0.5
+    expect (end.x - start.x) * east + (end.y - start.y) * south >= 0.0
+  }
 }

@@ -32,10 +32,11 @@ pub fn Stroke.applied_to(self, take village: Village) -> Village {
   village
 }
 
-// A fence skips whatever is in its way, and is only refused if none of it fits.
+// A fence stops at the glass, skips whatever is in its way, and is only refused if none of it fits.
 fn run_fence(edit village: Village, from: Cell, to: Cell) {
-  posts = line(from, to).filter(cell => village.is_vacant(cell))
-  if posts.is_empty() and not grid.is_on_floor(to) { fail Refusal.against_glass }
+  cells = line(from, to).filter(grid.is_on_floor)
+  if cells.is_empty() { fail Refusal.against_glass }
+  posts = cells.filter(cell => village.is_vacant(cell))
   if posts.is_empty() { fail Refusal.occupied }
   for cell in posts { village.add_prop(cell, :fence) }
 }

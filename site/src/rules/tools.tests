@@ -31,3 +31,10 @@ test "each tool builds its own prop, which is still that prop once it's moved" {
   expect built.props.values() == [prop]
   expect moved.props.values() == [prop] and moved.props.keys() == [at(3, 4)]
 }
+
+test "a fence that's run to the glass a second time is refused for want of room" {
+  fenced = dragged(:fence, at(0, 10), at(0, 13), Village())
+  expect fenced.props.keys() == [at(0, 10), at(0, 11), at(0, 12)]
+  expect dragged(:fence, at(0, 10), at(0, 13), fenced) fails Refusal.occupied
+  expect dragged(:fence, at(0, 13), at(3, 13), fenced) fails Refusal.against_glass
+}
