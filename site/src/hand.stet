@@ -51,7 +51,9 @@ pub fn move(event: PointerEvent) {
   }
 
   // A tool that's being dragged is aimed somewhere, however far the pointer has gone.
-  claim if old @grip is some(held) and held.pointer == event.id and held.gesture is :drag_tool(_, _) {
+  claim if old @grip is some(held)
+      and held.pointer == event.id
+      and held.gesture is :drag_tool(_, _) {
     workshop.aim is not none
   }
 
