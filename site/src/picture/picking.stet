@@ -38,7 +38,12 @@ pub fn piece_at(view_from: Camera, village: Village, point: Point) -> Cell? {
     if is_within(view_from, cell, outline_of(prop), point) { hits.push(cell) }
   }
 
-  hits.max_by(cell => view_from.nearness(Spot.of(cell)))
+  nearest = try hits.max_by(cell => view_from.nearness(Spot.of(cell)))
+  if village.props.get(nearest) != :fence { return nearest }
+
+  // A fence is mostly gaps, so one post doesn't hide another.
+  posts = hits.filter(cell => village.props.get(cell) == :fence)
+  posts.min_by(cell => (view_from.project(Spot.of(cell)).x - point.x).abs())
 }
 
 // A rough shape in cells, which narrows from its foot to its top.
