@@ -62,3 +62,24 @@ test "the diary counts the shovelfuls between two doors in snow that's nine deep
   times = tab.texts(css(".entries time"))
   expect times == if ledger(tab)[2] == 0 { ["7:03", "7:17"] } else { ["7:03", "7:15", "7:17"] }
 }
+
+test "in a street that's fenced into equal halves, each half has mornings when it's dug out" {
+  set_time_limit(5m)
+  var street = Village()
+  for (x, y) in [(-6, -5), (-6, 4), (6, -5), (6, 4)] { street.add_cottage(grid.at(x, y), :south) }
+  for y in -12..=12 { street.add_prop(grid.at(0, y), :fence) }
+  tab = open_saved(street, Keepsake { snow: Snow(), wind: :west })
+  var endings = Set<Text>()
+  for _ in 0..40 {
+    tab.click("Shake the globe")
+    tab.click("Hurry")
+    expect headline(tab) == "2 of 4 cottages dug out."
+    endings.add(tab.texts(css(".ending"))[0])
+  }
+
+  expect endings == Set.of(
+    ["Rose Cottage and The Bakery", "Wren House and The Old Forge"].map(
+      names => "There was no way through to {names}, so they waved from the window."
+    )
+  )
+}

@@ -184,3 +184,31 @@ test "whichever way it's dragged and however far, a fence runs toward the pointe
     expect props_in(tab) == []
   }
 }
+
+test "a fenced garden keeps the paths only until there's a larger group outside it" {
+  set_time_limit(5m)
+  tab = open_emptied()
+  tab.click("Cottage")
+  click_on(tab, -5.0, -4.0)
+  tab.click("Hurry")
+  tab.click("Fence")
+  corners = [(-8.0, -7.0), (-2.0, -7.0), (-2.0, 0.0), (-8.0, 0.0)]
+  for i, corner in corners { drag_between(tab, corner, corners[(i + 1) % 4]) }
+
+  tab.click("Cottage")
+  click_on(tab, 3.0, -6.0)
+  tab.click("Hurry")
+  expect headline(tab) == "1 of 2 cottages dug out."
+  expect tab.is_visible("There was no way through to The Bakery, so they waved from the window.")
+
+  click_on(tab, 7.0, 1.0)
+  click_on(tab, 0.0, 6.0)
+  tab.click("Hurry")
+  expect headline(tab) == "3 of 4 cottages dug out." and tab.is_visible("Morning 1")
+  expect tab.is_visible("There was no way through to Rose Cottage, so they waved from the window.")
+
+  tab.click("Remove")
+  click_on(tab, -5.0, 0.0)
+  tab.click("Hurry")
+  expect headline(tab) == "4 of 4 cottages dug out."
+}
