@@ -406,6 +406,25 @@ fn agrees_with_itself(page: diary.Morning) -> Bool {
     and (digs.size <= 1 or not ending.contains("quiet"))
 }
 
+// A slow model of who can reach whom. With no cottages, the one group has nobody in it.
+fn largest_groups(street: Village) -> List<List<Int>> {
+  (open, homes) =
+    (Set.of(grid.floor.filter(cell => street.is_open(cell))), street.cottages.values())
+  all = homes.map(home => {
+    steps = steps_from(home.plot.doorstep, open)
+    homes.filter(other => steps.has(other.plot.doorstep)).map(other => Int(other.id))
+  })
+
+  if all.is_empty() { return [[]] }
+  all.filter(group => all.all(other => other.size <= group.size))
+}
+
+fn dug_out(globe: Globe) -> List<Int> {
+  globe.village.cottages.values()
+    .filter(home => globe.cleared().has(home.plot.doorstep))
+    .map(home => Int(home.id))
+}
+
 test "however a morning is meddled with, it ends with one network that reaches all it can" (
   meddlings: List<Meddling>,
   seed: u8,
@@ -423,9 +442,104 @@ test "however a morning is meddled with, it ends with one network that reaches a
   expect least_shoveling(globe) is none
   expect paths.busiest_part(globe.village, globe.cleared()) == globe.cleared()
   expect is_one_piece(globe.cleared())
+  expect largest_groups(globe.village).has(dug_out(globe))
   expect globe.village.cottages.size == 0 or not globe.cleared().is_empty()
   expect grid.floor.all(cell => globe.snow.snowmen[cell] == 0 or globe.village.is_vacant(cell))
   expect globe.diary.mornings.all(morning => morning.ending is not none)
   expect globe.diary.mornings.all(morning => times_in(morning) == times_in(morning).sorted())
   expect globe.diary.mornings.all(agrees_with_itself)
+}
+
+// There are nine plots, three by three, and a fence can run between any two rows or columns.
+type Lot = Int where 0 <= it < 9
+type Boundary = Int where 0 <= it < 4
+type Work = build_or_clear(Lot) | turn(Lot) | fence(Boundary) | open_gate(Boundary)
+
+fn middle_of(lot: Lot) -> Cell { at(lot % 3 * 6 - 6, lot / 3 * 6 - 6) }
+
+fn on_boundary(boundary: Boundary, along: Int) -> Cell {
+  across = boundary % 2 * 6 - 3
+  if boundary < 2 { at(across, along) } else { at(along, across) }
+}
+
+fn after(work: Work, take street: Village) -> Village {
+  match work {
+    :build_or_clear(lot) => if street.cottage_at(middle_of(lot)) is none {
+      street.add_cottage(middle_of(lot), :south)
+    } else {
+      street.remove(middle_of(lot))
+    }
+    :turn(lot) => if street.cottage_at(middle_of(lot)) is some(id) { street.turn_cottage(id) }
+    :fence(boundary) => for along in -12..=12 {
+      cell = on_boundary(boundary, along)
+      if street.is_vacant(cell) { street.add_prop(cell, :fence) }
+    }
+    :open_gate(boundary) => street.remove(on_boundary(boundary, 0))
+  }
+
+  street
+}
+
+fn parceled(lots: [Lot], boundaries: [Boundary]) -> Village {
+  var street = Village()
+  for lot in lots { street = after(:build_or_clear(lot), street) }
+  for boundary in boundaries { street = after(:fence(boundary), street) }
+  street
+}
+
+test "however the street is divided, a largest group is dug out, and keeps the paths while it can" (
+  lots: List<Lot>,
+  boundaries: List<Boundary>,
+  changes: List<(Work, Bool)>,
+  seed: u8,
+) {
+  set_time_limit(2m)
+  var globe = Globe(parceled(lots, boundaries), :north, seed)
+  globe.hurry()
+  expect largest_groups(globe.village).has(dug_out(globe))
+  for (work, is_reloaded) in changes {
+    (street, were_out) = (after(work, globe.village), dug_out(globe))
+    if is_reloaded {
+      globe = Globe.resume(street, globe.keepsake(), seed)
+    } else {
+      globe.rebuild(street)
+    }
+
+    globe.hurry()
+    largest = largest_groups(street)
+    staying = largest.filter(group => group.any(id => were_out.has(id)))
+    expect (if staying.is_empty() { largest } else { staying }).has(dug_out(globe))
+    expect is_one_piece(globe.cleared()) and globe.today().number == 1
+  }
+}
+
+test "at dawn, each group that ties for largest is first out about as often, and no other ever is" {
+  set_time_limit(2m)
+
+  // The rows have two cottages, one and two, and then the columns have one each.
+  (street, fair_shares) = each(
+    (parceled([0, 1, 4, 6, 8], [2, 3]), [30, 30, 0, 30, 30].list()),
+    (parceled([3, 4, 5], [0, 1]), [40, 40, 40].list()),
+  )
+  var firsts = List.filled(fair_shares.size, 0), evening = Globe(street, :west, 0)
+  evening.hurry()
+  for seed in 1..=120 {
+    var globe = copy evening
+    globe.shake(:west, 0.0, seed)
+    while globe.digging()?.digger is none { globe.tick() }
+    firsts[(globe.digging()?.digger else panic("someone has woken")).who.home] += 1
+  }
+
+  for id, share in fair_shares { expect (firsts[id] - share).abs() <= share / 2 }
+}
+
+test "turning the only cottage that's dug out doesn't give the paths to an equal across a fence" (
+  seed: u8,
+) {
+  var globe = Globe(parceled([3, 5], [0]), :west, seed)
+  globe.hurry()
+  were_out = dug_out(globe)
+  for lot in [3, 5] { globe.rebuild(after(:turn(Lot(lot)), globe.village)) }
+  globe.hurry()
+  expect dug_out(globe) == were_out
 }
