@@ -3,6 +3,7 @@
 import random { Rng }
 import ./cottage { Cottage, CottageId }
 import ./grid { Cell }
+import ./groups
 import ./paths
 import ./people { Person, Resident }
 import ./routes { Route }
@@ -26,6 +27,8 @@ pub type Digging {
   pub readonly is_finished: Bool = false,
   // Where the latest shovelful went, if the digger is shoveling now.
   pub readonly thrown_to: Cell? = none,
+  // The ground of the one group of cottages that has the paths.
+  ground: Set<Cell>,
   resting: Resident? = none,
   snowman: Cell? = none,
   // The doorstep that was last dug toward, and how much has been shoveled on the way to it.
@@ -127,20 +130,40 @@ pub fn Digging.new(
   claim every cell in result.cleared { cleared.has(cell) }
 
   Progress { resting, goal, shovelfuls } = so_far
-  var digging = Digging { cleared, resting, goal, shovelfuls, rng: random.new(seed) }
+  var digging = Digging {
+    cleared,
+    ground: cleared,
+    resting,
+    goal,
+    shovelfuls,
+    rng: random.new(seed),
+  }
+
   digging.look_around(village, snow)
   digging
 }
 
-// Call this whenever the village changes. Paths that are now blocked are given up, and the next
-// tick chooses a cottage afresh.
+// Call this whenever the village changes. Paths that are now blocked, or outside the largest group,
+// are given up, and the next tick chooses a cottage afresh.
 pub fn Digging.look_around(edit self, village: Village, snow: Snow) {
   claim @is_true_to(village, snow)
   claim every cell in @cleared { (old @cleared).has(cell) }
 
-  @cleared = paths.still_usable(village, snow, @cleared)
+  @choose_ground(village, snow)
+  @cleared = paths.still_usable(village, snow, @cleared, @ground)
   @put_down_shovel(village)
   @is_finished = false
+}
+
+// The paths stay where they are unless another group is larger. If they've been fenced in two, the
+// side with more doors on them keeps them. Otherwise, as at dawn, chance chooses a largest group.
+fn Digging.choose_ground(edit self, village: Village, snow: Snow) {
+  largest = groups.largest(village)
+  staying = largest.filter(ground => grid.floor.any(cell => ground.has(cell) and @ground.has(cell)))
+  busiest: read Set<Cell>? = staying.max_by(
+    ground => paths.connected(village, paths.still_usable(village, snow, @cleared, ground)).size
+  )
+  @ground = if busiest is some(ground) { ground } else { @rng.choice(largest) else Set() }
 }
 
 pub fn Digging.tick(edit self, village: Village, edit snow: Snow) -> News? {
@@ -184,15 +207,13 @@ pub fn Digging.bound_for(self, village: Village) -> Cottage? {
   village.behind_door(try (try @digger).ahead.last())
 }
 
-// There are no paths yet, so someone clears their own step. They're chosen from the largest group
-// of cottages that can reach each other, or one fenced-in household could strand everybody else.
+// There are no paths yet, so someone clears their own step.
 fn Digging.wake_first_riser(edit self, village: Village) {
   proved require @digger is none
   claim @has_open_way(village) and identical(@cleared, old @cleared)
   claim identical(@strollers, old @strollers)
 
-  neighborhood = paths.busiest_part(village, paths.open_ground(village))
-  home = @rng.choice(paths.connected(village, neighborhood)) else return
+  home = @rng.choice(paths.connected(village, @ground)) else return
   who = Resident { home: home.id, number: 0 }
   @digger = Person { who, at: home.plot.hallway(), ahead: [home.plot.doorstep] }
 }

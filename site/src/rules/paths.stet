@@ -123,12 +123,21 @@ pub fn is_bare(village: Village, snow: Snow, cell: Cell) -> Bool {
   village.is_open(cell) and snow.lying[cell] == 0 and snow.snowmen[cell] == 0
 }
 
-// What's left of a network of paths once things have been built on it.
-pub fn still_usable(village: Village, snow: Snow, take cleared: Set<Cell>) -> Set<Cell> {
+// What's left of a network of paths on this ground, once things have been built on it.
+pub fn still_usable(
+  village: Village,
+  snow: Snow,
+  cleared: Set<Cell>,
+  ground: Set<Cell>,
+) -> Set<Cell> {
   claim every cell in result { cleared.has(cell) and is_bare(village, snow, cell) }
 
-  cleared.retain(cell => is_bare(village, snow, cell))
-  busiest_part(village, cleared)
+  var usable = Set<Cell>()
+  for cell in cleared {
+    if ground.has(cell) and is_bare(village, snow, cell) { usable.add(cell) }
+  }
+
+  busiest_part(village, usable)
 }
 
 // Fences can split some ground into parts. This returns the part that has the most doorsteps, or
@@ -145,7 +154,7 @@ pub fn busiest_part(village: Village, ground: Set<Cell>) -> Set<Cell> {
   busiest
 }
 
-fn part_around(ground: Set<Cell>, first: Cell) -> Set<Cell> {
+pub fn part_around(ground: Set<Cell>, first: Cell) -> Set<Cell> {
   claim every cell in result { ground.has(cell) }
 
   var part = Set<Cell>(), waiting: List<Cell> = [first]
