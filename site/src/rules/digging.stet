@@ -53,6 +53,23 @@ pub spec fn Digging.is_true_to(self, village: Village, snow: Snow) -> Bool {
     and if @is_finished { @digger is none and paths.has_no_way_out(village, @cleared) }
 }
 
+// The paths, and the way that's being dug, are on a largest group's ground. By the end, that group
+// is dug out.
+pub spec fn Digging.keeps_to_largest(self, village: Village) -> Bool {
+  @keeps_to_ground()
+    and groups.is_largest(village, @ground)
+    and if @is_finished { groups.is_largest_dug_out(village, @cleared) }
+}
+
+spec fn Digging.keeps_to_ground(self) -> Bool {
+  (every cell in @cleared { @ground.has(cell) })
+    and if @digger is some(digger) {
+      every cell in digger.ahead { @ground.has(cell) }
+    } else {
+      true
+    }
+}
+
 spec fn Digging.keeps_to_paths(self) -> Bool {
   every person in @strollers { person.keeps_to(@cleared) }
 }
@@ -126,7 +143,7 @@ pub fn Digging.new(
   seed: Int,
   so_far: Progress = Progress {},
 ) -> Digging {
-  claim result.is_true_to(village, snow)
+  claim result.is_true_to(village, snow) and result.keeps_to_largest(village)
   claim every cell in result.cleared { cleared.has(cell) }
 
   Progress { resting, goal, shovelfuls } = so_far
@@ -146,7 +163,7 @@ pub fn Digging.new(
 // Call this whenever the village changes. Paths that are now blocked, or outside the largest group,
 // are given up, and the next tick chooses a cottage afresh.
 pub fn Digging.look_around(edit self, village: Village, snow: Snow) {
-  claim @is_true_to(village, snow)
+  claim @is_true_to(village, snow) and @keeps_to_largest(village)
   claim every cell in @cleared { (old @cleared).has(cell) }
 
   @choose_ground(village, snow)
@@ -158,6 +175,8 @@ pub fn Digging.look_around(edit self, village: Village, snow: Snow) {
 // The paths stay where they are unless another group is larger. If they've been fenced in two, the
 // side with more doors on them keeps them. Otherwise, as at dawn, chance chooses a largest group.
 fn Digging.choose_ground(edit self, village: Village, snow: Snow) {
+  claim groups.is_largest(village, @ground) and identical(@cleared, old @cleared)
+
   largest = groups.largest(village)
   staying = largest.filter(ground => grid.floor.any(cell => ground.has(cell) and @ground.has(cell)))
   busiest: read Set<Cell>? = staying.max_by(
@@ -167,8 +186,9 @@ fn Digging.choose_ground(edit self, village: Village, snow: Snow) {
 }
 
 pub fn Digging.tick(edit self, village: Village, edit snow: Snow) -> News? {
-  proved require @is_true_to(village, snow)
+  proved require @is_true_to(village, snow) and @keeps_to_largest(village)
   claim @is_true_to(village, snow)
+  claim @keeps_to_largest(village)
   claim if old @digger is none and not old @cleared.is_empty() {
     identical(@cleared, old @cleared) and identical(snow, old snow) and @has_set_out(village, snow)
   }
@@ -182,7 +202,15 @@ pub fn Digging.tick(edit self, village: Village, edit snow: Snow) -> News? {
 
   digger = @digger else {
     if @cleared.is_empty() { @wake_first_riser(village) } else { @start_next_route(village, snow) }
+    if @digger is some(chosen) and not @cleared.is_empty() {
+      proof groups.routes_stay_on(village, @ground, @cleared, [chosen.at] + chosen.ahead)
+    }
+
     @is_finished = @digger is none
+    if @is_finished {
+      proof groups.digging_ends_with(village, @ground, @cleared)
+    }
+
     @start_counting()
     return if @is_finished { :finished } else { none }
   }
@@ -211,7 +239,11 @@ pub fn Digging.bound_for(self, village: Village) -> Cottage? {
 fn Digging.wake_first_riser(edit self, village: Village) {
   proved require @digger is none
   claim @has_open_way(village) and identical(@cleared, old @cleared)
-  claim identical(@strollers, old @strollers)
+  claim identical(@strollers, old @strollers) and identical(@ground, old @ground)
+  claim match @digger {
+    some(digger) => every cell in digger.ahead { @ground.has(cell) }
+    none => every home in village.cottages.values() { not @ground.has(home.plot.doorstep) }
+  }
 
   home = @rng.choice(paths.connected(village, @ground)) else return
   who = Resident { home: home.id, number: 0 }
@@ -222,7 +254,7 @@ fn Digging.wake_first_riser(edit self, village: Village) {
 fn Digging.start_next_route(edit self, village: Village, snow: Snow) {
   proved require @digger is none and not @is_finished and @is_true_to(village, snow)
   claim @has_open_way(village) and @keeps_to_paths() and identical(@cleared, old @cleared)
-  claim @has_set_out(village, snow)
+  claim @has_set_out(village, snow) and identical(@ground, old @ground)
 
   route = paths.next_route(village, snow, @cleared) else return
   willing = @strollers.filter(person => person.who != @resting or @strollers.size == 1)

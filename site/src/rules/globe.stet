@@ -44,6 +44,9 @@ pub type Globe {
   // A path that counts as cleared has no snow on it, and nothing built on it. The digging
   // isn't over while a cut-off cottage can be reached from one.
   claim if @phase is :morning(work) { work.is_true_to(@village, @snow) }
+  // When a morning's digging ends, the dug-out cottages can all reach each other, and no group that
+  // can is larger.
+  claim if @phase is :morning(work) { work.keeps_to_largest(@village) }
   // No snowman stands where something is built, or on a doorstep.
   claim spoil.snowmen_have_room(@village, @snow)
 

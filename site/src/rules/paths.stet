@@ -2,6 +2,7 @@
 // one of them.
 import ./cottage { Cottage }
 import ./grid { Cell, cell_count }
+import ./groups
 import ./routes { Route, end_of, is_way, snow_on }
 import ./snow { Snow }
 import ./village { Village }
@@ -130,7 +131,9 @@ pub fn still_usable(
   cleared: Set<Cell>,
   ground: Set<Cell>,
 ) -> Set<Cell> {
-  claim every cell in result { cleared.has(cell) and is_bare(village, snow, cell) }
+  claim every cell in result {
+    cleared.has(cell) and ground.has(cell) and is_bare(village, snow, cell)
+  }
 
   var usable = Set<Cell>()
   for cell in cleared {
@@ -147,23 +150,9 @@ pub fn busiest_part(village: Village, ground: Set<Cell>) -> Set<Cell> {
 
   var busiest = Set<Cell>()
   for home in connected(village, ground) {
-    part = part_around(ground, home.plot.doorstep)
+    part = groups.part_around(village, ground, home.plot.doorstep)
     if connected(village, part).size > connected(village, busiest).size { busiest = part }
   }
 
   busiest
-}
-
-pub fn part_around(ground: Set<Cell>, first: Cell) -> Set<Cell> {
-  claim every cell in result { ground.has(cell) }
-
-  var part = Set<Cell>(), waiting: List<Cell> = [first]
-  while waiting.pop() is some(cell) {
-    if ground.has(cell) and not part.has(cell) {
-      part.add(cell)
-      waiting.extend(grid.neighbors(cell))
-    }
-  }
-
-  part
 }
