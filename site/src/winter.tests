@@ -165,6 +165,51 @@ test "however a tab missed another's saves, nothing that it saves next erases th
   // A tab that can save has caught up, and one that can't says so.
   expect match deafness {
     :asleep => tab.value("Engraved on the base") == "Mill Road" and tab.is_disabled("Undo")
-    :storage_was_full => tab.is_visible("Your changes couldn't be saved on this device.")
+    :storage_was_full => tab.is_visible(warning)
   }
+}
+
+const warning = "Your changes couldn't be saved on this device."
+
+fn engrave(tab: BrowserTab, name: Str) {
+  tab.click("Who lives here")
+  tab.type("Engraved on the base", name)
+}
+
+fn engraving(tab: BrowserTab) -> Text {
+  tab.click("Who lives here")
+  tab.value("Engraved on the base")
+}
+
+fn shake_and_hurry(tab: BrowserTab) {
+  tab.click("Shake the globe")
+  tab.click("Hurry")
+}
+
+test "a street whose save failed is saved with the next snow, once there's room" {
+  set_time_limit(2m)
+  tab = open_globe()
+  tab.click("Hurry")
+  tab.set_storage_full(true)
+  engrave(tab, "Mill Road")
+  expect tab.is_visible(warning)
+  tab.set_storage_full(false)
+  shake_and_hurry(tab)
+  expect not tab.is_visible(warning)
+  tab.reload()
+  expect engraving(tab) == "Mill Road"
+}
+
+test "a street whose save failed isn't saved later over one that another tab has saved" {
+  set_time_limit(2m)
+  (tab, other) = (open_globe(), open_globe())
+  tab.click("Hurry")
+  tab.set_storage_full(true)
+  engrave(tab, "Mill Road")
+  tab.set_storage_full(false)
+  engrave(other, "Pond Street")
+  shake_and_hurry(tab)
+  expect tab.is_visible(warning)
+  tab.reload()
+  expect engraving(tab) == "Pond Street"
 }
