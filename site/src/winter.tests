@@ -1,7 +1,7 @@
 import json
-import test_tabs { BrowserTab, css, wait }
+import test_tabs { BrowserTab, becomes_true, css, wait }
 import ./helpers {
-  click_on, drag_through, entries, has_fir, headline, ledger, open_dug_out, open_globe,
+  click_on, drag_through, entries, has_fir, headline, ledger, open_dug_out, open_globe, open_saved,
 }
 import ./rules/grid
 
@@ -135,23 +135,28 @@ test "a tab that slept through another's building doesn't save its old street ov
   expect tab.value("Engraved on the base") == "Mill Road"
 }
 
-type Deafness = asleep | storage_was_full
+type Deafness = asleep | storage_was_full | both
 type Saving = typing | undoing | hurrying
 
 test "however a tab missed another's saves, nothing that it saves next erases them" {
-  set_time_limit(2m)
+  set_time_limit(5m)
   (deafness, saving) = (each(Deafness.all), each(Saving.all))
   var theirs = Globe(mill_road(), :east, 1)
   theirs.hurry()
   tab = open_globe()
   tab.click("Who lives here")
-  tab.set_storage_full(deafness == :storage_was_full)
+  tab.set_storage_full(deafness != :asleep)
   tab.type("Engraved on the base", "A")
   tab.click("Hurry")
   tab.set_storage_full(false)
   tab.press_in(css(".stage"), "s")
-  tab.store(:local, "street", json.encode(mill_road()), is_heard: deafness != :asleep)
-  tab.store(:local, "winter", json.encode(theirs.keepsake()), is_heard: deafness != :asleep)
+  tab.store(:local, "street", json.encode(mill_road()), is_heard: deafness == :storage_was_full)
+  tab.store(
+    :local,
+    "winter",
+    json.encode(theirs.keepsake()),
+    is_heard: deafness == :storage_was_full,
+  )
 
   match saving {
     :typing => tab.type("Name of cottage 1", "B")
@@ -165,7 +170,7 @@ test "however a tab missed another's saves, nothing that it saves next erases th
   // A tab that can save has caught up, and one that can't says so.
   expect match deafness {
     :asleep => tab.value("Engraved on the base") == "Mill Road" and tab.is_disabled("Undo")
-    :storage_was_full => tab.is_visible(warning)
+    :storage_was_full | :both => tab.is_visible(warning)
   }
 }
 
@@ -212,4 +217,43 @@ test "a street whose save failed isn't saved later over one that another tab has
   expect tab.is_visible(warning)
   tab.reload()
   expect engraving(tab) == "Pond Street"
+}
+
+type Loss = street | snow | both
+type Occasion = hurried_morning | watched_morning | building
+
+test "whatever failed to save, once there's room the next save leaves nothing for a reload to lose" {
+  set_time_limit(5m)
+  (loss, occasion) = (each(Loss.all), each(Occasion.all))
+  var evening = Globe(mill_road(), :east, 1)
+  evening.hurry()
+  tab = open_saved(mill_road(), evening.keepsake())
+  tab.set_frame_rate(4)
+  tab.set_storage_full(true)
+  if loss != :snow { engrave(tab, "A") }
+  if loss != :street { shake_and_hurry(tab) }
+  wait(500ms)
+  expect tab.is_visible(warning)
+
+  tab.set_storage_full(false)
+  match occasion {
+    :hurried_morning => shake_and_hurry(tab)
+    :watched_morning => {
+      tab.press_in(css(".stage"), "shift+up")
+      expect becomes_true(60s, () => headline(tab) == "2 of 2 cottages dug out.")
+    }
+    :building => engrave(tab, "B")
+  }
+
+  wait(500ms)
+  expect not tab.is_visible(warning)
+  before = all_that_shows(tab)
+  tab.reload()
+  expect all_that_shows(tab) == before
+}
+
+fn all_that_shows(tab: BrowserTab) -> (Text, List<Text>, List<Int>) {
+  tab.click("Diary")
+  page = tab.texts(css(".weather")) + entries(tab)
+  (engraving(tab), page, ledger(tab))
 }
