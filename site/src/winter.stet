@@ -107,8 +107,14 @@ fn take_winter() {
 }
 
 fn save_winter() {
+  // A slot keeps a value that it failed to save, and any change tries that again. Unlike `set`, it
+  // goes on failing if another tab has saved since.
+  if @saved_street.has_failed {
+    @saved_street.change(_ => {})
+  }
+
   (seen, kept) = (copy @saved_winter.value, @world.keepsake())
-  if kept == seen { return }
+  if kept == seen and not @saved_winter.has_failed { return }
 
   // If there's another tab's winter to take, its paths only make sense in its street.
   @saved_street.read_again()
