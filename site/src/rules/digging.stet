@@ -178,6 +178,11 @@ fn Digging.choose_ground(edit self, village: Village, snow: Snow) {
   claim groups.is_largest(village, @ground) and identical(@cleared, old @cleared)
 
   largest = groups.largest(village)
+  if largest is [only] {
+    @ground = only
+    return
+  }
+
   staying = largest.filter(ground => grid.floor.any(cell => ground.has(cell) and @ground.has(cell)))
   busiest: read Set<Cell>? = staying.max_by(
     ground => paths.connected(village, paths.still_usable(village, snow, @cleared, ground)).size
