@@ -257,3 +257,21 @@ fn all_that_shows(tab: BrowserTab) -> (Text, List<Text>, List<Int>) {
   page = tab.texts(css(".weather")) + entries(tab)
   (engraving(tab), page, ledger(tab))
 }
+
+test "a tab whose street can't be saved doesn't rewrite the morning that another has finished" {
+  set_time_limit(2m)
+  var theirs = Globe(mill_road(), :east, 1)
+  theirs.hurry()
+  tab = open_globe()
+  tab.click("Hurry")
+  tab.set_storage_full(true)
+  engrave(tab, "A")
+  tab.set_storage_full(false)
+  tab.store(:local, "street", json.encode(mill_road()))
+  tab.store(:local, "winter", json.encode(theirs.keepsake()))
+  for _ in 0..2 {
+    tab.click("Hurry")
+    expect saved_winter_of(tab).diary == theirs.diary and tab.is_visible(warning)
+    tab.click("Shake the globe")
+  }
+}
