@@ -31,6 +31,9 @@ pub live can_redo = @history.can_redo()
 // Whether the latest step of the history is typing that may still go on.
 var is_typing = false
 
+// Whether it was another tab that last saved the snow.
+var is_winter_theirs = false
+
 // The part of a tick that's left over from the last frame.
 var ticks_due = 0.0
 
@@ -104,6 +107,7 @@ fn take_winter() {
   claim identical(@world.village, old @world.village)
 
   @world = @world.caught_up(@saved_winter.value, new_seed())
+  @is_winter_theirs = true
 }
 
 fn save_winter() {
@@ -113,12 +117,17 @@ fn save_winter() {
     @saved_street.change(_ => {})
   }
 
+  // Another tab's morning mustn't be rewritten to fit a street that only this one has.
+  if @saved_street.has_failed and @is_winter_theirs { return }
+
   (seen, kept) = (copy @saved_winter.value, @world.keepsake())
   if kept == seen and not @saved_winter.has_failed { return }
 
   // If there's another tab's winter to take, its paths only make sense in its street.
   @saved_street.read_again()
-  _ = @saved_winter.change(saved => replace_if_seen(edit saved, seen, kept))
+  if @saved_winter.change(saved => replace_if_seen(edit saved, seen, kept)) {
+    @is_winter_theirs = false
+  }
 }
 
 pub fn hurry() {
