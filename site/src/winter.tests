@@ -275,3 +275,27 @@ test "a tab whose street can't be saved doesn't rewrite the morning that another
     tab.click("Shake the globe")
   }
 }
+
+const unreadable = "Your saved street couldn't be read, so this is Alder Lane."
+
+test "a street that can't be read is left alone, and the page says so until the street is changed" {
+  set_time_limit(2m)
+  tab = open_globe()
+  expect not tab.is_visible(unreadable)
+  engrave(tab, "Mill Road")
+  saved = tab.stored(:local, "street") else panic("the engraving was saved")
+  cut = saved[..saved.size - 5]
+  tab.store(:local, "street", cut, is_heard: false)
+  tab.reload()
+  expect tab.is_visible(unreadable) and engraving(tab) == "Alder Lane, 1987"
+
+  shake_and_hurry(tab)
+  tab.reload()
+  expect tab.stored(:local, "street") == cut and tab.is_visible(unreadable)
+
+  tab.click("Fir")
+  click_on(tab, 9.0, 8.0)
+  expect not tab.is_visible(unreadable)
+  tab.reload()
+  expect has_fir(tab, 9.0, 8.0) and not tab.is_visible(unreadable)
+}
