@@ -299,3 +299,36 @@ test "a street that can't be read is left alone, and the page says so until the 
   tab.reload()
   expect has_fir(tab, 9.0, 8.0) and not tab.is_visible(unreadable)
 }
+
+test "however a saved street is spoiled, the page says so just when Alder Lane stands in for it" {
+  set_time_limit(5m)
+  var street = mill_road()
+  street.add_prop(grid.at(0, 9), :fir)
+  whole = json.encode(street)
+  tab = open_globe()
+  for spoiled in [
+    "",
+    "null",
+    whole[1..],
+    whole.replace("fir", "oak"),
+    whole.replace("\"{grid.at(0, 9)}\"", "\"{grid.at(13, 13)}\""),
+    whole.replace("\"{grid.at(0, 9)}\"", "\"{grid.at(0, 2)}\""),
+  ] {
+    tab.store(:local, "street", whole)
+    expect not tab.is_visible(unreadable) and engraving(tab) == "Mill Road"
+    tab.store(:local, "street", spoiled)
+    expect tab.is_visible(unreadable) == (engraving(tab) == "Alder Lane, 1987")
+    tab.reload()
+    expect tab.is_visible(unreadable) and engraving(tab) == "Alder Lane, 1987"
+    expect tab.stored(:local, "street") == spoiled
+  }
+
+  // A change that can't be saved yet is no longer Alder Lane, and is saved later like any other.
+  tab.set_storage_full(true)
+  engrave(tab, "A")
+  expect not tab.is_visible(unreadable) and tab.is_visible(warning)
+  tab.set_storage_full(false)
+  tab.click("Hurry")
+  tab.reload()
+  expect not tab.is_visible(unreadable) and engraving(tab) == "A"
+}
