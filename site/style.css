@@ -38,6 +38,7 @@ body {
 
 .room > header { grid-area: title }
 .room > header p { margin-top: 0.6rem; color: var(--mist); font-size: 0.875rem }
+.room > header .alert { margin-top: 0.6rem; font-size: 0.875rem; text-align: start }
 h1 { color: var(--cream); font-size: 2.1rem; font-weight: 400; font-style: italic; line-height: 1.05 }
 
 .stage {

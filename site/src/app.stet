@@ -44,7 +44,16 @@ view Page() {
   <main class="room dark" on.keydown={keys.press(event)}>
     <header>
       <h1>"One Winter Under Glass"</h1>
-      <p>"Rebuild a street you remember. Shake it, and watch the neighbors dig each other out."</p>
+      // A short window has no room for both.
+      if winter.is_street_unread {
+        <div class="alert warning" role="alert">
+          "Your saved street couldn't be read, so this is Alder Lane."
+        </div>
+      } else {
+        <p>
+          "Rebuild a street you remember. Shake it, and watch the neighbors dig each other out."
+        </p>
+      }
     </header>
     <Toolbox/>
     <Stage/>

@@ -18,6 +18,9 @@ live saved_winter = storage.slot(
   on.outside_change: take_winter(),
 )
 
+// Whether Alder Lane is standing in for a saved street that can't be read.
+pub live is_street_unread = @saved_street.is_unreadable and @saved_street.found is none
+
 pub var world = as_it_was_left()
 
 // This tab never falls behind the saved diary, so its next save can't take anything out of that.

@@ -311,8 +311,8 @@ test "however a saved street is spoiled, the page says so just when Alder Lane s
     "null",
     whole[1..],
     whole.replace("fir", "oak"),
-    whole.replace("\"{grid.at(0, 9)}\"", "\"{grid.at(13, 13)}\""),
-    whole.replace("\"{grid.at(0, 9)}\"", "\"{grid.at(0, 2)}\""),
+    whole.replace("[{grid.at(0, 9)},", "[{grid.at(13, 13)},"),
+    whole.replace("[{grid.at(0, 9)},", "[{grid.at(0, 2)},"),
   ] {
     tab.store(:local, "street", whole)
     expect not tab.is_visible(unreadable) and engraving(tab) == "Mill Road"
