@@ -1,4 +1,4 @@
-import test_tabs { css, wait }
+import test_tabs { BrowserTab, css, role, wait }
 import ./helpers { entries, headline, ledger, open_globe, open_saved }
 import ./rules/globe { Keepsake }
 import ./rules/grid
@@ -82,4 +82,36 @@ test "in a street that's fenced into equal halves, each half has mornings when i
       names => "There was no way through to {names}, so they waved from the window."
     )
   )
+}
+
+fn open_ten_cottages() -> BrowserTab {
+  var street = Village()
+  for y in [-7, -2, 3] {
+    for x in [-5, 0, 5] { street.add_cottage(grid.at(x, y), :south) }
+  }
+
+  street.add_cottage(grid.at(0, 8), :south)
+  tab = open_saved(street, Keepsake { snow: Snow(), wind: :west })
+  tab.set_frame_rate(4)
+  tab
+}
+
+// It's all on the paper, below the tabs.
+fn is_in_sight(tab: BrowserTab, target: Str) -> Bool {
+  (box, panel) = (tab.bounding_box(target), tab.bounding_box(role(:tabpanel)))
+  panel.y <= box.y and box.y + box.height <= panel.y + panel.height
+}
+
+fn has_heading_in_sight(tab: BrowserTab) -> Bool {
+  [css(".paper h2"), "Earlier morning", "Later morning"].all(target => is_in_sight(tab, target))
+}
+
+test "a long morning's heading, page arrows and ending are all in sight at once" {
+  set_time_limit(2m)
+  tab = open_ten_cottages()
+  tab.resize(1280, 800)
+  tab.click("Hurry")
+  wait(1s)
+  expect headline(tab) == "10 of 10 cottages dug out."
+  expect has_heading_in_sight(tab) and is_in_sight(tab, css(".ending"))
 }
