@@ -115,3 +115,22 @@ test "a long morning's heading, page arrows and ending are all in sight at once"
   expect headline(tab) == "10 of 10 cottages dug out."
   expect has_heading_in_sight(tab) and is_in_sight(tab, css(".ending"))
 }
+
+test "in any window, on any page and however it's scrolled, the heading and arrows stay in sight" {
+  set_time_limit(2m)
+  tab = open_ten_cottages()
+  tab.click("Hurry")
+  tab.click("Shake the globe")
+  tab.click("Hurry")
+  for (width, height) in [(1000, 640), (1280, 800), (1600, 900)] {
+    tab.resize(width, height)
+    for arrow in ["Earlier morning", "Later morning"] {
+      tab.click(arrow)
+      for (distance, end) in [(-5000.0, ".weather"), (5000.0, ".ending")] {
+        tab.scroll_by(css(".leaf"), 0.0, distance)
+        expect has_heading_in_sight(tab) and is_in_sight(tab, css(end))
+        expect not tab.bounding_box(css(end)).overlaps(tab.bounding_box(css(".paper header")))
+      }
+    }
+  }
+}
