@@ -87,8 +87,8 @@ h1 { color: var(--cream); font-size: 2.1rem; font-weight: 400; font-style: itali
 
 .paper [role="tablist"] { flex: none; margin: 0 1.1rem; font-family: var(--serif) }
 .paper [role="tab"] { flex: 1; justify-content: center; font-size: 1rem }
-.paper [role="tabpanel"] { flex: 1; display: flex; min-height: 0; margin: 0; padding: 0 }
-.leaf { flex: 1; min-width: 0; padding: 0.7rem 1.1rem 1rem; overflow-y: auto }
+.paper [role="tabpanel"] { flex: 1; display: flex; flex-direction: column; min-height: 0; margin: 0; padding: 0 }
+.leaf { flex: auto; min-height: 0; padding: 0.7rem 1.1rem 1rem; overflow-y: auto }
 
 /* On a narrow screen everything is in one column, with the tools just under the globe. */
 @media (max-width: 62rem) {

@@ -1,4 +1,5 @@
-header { display: flex; align-items: center; justify-content: space-between }
+header { display: flex; align-items: center; justify-content: space-between; padding: 0.7rem 1.1rem 0 }
+header + .leaf { padding-top: 0 }
 h2 { margin: 0; font-family: var(--serif); font-size: 1.5rem; font-weight: 400 }
 p { margin: 0; text-wrap: wrap; font-family: var(--serif); font-size: 1rem; line-height: 1.3; overflow-wrap: anywhere }
 

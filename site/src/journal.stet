@@ -35,9 +35,13 @@ pub view Journal() {
         <Icon name={icons.chevron_right}/>
       </button>
     </header>
-    <Entries morning={morning}/>
+
+    // A long morning scrolls under its heading, to keep its newest entry in sight.
+    <div class="leaf" follow={@mornings.last()?.number else 0}><Entries morning={morning}/></div>
   } else {
-    <p class="waiting">"The first page will be written once the snow has settled."</p>
+    <div class="leaf">
+      <p class="waiting">"The first page will be written once the snow has settled."</p>
+    </div>
   }
 }
 

@@ -30,10 +30,7 @@ pub view Notebook() {
     </tabs.Tabs>
     <tabs.Panel id="notebook">
       match @section {
-        // A long morning scrolls to keep its newest entry in sight.
-        :diary => <div class="leaf" follow={winter.world.diary.mornings.last()?.number else 0}>
-          <Journal/>
-        </div>
+        :diary => <Journal/>
         :street => <div class="leaf" on.focusin={winter.enter_field()}><Households/></div>
       }
     </tabs.Panel>
