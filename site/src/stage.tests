@@ -115,3 +115,9 @@ test "a name tag isn't left hanging when Undo takes away the row that has the fo
   wait(500ms)
   expect color_of(tab, 1.0, -2.0, 4.7) != paper
 }
+
+test "the snow's front rim is no bluer beside the S than just behind it" {
+  tab = open_prepared()
+  (rim, behind) = (color_of(tab, 0.0, 13.3, 0.15), color_of(tab, 0.0, 12.5, 0.3))
+  expect (rim.r - behind.r).abs() < 12
+}
