@@ -94,9 +94,11 @@ fn shadows(village: Village) -> Field {
 
 fn sunlight(height: Field, shadow: Field) -> Field {
   var sun = Field()
-  for i in side..side * (side - 1) {
-    east = height.samples[i + 1] - height.samples[i - 1]
-    south = height.samples[i + side] - height.samples[i - side]
+  for i in 0..side * side {
+    // The snow is drawn out to the field's edge, where a sample stands in for its missing neighbor.
+    (row, column) = (i / side, i % side)
+    east = height.samples[i + Int(column < side - 1)] - height.samples[i - Int(column > 0)]
+    south = height.samples[i + side * Int(row < side - 1)] - height.samples[i - side * Int(row > 0)]
     rise_toward_sun = (east * toward_sun.x + south * toward_sun.y) * F64(field.detail) / 2.0
     open_sky = 0.56 + 0.55 * height.samples[i] - 1.2 * rise_toward_sun
     sun.samples[i] = (open_sky - 0.36 * shadow.samples[i]).clamp(0.0, 1.0)
