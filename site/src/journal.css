@@ -1,5 +1,13 @@
-header { display: flex; align-items: center; justify-content: space-between; padding: 0.7rem 1.1rem 0 }
-header + .leaf { padding-top: 0 }
+header {
+  display: flex;
+  align-items: center;
+  justify-content: space-between;
+  margin-inline: 1.1rem;
+  padding-block: 0.4rem 0.2rem;
+  border-bottom: 1px solid var(--ruling);
+}
+
+header + .leaf { padding-top: 0.2rem }
 h2 { margin: 0; font-family: var(--serif); font-size: 1.5rem; font-weight: 400 }
 p { margin: 0; text-wrap: wrap; font-family: var(--serif); font-size: 1rem; line-height: 1.3; overflow-wrap: anywhere }
 
