@@ -1,5 +1,8 @@
+import json
 import test_tabs { BrowserTab, css, wait }
 import ./helpers { click_on, has_fir, headline, ledger, open_dug_out, open_globe }
+import ./rules/alder_lane
+import ./rules/tools { Tool }
 
 with test_tabs
 
@@ -82,4 +85,43 @@ test "more presses of an arrow make a harder storm" {
   for _ in 0..presses { tab.press("shift+up") }
   tab.press("h")
   expect tab.is_visible("Morning 2") and tab.has_text(css(".weather"), storm)
+}
+
+test "a gust doesn't plant the fir that's aimed" {
+  set_time_limit(2m)
+  tab = open_dug_out()
+  press_all(tab, ["4", "up", "shift+right"])
+  expect headline(tab) == "The wind is in the southwest." and tab.is_disabled("Undo")
+  tab.click("Hurry")
+  tab.click("Hold")
+  wait(2s)
+  expect not has_fir(tab, 0.0, -1.0)
+}
+
+test "no key that shakes the globe changes the street, whatever tool is in hand and wherever it's aimed" {
+  set_time_limit(5m)
+  tab = open_globe()
+
+  // There's a fir at (0, -1), with one step to undo and one to redo.
+  press_all(tab, ["4", "up", "enter", "up", "enter", "ctrl+z", "down"])
+  before = tab.stored(:local, "street")
+  for tool in Tool.all {
+    tab.press("{Int(tool) + 1}")
+
+    // It's aimed at the fir and then at bare snow, where a tool that's dragged has been carried.
+    for aiming in [[], if tool.is_dragged { ["enter", "up"].list() } else { ["up"].list() }] {
+      press_all(tab, aiming)
+      for key in ["s", "shift+left", "shift+up", "shift+right", "shift+down"] {
+        tab.press(key)
+        expect tab.stored(:local, "street") == before and tab.is_focused(css(".stage"))
+      }
+    }
+
+    expect headline(tab).starts_with("The wind is in the") and tab.is_enabled("Redo")
+    press_all(tab, ["escape", "down"])
+  }
+
+  // The aim was where it was meant to be.
+  press_all(tab, ["7", "enter", "enter"])
+  expect tab.stored(:local, "street") == json.encode(alder_lane.village())
 }
