@@ -22,7 +22,6 @@ claim never uses Globe.resume except [winter.as_it_was_left, winter.take_winter]
 // Of all that the pointer does on the globe, only letting go can build.
 claim never uses winter.set_village except [
   hand.release,
-  keys.press_on_globe,
   keys.obey,
   households.Households,
   toolbox.Toolbox,
@@ -31,8 +30,20 @@ claim never uses winter.set_village except [
 // These are all the ways to shake it, and each has a claim that it doesn't rebuild the street.
 claim never uses Globe.shake except [winter.shake]
 claim never uses winter.shake except [hand.move, hand.shake_well, hand.flick]
-claim never uses hand.shake_well except [toolbox.ShakeButton, keys.obey]
+claim never uses hand.shake_well except [toolbox.ShakeButton, keys.shake]
 claim never uses hand.flick except [keys.obey]
+
+// No key that shakes the globe changes the street. In a whole key press, only the order that the
+// key gave is obeyed, and only the orders to shake shake. `obey` claims that they leave the street.
+claim before keys.obey(order) {
+  any keys.order_for(_) returned given { given == order }
+}
+
+claim before keys.shake() { keys.order_for returned some(:shake) }
+claim before hand.flick(_, _) { keys.order_for returned some(:flick(_, _)) }
+claim before keys.use_tool() { keys.order_for returned some(:use_tool) }
+claim never uses keys.order_for except [keys.press]
+claim never uses keys.shake except [keys.obey]
 
 // Undo doesn't outlast a reload. So a change to the street is a tool's stroke or a cottage's turn,
 // or else it's asked about first.

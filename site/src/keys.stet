@@ -16,6 +16,9 @@ type Order =
   | undo
   | redo
   | help
+  | nudge(right: Int, down: Int)
+  | use_tool
+  | give_up
 
 live commands: List<Command<Order>> = [
   Command { id: :shake, label: "Shake the globe", keys: "s" },
@@ -43,18 +46,43 @@ var is_helping = false
 
 pub fn show_help() { @is_helping = true }
 
-// These keys work anywhere on the page.
-pub fn press(event: KeyEvent) { obey(@listener.press(event, @commands) else return) }
+// This is the page's one handler for its keys, and app.stet has the claims about a whole press.
+pub fn press(event: KeyEvent) { obey(order_for(event) else return) }
+
+fn order_for(event: KeyEvent) -> Order? {
+  is_on_globe = Window.find("#globe", "id").any(((_, has_focus)) => has_focus)
+  if is_on_globe and press_on_globe(event) is some(order) {
+    event.prevent_default()
+    return order
+  }
+
+  @listener.press(event, @commands)
+}
+
+// These keys work while the globe has the focus, and the commands work anywhere on the page.
+fn press_on_globe(event: KeyEvent) -> Order? {
+  // With Shift, an arrow is a gust.
+  if event.shift and event.key.starts_with("Arrow") { return none }
+  match event.key {
+    "ArrowLeft" => :nudge(-1, 0)
+    "ArrowRight" => :nudge(1, 0)
+    "ArrowUp" => :nudge(0, -1)
+    "ArrowDown" => :nudge(0, 1)
+    "Enter" | " " => :use_tool
+    "Escape" => :give_up
+    else => none
+  }
+}
 
 fn obey(order: Order) {
-  // No key but those for Undo and Redo rebuilds the street, so those that shake it don't.
-  claim never uses winter.set_village except [winter.undo_step, winter.redo_step]
+  // No key but those for Undo, Redo and the tool rebuilds the street, so those that shake it don't.
+  claim never uses winter.set_village except [winter.undo_step, winter.redo_step, use_tool]
   claim if order is :shake | :flick(_, _) {
     identical(winter.world.village, old winter.world.village)
   }
 
   match order {
-    :shake => hand.shake_well()
+    :shake => shake()
     :flick(right, down) => hand.flick(F64(right), F64(down))
     :hurry => winter.hurry()
     :choose(tool) => workshop.choose(tool)
@@ -62,25 +90,21 @@ fn obey(order: Order) {
     :undo => winter.undo_step()
     :redo => winter.redo_step()
     :help => show_help()
+    :nudge(right, down) => workshop.nudge(F64(right), F64(down))
+    :use_tool => use_tool()
+    :give_up => workshop.cancel()
   }
 }
 
-// These work while the globe has the focus.
-pub fn press_on_globe(event: KeyEvent) {
-  // With Shift, an arrow is a gust.
-  if event.shift and event.key.starts_with("Arrow") { return }
-  match event.key {
-    "ArrowLeft" => workshop.nudge(-1.0, 0.0)
-    "ArrowRight" => workshop.nudge(1.0, 0.0)
-    "ArrowUp" => workshop.nudge(0.0, -1.0)
-    "ArrowDown" => workshop.nudge(0.0, 1.0)
-    "Enter" | " " if workshop.tool.is_dragged and workshop.anchor is none => workshop.begin_stroke()
-    "Enter" | " " => workshop.finish_stroke()
-    "Escape" => workshop.cancel()
-    else => return
-  }
+// This lets a claim tell the key's shake from the button's.
+fn shake() { hand.shake_well() }
 
-  event.prevent_default()
+fn use_tool() {
+  if workshop.tool.is_dragged and workshop.anchor is none {
+    workshop.begin_stroke()
+  } else {
+    workshop.finish_stroke()
+  }
 }
 
 pub view Help() {

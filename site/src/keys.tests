@@ -125,3 +125,12 @@ test "no key that shakes the globe changes the street, whatever tool is in hand 
   press_all(tab, ["7", "enter", "enter"])
   expect tab.stored(:local, "street") == json.encode(alder_lane.village())
 }
+
+test "the arrows and Enter don't use the tool once the globe has lost the focus" {
+  tab = open_globe()
+  press_all(tab, ["4", "up"])
+  expect tab.count(css(".stage.aimed")) == 1
+  for key in ["up", "enter"] { tab.press_in("Lamp", key) }
+  expect tab.count(css(".stage.aimed")) == 0 and tab.is_disabled("Undo")
+  expect tab.is_visible("Click the snow to light a lamp.")
+}

@@ -1,7 +1,6 @@
 // The canvas, and the loop that draws it.
 import browser
 import ./hand
-import ./keys
 import ./picture/camera
 import ./picture/scene { Scene }
 import ./sway { Sway }
@@ -15,12 +14,12 @@ pub view Stage() {
 
   // The handlers are on a wrapper that stays still, since the canvas moves under the pointer.
   <div
+    id="globe"
     class="stage"
     class.aimed={workshop.aim is not none}
     tabindex="0"
     role="application"
     aria-label="The snow globe. Aim with the arrow keys, and use the tool with Enter."
-    on.keydown={keys.press_on_globe(event)}
     on.blur={hand.leave()}
     on.pointerdown={hand.press(event)}
     on.pointermove={hand.move(event)}
