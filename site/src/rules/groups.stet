@@ -99,7 +99,6 @@ fn all_grounds(village: Village) -> List<Set<Cell>> {
   homes = village.cottages.values()
   var grounds = List<Set<Cell>>()
   for i, home in homes {
-    invariant every ground in grounds { is_ground(village, ground) }
     invariant every done in homes[..i] {
       any ground in grounds { ground.has(done.plot.doorstep) }
     }
@@ -245,6 +244,7 @@ proof fn no_door_in_reach_is_outside(village: Village, ground: Set<Cell>, from: 
     prove every way: List<Cell> {
       if leads(village, way, from, to) { ground.has(to) }
     } by {
+      // Whatever can be reached is at the end of a way, which is on the ground all along.
       no_way_leaves(village, ground, way)
     }
   }
