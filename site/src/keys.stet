@@ -47,7 +47,12 @@ var is_helping = false
 pub fn show_help() { @is_helping = true }
 
 // This is the page's one handler for its keys, and app.stet has the claims about a whole press.
-pub fn press(event: KeyEvent) { obey(order_for(event) else return) }
+pub fn press(event: KeyEvent) {
+  claim never uses winter.shake except [obey]
+  claim never uses winter.set_village except [obey]
+
+  obey(order_for(event) else return)
+}
 
 fn order_for(event: KeyEvent) -> Order? {
   is_on_globe = Window.find("#globe", "id").any(((_, has_focus)) => has_focus)
