@@ -1,7 +1,7 @@
 // The notebook's page for naming the street, and saying who lives in it.
 import icons { Icon }
 import widgets/dialog
-import widgets/toasts
+import ./messages
 import ./rules/alder_lane
 import ./rules/cottage { Cottage, CottageId, Household, Paint }
 import ./rules/village { Village }
@@ -90,7 +90,7 @@ fn change_household(id: CottageId, change: fn(edit Household)) {
 
 fn turn(id: CottageId) {
   var changed = copy winter.world.village
-  changed.turn_cottage(id) catch _ { return toasts.show("No other side has room for a doorstep.") }
+  changed.turn_cottage(id) catch _ { return messages.say("No other side has room for a doorstep.") }
   winter.rebuild(changed)
 }
 

@@ -1,7 +1,7 @@
 // The page's one globe, the clock that moves it, and what the browser keeps of it.
 import storage
 import extra/undo
-import widgets/toasts
+import ./messages
 import ./rules/alder_lane
 import ./rules/drifts { Wind }
 import ./rules/globe { Globe, Keepsake, ticks_per_second }
@@ -83,7 +83,7 @@ pub fn redo_step() {
 fn set_village(street: Village) -> ignorable Bool {
   seen = copy @saved_street.value
   if not @saved_street.change(saved => replace_if_seen(edit saved, seen, street)) {
-    toasts.show("The street was changed in another tab, so do that again.")
+    messages.say("The street was changed in another tab, so do that again.")
     return false
   }
 

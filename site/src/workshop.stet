@@ -1,6 +1,6 @@
 // The tool that's in use, and where it's aimed.
 import math { tau }
-import widgets/toasts
+import ./messages
 import ./notebook
 import ./picture/camera { Camera, Spot }
 import ./picture/hints { Hints }
@@ -79,7 +79,7 @@ pub fn finish_stroke() {
 }
 
 fn explain(refusal: Refusal) {
-  toasts.show(match refusal {
+  messages.say(match refusal {
     :against_glass => "That's too close to the glass."
     :occupied => "There's no room there. Doorsteps are kept clear, too."
     :too_many_cottages => "The globe holds {max_cottages} cottages at most."
