@@ -36,8 +36,13 @@ pub view Journal() {
       </button>
     </header>
 
-    // A long morning scrolls under its heading, to keep its newest entry in sight.
-    <div class="leaf" follow={@mornings.last()?.number else 0}><Entries morning={morning}/></div>
+    // A long morning scrolls under its heading. The newest keeps its latest entry in sight, and
+    // each earlier one gets a fresh leaf, which opens at its top.
+    if @open_at == @mornings.size - 1 {
+      <div class="leaf" follow={morning.number}><Entries morning={morning}/></div>
+    } else {
+      <div class="leaf" key={morning.number}><Entries morning={morning}/></div>
+    }
   } else {
     <div class="leaf">
       <p class="waiting">"The first page will be written once the snow has settled."</p>

@@ -134,3 +134,24 @@ test "in any window, on any page and however it's scrolled, the heading and arro
     }
   }
 }
+
+test "an earlier morning opens at its top, and the newest at its end" {
+  set_time_limit(2m)
+  tab = open_ten_cottages()
+  tab.resize(1000, 640)
+  tab.click("Hurry")
+  for _ in 0..2 {
+    tab.click("Shake the globe")
+    tab.click("Hurry")
+  }
+
+  for arrow in ["Earlier morning", "Earlier morning", "Later morning"] {
+    tab.scroll_by(css(".leaf"), 0.0, 5000.0)
+    expect not is_in_sight(tab, css(".weather"))
+    tab.click(arrow)
+    expect is_in_sight(tab, css(".weather")) and not is_in_sight(tab, css(".ending"))
+  }
+
+  tab.click("Later morning")
+  expect tab.is_visible("Morning 3") and is_in_sight(tab, css(".ending"))
+}
