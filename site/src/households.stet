@@ -90,7 +90,10 @@ fn change_household(id: CottageId, change: fn(edit Household)) {
 
 fn turn(id: CottageId) {
   var changed = copy winter.world.village
-  changed.turn_cottage(id) catch _ { return messages.say("No other side has room for a doorstep.") }
+  changed.turn_cottage(id) catch _ {
+    return messages.say("No other side has room for a doorstep.")
+  }
+
   winter.rebuild(changed)
 }
 

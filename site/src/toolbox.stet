@@ -6,16 +6,6 @@ import ./rules/tools { Tool }
 import ./winter
 import ./workshop
 
-table icon_of(tool: Tool) -> icons.Drawing {
-  :hand    => icons.hand
-  :cottage => icons.house
-  :fence   => icons.fence
-  :fir     => icons.tree_pine
-  :lamp    => icons.lamp_floor
-  :move    => icons.move
-  :remove  => icons.eraser
-}
-
 table advice_for(tool: Tool) -> Str {
   :hand    => "Drag the globe to raise a storm. Click a cottage to say who lives there."
   :cottage => "Click the snow to build a cottage, with its door toward you."
@@ -32,7 +22,7 @@ pub view Toolbox() {
     <div class="tools" role="group" aria-label="Tools">
       for tool in Tool.all {
         <button class="plain" aria-pressed={workshop.tool == tool} on.click={workshop.choose(tool)}>
-          <Icon name={icon_of(tool)}/>{tool.label}
+          <ToolIcon tool={tool}/>{tool.label}
         </button>
       }
     </div>
@@ -55,6 +45,33 @@ pub view Toolbox() {
       <IconButton label="Help" icon={icons.circle_question_mark} on.click={keys.show_help()}/>
     </div>
   </div>
+}
+
+view ToolIcon(tool: Tool) {
+  match tool {
+    :hand => <Icon name={icons.hand}/>
+    :cottage => <Icon name={icons.house}/>
+    :fence => <Icon name={icons.fence}/>
+    :fir => <Icon name={icons.tree_pine}/>
+    :lamp => <StreetLamp/>
+    :move => <Icon name={icons.move}/>
+    :remove => <Icon name={icons.eraser}/>
+  }
+}
+
+// Lucide has only indoor lamps, so this one is drawn in its manner.
+view StreetLamp() {
+  <svg
+    viewBox="0 0 24 24"
+    fill="none"
+    stroke="currentColor"
+    stroke-width="2"
+    stroke-linecap="round"
+    stroke-linejoin="round"
+    aria-hidden="true"
+  >
+    <path d="M7 5.5 12 2l5 3.5zM8 5.5l1.6 6.5h4.8L16 5.5M12 12v10M9 22h6M2.5 9.5H4M20 9.5h1.5"/>
+  </svg>
 }
 
 view ShakeButton() {
