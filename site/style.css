@@ -65,6 +65,24 @@ h1 { color: var(--cream); font-size: 2.1rem; font-weight: 400; font-style: itali
 
 .toasts { --toasts-inset: 1rem auto auto 50%; translate: -50% }
 
+.unsaved {
+  position: fixed;
+  inset: auto 1rem 1rem;
+  z-index: 2;
+  display: flex;
+  gap: 0.9rem;
+  width: fit-content;
+  margin-inline: auto;
+  padding: 0.7rem 1rem;
+  border-radius: 8px;
+  background: var(--cream);
+  box-shadow: 0 4px 16px #0008;
+  color: var(--ink);
+  font-size: 0.875rem;
+}
+
+.unsaved button { flex: none; color: inherit; text-decoration: underline }
+
 .notebook {
   grid-area: notebook;
   display: flex;

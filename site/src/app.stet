@@ -72,9 +72,21 @@ view Page() {
       <Notebook/>
       <Report/>
     </aside>
+    if winter.has_unsaved_changes { <SaveWarning/> }
     <keys.Help/>
     <dialog.ConfirmDialog/>
     <toasts.ToastList/>
     <tooltips.Tooltips/>
   </main>
+}
+
+view SaveWarning() {
+  var is_dismissed = false
+
+  if not @is_dismissed {
+    <div class="unsaved light" role="alert">
+      <span>"Your changes couldn't be saved on this device."</span>
+      <button class="link" on.click={@is_dismissed = true}>"Dismiss"</button>
+    </div>
+  }
 }

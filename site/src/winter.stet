@@ -2,29 +2,25 @@
 import storage
 import extra/undo
 import ./messages
-import ./rules/alder_lane
 import ./rules/drifts { Wind }
 import ./rules/globe { Globe, Keepsake, ticks_per_second }
-import ./rules/snow { Snow }
+import ./rules/shelving
 import ./rules/village { Village }
+import ./slot
 
-// The street is saved by itself, and only when it's changed, so that no tab's digging can overwrite
-// what was built in another.
-live saved_street = storage.slot("street", alder_lane.village(), on.outside_change: take_street())
-
-live saved_winter = storage.slot(
-  "winter",
-  Keepsake { snow: Snow(), wind: :northwest },
-  on.outside_change: take_winter(),
-)
+var saved_street = slot.street_of(shelving.first_globe)
+var saved_winter = slot.winter_of(shelving.first_globe)
+live other_tabs = storage.watch("", on.outside_change: hear_other_tabs())
 
 // Whether Alder Lane is standing in for a saved street that can't be read.
-pub live is_street_unread = @saved_street.is_unreadable and @saved_street.found is none
+pub live is_street_unread = @saved_street.is_standing_in()
+
+pub live has_unsaved_changes = @saved_street.has_failed or @saved_winter.has_failed
 
 pub var world = as_it_was_left()
 
 // This tab never falls behind the saved diary, so its next save can't take anything out of that.
-tested claim @world.diary.has_all_of(@saved_winter.value.diary)
+tested claim @world.diary.has_all_of(@saved_winter.value().diary)
 
 // Undo is for building. Nobody can take back a storm.
 var history = undo.History<Village>.new(max_steps: 200)
@@ -41,7 +37,7 @@ var is_winter_theirs = false
 var ticks_due = 0.0
 
 fn as_it_was_left() -> Globe {
-  Globe.resume(@saved_street.value, @saved_winter.value, new_seed())
+  Globe.resume(@saved_street.value(), @saved_winter.value(), new_seed())
 }
 
 fn new_seed() -> Int { Random.below(1 << 40) }
@@ -81,27 +77,25 @@ pub fn redo_step() {
 
 // Returns false if another tab had changed the street unheard, since that one is taken instead.
 fn set_village(street: Village) -> ignorable Bool {
-  seen = copy @saved_street.value
-  if not @saved_street.change(saved => replace_if_seen(edit saved, seen, street)) {
+  if @saved_street.read_again() {
+    take_street()
     messages.say("The street was changed in another tab, so do that again.")
     return false
   }
 
+  @saved_street.save(street)
   @world.rebuild(street)
   @is_typing = false
   true
 }
 
-// A tab that was frozen, or whose last save failed, may not have heard of another's. So it only
-// saves in place of what it has seen.
-fn replace_if_seen<T: Equal + Copy + Owned>(edit saved: T, seen: T, newer: T) -> Bool {
-  if saved != seen { return false }
-  saved = newer
-  true
+fn hear_other_tabs() {
+  if @saved_street.read_again() { take_street() }
+  if @saved_winter.read_again() { take_winter() }
 }
 
 fn take_street() {
-  @world.rebuild(@saved_street.value)
+  @world.rebuild(@saved_street.value())
   @is_typing = false
   @history.clear()
 }
@@ -109,28 +103,25 @@ fn take_street() {
 fn take_winter() {
   claim identical(@world.village, old @world.village)
 
-  @world = @world.caught_up(@saved_winter.value, new_seed())
+  @world = @world.caught_up(@saved_winter.value(), new_seed())
   @is_winter_theirs = true
 }
 
 fn save_winter() {
-  // A slot keeps a value that it failed to save, and any change tries that again. Unlike `set`, it
-  // goes on failing if another tab has saved since.
-  if @saved_street.has_failed {
-    @saved_street.change(_ => {})
-  }
+  if @saved_street.has_failed { @saved_street.save(@world.village) }
 
   // Another tab's morning mustn't be rewritten to fit a street that only this one has.
   if @saved_street.has_failed and @is_winter_theirs { return }
 
-  (seen, kept) = (copy @saved_winter.value, @world.keepsake())
-  if kept == seen and not @saved_winter.has_failed { return }
+  kept = @world.keepsake()
+  if kept == @saved_winter.value() and not @saved_winter.has_failed { return }
 
-  // If there's another tab's winter to take, its paths only make sense in its street.
-  @saved_street.read_again()
-  if @saved_winter.change(saved => replace_if_seen(edit saved, seen, kept)) {
-    @is_winter_theirs = false
-  }
+  // A tab that was frozen may not have heard of another's saves, and takes them in place of its
+  // own. That winter's paths only make sense in that street.
+  if @saved_street.read_again() { take_street() }
+  if @saved_winter.read_again() { return take_winter() }
+  @saved_winter.save(kept)
+  @is_winter_theirs = false
 }
 
 pub fn hurry() {

@@ -4,6 +4,7 @@ import ./helpers {
   click_on, drag_through, entries, has_fir, headline, ledger, open_dug_out, open_globe, open_saved,
 }
 import ./rules/grid
+import ./rules/snow { Snow }
 
 with test_tabs
 
@@ -298,6 +299,7 @@ test "a street that can't be read is left alone, and the page says so until the 
   expect not tab.is_visible(unreadable)
   tab.reload()
   expect has_fir(tab, 9.0, 8.0) and not tab.is_visible(unreadable)
+  expect tab.stored(:local, "street.unread") == cut
 }
 
 test "however a saved street is spoiled, the page says so just when Alder Lane stands in for it" {

@@ -66,7 +66,10 @@ pub data Keepsake {
   progress: Progress = Progress {},
 }
 
-pub Keepsake is Json
+pub Keepsake is Json { is_saved = true }
+
+// The first snow is all in the air.
+pub fn Keepsake.new() -> Keepsake { Keepsake { snow: Snow(), wind: :northwest } }
 
 pub fn Globe.keepsake(self) -> Keepsake {
   claim identical(result.snow, @snow)

@@ -27,7 +27,7 @@ pub type Village {
     every cell, _ in @props { not home.plot.includes(cell) }
   }
 
-pub Village is Json
+pub Village is Json { is_saved = true }
 
 // This ties the quick test that the claims above use to what it's meant to rule out.
 pub proof fn clear_plots_share_no_cell(a: Plot, b: Plot, cell: Cell) {

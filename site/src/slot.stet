@@ -1,0 +1,70 @@
+// A globe's street or its winter, as the browser keeps it. Stet's own slots are tied to one key for
+// life, and the globe in hand changes.
+import json { Json }
+import ./rules/alder_lane
+import ./rules/globe { Keepsake }
+import ./rules/shelving { GlobeId, Part, key_of }
+import ./rules/village { Village }
+
+pub type Slot<T> {
+  pub readonly globe: GlobeId,
+  part: Part,
+  set_aside: Part,
+  default: T,
+  // The latest value that was read or given, even if it couldn't be saved.
+  found: T? = none,
+  // What storage held when this tab last read it or saved to it.
+  text: Text? = none,
+  is_unreadable: Bool = false,
+  pub readonly has_failed: Bool = false,
+}
+
+pub fn street_of(id: GlobeId) -> Slot<Village> {
+  var slot = Slot {
+    globe: id,
+    part: :street,
+    set_aside: :unread_street,
+    default: alder_lane.village(),
+  }
+
+  slot.read_again()
+  slot
+}
+
+pub fn winter_of(id: GlobeId) -> Slot<Keepsake> {
+  var slot = Slot { globe: id, part: :winter, set_aside: :unread_winter, default: Keepsake() }
+  slot.read_again()
+  slot
+}
+
+pub fn Slot.value(self) -> read T {
+  if @found is some(value) { value } else { @default }
+}
+
+// Whether the default is standing in for something that can't be read.
+pub fn Slot.is_standing_in(self) -> Bool { @is_unreadable and @found is none }
+
+// Returns whether it took another tab's value. It takes none while it has one that's unsaved.
+pub fn Slot.read_again<T: Json + Equal + Copy + Owned>(edit self) -> ignorable Bool {
+  text = Storage.get(:local, key_of(@globe, @part))
+  if @has_failed or text == @text { return false }
+
+  found = if text is some(saved) { json.try_decode<T>(saved) } else { none }
+  @is_unreadable = text is not none and found is none
+  @text = text
+  if @is_unreadable or found == @found { return false }
+  @found = found
+  true
+}
+
+// This fails if storage is full, and also if another tab has saved since this one last read it.
+pub fn Slot.save<T: Json + Copy>(edit self, take value: T) {
+  text = json.encode(value)
+  @found = value
+  @has_failed = true
+  if @is_unreadable and not Storage.set(:local, key_of(@globe, @set_aside), @text) { return }
+  if not Storage.set_if_unchanged(:local, key_of(@globe, @part), @text, text) { return }
+  @text = text
+  @is_unreadable = false
+  @has_failed = false
+}
