@@ -104,7 +104,7 @@ h1 { color: var(--cream); font-size: 2.1rem; font-weight: 400; font-style: itali
 }
 
 .paper [role="tablist"] { flex: none; margin: 0 1.1rem; font-family: var(--serif) }
-.paper [role="tab"] { flex: 1; justify-content: center; font-size: 1rem }
+.paper [role="tab"] { flex: auto; justify-content: center; padding-inline: 0.3rem; font-size: 1rem }
 .paper [role="tabpanel"] { flex: 1; display: flex; flex-direction: column; min-height: 0; margin: 0; padding: 0 }
 .leaf { flex: auto; min-height: 0; padding: 0.7rem 1.1rem 1rem; overflow-y: auto }
 

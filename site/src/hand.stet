@@ -99,6 +99,16 @@ pub fn leave() {
   workshop.aim_at(none)
 }
 
+// A drag or a stroke that began on one globe mustn't end on another.
+task drop_everything {
+  restart on winter.held
+
+  @grip = none
+  @pull = Point {}
+  @is_rattling = false
+  leave()
+}
+
 fn swing(held: Grip, last_gust: Point, event: PointerEvent) {
   here = in_window(event)
   @pull = here.minus(held.began)

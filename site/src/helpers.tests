@@ -105,3 +105,67 @@ pub fn has_fir(tab: BrowserTab, x: F64, y: F64) -> Bool {
   color = color_of(tab, x, y, 0.73)
   color.r < 60 and color.g > color.r + 20
 }
+
+pub const warning = "Your changes couldn't be saved on this device."
+
+pub fn engrave(tab: BrowserTab, name: Str) {
+  tab.click("Who lives here")
+  tab.type("Engraved on the base", name)
+}
+
+pub fn engraving(tab: BrowserTab) -> Text {
+  tab.click("Who lives here")
+  tab.value("Engraved on the base")
+}
+
+pub fn shake_and_hurry(tab: BrowserTab) {
+  tab.click("Shake the globe")
+  tab.click("Hurry")
+}
+
+// Every page of the diary, oldest first. It's left open at the newest.
+pub fn pages(tab: BrowserTab) -> List<Text> {
+  tab.click("Diary")
+  if tab.count(css(".paper h2")) == 0 { return [] }
+  while tab.is_enabled("Earlier morning") { tab.click("Earlier morning") }
+  var all = List<Text>()
+  loop {
+    all.push(tab.texts(css(".paper h2, .leaf")).join(" "))
+    if tab.is_disabled("Later morning") { return all }
+    tab.click("Later morning")
+  }
+}
+
+pub fn shelf_rows(tab: BrowserTab) -> List<Text> {
+  tab.click("Shelf")
+  tab.texts(css(".shelf li"))
+}
+
+// Rows count from 1.
+pub fn held_row(tab: BrowserTab) -> Int {
+  1 + (shelf_rows(tab).find_where(row => row.ends_with("In hand")) else panic("one is in hand"))
+}
+
+pub fn choose_globe(tab: BrowserTab, row: Int) {
+  tab.click("Shelf")
+  tab.click(css(".shelf li:nth-child({row}) .choice"))
+}
+
+pub fn add_mill_road(tab: BrowserTab) {
+  tab.click("Shelf")
+  tab.click("New globe")
+  tab.click("Hurry")
+  engrave(tab, "Mill Road")
+  tab.click("Cottage")
+  click_on(tab, -5.0, -4.0)
+  click_on(tab, 3.0, -6.0)
+  tab.click("Hurry")
+}
+
+// Alder Lane and Mill Road, which is in hand, are both at the end of their first morning.
+pub fn open_two_globes() -> BrowserTab {
+  tab = open_globe()
+  tab.click("Hurry")
+  add_mill_road(tab)
+  tab
+}

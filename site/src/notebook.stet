@@ -1,13 +1,15 @@
-// The notebook beside the globe, which has the diary and the list of households.
+// The notebook beside the globe, which has the diary, the list of households and the shelf.
 import widgets/tabs
 import ./households { Households }
 import ./journal { Journal }
 import ./rules/cottage { CottageId }
+import ./shelf { Shelf }
 import ./winter
 
 table Section | title: Str {
   diary       | "Diary"
   street      | "Who lives here"
+  shelf       | "Shelf"
 }
 
 var section = Section.diary
@@ -32,6 +34,7 @@ pub view Notebook() {
       match @section {
         :diary => <Journal/>
         :street => <div class="leaf" on.focusin={winter.enter_field()}><Households/></div>
+        :shelf => <Shelf/>
       }
     </tabs.Panel>
   </div>

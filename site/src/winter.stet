@@ -1,15 +1,17 @@
-// The page's one globe, the clock that moves it, and what the browser keeps of it.
+// The globe in hand, the clock that moves it, and what the browser keeps of it.
 import storage
 import extra/undo
+import ./cupboard
 import ./messages
 import ./rules/drifts { Wind }
 import ./rules/globe { Globe, Keepsake, ticks_per_second }
-import ./rules/shelving
+import ./rules/shelving { GlobeId }
 import ./rules/village { Village }
 import ./slot
 
-var saved_street = slot.street_of(shelving.first_globe)
-var saved_winter = slot.winter_of(shelving.first_globe)
+pub var held = cupboard.pick_up()
+var saved_street = slot.street_of(@held)
+var saved_winter = slot.winter_of(@held)
 live other_tabs = storage.watch("", on.outside_change: hear_other_tabs())
 
 // Whether Alder Lane is standing in for a saved street that can't be read.
@@ -38,6 +40,18 @@ var ticks_due = 0.0
 
 fn as_it_was_left() -> Globe {
   Globe.resume(@saved_street.value(), @saved_winter.value(), new_seed())
+}
+
+// Nothing is saved of the one that's put back, so it returns as a reload would find it.
+pub fn take_in_hand(id: GlobeId) {
+  @held = id
+  @saved_street = slot.street_of(id)
+  @saved_winter = slot.winter_of(id)
+  @world = as_it_was_left()
+  @history.clear()
+  @is_typing = false
+  @is_winter_theirs = false
+  cupboard.note_taken(id)
 }
 
 fn new_seed() -> Int { Random.below(1 << 40) }

@@ -2,6 +2,7 @@ import json
 import test_tabs { BrowserTab, becomes_true, css, wait }
 import ./helpers {
   click_on, drag_through, entries, has_fir, headline, ledger, open_dug_out, open_globe, open_saved,
+  engrave, engraving, shake_and_hurry, warning,
 }
 import ./rules/grid
 import ./rules/snow { Snow }
@@ -173,23 +174,6 @@ test "however a tab missed another's saves, nothing that it saves next erases th
     :asleep => tab.value("Engraved on the base") == "Mill Road" and tab.is_disabled("Undo")
     :storage_was_full | :both => tab.is_visible(warning)
   }
-}
-
-const warning = "Your changes couldn't be saved on this device."
-
-fn engrave(tab: BrowserTab, name: Str) {
-  tab.click("Who lives here")
-  tab.type("Engraved on the base", name)
-}
-
-fn engraving(tab: BrowserTab) -> Text {
-  tab.click("Who lives here")
-  tab.value("Engraved on the base")
-}
-
-fn shake_and_hurry(tab: BrowserTab) {
-  tab.click("Shake the globe")
-  tab.click("Hurry")
 }
 
 test "a street whose save failed is saved with the next snow, once there's room" {

@@ -1,0 +1,57 @@
+// The shelf as the browser keeps it, and which globe each tab holds. These read storage afresh, so
+// they're right even in a tab that has missed another's changes.
+import json
+import page
+import ./rules/globe { Keepsake }
+import ./rules/shelving { GlobeId, Part, Refusal, key_of }
+import ./rules/village { Village }
+
+// A tab's own storage has the globe that it holds, and the browser's has the one last taken.
+const in_hand_key = "in-hand"
+
+pub fn globes() -> List<GlobeId> { shelving.globes_in(Storage.keys(:local)) }
+
+// The globe gets its place last, so no tab sees it until all of it is there.
+pub fn add(street: Village, kept: Keepsake) -> GlobeId {
+  shelf = globes()
+  id = shelving.next_id(shelf, u32(Random.below(1 << 30)))
+  is_stored = write(id, :street, json.encode(street))
+    and write(id, :winter, json.encode(kept))
+    and (shelf != [shelving.first_globe] or write(shelving.first_globe, :place, ""))
+    and write(id, :place, "")
+  if not is_stored {
+    erase(id)
+    fail Refusal.no_room
+  }
+
+  id
+}
+
+fn erase(id: GlobeId) {
+  for part in Part.all { _ = write(id, part, none) }
+}
+
+fn write(id: GlobeId, part: Part, text: Str?) -> Bool {
+  Storage.set(:local, key_of(id, part), text)
+}
+
+// The globe that a page begins with.
+pub fn pick_up() -> GlobeId {
+  shelf = globes()
+  id = noted_in(:session) else (noted_in(:local) else shelf[0])
+  held = if shelf.has(id) { id } else { shelf[0] }
+  note_in(:session, held)
+  held
+}
+
+pub fn note_taken(id: GlobeId) {
+  note_in(:session, id)
+  note_in(:local, id)
+}
+
+fn noted_in(area: page.StorageArea) -> GlobeId? {
+  GlobeId.of(try (try Storage.get(area, in_hand_key)).to_int())
+}
+
+// If there's no room even for this, a reload only begins with another globe.
+fn note_in(area: page.StorageArea, id: GlobeId) { _ = Storage.set(area, in_hand_key, "{id}") }

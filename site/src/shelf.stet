@@ -1,0 +1,77 @@
+// The notebook's page that lists the globes.
+import icons { Icon }
+import storage
+import ./cupboard
+import ./messages
+import ./rules/globe { Keepsake }
+import ./rules/shelving { GlobeId, Refusal }
+import ./rules/village { Village }
+import ./slot
+import ./winter
+
+var globes = cupboard.globes()
+live other_tabs = storage.watch("", on.outside_change: @globes = cupboard.globes())
+
+pub view Shelf() {
+  <header>
+    <button class="small" on.click={add(Village(), Keepsake())}>
+      <Icon name={icons.plus}/>"New globe"
+    </button>
+  </header>
+  <ul class="leaf shelf" aria-label="Globes">
+    for id in @globes { <ShelfRow id={id}/> }
+  </ul>
+}
+
+view ShelfRow(id: GlobeId) {
+  var saved_street = slot.street_of(id)
+  var saved_winter = slot.winter_of(id)
+  live is_held = winter.held == id
+  live street = if @is_held { winter.world.village } else { @saved_street.value() }
+  live pages = if @is_held { winter.world.diary } else { @saved_winter.value().diary }
+  live latest = @pages.mornings.last()?.number
+  live watcher = storage.watch("", on.outside_change: read_again())
+
+  fn read_again() {
+    @saved_street.read_again()
+    @saved_winter.read_again()
+  }
+
+  // A tab doesn't hear its own saves.
+  task read_when_put_back {
+    run while not @is_held
+
+    read_again()
+  }
+
+  <li id="globe-{id}">
+    <button class="plain choice" aria-current={@is_held} on.click={choose(id)}>
+      <span class="label">
+        <strong>{shelving.title_of(@street)}</strong>
+        <small>
+          {@street.cottages.size.with_noun("cottage", "cottages")} ", "
+          if @latest is some(number) { "Morning {number}" } else { "no mornings yet" }
+        </small>
+        if @is_held { <em>"In hand"</em> }
+      </span>
+    </button>
+  </li>
+}
+
+fn choose(id: GlobeId) {
+  if id != winter.held { winter.take_in_hand(id) }
+}
+
+fn add(street: Village, kept: Keepsake) {
+  id = cupboard.add(street, kept) catch refusal { return explain(refusal) }
+  @globes = cupboard.globes()
+  winter.take_in_hand(id)
+  Window.scroll_into_view("globe-{id}")
+}
+
+fn explain(refusal: Refusal) {
+  messages.say(match refusal {
+    :shelf_is_full => "The shelf is full."
+    :no_room => "There's no room to save another globe."
+  })
+}

@@ -1,0 +1,116 @@
+import test_tabs { BrowserTab, css, open_blank_tab, wait }
+import ./helpers {
+  add_mill_road, choose_globe, has_fir, headline, held_row, ledger, open_globe, open_two_globes,
+  pages, point_to, shake_and_hurry, shelf_rows,
+}
+
+with test_tabs
+
+const alder_row = "Alder Lane, 1987 6 cottages, Morning 1"
+
+test "a first visit has only Alder Lane, and a new globe is an empty street with a diary of its own" {
+  tab = open_globe()
+  expect shelf_rows(tab) == ["Alder Lane, 1987 6 cottages, no mornings yet In hand"]
+  tab.click("Hurry")
+  expect shelf_rows(tab) == ["{alder_row} In hand"]
+
+  tab.click("New globe")
+  tab.click("Hurry")
+  expect shelf_rows(tab) == [alder_row, "Unnamed street 0 cottages, Morning 1 In hand"]
+  expect ledger(tab) == [5000, 0, 0, 5000] and tab.is_disabled("Undo")
+  [only] = pages(tab) else panic("there has been one morning")
+  expect only.starts_with("Morning 1") and tab.count(css(".entries li")) == 0
+  expect only.ends_with("Nobody lives here yet, and the snow lay untouched.")
+}
+
+test "each globe returns as it was left, without its storm, and a reload keeps the one in hand" {
+  set_time_limit(3m)
+  tab = open_globe()
+  tab.click("Hurry")
+  alder_lane = (pages(tab), ledger(tab))
+  add_mill_road(tab)
+  for _ in 0..2 { shake_and_hurry(tab) }
+  mill_road = (pages(tab), ledger(tab))
+  expect tab.is_enabled("Undo")
+
+  choose_globe(tab, 1)
+  expect (pages(tab), ledger(tab)) == alder_lane and tab.is_disabled("Undo")
+  choose_globe(tab, 2)
+  expect headline(tab) == "2 of 2 cottages dug out."
+  tab.reload()
+  expect shelf_rows(tab) == [alder_row, "Mill Road 2 cottages, Morning 3 In hand"]
+
+  tab.click("Shake the globe")
+  wait(500ms)
+  expect ledger(tab)[1] > 0
+  choose_globe(tab, 1)
+  wait(1m)
+  expect (pages(tab), ledger(tab)) == alder_lane
+  choose_globe(tab, 2)
+  expect (pages(tab), ledger(tab)) == mill_road and ledger(tab)[1] == 0
+}
+
+test "choosing the globe that's in hand leaves its storm and its Undo" {
+  tab = open_two_globes()
+  tab.click("Shake the globe")
+  choose_globe(tab, 2)
+  expect headline(tab).starts_with("The wind is in the") and tab.is_enabled("Undo")
+}
+
+test "changing globes by keyboard drops Redo and a stroke that was being dragged" {
+  tab = open_two_globes()
+  tab.click("Undo")
+  tab.click("Shelf")
+  tab.click("Fence")
+  point_to(tab, 8.0, 8.0)
+  tab.pointer_down()
+  point_to(tab, 9.0, 7.0)
+  tab.press_in(css(".shelf li:first-child .choice"), "enter")
+  tab.pointer_up()
+  expect held_row(tab) == 1 and tab.is_disabled("Undo") and tab.is_disabled("Redo")
+}
+
+test "a globe can be shaken straight after the last was" {
+  tab = open_globe()
+  tab.click("Shelf")
+  tab.click("Shake the globe")
+  tab.click("New globe")
+  tab.click("Shake the globe")
+  expect headline(tab).starts_with("The wind is in the")
+}
+
+test "each tab keeps the globe that it holds, and a new tab begins with the one last taken" {
+  set_time_limit(2m)
+  first = open_two_globes()
+  second = open_globe()
+  expect held_row(second) == 2
+  choose_globe(first, 1)
+  second.reload()
+  expect held_row(second) == 2 and held_row(open_globe()) == 1
+
+  second.click("New globe")
+  first.reload()
+  expect held_row(first) == 1 and shelf_rows(first).size == 3
+}
+
+// The page saved these before it had a shelf.
+const old_street: [u8] = embed "before_shelf/street.json"
+const old_winter: [u8] = embed "before_shelf/winter.json"
+
+test "what was saved before there was a shelf is its first globe" {
+  tab = open_blank_tab()
+  tab.store(:local, "street", old_street.utf8_lossy())
+  tab.store(:local, "winter", old_winter.utf8_lossy())
+  tab.visit("/")
+  tab.set_frame_rate(4)
+  expect has_fir(tab, 0.0, 0.0) and ledger(tab) == [4964, 0, 36, 5000]
+  expect shelf_rows(tab) == ["Mill Road 6 cottages, Morning 3 In hand"]
+  [first, second, third] = pages(tab) else panic("three mornings were saved")
+  expect first.contains("8:24 Ada battled through to Nils and Greta at Holly End. 122 shovelfuls")
+  expect second.contains("4,426 had been in the air") and third.contains("9:02 Miss Okafor dug")
+
+  tab.click("Shelf")
+  tab.click("New globe")
+  expect tab.stored(:local, "street") == old_street.utf8_lossy()
+  expect tab.stored(:local, "winter") == old_winter.utf8_lossy()
+}
