@@ -29,7 +29,7 @@ pub fn ledger(tab: BrowserTab) -> List<Int> {
 
 pub fn entries(tab: BrowserTab) -> List<Text> { tab.texts(css(".entries span")) }
 
-pub fn canvas() -> Text { css("canvas") }
+pub fn canvas() -> Text { css(".stage canvas") }
 
 // Where a place in the village is on the canvas, before the village has been turned.
 pub fn on_canvas(tab: BrowserTab, spot: Spot) -> Point {

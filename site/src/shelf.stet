@@ -1,8 +1,11 @@
 // The notebook's page that lists the globes.
+import browser
 import icons { Icon }
+import json
 import storage
 import ./cupboard
 import ./messages
+import ./picture/miniature
 import ./rules/globe { Keepsake }
 import ./rules/shelving { GlobeId, Refusal }
 import ./rules/village { Village }
@@ -46,6 +49,14 @@ view ShelfRow(id: GlobeId) {
 
   <li id="globe-{id}">
     <button class="plain choice" aria-current={@is_held} on.click={choose(id)}>
+      // Each change to the street gets a fresh canvas.
+      <canvas
+        key={json.encode(@street)}
+        width="240"
+        height="168"
+        aria-hidden="true"
+        on.mount={miniature.draw(element, @street)}
+      ></canvas>
       <span class="label">
         <strong>{shelving.title_of(@street)}</strong>
         <small>

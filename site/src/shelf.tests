@@ -1,8 +1,9 @@
-import test_tabs { BrowserTab, css, open_blank_tab, wait }
+import test_tabs { BrowserTab, TestColor, css, open_blank_tab, wait }
 import ./helpers {
-  add_mill_road, choose_globe, has_fir, headline, held_row, ledger, open_globe, open_two_globes,
-  pages, point_to, shake_and_hurry, shelf_rows,
+  add_mill_road, choose_globe, click_on, is_red, is_snowy, has_fir, headline, held_row, ledger,
+  open_globe, open_two_globes, pages, point_to, shake_and_hurry, shelf_rows,
 }
+import ./picture/camera { Camera, Spot }
 
 with test_tabs
 
@@ -91,6 +92,25 @@ test "each tab keeps the globe that it holds, and a new tab begins with the one 
   second.click("New globe")
   first.reload()
   expect held_row(first) == 1 and shelf_rows(first).size == 3
+}
+
+// The color of a place in a row's picture, which is 80 pixels for 672 of the whole one's units.
+fn color_in_row(tab: BrowserTab, row: Int, x: F64, y: F64, z: F64) -> TestColor {
+  point = Camera(camera.first_angle).project(Spot { x, y, z })
+  picture = css(".shelf li:nth-child({row}) canvas")
+  tab.color_at(picture, (point.x - 24.0) * 80.0 / 672.0, (point.y - 164.0) * 80.0 / 672.0)
+}
+
+test "each row has a picture of its own street, which follows what's built" {
+  tab = open_globe()
+  tab.click("Shelf")
+  tab.click("New globe")
+  expect is_red(color_in_row(tab, 1, -4.5, -2.78, 1.8))
+  expect is_snowy(color_in_row(tab, 2, -4.5, -2.78, 1.8))
+  tab.click("Cottage")
+  click_on(tab, 1.0, -2.0)
+  expect is_red(color_in_row(tab, 2, 1.5, -0.78, 1.8))
+  expect not is_red(color_in_row(tab, 1, 1.5, -0.78, 1.8))
 }
 
 // The page saved these before it had a shelf.

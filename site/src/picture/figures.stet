@@ -42,6 +42,19 @@ pub fn draw(painter: Painter, globe: Globe, preview: Village, ground: Surface) {
   painter.pen.global_alpha = 1
 }
 
+// Just what's built, with no snow on it, so that it stands out when it's small.
+pub fn draw_street(painter: Painter, street: Village, ground: Surface) {
+  for (_, figure) in built(street).sorted_by(((spot, _)) => painter.camera.nearness(spot)) {
+    match figure {
+      :cottage(home) => cottages.draw(painter, ground, home, 0, false)
+      :prop(cell, :fence) => props.fence(painter, ground, street, cell)
+      :prop(cell, :fir) => props.fir(painter, cell, 0)
+      :prop(cell, :lamp) => props.lamp(painter, ground, cell)
+      else => panic("nothing else is built")
+    }
+  }
+}
+
 table opacity(is_standing: Bool, is_planned: Bool) -> F64 {
   true  | false => 0.3
   false | true  => 0.7
