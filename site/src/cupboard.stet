@@ -27,6 +27,18 @@ pub fn add(street: Village, kept: Keepsake) -> GlobeId {
   id
 }
 
+// This only removes things, so it works when storage is full.
+pub fn throw_away(id: GlobeId) {
+  if globes() == [id] { fail Refusal.only_globe }
+  erase(id)
+}
+
+// A save that was made just as another tab threw the globe away may have left something behind.
+pub fn sweep_up(id: GlobeId) {
+  if not globes().has(id) { erase(id) }
+}
+
+// The place goes first, so no tab sees what's left.
 fn erase(id: GlobeId) {
   for part in Part.all { _ = write(id, part, none) }
 }
@@ -35,13 +47,14 @@ fn write(id: GlobeId, part: Part, text: Str?) -> Bool {
   Storage.set(:local, key_of(id, part), text)
 }
 
-// The globe that a page begins with.
+// The globe that a page begins with. If this tab already held it, it may since have been thrown
+// away.
 pub fn pick_up() -> GlobeId {
+  if noted_in(:session) is some(id) { return id }
   shelf = globes()
-  id = noted_in(:session) else (noted_in(:local) else shelf[0])
-  held = if shelf.has(id) { id } else { shelf[0] }
-  note_in(:session, held)
-  held
+  id = if noted_in(:local) is some(latest) and shelf.has(latest) { latest } else { shelf[0] }
+  note_in(:session, id)
+  id
 }
 
 pub fn note_taken(id: GlobeId) {
@@ -53,5 +66,10 @@ fn noted_in(area: page.StorageArea) -> GlobeId? {
   GlobeId.of(try (try Storage.get(area, in_hand_key)).to_int())
 }
 
-// If there's no room even for this, a reload only begins with another globe.
-fn note_in(area: page.StorageArea, id: GlobeId) { _ = Storage.set(area, in_hand_key, "{id}") }
+// Notes are all one size, so one fits where the last did. If even that fails, the last mustn't
+// stay.
+fn note_in(area: page.StorageArea, id: GlobeId) {
+  if not Storage.set(area, in_hand_key, id.zero_pad(17)) {
+    _ = Storage.set(area, in_hand_key, none)
+  }
+}

@@ -107,6 +107,7 @@ task drop_everything {
   @pull = Point {}
   @is_rattling = false
   leave()
+  workshop.point_out(none)
 }
 
 fn swing(held: Grip, last_gust: Point, event: PointerEvent) {

@@ -169,3 +169,9 @@ pub fn open_two_globes() -> BrowserTab {
   add_mill_road(tab)
   tab
 }
+
+pub fn throw_away_row(tab: BrowserTab, row: Int, answer: Str = "Throw it away") {
+  tab.click("Shelf")
+  tab.click(css(".shelf li:nth-child({row}) .icon"))
+  tab.click(answer)
+}

@@ -11,6 +11,9 @@ import ./workshop
 pub view Households() {
   live street = winter.world.village
 
+  // This view starts over for each globe, and a question about the last one goes with it.
+  task withdraw_question { start_over.stop() }
+
   <label>
     "Engraved on the base"
     <input
@@ -100,8 +103,10 @@ fn turn(id: CottageId) {
 action start_over(question: Str, answer: Str, street: Village) {
   skip if running
 
-  detail = "Your street will be gone. Undo can bring it back, but not after you leave this page."
-  if await dialog.confirm(question, detail: detail, accept: answer, is_destructive: true) {
-    winter.rebuild(street)
-  }
+  detail = "Your street will be gone. Undo can bring it back, but not after you leave this page or change globes."
+  asked_of = winter.held
+  is_sure = await dialog.confirm(question, detail: detail, accept: answer, is_destructive: true)
+
+  // Another tab may have thrown that globe away meanwhile.
+  if is_sure and winter.held == asked_of { winter.rebuild(street) }
 }

@@ -142,3 +142,11 @@ test "the street is reset after a yes, and kept after a no" {
   tab.click(answer)
   expect tab.value("Engraved on the base") == engraving
 }
+
+test "the page's keys still work after a click on the households' page" {
+  tab = open_dug_out()
+  tab.click("Who lives here")
+  tab.click(each("Turn cottage 6", css(".leaf > p")))
+  tab.press("s")
+  expect headline(tab).starts_with("The wind is in the")
+}

@@ -19,6 +19,13 @@ pub fn open_at_cottage(id: CottageId) {
   Window.focus("cottage-{id}")
 }
 
+// The leaf gets the focus when a field goes, as it does if another tab throws the globe away. The
+// rest of what's being typed mustn't be taken for orders to the next globe.
+fn drop_stray_typing(event: KeyEvent) {
+  is_letter = event.key.char_count() == 1 and not event.ctrl and not event.meta
+  if is_letter and not Window.find(".leaf:focus", "class").is_empty() { event.stop_propagation() }
+}
+
 pub view Notebook() {
   <div class="paper light">
     <tabs.Tabs
@@ -31,9 +38,16 @@ pub view Notebook() {
       view label(tab) { {tab.title} }
     </tabs.Tabs>
     <tabs.Panel id="notebook">
+      // What was being typed or read in one globe isn't carried over to the next.
       match @section {
-        :diary => <Journal/>
-        :street => <div class="leaf" on.focusin={winter.enter_field()}><Households/></div>
+        :diary => <Journal key={winter.held}/>
+        :street => <div
+          class="leaf"
+          on.focusin={winter.enter_field()}
+          on.keydown={drop_stray_typing(event)}
+        >
+          <Households key={winter.held}/>
+        </div>
         :shelf => <Shelf/>
       }
     </tabs.Panel>

@@ -3,6 +3,7 @@ import browser
 import icons { Icon }
 import json
 import storage
+import widgets/dialog
 import ./cupboard
 import ./messages
 import ./picture/miniature
@@ -15,13 +16,20 @@ import ./winter
 var globes = cupboard.globes()
 live other_tabs = storage.watch("", on.outside_change: @globes = cupboard.globes())
 
+// Changing globes may be how this tab has found that one is gone.
+task list_again {
+  restart on winter.held
+
+  @globes = cupboard.globes()
+}
+
 pub view Shelf() {
   <header>
     <button class="small" on.click={add(Village(), Keepsake())}>
       <Icon name={icons.plus}/>"New globe"
     </button>
   </header>
-  <ul class="leaf shelf" aria-label="Globes">
+  <ul class="leaf shelf" aria-label="Globes" tabindex="-1">
     for id in @globes { <ShelfRow id={id}/> }
   </ul>
 }
@@ -32,6 +40,7 @@ view ShelfRow(id: GlobeId) {
   live is_held = winter.held == id
   live street = if @is_held { winter.world.village } else { @saved_street.value() }
   live pages = if @is_held { winter.world.diary } else { @saved_winter.value().diary }
+  live title = shelving.title_of(@street)
   live latest = @pages.mornings.last()?.number
   live watcher = storage.watch("", on.outside_change: read_again())
 
@@ -58,7 +67,7 @@ view ShelfRow(id: GlobeId) {
         on.mount={miniature.draw(element, @street)}
       ></canvas>
       <span class="label">
-        <strong>{shelving.title_of(@street)}</strong>
+        <strong>{@title}</strong>
         <small>
           {@street.cottages.size.with_noun("cottage", "cottages")} ", "
           if @latest is some(number) { "Morning {number}" } else { "no mornings yet" }
@@ -66,16 +75,45 @@ view ShelfRow(id: GlobeId) {
         if @is_held { <em>"In hand"</em> }
       </span>
     </button>
+    <button
+      class="ghost icon"
+      aria-label="Throw away {@title}"
+      data-tip="Throw away"
+      disabled={@globes.size == 1}
+      on.click={throw_away(id, @title)}
+    >
+      <Icon name={icons.trash_2}/>
+    </button>
   </li>
 }
 
 fn choose(id: GlobeId) {
-  if id != winter.held { winter.take_in_hand(id) }
+  if id == winter.held { return }
+  @globes = cupboard.globes()
+  if @globes.has(id) { winter.take_in_hand(id) } else { messages.say(winter.thrown_away) }
+}
+
+action throw_away(id: GlobeId, title: Str) {
+  skip if running
+
+  question = "Throw away “{title}”?"
+  detail = "Its street, its snow and its diary will be gone. This can't be undone."
+  if not await dialog.confirm(
+    question,
+    detail: detail,
+    accept: "Throw it away",
+    is_destructive: true,
+  ) {
+    return
+  }
+
+  cupboard.throw_away(id) catch refusal { explain(refusal) }
+  @globes = cupboard.globes()
+  if not @globes.has(winter.held) { winter.take_in_hand(@globes[0]) }
 }
 
 fn add(street: Village, kept: Keepsake) {
   id = cupboard.add(street, kept) catch refusal { return explain(refusal) }
-  @globes = cupboard.globes()
   winter.take_in_hand(id)
   Window.scroll_into_view("globe-{id}")
 }
@@ -83,6 +121,7 @@ fn add(street: Village, kept: Keepsake) {
 fn explain(refusal: Refusal) {
   messages.say(match refusal {
     :shelf_is_full => "The shelf is full."
+    :only_globe => "The only globe can't be thrown away."
     :no_room => "There's no room to save another globe."
   })
 }

@@ -1,7 +1,7 @@
 import test_tabs { BrowserTab, TestColor, css, open_blank_tab, wait }
 import ./helpers {
   add_mill_road, choose_globe, click_on, is_red, is_snowy, has_fir, headline, held_row, ledger,
-  open_globe, open_two_globes, pages, point_to, shake_and_hurry, shelf_rows,
+  open_globe, open_two_globes, pages, point_to, shake_and_hurry, shelf_rows, throw_away_row,
 }
 import ./picture/camera { Camera, Spot }
 
@@ -14,6 +14,7 @@ test "a first visit has only Alder Lane, and a new globe is an empty street with
   expect shelf_rows(tab) == ["Alder Lane, 1987 6 cottages, no mornings yet In hand"]
   tab.click("Hurry")
   expect shelf_rows(tab) == ["{alder_row} In hand"]
+    and tab.is_disabled("Throw away Alder Lane, 1987")
 
   tab.click("New globe")
   tab.click("Hurry")
@@ -133,4 +134,31 @@ test "what was saved before there was a shelf is its first globe" {
   tab.click("New globe")
   expect tab.stored(:local, "street") == old_street.utf8_lossy()
   expect tab.stored(:local, "winter") == old_winter.utf8_lossy()
+  throw_away_row(tab, 1)
+  tab.reload()
+  expect shelf_rows(tab) == ["Unnamed street 0 cottages, no mornings yet In hand"]
+}
+
+test "throwing away asks by name, and the first takes the place of the one in hand" {
+  tab = open_two_globes()
+  tab.click("Shelf")
+  tab.click("Throw away Mill Road")
+  expect tab.is_visible("Throw away “Mill Road”?")
+  tab.click("Cancel")
+  expect held_row(tab) == 2
+
+  tab.set_storage_full(each(false, true))
+  throw_away_row(tab, 2)
+  expect shelf_rows(tab) == ["{alder_row} In hand"] and tab.is_disabled("Undo")
+  tab.reload()
+  expect shelf_rows(tab) == ["{alder_row} In hand"] and tab.count(css(".toast")) == 0
+  expect not tab.stored_keys(:local).any(key => key.has('/'))
+}
+
+test "throwing away another globe leaves the one in hand as it is" {
+  tab = open_two_globes()
+  tab.click("Shake the globe")
+  throw_away_row(tab, 1)
+  expect shelf_rows(tab) == ["Mill Road 2 cottages, Morning 1 In hand"]
+  expect headline(tab).starts_with("The wind is in the") and tab.is_enabled("Undo")
 }

@@ -9,6 +9,8 @@ import ./rules/shelving { GlobeId }
 import ./rules/village { Village }
 import ./slot
 
+pub const thrown_away = "That globe was thrown away in another tab."
+
 pub var held = cupboard.pick_up()
 var saved_street = slot.street_of(@held)
 var saved_winter = slot.winter_of(@held)
@@ -54,6 +56,19 @@ pub fn take_in_hand(id: GlobeId) {
   cupboard.note_taken(id)
 }
 
+// Takes the first globe if another tab has thrown this one away. A tab that was frozen may not have
+// heard of that, so each save asks first.
+fn let_go_if_thrown_away() -> ignorable Bool {
+  globes = cupboard.globes()
+  if globes.has(@held) { return false }
+  cupboard.sweep_up(@held)
+  take_in_hand(globes[0])
+  messages.say(thrown_away)
+  true
+}
+
+task check_on_opening { let_go_if_thrown_away() }
+
 fn new_seed() -> Int { Random.below(1 << 40) }
 
 pub fn shake(wind: Wind, energy: F64) {
@@ -89,8 +104,10 @@ pub fn redo_step() {
   if @history.redo(edit street) { set_village(street) }
 }
 
-// Returns false if another tab had changed the street unheard, since that one is taken instead.
+// Returns false if another tab had changed the street unheard, since that one is taken instead, or
+// had thrown the globe away.
 fn set_village(street: Village) -> ignorable Bool {
+  if let_go_if_thrown_away() { return false }
   if @saved_street.read_again() {
     take_street()
     messages.say("The street was changed in another tab, so do that again.")
@@ -104,6 +121,7 @@ fn set_village(street: Village) -> ignorable Bool {
 }
 
 fn hear_other_tabs() {
+  if let_go_if_thrown_away() { return }
   if @saved_street.read_again() { take_street() }
   if @saved_winter.read_again() { take_winter() }
 }
@@ -122,6 +140,7 @@ fn take_winter() {
 }
 
 fn save_winter() {
+  if let_go_if_thrown_away() { return }
   if @saved_street.has_failed { @saved_street.save(@world.village) }
 
   // Another tab's morning mustn't be rewritten to fit a street that only this one has.

@@ -6,7 +6,7 @@ pub const max_globes = 12
 // A later globe has a larger one.
 pub type GlobeId = Size
 
-pub type Refusal = shelf_is_full | no_room
+pub type Refusal = shelf_is_full | no_room | only_globe
 
 // This one has the keys that the page used before there was a shelf, so nothing has to be moved.
 pub const first_globe: GlobeId = 0
