@@ -2,9 +2,8 @@
 // they're right even in a tab that has missed another's changes.
 import json
 import page
-import ./rules/globe { Keepsake }
+import ./rules/parcel { Parcel }
 import ./rules/shelving { GlobeId, Part, Refusal, key_of }
-import ./rules/village { Village }
 
 // A tab's own storage has the globe that it holds, and the browser's has the one last taken.
 const in_hand_key = "in-hand"
@@ -12,11 +11,11 @@ const in_hand_key = "in-hand"
 pub fn globes() -> List<GlobeId> { shelving.globes_in(Storage.keys(:local)) }
 
 // The globe gets its place last, so no tab sees it until all of it is there.
-pub fn add(street: Village, kept: Keepsake) -> GlobeId {
+pub fn add(contents: Parcel) -> GlobeId {
   shelf = globes()
   id = shelving.next_id(shelf, u32(Random.below(1 << 30)))
-  is_stored = write(id, :street, json.encode(street))
-    and write(id, :winter, json.encode(kept))
+  is_stored = write(id, :street, json.encode(contents.street))
+    and write(id, :winter, json.encode(contents.winter))
     and (shelf != [shelving.first_globe] or write(shelving.first_globe, :place, ""))
     and write(id, :place, "")
   if not is_stored {

@@ -1,8 +1,8 @@
 // Several tabs at one shelf.
 import test_tabs { BrowserTab, wait }
 import ./helpers {
-  choose_globe, click_on, engrave, engraving, has_fir, held_row, open_globe, open_two_globes,
-  point_to, shake_and_hurry, shelf_rows, throw_away_row,
+  all_stored, choose_globe, click_on, engrave, engraving, has_fir, held_row, open_globe,
+  open_two_globes, point_to, shake_and_hurry, shelf_rows, throw_away_row,
 }
 
 with test_tabs
@@ -85,7 +85,7 @@ test "a tab that slept through its globe being thrown away brings nothing back, 
     }
   }
 
-  before = globes_stored(tab)
+  before = all_stored(tab)
   match waking {
     :typing => tab.type("Engraved on the base", "B")
     :undoing => tab.click("Undo")
@@ -94,11 +94,7 @@ test "a tab that slept through its globe being thrown away brings nothing back, 
   }
 
   expect tab.is_visible(thrown_away) and shelf_rows(tab).size == 1
-  expect globes_stored(tab) == before and tab.is_disabled("Undo")
-}
-
-fn globes_stored(tab: BrowserTab) -> List<(Text, Text?)> {
-  tab.stored_keys(:local).filter(key => key != "in-hand").map(key => (key, tab.stored(:local, key)))
+  expect all_stored(tab) == before and tab.is_disabled("Undo")
 }
 
 test "when two tabs are each asked about the other's globe, the last one stays" {

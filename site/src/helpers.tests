@@ -175,3 +175,8 @@ pub fn throw_away_row(tab: BrowserTab, row: Int, answer: Str = "Throw it away") 
   tab.click(css(".shelf li:nth-child({row}) .icon"))
   tab.click(answer)
 }
+
+// All that the browser keeps of its globes.
+pub fn all_stored(tab: BrowserTab) -> List<(Text, Text?)> {
+  tab.stored_keys(:local).filter(key => key != "in-hand").map(key => (key, tab.stored(:local, key)))
+}

@@ -7,9 +7,8 @@ import widgets/dialog
 import ./cupboard
 import ./messages
 import ./picture/miniature
-import ./rules/globe { Keepsake }
+import ./rules/parcel { Parcel }
 import ./rules/shelving { GlobeId, Refusal }
-import ./rules/village { Village }
 import ./slot
 import ./winter
 
@@ -25,8 +24,11 @@ task list_again {
 
 pub view Shelf() {
   <header>
-    <button class="small" on.click={add(Village(), Keepsake())}>
+    <button class="small" on.click={add(Parcel())}>
       <Icon name={icons.plus}/>"New globe"
+    </button>
+    <button class="small" on.click={add(winter.packed())}>
+      <Icon name={icons.copy_icon}/>"Copy"
     </button>
   </header>
   <ul class="leaf shelf" aria-label="Globes" tabindex="-1">
@@ -112,8 +114,8 @@ action throw_away(id: GlobeId, title: Str) {
   if not @globes.has(winter.held) { winter.take_in_hand(@globes[0]) }
 }
 
-fn add(street: Village, kept: Keepsake) {
-  id = cupboard.add(street, kept) catch refusal { return explain(refusal) }
+fn add(contents: Parcel) {
+  id = cupboard.add(contents) catch refusal { return explain(refusal) }
   winter.take_in_hand(id)
   Window.scroll_into_view("globe-{id}")
 }

@@ -1,7 +1,8 @@
 import test_tabs { BrowserTab, TestColor, css, open_blank_tab, wait }
 import ./helpers {
-  add_mill_road, choose_globe, click_on, is_red, is_snowy, has_fir, headline, held_row, ledger,
-  open_globe, open_two_globes, pages, point_to, shake_and_hurry, shelf_rows, throw_away_row,
+  add_mill_road, all_stored, open_dug_out, choose_globe, click_on, is_red, is_snowy, has_fir,
+  headline, held_row, ledger, open_globe, open_two_globes, pages, point_to, shake_and_hurry,
+  shelf_rows, throw_away_row,
 }
 import ./picture/camera { Camera, Spot }
 
@@ -93,6 +94,62 @@ test "each tab keeps the globe that it holds, and a new tab begins with the one 
   second.click("New globe")
   first.reload()
   expect held_row(first) == 1 and shelf_rows(first).size == 3
+}
+
+test "a copy has the street, the snow and the diary, and then goes its own way" {
+  set_time_limit(2m)
+  tab = open_two_globes()
+  mill_road = (pages(tab), ledger(tab))
+  tab.click("Shelf")
+  tab.click("Copy")
+  expect held_row(tab) == 3 and tab.is_disabled("Undo") and (pages(tab), ledger(tab)) == mill_road
+  shake_and_hurry(tab)
+  expect shelf_rows(tab)[1..]
+    == ["Mill Road 2 cottages, Morning 1", "Mill Road 2 cottages, Morning 2 In hand"]
+  choose_globe(tab, 2)
+  expect (pages(tab), ledger(tab)) == mill_road
+}
+
+test "a copy that's made in a storm has the snow and diary from before it, even halfway through a dig" {
+  set_time_limit(2m)
+  tab = open_globe()
+  wait(10s)
+  before = (pages(tab), ledger(tab))
+  expect before.0.size == 1 and tab.is_enabled("Hurry")
+  tab.click("Shake the globe")
+  wait(1s)
+  tab.press_in(css(".stage"), "shift+up")
+  expect pages(tab)[0].contains("Then the snow came again")
+  tab.click("Shelf")
+  tab.click("Copy")
+  expect held_row(tab) == 2 and (pages(tab), ledger(tab)) == before
+}
+
+test "a full shelf and full storage each refuse another globe, and change nothing" {
+  set_time_limit(3m)
+  tab = open_dug_out()
+  tab.click("Shelf")
+  for _ in 0..11 { tab.click("Copy") }
+  twelve = all_stored(tab)
+  for button in ["New globe", "Copy"] {
+    tab.click(button)
+    expect tab.is_visible("The shelf is full.")
+      and held_row(tab) == 12
+      and all_stored(tab) == twelve
+    tab.click("Dismiss")
+  }
+
+  throw_away_row(tab, 12)
+  tab.reload()
+  expect shelf_rows(tab).size == 11 and held_row(tab) == 1
+  eleven = all_stored(tab)
+  tab.set_storage_full(true)
+  for button in ["New globe", "Copy"] {
+    tab.click(button)
+    expect tab.is_visible("There's no room to save another globe.")
+    expect shelf_rows(tab).size == 11 and held_row(tab) == 1 and all_stored(tab) == eleven
+    tab.click("Dismiss")
+  }
 }
 
 // The color of a place in a row's picture, which is 80 pixels for 672 of the whole one's units.

@@ -5,6 +5,7 @@ import ./cupboard
 import ./messages
 import ./rules/drifts { Wind }
 import ./rules/globe { Globe, Keepsake, ticks_per_second }
+import ./rules/parcel { Parcel }
 import ./rules/shelving { GlobeId }
 import ./rules/village { Village }
 import ./slot
@@ -25,6 +26,9 @@ pub var world = as_it_was_left()
 
 // This tab never falls behind the saved diary, so its next save can't take anything out of that.
 tested claim @world.diary.has_all_of(@saved_winter.value().diary)
+
+// While there's a storm, this is the winter from before it.
+var before_storm = copy @saved_winter.value()
 
 // Undo is for building. Nobody can take back a storm.
 var history = undo.History<Village>.new(max_steps: 200)
@@ -50,6 +54,7 @@ pub fn take_in_hand(id: GlobeId) {
   @saved_street = slot.street_of(id)
   @saved_winter = slot.winter_of(id)
   @world = as_it_was_left()
+  @before_storm = @saved_winter.value()
   @history.clear()
   @is_typing = false
   @is_winter_theirs = false
@@ -77,8 +82,17 @@ pub fn shake(wind: Wind, energy: F64) {
   // Each shake has a seed of its own.
   claim before Globe.shake(_, _, _, seed) { last Random.below returned drawn and drawn == seed }
 
+  if @world.phase is :morning(_) { @before_storm = @world.keepsake() }
   @world.shake(wind, energy, new_seed())
 }
+
+// A storm is never kept.
+fn keepsake() -> Keepsake {
+  if @world.phase is :storm(_) { @before_storm } else { @world.keepsake() }
+}
+
+// The globe in hand, with any changes that couldn't be saved.
+pub fn packed() -> Parcel { Parcel { street: @world.village, winter: keepsake() } }
 
 pub fn rebuild(changed: Village) {
   if changed == @world.village { return }
@@ -136,6 +150,7 @@ fn take_winter() {
   claim identical(@world.village, old @world.village)
 
   @world = @world.caught_up(@saved_winter.value(), new_seed())
+  @before_storm = @saved_winter.value()
   @is_winter_theirs = true
 }
 
