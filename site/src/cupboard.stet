@@ -12,18 +12,26 @@ pub fn globes() -> List<GlobeId> { shelving.globes_in(Storage.keys(:local)) }
 
 // The globe gets its place last, so no tab sees it until all of it is there.
 pub fn add(contents: Parcel) -> GlobeId {
-  shelf = globes()
-  id = shelving.next_id(shelf, u32(Random.below(1 << 30)))
+  id = store_unseen(contents)
+  is_first_placed = globes() != [shelving.first_globe] or write(shelving.first_globe, :place, "")
+  if not (is_first_placed and write(id, :place, "")) { give_up(id) }
+  id
+}
+
+// Fails as `add` would, and leaves nothing behind.
+pub fn check_room(contents: Parcel) { erase(store_unseen(contents)) }
+
+fn store_unseen(contents: Parcel) -> GlobeId {
+  id = shelving.next_id(globes(), u32(Random.below(1 << 30)))
   is_stored = write(id, :street, json.encode(contents.street))
     and write(id, :winter, json.encode(contents.winter))
-    and (shelf != [shelving.first_globe] or write(shelving.first_globe, :place, ""))
-    and write(id, :place, "")
-  if not is_stored {
-    erase(id)
-    fail Refusal.no_room
-  }
-
+  if not is_stored { give_up(id) }
   id
+}
+
+fn give_up(id: GlobeId) {
+  erase(id)
+  fail Refusal.no_room
 }
 
 // This only removes things, so it works when storage is full.

@@ -89,10 +89,22 @@ view ShelfRow(id: GlobeId) {
   </li>
 }
 
-fn choose(id: GlobeId) {
+action choose(id: GlobeId) {
+  skip if running
+
   if id == winter.held { return }
+  if not winter.save_again() and not await agrees_to_lose_changes() { return }
   @globes = cupboard.globes()
   if @globes.has(id) { winter.take_in_hand(id) } else { messages.say(winter.thrown_away) }
+}
+
+fn agrees_to_lose_changes() -> Bool {
+  await dialog.confirm(
+    "Put back “{shelving.title_of(winter.world.village)}”?",
+    detail: "Its latest changes couldn't be saved, and will be lost. To keep them, save it to a file first.",
+    accept: "Put it back",
+    is_destructive: true,
+  )
 }
 
 action throw_away(id: GlobeId, title: Str) {
@@ -112,9 +124,20 @@ action throw_away(id: GlobeId, title: Str) {
   cupboard.throw_away(id) catch refusal { explain(refusal) }
   @globes = cupboard.globes()
   if not @globes.has(winter.held) { winter.take_in_hand(@globes[0]) }
+
+  // That may have made room.
+  winter.save_again()
 }
 
-fn add(contents: Parcel) {
+action add(contents: Parcel) {
+  queue if running
+
+  if not winter.save_again() {
+    // There's nothing to ask if it would be refused anyway.
+    cupboard.check_room(contents) catch refusal { return explain(refusal) }
+    if not await agrees_to_lose_changes() { return }
+  }
+
   id = cupboard.add(contents) catch refusal { return explain(refusal) }
   winter.take_in_hand(id)
   Window.scroll_into_view("globe-{id}")

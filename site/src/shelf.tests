@@ -1,8 +1,8 @@
 import test_tabs { BrowserTab, TestColor, css, open_blank_tab, wait }
 import ./helpers {
-  add_mill_road, all_stored, open_dug_out, choose_globe, click_on, is_red, is_snowy, has_fir,
-  headline, held_row, ledger, open_globe, open_two_globes, pages, point_to, shake_and_hurry,
-  shelf_rows, throw_away_row,
+  add_mill_road, engrave, warning, all_stored, open_dug_out, choose_globe, click_on, is_red,
+  is_snowy, has_fir, headline, held_row, ledger, open_globe, open_two_globes, pages, point_to,
+  shake_and_hurry, shelf_rows, throw_away_row,
 }
 import ./picture/camera { Camera, Spot }
 
@@ -150,6 +150,61 @@ test "a full shelf and full storage each refuse another globe, and change nothin
     expect shelf_rows(tab).size == 11 and held_row(tab) == 1 and all_stored(tab) == eleven
     tab.click("Dismiss")
   }
+}
+
+test "a globe whose changes can't be saved is only put back after a yes" {
+  set_time_limit(2m)
+  tab = open_two_globes()
+  tab.set_storage_full(true)
+  if each(true, false) { engrave(tab, "Pond Street") } else { shake_and_hurry(tab) }
+  unsaved = shelf_rows(tab)
+  choose_globe(tab, 1)
+  tab.click("Cancel")
+  expect shelf_rows(tab) == unsaved and tab.is_visible(warning)
+
+  tab.click("New globe")
+  expect tab.is_visible("There's no room to save another globe.") and shelf_rows(tab) == unsaved
+
+  choose_globe(tab, 1)
+  tab.click("Put it back")
+  expect shelf_rows(tab) == ["{alder_row} In hand", "Mill Road 2 cottages, Morning 1"]
+  expect not tab.is_visible(warning)
+}
+
+test "once there's room, a globe is saved as it's put back, without its storm or a question" {
+  set_time_limit(2m)
+  tab = open_two_globes()
+  tab.set_storage_full(true)
+  engrave(tab, "Pond Street")
+  shake_and_hurry(tab)
+  unsaved = (pages(tab), ledger(tab))
+  tab.set_storage_full(false)
+  tab.click("Shake the globe")
+  wait(1s)
+  choose_globe(tab, 1)
+  expect shelf_rows(tab) == ["{alder_row} In hand", "Pond Street 2 cottages, Morning 2"]
+  choose_globe(tab, 2)
+  expect (pages(tab), ledger(tab)) == unsaved
+}
+
+test "a copy rescues a street whose failed save was overtaken, and a no adds nothing" {
+  set_time_limit(2m)
+  (tab, other) = (open_dug_out(), open_globe())
+  tab.set_storage_full(true)
+  engrave(tab, "Mill Road")
+  tab.set_storage_full(false)
+  engrave(other, "Pond Street")
+  wait(1s)
+  tab.click("Shelf")
+  before = all_stored(tab)
+  tab.click("Copy")
+  tab.click("Cancel")
+  expect all_stored(tab) == before and shelf_rows(tab).size == 1
+
+  tab.click("Copy")
+  tab.click("Put it back")
+  expect shelf_rows(tab)
+    == ["Pond Street 6 cottages, Morning 1", "Mill Road 6 cottages, Morning 1 In hand"]
 }
 
 // The color of a place in a row's picture, which is 80 pixels for 672 of the whole one's units.

@@ -161,7 +161,7 @@ fn save_winter() {
   // Another tab's morning mustn't be rewritten to fit a street that only this one has.
   if @saved_street.has_failed and @is_winter_theirs { return }
 
-  kept = @world.keepsake()
+  kept = keepsake()
   if kept == @saved_winter.value() and not @saved_winter.has_failed { return }
 
   // A tab that was frozen may not have heard of another's saves, and takes them in place of its
@@ -170,6 +170,12 @@ fn save_winter() {
   if @saved_winter.read_again() { return take_winter() }
   @saved_winter.save(kept)
   @is_winter_theirs = false
+}
+
+// Tries any failed save again, and returns whether all is now saved.
+pub fn save_again() -> ignorable Bool {
+  if @has_unsaved_changes { save_winter() }
+  not @has_unsaved_changes
 }
 
 pub fn hurry() {
