@@ -9,6 +9,7 @@ import ./messages
 import ./picture/miniature
 import ./rules/parcel { Parcel }
 import ./rules/shelving { GlobeId, Refusal }
+import ./rules/village { Village }
 import ./slot
 import ./winter
 
@@ -40,9 +41,17 @@ view ShelfRow(id: GlobeId) {
   var saved_street = slot.street_of(id)
   var saved_winter = slot.winter_of(id)
   live is_held = winter.held == id
-  live street = if @is_held { winter.world.village } else { @saved_street.value() }
+  live is_unread = if @is_held { winter.is_street_unread } else { @saved_street.is_standing_in() }
+  live street = if @is_unread {
+    Village()
+  } else if @is_held {
+    winter.world.village
+  } else {
+    @saved_street.value()
+  }
+
   live pages = if @is_held { winter.world.diary } else { @saved_winter.value().diary }
-  live title = shelving.title_of(@street)
+  live title = if @is_unread { "Unreadable street" } else { shelving.title_of(@street) }
   live latest = @pages.mornings.last()?.number
   live watcher = storage.watch("", on.outside_change: read_again())
 
@@ -71,7 +80,7 @@ view ShelfRow(id: GlobeId) {
       <span class="label">
         <strong>{@title}</strong>
         <small>
-          {@street.cottages.size.with_noun("cottage", "cottages")} ", "
+          if not @is_unread { "{@street.cottages.size.with_noun("cottage", "cottages")}, " }
           if @latest is some(number) { "Morning {number}" } else { "no mornings yet" }
         </small>
         if @is_held { <em>"In hand"</em> }

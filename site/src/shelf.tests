@@ -207,6 +207,35 @@ test "a copy rescues a street whose failed save was overtaken, and a no adds not
     == ["Pond Street 6 cottages, Morning 1", "Mill Road 6 cottages, Morning 1 In hand"]
 }
 
+test "a globe that can't be read stays on the shelf, is left alone, and harms no other" {
+  set_time_limit(2m)
+  tab = open_two_globes()
+  choose_globe(tab, 1)
+  alder_lane = (pages(tab), ledger(tab))
+  for key in tab.stored_keys(:local) {
+    if key.starts_with("street/") { tab.store(:local, key, "\{", is_heard: false) }
+  }
+
+  spoiled = all_stored(tab).filter(((key, _)) => key.starts_with("street"))
+  tab.reload()
+  expect shelf_rows(tab) == ["{alder_row} In hand", "Unreadable street Morning 1"]
+  unreadable = "Your saved street couldn't be read, so this is Alder Lane."
+  expect not tab.is_visible(unreadable)
+
+  choose_globe(tab, 2)
+  shake_and_hurry(tab)
+  expect tab.is_visible(unreadable) and shelf_rows(tab)[1] == "Unreadable street Morning 2 In hand"
+  choose_globe(tab, 1)
+  expect (pages(tab), ledger(tab)) == alder_lane and not tab.is_visible(unreadable)
+  expect all_stored(tab).filter(((key, _)) => key.starts_with("street")) == spoiled
+
+  choose_globe(tab, 2)
+  engrave(tab, "A")
+  expect shelf_rows(tab) == [alder_row, "A 6 cottages, Morning 2 In hand"]
+  throw_away_row(tab, 2)
+  expect not tab.stored_keys(:local).any(key => key.has('/'))
+}
+
 // The color of a place in a row's picture, which is 80 pixels for 672 of the whole one's units.
 fn color_in_row(tab: BrowserTab, row: Int, x: F64, y: F64, z: F64) -> TestColor {
   point = Camera(camera.first_angle).project(Spot { x, y, z })
