@@ -6,7 +6,7 @@ import ./households
 import ./keys
 import ./notebook { Notebook }
 import ./report { Report }
-import ./rules/globe { Globe }
+import ./rules/globe { Globe, Keepsake }
 import ./rules/tools { Stroke }
 import ./rules/village { Village }
 import ./stage { Stage }
@@ -17,7 +17,7 @@ import ./winter
 // `set_village`, apart from taking the saved one when it opens or hears from another tab.
 claim never uses Globe.rebuild except [winter.set_village, winter.take_street]
 claim never uses Globe.new
-claim never uses Globe.resume except [winter.as_it_was_left, winter.take_winter]
+claim never uses Globe.resume except [winter.as_it_was_left, winter.take_winter, Keepsake.fitted_to]
 
 // Of all that the pointer does on the globe, only letting go can build.
 claim never uses winter.set_village except [

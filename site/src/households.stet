@@ -17,7 +17,7 @@ pub view Households() {
   <label>
     "Engraved on the base"
     <input
-      maxlength="32"
+      maxlength={village.longest_engraving}
       placeholder="Your street, and the year"
       value={@street.name}
       on.input={engrave(value)}
@@ -52,7 +52,7 @@ view HouseholdRow(home: Cottage) {
       id="cottage-{home.id}"
       class="name"
       aria-label="Name of cottage {number}"
-      maxlength="28"
+      maxlength={cottage.longest_name}
       placeholder="No. {number}"
       value={home.household.name}
       on.input={change_household(home.id, it => it.name = copy value)}
@@ -66,7 +66,7 @@ view HouseholdRow(home: Cottage) {
     </select>
     <input
       aria-label="Residents of cottage {number}"
-      maxlength="80"
+      maxlength={cottage.longest_residents}
       placeholder="Somebody"
       value={home.household.residents}
       on.input={change_household(home.id, it => it.residents = copy value)}

@@ -92,7 +92,7 @@ fn keepsake() -> Keepsake {
 }
 
 // The globe in hand, with any changes that couldn't be saved.
-pub fn packed() -> Parcel { Parcel { street: @world.village, winter: keepsake() } }
+pub fn packed() -> Parcel { Parcel.of(@world.village, keepsake()) }
 
 pub fn rebuild(changed: Village) {
   if changed == @world.village { return }

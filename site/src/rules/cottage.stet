@@ -3,6 +3,10 @@ import ./grid { Cell, Direction, x_of, y_of }
 
 pub const max_cottages = 10
 
+// These count as a browser's fields do, so an emoji is two.
+pub const longest_name = 28
+pub const longest_residents = 80
+
 pub type CottageId = Int where 0 <= it < max_cottages
 pub type Paint = red | ochre | blue | green | cream | timber
 

@@ -73,6 +73,38 @@ pub spec fn Diary.needs_new_first_dig(self, village: Village, fallen: Snow) -> B
   }
 }
 
+// Whether it keeps the diary's rules, as one from a file may not.
+pub fn Diary.is_in_order(self) -> Bool {
+  if @mornings.size > pages_kept { return false }
+  for i, page in @mornings {
+    if not (page.number > 0 and is_count(page.number) and page.is_in_order()) { return false }
+    if i > 0 and page.number - 1 != @mornings[i - 1].number { return false }
+    if @mornings[..i].any(earlier => earlier.weather == page.weather) { return false }
+  }
+
+  true
+}
+
+fn Morning.is_in_order(self) -> Bool {
+  var clock = 0
+  for entry in @entries {
+    minutes = minutes_at(entry.time) else return false
+    if minutes < clock or not is_count(entry.shovelfuls else 0) { return false }
+    clock = minutes
+  }
+
+  true
+}
+
+// Whether there's a page open, on which nothing was written later than this.
+pub fn Diary.can_go_on_at(self, minutes: Int) -> Bool {
+  today = @mornings.last() else return false
+  today.entries.all(entry => minutes_at(entry.time) is some(written) and written <= minutes)
+}
+
+// A count that no globe could ever reach would overflow once it was added to.
+pub fn is_count(number: Int) -> Bool { 0 <= number < (1 << 50) }
+
 pub fn Diary.begin_morning(edit self, report: Str) {
   proved require every page in @mornings { page.weather != report }
   claim @has_new_page(old self)
@@ -199,6 +231,13 @@ fn ending(village: Village, stranded: [Cottage], entries: [Entry]) -> Text {
 fn clock_time(minutes: Int) -> Text {
   shown = minute_of_day(minutes)
   "{shown / 60}:{(shown % 60).zero_pad(2)}"
+}
+
+// Returns none for anything that the clock wouldn't show.
+fn minutes_at(time: Str) -> Int? {
+  (hour, some(minute)) = time.cut(':') else return none
+  minutes = (Int(try u8.of(try hour.to_int())) - 7) * 60 + try u8.of(try minute.to_int())
+  if minutes >= 0 and clock_time(minutes) == time { minutes } else { none }
 }
 
 // Each morning begins at seven. Building can keep it going, so the clock stops short of midnight.

@@ -107,6 +107,23 @@ pub fn Globe.resume(take village: Village, kept: Keepsake, seed: Int) -> Globe {
   Globe { village, snow: fallen, phase, diary: kept.diary, ticks_dug: kept.ticks_dug }
 }
 
+// What's left of it in this street, where snowmen and paths may have been built on.
+pub fn Keepsake.fitted_to(self, street: Village) -> Keepsake {
+  Globe.resume(street, self, 0).keepsake()
+}
+
+// Whether a globe with this street could be in this state, so that it resumes with nothing mended.
+pub fn Keepsake.is_possible_in(self, street: Village) -> Bool {
+  fitted = @fitted_to(street)
+  fitted.snow == @snow
+    and fitted.cleared == @cleared.sorted()
+    and @diary.is_in_order()
+    and diary.is_count(@ticks_dug)
+    and diary.is_count(@progress.shovelfuls)
+    and (@wind is not none
+      or (@snow.airborne == 0 and @diary.can_go_on_at(@ticks_dug / ticks_per_diary_minute)))
+}
+
 // Carries on from what another tab has saved. A storm that was raised here is left to blow, and its
 // morning comes after theirs.
 pub fn Globe.caught_up(self, kept: Keepsake, seed: Int) -> Globe {

@@ -6,6 +6,8 @@ import ./grid { Cell, Direction }
 // Each of these stands on one cell.
 pub type Prop = fence | fir | lamp
 
+pub const longest_engraving = 32
+
 pub type Refusal = against_glass | occupied | too_many_cottages
 
 pub type Village {
@@ -43,6 +45,15 @@ pub proof fn a_cottage_is_three_cells_wide(plot: Plot, cell: Cell) {
 }
 
 pub fn Village.new() -> Village { Village { cottages: Map(), props: Map() } }
+
+// Whether all that's written in it could have been typed.
+pub fn Village.has_short_names(self) -> Bool {
+  @name.utf16_size() <= longest_engraving
+    and @cottages.all(
+      (_, home) => home.household.name.utf16_size() <= cottage.longest_name
+        and home.household.residents.utf16_size() <= cottage.longest_residents
+    )
+}
 
 pub fn Village.cottage_at(self, cell: Cell) -> CottageId? {
   for id, home in @cottages {
