@@ -3,6 +3,7 @@ import browser
 import icons { Icon }
 import json
 import storage
+import uploads
 import widgets/dialog
 import ./cupboard
 import ./messages
@@ -31,6 +32,16 @@ pub view Shelf() {
     <button class="small" on.click={add(winter.packed())}>
       <Icon name={icons.copy_icon}/>"Copy"
     </button>
+    <button class="small" on.click={save_to_file()}>
+      <Icon name={icons.download}/>"Save to a file"
+    </button>
+    <uploads.FileButton
+      class="small"
+      multiple={false}
+      on.files={for file in value { open_file(file) }}
+    >
+      <Icon name={icons.folder_open}/>"Open a file"
+    </uploads.FileButton>
   </header>
   <ul class="leaf shelf" aria-label="Globes" tabindex="-1">
     for id in @globes { <ShelfRow id={id}/> }
@@ -150,6 +161,26 @@ action add(contents: Parcel) {
   id = cupboard.add(contents) catch refusal { return explain(refusal) }
   winter.take_in_hand(id)
   Window.scroll_into_view("globe-{id}")
+}
+
+fn save_to_file() {
+  contents = winter.packed()
+  text = contents.to_file() else return messages.say(
+    "This globe's names or diary are beyond what a file can hold, so none was saved."
+  )
+  name = "{shelving.title_of(contents.street)}.json"
+  Files.download(Files.from_bytes(name, "application/json", text))
+}
+
+action open_file(file: File) {
+  queue if running
+
+  text = if Files.size(file) <= parcel.max_file_size { await Files.read_text(file) } else { none }
+  if text is some(whole) and parcel.from_file(whole) is some(contents) {
+    add(contents)
+  } else {
+    messages.say("That file isn't a snow globe, so nothing was changed.")
+  }
 }
 
 fn explain(refusal: Refusal) {

@@ -1,10 +1,12 @@
-import test_tabs { BrowserTab, TestColor, css, open_blank_tab, wait }
+import test_tabs { BrowserTab, TestColor, TestFile, css, open_blank_tab, wait }
 import ./helpers {
-  add_mill_road, engrave, warning, all_stored, open_dug_out, choose_globe, click_on, is_red,
-  is_snowy, has_fir, headline, held_row, ledger, open_globe, open_two_globes, pages, point_to,
-  shake_and_hurry, shelf_rows, throw_away_row,
+  add_mill_road, open_saved, engrave, warning, all_stored, open_dug_out, choose_globe, click_on,
+  is_red, is_snowy, has_fir, headline, held_row, ledger, open_globe, open_two_globes, pages,
+  point_to, shake_and_hurry, shelf_rows, throw_away_row,
 }
 import ./picture/camera { Camera, Spot }
+import ./rules/globe { Keepsake }
+import ./rules/grid
 
 with test_tabs
 
@@ -125,14 +127,24 @@ test "a copy that's made in a storm has the snow and diary from before it, even 
   expect held_row(tab) == 2 and (pages(tab), ledger(tab)) == before
 }
 
+type Adding = new_globe | copying | opening
+
+fn add_by(tab: BrowserTab, way: Adding, file: TestFile) {
+  match way {
+    :new_globe => tab.click("New globe")
+    :copying => tab.click("Copy")
+    :opening => open_bytes(tab, file.body)
+  }
+}
+
 test "a full shelf and full storage each refuse another globe, and change nothing" {
   set_time_limit(3m)
   tab = open_dug_out()
   tab.click("Shelf")
   for _ in 0..11 { tab.click("Copy") }
-  twelve = all_stored(tab)
-  for button in ["New globe", "Copy"] {
-    tab.click(button)
+  (twelve, file) = (all_stored(tab), save_file(tab))
+  for way in Adding.all {
+    add_by(tab, way, file)
     expect tab.is_visible("The shelf is full.")
       and held_row(tab) == 12
       and all_stored(tab) == twelve
@@ -144,8 +156,8 @@ test "a full shelf and full storage each refuse another globe, and change nothin
   expect shelf_rows(tab).size == 11 and held_row(tab) == 1
   eleven = all_stored(tab)
   tab.set_storage_full(true)
-  for button in ["New globe", "Copy"] {
-    tab.click(button)
+  for way in Adding.all {
+    add_by(tab, way, file)
     expect tab.is_visible("There's no room to save another globe.")
     expect shelf_rows(tab).size == 11 and held_row(tab) == 1 and all_stored(tab) == eleven
     tab.click("Dismiss")
@@ -302,4 +314,111 @@ test "throwing away another globe leaves the one in hand as it is" {
   throw_away_row(tab, 1)
   expect shelf_rows(tab) == ["Mill Road 2 cottages, Morning 1 In hand"]
   expect headline(tab).starts_with("The wind is in the") and tab.is_enabled("Undo")
+}
+
+fn save_file(tab: BrowserTab) -> TestFile {
+  tab.click("Shelf")
+  tab.click("Save to a file")
+  tab.downloads().last() else panic("a file was saved")
+}
+
+fn open_bytes(tab: BrowserTab, bytes: [u8]) {
+  tab.add_file("gift.json", "application/json", bytes)
+  tab.click("Shelf")
+  tab.type(css("input[type=file]"), "gift.json")
+}
+
+const residents = "Zoë, 小明, <b>Jo</b>"
+
+test "a file opens in another browser as the same globe, and never replaces one" {
+  set_time_limit(3m)
+  mine = open_two_globes()
+  for _ in 0..2 { shake_and_hurry(mine) }
+  mine.type("Residents of cottage 1", residents)
+  shake_and_hurry(mine)
+  file = save_file(mine)
+  expect file.name == "Mill Road.json"
+
+  hers = open_globe(browser: "hers")
+  hers.click("Hurry")
+  open_bytes(hers, file.body)
+  expect shelf_rows(hers) == [alder_row, "Mill Road 2 cottages, Morning 4 In hand"]
+  expect pages(hers).size == 4 and (pages(hers), ledger(hers)) == (pages(mine), ledger(mine))
+  hers.click("Who lives here")
+  expect hers.value("Residents of cottage 1") == residents
+  expect save_file(hers).body == file.body
+
+  shake_and_hurry(hers)
+  open_bytes(hers, file.body)
+  expect shelf_rows(hers)
+    == [alder_row, "Mill Road 2 cottages, Morning 5", "Mill Road 2 cottages, Morning 4 In hand"]
+}
+
+test "a file that isn't a snow globe changes nothing" {
+  set_time_limit(3m)
+  tab = open_two_globes()
+  text = save_file(tab).text()
+  (rows, before) = (shelf_rows(tab), all_stored(tab))
+  (start, some(depths)) = text.cut_text(`"lying":[`) else panic("it has snow")
+  var deeper = depths.split(',').map(depth => Text(depth))
+  deeper[grid.at(0, 9)] = "{(deeper[grid.at(0, 9)].to_int() else panic("it's a number")) + 1}"
+  photograph: List<u8> = [0xff, 0xd8, 0xff, 0xe0, 0x00, 0x10, 0x4a, 0x46, 0x49, 0x46]
+  for bytes in [
+    List<u8>(),
+    photograph,
+    text.bytes[..text.size / 2],
+    concat([start, `"lying":[`, deeper.join(",")]),
+    text.replace(`"props":[]`, "\"props\":[[{grid.at(-5, -2)},\"fir\"]]").bytes,
+    text.replace(`"name":"Mill Road"`, "\"name\":\"{"a".repeat(33)}\"").bytes,
+    concat([text, " ".repeat(5_000_001 - text.size)]),
+  ] {
+    open_bytes(tab, bytes)
+    expect tab.is_visible("That file isn't a snow globe, so nothing was changed.")
+    expect shelf_rows(tab) == rows and all_stored(tab) == before and tab.is_enabled("Undo")
+    tab.click("Dismiss")
+  }
+
+  tab.reload()
+  expect shelf_rows(tab) == rows
+}
+
+test "a file has what storage couldn't save, and what was built in a storm, but not the storm" {
+  set_time_limit(2m)
+  tab = open_dug_out()
+  tab.set_storage_full(true)
+  engrave(tab, "Pond Street")
+  shake_and_hurry(tab)
+  before = (pages(tab), ledger(tab))
+  tab.click("Shake the globe")
+  wait(500ms)
+  tab.click("Fir")
+  click_on(tab, 9.0, 8.0)
+  file = save_file(tab)
+  expect ledger(tab)[1] > 0
+
+  third = open_globe(browser: "third")
+  open_bytes(third, file.body)
+  expect shelf_rows(third)[1] == "Pond Street 6 cottages, Morning 2 In hand"
+  expect (pages(third), ledger(third)) == before and has_fir(third, 9.0, 8.0)
+}
+
+test "a globe that's saved before its first snow has settled opens, and has its first morning" {
+  tab = open_globe()
+  tab.click("Shelf")
+  tab.click("New globe")
+  wait(1s)
+  file = save_file(tab)
+  open_bytes(tab, file.body)
+  expect file.name == "Unnamed street.json" and ledger(tab) == [0, 5000, 0, 5000]
+  tab.click("Hurry")
+  expect shelf_rows(tab)[2] == "Unnamed street 0 cottages, Morning 1 In hand"
+}
+
+test "a saved street that no file could hold still shows, and the page says why it makes none" {
+  var street = Village()
+  street.name = "a".repeat(33)
+  tab = open_saved(street, Keepsake())
+  expect shelf_rows(tab) == ["{street.name} 0 cottages, no mornings yet In hand"]
+  tab.click("Save to a file")
+  expect tab.downloads().is_empty() and tab.has_text(css(".toast"), "so none was saved")
 }
