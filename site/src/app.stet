@@ -1,20 +1,24 @@
 import widgets/dialog
 import widgets/toasts
 import widgets/tooltips
+import ./cupboard
 import ./hand
 import ./households
 import ./keys
 import ./notebook { Notebook }
 import ./report { Report }
 import ./rules/globe { Globe, Keepsake }
+import ./rules/parcel { Parcel }
 import ./rules/tools { Stroke }
 import ./rules/village { Village }
+import ./slot { Slot }
 import ./stage { Stage }
 import ./toolbox { Toolbox }
 import ./winter
 
 // Shaking never moves a building or changes who lives there. The page only changes its street in
-// `set_village`, apart from taking the saved one when it opens or hears from another tab.
+// `set_village`, apart from taking the saved one when it takes a globe in hand or hears from
+// another tab.
 claim never uses Globe.rebuild except [winter.set_village, winter.take_street]
 claim never uses Globe.new
 claim never uses Globe.resume except [winter.as_it_was_left, winter.take_winter, Keepsake.fitted_to]
@@ -49,6 +53,27 @@ claim never uses keys.shake except [keys.obey]
 // or else it's asked about first.
 claim before winter.rebuild(_) {
   Stroke.applied_to returned _ or Village.turn_cottage returned _ or dialog.confirm returned true
+}
+
+// Nothing that's done to one globe changes another. These are all the ways to write to storage, and
+// each has a claim about whose keys it writes.
+claim never uses Storage.set except [Slot.save, cupboard.write, cupboard.note_in]
+
+claim never uses cupboard.write except [
+  cupboard.add,
+  cupboard.check_room,
+  cupboard.throw_away,
+  cupboard.sweep_up,
+]
+
+claim never uses Slot.save except [winter.set_village, winter.save_winter]
+
+// Throwing away can't be undone.
+claim before cupboard.throw_away(_) { dialog.confirm returned true }
+
+// No file is saved but one that was found to open.
+claim before Files.from_bytes(_, _, bytes) {
+  any Parcel.to_file(_) returned text { text is some(whole) and whole.bytes == bytes }
 }
 
 view Page() {

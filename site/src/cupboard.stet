@@ -12,6 +12,12 @@ pub fn globes() -> List<GlobeId> { shelving.globes_in(Storage.keys(:local)) }
 
 // The globe gets its place last, so no tab sees it until all of it is there.
 pub fn add(contents: Parcel) -> GlobeId {
+  // It writes only to the new globe, apart from giving the first its place.
+  claim before write(id, part, text) {
+    (any shelving.next_id(_, _) returned fresh { id == fresh })
+      or (id == shelving.first_globe and part == :place and text is not none)
+  }
+
   id = store_unseen(contents)
   is_first_placed = globes() != [shelving.first_globe] or write(shelving.first_globe, :place, "")
   if not (is_first_placed and write(id, :place, "")) { give_up(id) }
@@ -19,7 +25,13 @@ pub fn add(contents: Parcel) -> GlobeId {
 }
 
 // Fails as `add` would, and leaves nothing behind.
-pub fn check_room(contents: Parcel) { erase(store_unseen(contents)) }
+pub fn check_room(contents: Parcel) {
+  claim before write(id, _, _) {
+    any shelving.next_id(_, _) returned fresh { id == fresh }
+  }
+
+  erase(store_unseen(contents))
+}
 
 fn store_unseen(contents: Parcel) -> GlobeId {
   id = shelving.next_id(globes(), u32(Random.below(1 << 30)))
@@ -36,12 +48,20 @@ fn give_up(id: GlobeId) {
 
 // This only removes things, so it works when storage is full.
 pub fn throw_away(id: GlobeId) {
+  claim before write(erased, _, _) {
+    erased == id and any globes() returned shelf { shelf != [id] }
+  }
+
   if globes() == [id] { fail Refusal.only_globe }
   erase(id)
 }
 
 // A save that was made just as another tab threw the globe away may have left something behind.
 pub fn sweep_up(id: GlobeId) {
+  claim before write(erased, _, _) {
+    erased == id and any globes() returned shelf { not shelf.has(id) }
+  }
+
   if not globes().has(id) { erase(id) }
 }
 
@@ -51,6 +71,8 @@ fn erase(id: GlobeId) {
 }
 
 fn write(id: GlobeId, part: Part, text: Str?) -> Bool {
+  claim before Storage.set(_, key, _) { key == key_of(id, part) }
+
   Storage.set(:local, key_of(id, part), text)
 }
 

@@ -18,8 +18,13 @@ pub type Slot<T> {
   is_unreadable: Bool = false,
   pub readonly has_failed: Bool = false,
 }
+  // No save gives a globe a place on the shelf, so none brings back one that was thrown away.
+  claim @part != :place and @set_aside != :place
+  claim every method { @globe == old @globe }
 
 pub fn street_of(id: GlobeId) -> Slot<Village> {
+  claim result.globe == id
+
   var slot = Slot {
     globe: id,
     part: :street,
@@ -32,6 +37,8 @@ pub fn street_of(id: GlobeId) -> Slot<Village> {
 }
 
 pub fn winter_of(id: GlobeId) -> Slot<Keepsake> {
+  claim result.globe == id
+
   var slot = Slot { globe: id, part: :winter, set_aside: :unread_winter, default: Keepsake() }
   slot.read_again()
   slot
@@ -59,6 +66,10 @@ pub fn Slot.read_again<T: Json + Equal + Copy + Owned>(edit self) -> ignorable B
 
 // This fails if storage is full, and also if another tab has saved since this one last read it.
 pub fn Slot.save<T: Json + Copy>(edit self, take value: T) {
+  claim before Storage.set(_, key, _) {
+    key == key_of(old @globe, old @part) or key == key_of(old @globe, old @set_aside)
+  }
+
   text = json.encode(value)
   @found = value
   @has_failed = true

@@ -17,6 +17,9 @@ var saved_street = slot.street_of(@held)
 var saved_winter = slot.winter_of(@held)
 live other_tabs = storage.watch("", on.outside_change: hear_other_tabs())
 
+// A tab only saves to the globe that it holds.
+tested claim @saved_street.globe == @held and @saved_winter.globe == @held
+
 // Whether Alder Lane is standing in for a saved street that can't be read.
 pub live is_street_unread = @saved_street.is_standing_in()
 
@@ -50,6 +53,12 @@ fn as_it_was_left() -> Globe {
 
 // Nothing is saved of the one that's put back, so it returns as a reload would find it.
 pub fn take_in_hand(id: GlobeId) {
+  // Nothing of the last globe is left to be saved into this one, or undone into it.
+  claim @held == id and @saved_street.globe == id and @saved_winter.globe == id
+  claim identical(@world.village, @saved_street.value())
+  claim identical(@world.diary, @saved_winter.value().diary)
+  claim not @history.can_undo() and not @history.can_redo()
+
   @held = id
   @saved_street = slot.street_of(id)
   @saved_winter = slot.winter_of(id)

@@ -28,11 +28,19 @@ pub fn key_of(globe: GlobeId, part: Part) -> Text {
   if globe == first_globe { part.word } else { "{part.word}/{globe}" }
 }
 
+// Nothing that's saved for one globe can land on anything of another's.
+pub proof fn no_key_is_shared(one: GlobeId, its: Part, other: GlobeId, theirs: Part) {
+  claim if key_of(one, its) == key_of(other, theirs) { one == other and its == theirs }
+}
+
 expect key_of(first_globe, :street) == "street" and key_of(first_globe, :winter) == "winter"
 expect key_of(7, :street) == "street/7"
 
 // The globes on the shelf, oldest first. The first needs no place until there's a second.
 pub fn globes_in(keys: [Text]) -> List<GlobeId> {
+  claim not result.is_empty()
+  claim every i in 1..result.size { result[i - 1] <= result[i] }
+
   placed = keys.filter_map(key => placed_by(key)).sorted()
   if placed.is_empty() { [first_globe] } else { placed }
 }
