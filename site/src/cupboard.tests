@@ -1,8 +1,9 @@
 // Several tabs at one shelf.
+import random
 import test_tabs { BrowserTab, wait }
 import ./helpers {
-  all_stored, choose_globe, click_on, engrave, engraving, has_fir, held_row, open_globe,
-  open_two_globes, point_to, shake_and_hurry, shelf_rows, throw_away_row,
+  all_stored, open_dug_out, choose_globe, click_on, engrave, engraving, has_fir, held_row,
+  open_globe, open_two_globes, point_to, shake_and_hurry, shelf_rows, throw_away_row,
 }
 
 with test_tabs
@@ -114,4 +115,78 @@ test "a globe that was thrown away unheard can't be chosen" {
   choose_globe(tab, 1)
   expect tab.is_visible(thrown_away)
   expect shelf_rows(tab) == ["Mill Road 2 cottages, Morning 1 In hand"]
+}
+
+// All that a row says. `serial` tells apart globes whose rows read the same.
+data Modeled { serial: Int, name: Text, cottages: Int, morning: Int }
+
+type Move = new_globe | copying | choosing | throwing_away | engraving | shaking | reloading
+
+fn rows_of(shelf: [Modeled], held: Int) -> List<Text> {
+  shelf.map(it => {
+    mark = if it.serial == held { " In hand" } else { "" }
+    "{it.name} {it.cottages} cottages, Morning {it.morning}{mark}"
+  })
+}
+
+test "whatever two tabs do in turn, they agree with a plain list, and change one globe at a time" {
+  set_time_limit(10m)
+  var rng = random.new(each(1, 2))
+  tabs = [open_dug_out(), open_globe()]
+  var shelf: List<Modeled> = [
+    Modeled { serial: 0, name: "Alder Lane, 1987", cottages: 6, morning: 1 },
+  ]
+  var held = [0, 0]
+  for serial in 1..=35 {
+    (who, row, move) = (rng.below(2), rng.below(shelf.size), Move.all[rng.below(Move.all.size)])
+    (tab, before) = (tabs[who], all_stored(tabs[0]))
+    mine = shelf.find_where(it => it.serial == held[who]) else panic("each tab holds one")
+    ids = shelving.globes_in(tab.stored_keys(:local))
+    var touched: GlobeId? = none
+    tab.click("Shelf")
+    match move {
+      :new_globe | :copying => {
+        if shelf.size == 12 { continue }
+        tab.click(if move == :copying { "Copy" } else { "New globe" })
+        tab.click("Hurry")
+        blank = Modeled { serial, name: "Unnamed street", cottages: 0, morning: 1 }
+        shelf.push(if move == :copying { Modeled { ..shelf[mine], serial } } else { blank })
+        held[who] = serial
+      }
+      :choosing => {
+        choose_globe(tab, row + 1)
+        held[who] = shelf[row].serial
+      }
+      :throwing_away => {
+        if shelf.size == 1 { continue }
+        throw_away_row(tab, row + 1)
+        gone = shelf.remove(row).serial
+        for edit one in held {
+          if one == gone { one = shelf[0].serial }
+        }
+
+        touched = ids[row]
+      }
+      :engraving => {
+        engrave(tab, "{serial}")
+        tab.click("Hurry")
+        shelf[mine].name = "{serial}"
+        touched = ids[mine]
+      }
+      :shaking => {
+        shake_and_hurry(tab)
+        shelf[mine].morning += 1
+        touched = ids[mine]
+      }
+      :reloading => tab.reload()
+    }
+
+    for (key, text) in before {
+      if not (touched is some(id) and Part.all.any(part => key_of(id, part) == key)) {
+        expect tab.stored(:local, key) == text
+      }
+    }
+
+    for i, each_tab in tabs { expect shelf_rows(each_tab) == rows_of(shelf, held[i]) }
+  }
 }

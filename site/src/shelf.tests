@@ -5,7 +5,8 @@ import ./helpers {
   point_to, shake_and_hurry, shelf_rows, throw_away_row,
 }
 import ./picture/camera { Camera, Spot }
-import ./rules/globe { Keepsake }
+import ./rules/cottage { Household }
+import ./rules/globe { Globe, Keepsake }
 import ./rules/grid
 
 with test_tabs
@@ -421,4 +422,64 @@ test "a saved street that no file could hold still shows, and the page says why 
   expect shelf_rows(tab) == ["{street.name} 0 cottages, no mornings yet In hand"]
   tab.click("Save to a file")
   expect tab.downloads().is_empty() and tab.has_text(css(".toast"), "so none was saved")
+}
+
+// It has ten cottages, the longest names, thirty mornings, and a fir wherever one can stand at the
+// back.
+fn largest_globe() -> Parcel {
+  var street = Village()
+  street.name = "W".repeat(32)
+  for y in [-7, -2, 3] {
+    for x in [-5, 0, 5] {
+      street.add_cottage(grid.at(x, y), :south) catch _ { panic("it fits") }
+    }
+  }
+
+  street.add_cottage(grid.at(0, 8), :south) catch _ { panic("it fits") }
+  household = Household { name: "明".repeat(28), residents: "小".repeat(80), paint: :red }
+  for id in 0..10 { street.set_household(id, household) }
+  for cell in grid.floor {
+    if grid.x_of(cell).abs() > 7 or grid.y_of(cell) < -8 {
+      street.add_prop(cell, :fir) catch _ { panic("it fits") }
+    }
+  }
+
+  var world = Globe(street, :west, 0)
+  for seed in 0..31 {
+    world.shake(:west, 1.0, seed)
+    world.hurry()
+  }
+
+  Parcel.of(street, world.keepsake())
+}
+
+test "twelve of the largest globes fit in storage, and on a desktop's shelf and a phone's" {
+  set_time_limit(5m)
+  tab = open_globe()
+  open_bytes(tab, (largest_globe().to_file() else panic("it has a file")).bytes)
+  throw_away_row(tab, 1)
+  for _ in 0..11 { tab.click("Copy") }
+  expect held_row(tab) == 12 and shelf_rows(tab)[0] == "{"W".repeat(32)} 10 cottages, Morning 31"
+  for (width, height) in [(1000, 640), (320, 640)] {
+    tab.resize(width, height)
+    for target in ["html", "[role=tablist]", ".paper header", ".paper header button", ".shelf"] {
+      expect not tab.overflows_horizontally(css(target))
+    }
+  }
+
+  tab.tap(css(".shelf li:nth-child(7) .choice"))
+  expect held_row(tab) == 7
+}
+
+test "the shelf works by keyboard alone, and keeps the focus when a row goes" {
+  tab = open_dug_out()
+  tab.press_in("Diary", "end")
+  for key in ["tab", "tab", "enter"] { tab.press(key) }
+  expect tab.is_focused("New globe") and tab.count(css(".shelf li")) == 2
+  for _ in 0..4 { tab.press("tab") }
+  tab.press("space")
+  expect tab.attribute(css(".shelf li:first-child .choice"), "aria-current") == "true"
+  for key in ["tab", "tab", "tab", "enter"] { tab.press(key) }
+  tab.press_in("Throw it away", "enter")
+  expect tab.is_focused(css(".shelf")) and shelf_rows(tab) == ["{alder_row} In hand"]
 }
