@@ -75,7 +75,7 @@ h1 { color: var(--cream); font-size: 2.1rem; font-weight: 400; font-style: itali
   margin-inline: auto;
   padding: 0.7rem 1rem;
   border-radius: 8px;
-  background: var(--cream);
+  background: #fff;
   box-shadow: 0 4px 16px #0008;
   color: var(--ink);
   font-size: 0.875rem;

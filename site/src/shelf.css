@@ -21,4 +21,5 @@ canvas { flex: none; width: 5rem; height: 3.5rem; border-radius: 6px; background
 .label { display: grid; min-width: 0; font-family: var(--serif); line-height: 1.25; overflow-wrap: anywhere; white-space: normal }
 strong { font-size: 1.05rem; font-weight: 400 }
 small { color: var(--faded-ink); font-size: 0.85rem }
+small span { white-space: nowrap }
 em { color: var(--red-ink); font-size: 0.85rem }

@@ -83,8 +83,8 @@ view ShelfRow(id: GlobeId) {
       // Each change to the street gets a fresh canvas.
       <canvas
         key={json.encode(@street)}
-        width="240"
-        height="168"
+        width="160"
+        height="112"
         aria-hidden="true"
         on.mount={miniature.draw(element, @street)}
       ></canvas>
@@ -92,7 +92,9 @@ view ShelfRow(id: GlobeId) {
         <strong>{@title}</strong>
         <small>
           if not @is_unread { "{@street.cottages.size.with_noun("cottage", "cottages")}, " }
-          if @latest is some(number) { "Morning {number}" } else { "no mornings yet" }
+          <span>
+            if @latest is some(number) { "Morning {number}" } else { "no mornings yet" }
+          </span>
         </small>
         if @is_held { <em>"In hand"</em> }
       </span>

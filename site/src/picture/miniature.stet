@@ -1,8 +1,8 @@
 // A small, still picture of a street, for the shelf.
 import browser
-import /site/src/rules/grid { cell_count }
 import /site/src/rules/village { Village }
 import ./camera { Camera, cell_size, floor_center, floor_radius }
+import ./field { Field }
 import ./figures
 import ./painter { Painter }
 import ./surface { Surface }
@@ -19,5 +19,5 @@ pub fn draw(canvas: HTMLCanvasElement, street: Village) {
   brush = Painter { pen, camera: Camera(camera.first_angle), daylight: 1.0, seconds: 0.0 }
   radius = floor_radius * cell_size
   brush.oval(floor_center, radius, radius * camera.slant, "#eef2fc")
-  figures.draw_street(brush, street, Surface(street, List.filled(cell_count, 0), Set()))
+  figures.draw_street(brush, street, Surface { height: Field(), sun: Field(), bare: Field() })
 }
