@@ -83,5 +83,7 @@ fn explain(refusal: Refusal) {
     :against_glass => "That's too close to the glass."
     :occupied => "There's no room there. Doorsteps are kept clear, too."
     :too_many_cottages => "The globe holds {max_cottages} cottages at most."
+    :in_storm => "Wait for the snow to settle."
+    :too_little_snow => "There isn't enough snow on the ground."
   })
 }

@@ -172,6 +172,13 @@ pub fn Digging.look_around(edit self, village: Village, snow: Snow) {
   @is_finished = false
 }
 
+// Call this once a snowman has been built or knocked down here by hand. Nobody adds to it, or takes
+// the credit for it in the diary.
+pub fn Digging.notice_snowman(edit self, village: Village, snow: Snow, cell: Cell) {
+  if @snowman == cell { @snowman = none }
+  if not @is_finished or @cleared.has(cell) { @look_around(village, snow) }
+}
+
 // The paths stay where they are unless another group is larger. If they've been fenced in two, the
 // side with more doors on them keeps them. Otherwise, as at dawn, chance chooses a largest group.
 fn Digging.choose_ground(edit self, village: Village, snow: Snow) {

@@ -7,9 +7,10 @@ import ./drifts { Wind }
 import ./grid { Cell }
 import ./paths
 import ./snow { Snow }
+import ./snowmen
 import ./spoil
 import ./storm { Storm }
-import ./village { Village }
+import ./village { Refusal, Village }
 
 pub const ticks_per_second = 30
 const ticks_per_diary_minute = 4
@@ -226,6 +227,50 @@ pub fn Globe.rebuild(edit self, take village: Village) {
       work.look_around(@village, @snow)
       @diary.reopen()
     }
+  }
+}
+
+// Fails unless a snowman can be knocked down or built here.
+pub fn Globe.check_snowman(self, cell: Cell) {
+  if @phase is :storm(_) { fail Refusal.in_storm }
+  if @snow.snowmen[cell] > 0 { return }
+  @village.check_vacant(cell)
+  if not snowmen.has_enough_snow(@village, @snow) { fail Refusal.too_little_snow }
+}
+
+// Knocks down the snowman that stands here, or else builds one.
+pub fn Globe.build_or_topple(edit self, cell: Cell) {
+  spec was = old @snow
+  claim succeeds
+    == (old @phase is :morning(_)
+      and (was.snowmen[cell] > 0
+        or (@village.is_vacant(cell) and snowmen.has_enough_snow(@village, was))))
+
+  // A click that's refused changes nothing.
+  claim if fails { identical(self, old self) }
+  claim if succeeds and was.snowmen[cell] == 0 { snowmen.was_gathered(@village, was, @snow, cell) }
+  claim if succeeds and was.snowmen[cell] > 0 {
+    every other: Cell {
+      @snow.depth(other) == was.depth(other)
+        and @snow.snowmen[other] == if other == cell { 0 } else { was.snowmen[other] }
+    }
+  }
+
+  // It raises no storm, and adds no page or entry to the diary.
+  claim (@phase is :storm(_)) == (old @phase is :storm(_))
+  claim @diary.mornings.size == old @diary.mornings.size
+    and every i, page in @diary.mornings { page.entries == (old @diary).mornings[i].entries }
+
+  @check_snowman(cell)
+  if @snow.snowmen[cell] > 0 {
+    @snow.topple_snowman(cell)
+  } else {
+    snowmen.gather(@village, edit @snow, cell)
+  }
+
+  if edit @phase is :morning(work) {
+    work.notice_snowman(@village, @snow, cell)
+    if not work.is_finished { @diary.reopen() }
   }
 }
 

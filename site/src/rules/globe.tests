@@ -360,6 +360,8 @@ type Meddling =
   | add_cottage(Near, Near, Direction)
   | move(Near, Near, Near, Near)
   | remove(Near, Near)
+  | snowman(Near, Near)
+  | snowman_by_digger(is_ahead: Bool)
   | block_digger
   | evict_digger
   | demolish_diggers_home
@@ -378,6 +380,11 @@ fn Globe.meddle(edit self, meddling: Meddling) {
     :add_cottage(x, y, direction) => changed.add_cottage(at(x, y), direction)
     :move(x, y, to_x, to_y) => changed.move(at(x, y), at(to_x, to_y))
     :remove(x, y) => changed.remove(at(x, y))
+    :snowman(x, y) => return @build_or_topple(at(x, y))
+    :snowman_by_digger(is_ahead) => {
+      person = digger else return
+      return @build_or_topple(if is_ahead { person.ahead[0] } else { person.at })
+    }
     :block_digger => changed.add_prop((digger else return).ahead[0], :fence)
     :evict_digger => changed.set_household((digger else return).who.home, Household {
       name: "",
@@ -445,6 +452,7 @@ test "however a morning is meddled with, it ends with one network that reaches a
   expect largest_groups(globe.village).has(dug_out(globe))
   expect globe.village.cottages.size == 0 or not globe.cleared().is_empty()
   expect grid.floor.all(cell => globe.snow.snowmen[cell] == 0 or globe.village.is_vacant(cell))
+  expect globe.snow.snowmen.all(units => units <= 18)
   expect globe.diary.mornings.all(morning => morning.ending is not none)
   expect globe.diary.mornings.all(morning => times_in(morning) == times_in(morning).sorted())
   expect globe.diary.mornings.all(agrees_with_itself)

@@ -52,6 +52,11 @@ fn list_floor() -> List<Cell> {
 // How many steps it takes to walk from one cell to the other, with nothing in the way.
 pub fn distance(a: Cell, b: Cell) -> Int { (x_of(a) - x_of(b)).abs() + (y_of(a) - y_of(b)).abs() }
 
+// The square of the length of a straight line from one cell to the other.
+pub fn square_distance(a: Cell, b: Cell) -> Int {
+  (x_of(a) - x_of(b)).pow(2) + (y_of(a) - y_of(b)).pow(2)
+}
+
 // The claims about routes measure with `distance`, so this ties it to the grid's coordinates.
 pub proof fn a_step_is_to_a_side(x: Int, y: Int, other_x: Int, other_y: Int) {
   require x.abs() <= radius, y.abs() <= radius, other_x.abs() <= radius, other_y.abs() <= radius

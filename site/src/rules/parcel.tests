@@ -130,6 +130,8 @@ type Step =
   | watch(ticks: u8)
   | hurry
   | build(Stroke)
+  | snowman(Cell)
+  | snowman_on_path(u8)
   | rename(Text)
   | reopen
 
@@ -148,6 +150,12 @@ test "whatever has happened in a globe, its file opens as the same globe" (
       :watch(ticks) => for _ in 0..2 * Int(ticks) { world.tick() }
       :hurry => world.hurry()
       :build(stroke) => world.rebuild(stroke.applied_to(world.village) catch _ { continue })
+      :snowman(cell) => world.build_or_topple(cell) catch _ { continue }
+      :snowman_on_path(place) => {
+        cleared = world.keepsake().cleared
+        if cleared.is_empty() { continue }
+        world.build_or_topple(cleared[Int(place) % cleared.size]) catch _ { continue }
+      }
       :rename(text) => {
         var street = copy world.village
         street.name = text.first_bytes(32)

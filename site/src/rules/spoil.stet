@@ -1,5 +1,5 @@
 // Where a digger puts the snow that comes off a path.
-import ./grid { Cell, cell_count, x_of, y_of }
+import ./grid { Cell, cell_count }
 import ./snow { Snow }
 import ./village { Village }
 
@@ -22,8 +22,7 @@ pub fn bank(village: Village, snow: Snow, keep_clear: Set<Cell>, from: Cell) -> 
 
 fn effort(village: Village, snow: Snow, from: Cell, to: Cell) -> Int {
   is_rude = snow.snowmen[to] > 0 or village.cottages.any((_, home) => home.plot.includes(to))
-  square_steps = (x_of(to) - x_of(from)).pow(2) + (y_of(to) - y_of(from)).pow(2)
-  square_steps * effort_per_square_step
+  grid.square_distance(from, to) * effort_per_square_step
     + snow.lying[to]
     + if is_rude { reluctance_to_be_rude } else { 0 }
 }

@@ -8,7 +8,8 @@ pub type Prop = fence | fir | lamp
 
 pub const longest_engraving = 32
 
-pub type Refusal = against_glass | occupied | too_many_cottages
+// The last two are only for snowmen.
+pub type Refusal = against_glass | occupied | too_many_cottages | in_storm | too_little_snow
 
 pub type Village {
   pub name: Text = "",
@@ -87,12 +88,16 @@ pub fn Village.is_vacant(self, cell: Cell) -> Bool {
     and not @cottages.any((_, home) => home.plot.includes(cell))
 }
 
+pub fn Village.check_vacant(self, cell: Cell) {
+  if not grid.is_on_floor(cell) { fail Refusal.against_glass }
+  if not @is_vacant(cell) { fail Refusal.occupied }
+}
+
 pub fn Village.add_prop(edit self, cell: Cell, prop: Prop) {
   claim succeeds == (old self).is_vacant(cell)
   claim if fails { identical(self, old self) } else { @props.get(cell) == prop }
 
-  if not grid.is_on_floor(cell) { fail Refusal.against_glass }
-  if not @is_vacant(cell) { fail Refusal.occupied }
+  @check_vacant(cell)
   @props[cell] = prop
 }
 
