@@ -115,7 +115,7 @@ test "no way of shaking changes the street, whichever tool is in hand" {
   tab.click("Hurry")
   expect (tab.stored(:local, "street"), households_shown(tab)) == before and tab.is_enabled("Redo")
   tab.click("Diary")
-  expect tab.is_visible("Morning 11")
+  expect tab.is_visible("Morning 12")
 }
 
 test "letting go of a shake doesn't finish a fence that the keyboard began meanwhile" {

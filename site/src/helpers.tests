@@ -1,5 +1,5 @@
 import json
-import test_tabs { BrowserTab, TestColor, css, open_blank_tab, open_tab, wait }
+import test_tabs { BrowserTab, TestColor, TestFile, css, open_blank_tab, open_tab, wait }
 import ./picture/camera { Camera, Point, Spot }
 import ./rules/globe { Keepsake }
 import ./rules/village { Village }
@@ -174,6 +174,18 @@ pub fn throw_away_row(tab: BrowserTab, row: Int, answer: Str = "Throw it away") 
   tab.click("Shelf")
   tab.click(css(".shelf li:nth-child({row}) .icon"))
   tab.click(answer)
+}
+
+pub fn save_file(tab: BrowserTab) -> TestFile {
+  tab.click("Shelf")
+  tab.click("Save to a file")
+  tab.downloads().last() else panic("a file was saved")
+}
+
+pub fn open_bytes(tab: BrowserTab, bytes: [u8]) {
+  tab.add_file("gift.json", "application/json", bytes)
+  tab.click("Shelf")
+  tab.type(css("input[type=file]"), "gift.json")
 }
 
 // All that the browser keeps of its globes.

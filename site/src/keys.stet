@@ -34,6 +34,7 @@ live commands: List<Command<Order>> = [
   Command { id: :choose(:lamp), label: "Lamp", keys: "5" },
   Command { id: :choose(:move), label: "Move", keys: "6" },
   Command { id: :choose(:remove), label: "Remove", keys: "7" },
+  Command { id: :choose(:snowman), label: "Snowman", keys: "8" },
   Command { id: :turn(1), label: "Turn left", keys: "[" },
   Command { id: :turn(-1), label: "Turn right", keys: "]" },
   Command { id: :undo, label: "Undo", keys: "mod+z" },

@@ -2,7 +2,7 @@ import test_tabs { BrowserTab, TestColor, TestFile, css, open_blank_tab, wait }
 import ./helpers {
   add_mill_road, open_saved, engrave, warning, all_stored, open_dug_out, choose_globe, click_on,
   is_red, is_snowy, has_fir, headline, held_row, ledger, open_globe, open_two_globes, pages,
-  point_to, shake_and_hurry, shelf_rows, throw_away_row,
+  point_to, shake_and_hurry, shelf_rows, throw_away_row, open_bytes, save_file,
 }
 import ./picture/camera { Camera, Spot }
 import ./rules/cottage { Household }
@@ -315,18 +315,6 @@ test "throwing away another globe leaves the one in hand as it is" {
   throw_away_row(tab, 1)
   expect shelf_rows(tab) == ["Mill Road 2 cottages, Morning 1 In hand"]
   expect headline(tab).starts_with("The wind is in the") and tab.is_enabled("Undo")
-}
-
-fn save_file(tab: BrowserTab) -> TestFile {
-  tab.click("Shelf")
-  tab.click("Save to a file")
-  tab.downloads().last() else panic("a file was saved")
-}
-
-fn open_bytes(tab: BrowserTab, bytes: [u8]) {
-  tab.add_file("gift.json", "application/json", bytes)
-  tab.click("Shelf")
-  tab.type(css("input[type=file]"), "gift.json")
 }
 
 const residents = "Zoë, 小明, <b>Jo</b>"

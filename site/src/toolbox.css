@@ -2,14 +2,13 @@
 .primary { min-height: 2.75rem; font-size: 1rem }
 
 .tools { display: grid; grid-template-columns: 1fr 1fr; gap: 0.4rem }
-.tools button:first-child { grid-column: 1 / -1; flex-direction: row; justify-content: center }
 
 .tools button {
   display: flex;
   flex-direction: column;
   align-items: center;
-  gap: 0.3rem;
-  padding: 0.6rem 0 0.5rem;
+  gap: 0.2rem;
+  padding: 0.45rem 0 0.35rem;
   border: 1px solid #ffffff1c;
   border-radius: 10px;
   background: #ffffff0a;
@@ -26,8 +25,12 @@
 
 @media (max-width: 62rem) {
   .toolbox { display: grid; grid-template-columns: 1fr auto; gap: 0.6rem 0.2rem; align-items: center }
-  .tools { order: -2; grid-column: 1 / -1; grid-template-columns: repeat(7, 1fr); gap: 0.25rem }
-  .tools button:first-child { grid-column: auto; flex-direction: column }
-  .tools button { font-size: min(0.8rem, 2.8vw) }
+  .tools { order: -2; grid-column: 1 / -1; grid-template-columns: repeat(8, 1fr); gap: 0.25rem }
   .advice { order: -1; grid-column: 1 / -1; min-height: 2lh; text-align: center }
+}
+
+/* A phone has no room for eight labels in a row. */
+@media (max-width: 40rem) {
+  .tools { grid-template-columns: repeat(4, 1fr) }
+  .primary { padding-inline: 0; font-size: min(1rem, 4.4vw) }
 }

@@ -14,6 +14,7 @@ table advice_for(tool: Tool) -> Str {
   :lamp    => "Click the snow to light a lamp."
   :move    => "Drag anything that's built to a new place."
   :remove  => "Click something to take it away, or drag along a row."
+  :snowman => "Click the snow to build a snowman. Click its foot to knock it down."
 }
 
 pub view Toolbox() {
@@ -53,14 +54,20 @@ view ToolIcon(tool: Tool) {
     :cottage => <Icon name={icons.house}/>
     :fence => <Icon name={icons.fence}/>
     :fir => <Icon name={icons.tree_pine}/>
-    :lamp => <StreetLamp/>
+    :lamp => <Sketch path={street_lamp}/>
     :move => <Icon name={icons.move}/>
     :remove => <Icon name={icons.eraser}/>
+    :snowman => <Sketch path={snowman}/>
   }
 }
 
-// Lucide has only indoor lamps, so this one is drawn in its manner.
-view StreetLamp() {
+// Lucide has only indoor lamps, and no snowman, so these are drawn in its manner.
+const street_lamp =
+  "M7 5.5 12 2l5 3.5zM8 5.5l1.6 6.5h4.8L16 5.5M12 12v10M9 22h6M2.5 9.5H4M20 9.5h1.5"
+
+const snowman = "M7.5 5.5h9M10 5.5V2h4v3.5M9.5 5.5a3.9 3.9 0 0 0 0 6 5.6 5.6 0 1 0 5 0 3.9 3.9 0 0 0 0-6M7 14 3 11M17 14l4-3M12 15v.01M12 18.5v.01"
+
+view Sketch(path: Str) {
   <svg
     viewBox="0 0 24 24"
     fill="none"
@@ -70,7 +77,7 @@ view StreetLamp() {
     stroke-linejoin="round"
     aria-hidden="true"
   >
-    <path d="M7 5.5 12 2l5 3.5zM8 5.5l1.6 6.5h4.8L16 5.5M12 12v10M9 22h6M2.5 9.5H4M20 9.5h1.5"/>
+    <path d={path}/>
   </svg>
 }
 

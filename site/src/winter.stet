@@ -5,6 +5,7 @@ import ./cupboard
 import ./messages
 import ./rules/drifts { Wind }
 import ./rules/globe { Globe, Keepsake, ticks_per_second }
+import ./rules/grid { Cell }
 import ./rules/parcel { Parcel }
 import ./rules/shelving { GlobeId }
 import ./rules/village { Village }
@@ -143,10 +144,32 @@ fn set_village(street: Village) -> ignorable Bool {
   true
 }
 
-fn hear_other_tabs() {
+// A snowman is part of the snow, so it's saved with that, and is no step of the history.
+pub fn build_or_topple(cell: Cell) {
+  claim never uses set_village
+  claim if fails { identical(@world, old @world) and save_winter never called }
+  claim after Globe.build_or_topple(_, _) returned _ { save_winter called }
+
   if let_go_if_thrown_away() { return }
-  if @saved_street.read_again() { take_street() }
-  if @saved_winter.read_again() { take_winter() }
+  if catch_up() {
+    return messages.say("The globe was changed in another tab, so do that again.")
+  }
+
+  @world.build_or_topple(cell)
+  save_winter()
+}
+
+fn hear_other_tabs() {
+  if not let_go_if_thrown_away() { catch_up() }
+}
+
+// Returns whether another tab had saved anything new.
+fn catch_up() -> ignorable Bool {
+  is_street_new = @saved_street.read_again()
+  if is_street_new { take_street() }
+  is_winter_new = @saved_winter.read_again()
+  if is_winter_new { take_winter() }
+  is_street_new or is_winter_new
 }
 
 fn take_street() {

@@ -41,8 +41,15 @@ live stroke = if @aim is some(to) {
 
 live held_over = if @tool == :hand and @aim is some(cell) { @street.cottage_at(cell) } else { none }
 
-pub live shown_hints =
-  Hints(@street, @stroke, if @held_over is none { @pointed_out } else { @held_over })
+live is_snowman_refused =
+  @tool == :snowman and @aim is some(cell) and not winter.world.allows_snowman(cell)
+
+pub live shown_hints = Hints(
+  @street,
+  @stroke,
+  if @held_over is none { @pointed_out } else { @held_over },
+  @is_snowman_refused,
+)
 
 // The direction that looks most like this one on the screen.
 fn on_screen(right: F64, down: F64) -> Direction {
@@ -71,11 +78,21 @@ pub fn begin_stroke() { @anchor = @aim }
 pub fn cancel() { @anchor = none }
 
 pub fn finish_stroke() {
+  // The Snowman tool leaves the street, and its Undo and Redo, as they were.
+  claim if old @tool == :snowman { winter.rebuild never called }
+
   if @held_over is some(id) { return notebook.open_at_cottage(id) }
   finished = @stroke
   @anchor = none
-  changed = (finished else return).applied_to(@street) catch refusal { return explain(refusal) }
-  winter.rebuild(changed)
+  carry_out(finished else return) catch refusal { explain(refusal) }
+}
+
+fn carry_out(finished: Stroke) {
+  if @tool == :snowman {
+    winter.build_or_topple(finished.to)
+  } else {
+    winter.rebuild(finished.applied_to(@street))
+  }
 }
 
 fn explain(refusal: Refusal) {

@@ -14,11 +14,15 @@ import ./picking { snow_level }
 pub data Hints { preview: Village? = none, square: Square? = none, named: Cottage? = none }
 pub data Square { middle: Cell, half: F64 }
 
-pub fn Hints.new(village: Village, aimed: Stroke?, named: CottageId?) -> Hints {
+// `is_refused` is for a stroke that the village alone can't judge.
+pub fn Hints.new(village: Village, aimed: Stroke?, named: CottageId?, is_refused: Bool) -> Hints {
   var hints = Hints {}
   if named is some(id) { hints.named = village.cottages.get(id) }
   if aimed is some(stroke) {
-    hints.preview = some(stroke.applied_to(village)) catch _ { none }
+    if not is_refused {
+      hints.preview = some(stroke.applied_to(village)) catch _ { none }
+    }
+
     if grid.is_on_floor(stroke.to) {
       hints.square = Square {
         middle: stroke.to,

@@ -231,11 +231,16 @@ pub fn Globe.rebuild(edit self, take village: Village) {
 }
 
 // Fails unless a snowman can be knocked down or built here.
-pub fn Globe.check_snowman(self, cell: Cell) {
+fn Globe.check_snowman(self, cell: Cell) {
   if @phase is :storm(_) { fail Refusal.in_storm }
   if @snow.snowmen[cell] > 0 { return }
   @village.check_vacant(cell)
   if not snowmen.has_enough_snow(@village, @snow) { fail Refusal.too_little_snow }
+}
+
+pub fn Globe.allows_snowman(self, cell: Cell) -> Bool {
+  @check_snowman(cell) catch _ { return false }
+  true
 }
 
 // Knocks down the snowman that stands here, or else builds one.

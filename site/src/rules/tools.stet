@@ -13,6 +13,7 @@ pub table Tool | label: Str | is_dragged: Bool {
   lamp         | "Lamp"     | false
   move         | "Move"     | true
   remove       | "Remove"   | true
+  snowman      | "Snowman"  | false
 }
 
 // For a click, `from` and `to` are the same. `facing` is the way that a new door should face.
@@ -20,7 +21,7 @@ pub data Stroke { tool: Tool, from: Cell, to: Cell, facing: Direction }
 
 pub fn Stroke.applied_to(self, take village: Village) -> Village {
   match @tool {
-    :hand => {}
+    :hand | :snowman => {}
     :cottage => village.add_cottage(@to, @facing)
     :fence => run_fence(edit village, @from, @to)
     :fir => village.add_prop(@to, :fir)
