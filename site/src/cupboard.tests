@@ -71,7 +71,7 @@ test "whatever a tab was doing to a globe that's thrown away, it doesn't do it t
   expect (a.stored(:local, "street"), a.stored(:local, "winter")) == before
 }
 
-type Waking = typing | undoing | hurrying | reloading
+type Waking = typing | undoing | hurrying | reloading | making_a_snowman
 
 test "a tab that slept through its globe being thrown away brings nothing back, and harms no other" {
   set_time_limit(5m)
@@ -79,7 +79,7 @@ test "a tab that slept through its globe being thrown away brings nothing back, 
   tab = open_two_globes()
   choose_globe(tab, row)
   engrave(tab, "A")
-  tab.click("Shake the globe")
+  tab.click(if waking == :making_a_snowman { "Snowman" } else { "Shake the globe" })
   for key in tab.stored_keys(:local) {
     if key != "in-hand" and key.has('/') == (row == 2) {
       tab.store(:local, key, none, is_heard: false)
@@ -92,6 +92,7 @@ test "a tab that slept through its globe being thrown away brings nothing back, 
     :undoing => tab.click("Undo")
     :hurrying => tab.click("Hurry")
     :reloading => tab.reload()
+    :making_a_snowman => click_on(tab, 9.0, 8.0)
   }
 
   expect tab.is_visible(thrown_away) and shelf_rows(tab).size == 1

@@ -3,7 +3,8 @@ import json
 import test_tabs { BrowserTab, css, wait }
 import ./helpers {
   all_stored, click_on, color_of, drag_between, entries, has_fir, headline, ledger, on_canvas,
-  open_bytes, open_dug_out, open_globe, pages, point_to, save_file, shake_and_hurry,
+  open_bytes, open_dug_out, open_globe, pages, point_to, save_file, shake_and_hurry, choose_globe,
+  engrave, engraving, open_two_globes, warning,
 }
 import ./picture/camera { Spot }
 import ./rules/diary { Diary, Morning }
@@ -208,4 +209,82 @@ test "every tool fits on a phone and in a short window, and a tap builds a snowm
   tab.finger_down(css(".stage"), point.x, point.y)
   tab.finger_up()
   expect snow_in(tab).snowmen[at(3, 3)] == 18
+}
+
+test "building one and knocking it down write only this globe's snow, and leave Undo and Redo" {
+  set_time_limit(3m)
+  tab = open_two_globes()
+  row = each(1, 2)
+  choose_globe(tab, row)
+  tab.click("Fir")
+  for x in [8.0, 9.0] { click_on(tab, x, 7.0) }
+  for label in ["Undo", "Hurry", "Snowman"] {
+    if tab.is_enabled(label) { tab.click(label) }
+  }
+
+  wait(500ms)
+  for _ in 0..2 {
+    before = all_stored(tab)
+    click_on(tab, 9.0, 8.0)
+    [(key, _)] = all_stored(tab).filter(it => not before.has(it)) else panic("one key was written")
+    expect key.starts_with("winter") and key.has('/') == (row == 2)
+    expect all_stored(tab).size == before.size and tab.is_enabled("Undo") and tab.is_enabled("Redo")
+  }
+}
+
+test "two tabs that build while both are digging have each other's snowmen, and keep their Undo" {
+  set_time_limit(5m)
+  (first, second) = (open_globe(), open_globe())
+  wait(9s)
+  engrave(first, "Mill Road")
+  for (tab, x) in [(first, 8.0), (second, 9.0)] {
+    tab.click("Snowman")
+    click_on(tab, x, 8.0)
+  }
+
+  wait(1s)
+  first.click("Hurry")
+  for tab in [first, second] {
+    standing = snow_in(tab).snowmen
+    expect standing[at(8, 8)] == 18 and standing[at(9, 8)] == 18
+  }
+
+  expect first.is_enabled("Undo") and headline(second) == "6 of 6 cottages dug out."
+}
+
+test "a tab that slept through another's save takes that, and asks for the click again" {
+  set_time_limit(3m)
+  tab = open_dug_out()
+  evening = parcel.from_file(save_file(tab).text()) else panic("its file opens")
+  var theirs = globe.Globe.resume(evening.street, evening.winter, 1)
+  theirs.build_or_topple(at(8, 8))
+  var street = copy evening.street
+  street.name = "Mill Road"
+  (key, text) = each(("winter", json.encode(theirs.keepsake())), ("street", json.encode(street)))
+  tab.store(:local, key, text, is_heard: false)
+  before = all_stored(tab)
+  tab.click("Snowman")
+  click_on(tab, 9.0, 8.0)
+  expect tab.is_visible("The globe was changed in another tab, so do that again.")
+  expect all_stored(tab) == before
+
+  click_on(tab, 9.0, 8.0)
+  tab.reload()
+  standing = snow_in(tab).snowmen
+  expect standing[at(9, 8)] == 18 and (standing[at(8, 8)] == 18) == (key == "winter")
+  expect (engraving(tab) == "Mill Road") == (key == "street")
+}
+
+test "one that storage has no room for is warned of, is in a file, and is saved with the next" {
+  set_time_limit(2m)
+  tab = open_new_globe()
+  tab.set_storage_full(true)
+  tab.press("8")
+  click_on(tab, 0.0, 0.0)
+  expect tab.is_visible(warning) and snow_in(tab).snowmen[at(0, 0)] == 18
+  tab.set_storage_full(false)
+  click_on(tab, 1.0, 0.0)
+  expect not tab.is_visible(warning)
+  tab.reload()
+  expect ledger(tab) == [4964, 0, 36, 5000]
 }

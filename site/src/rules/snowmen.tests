@@ -141,3 +141,20 @@ test "a half-made snowman can be knocked down, and the residents don't add to mi
   expect world.snow.snowmen[site] == 18
   expect not world.diary.mornings[0].entries.any(entry => entry.text.contains("snowman"))
 }
+
+// The last of these storms used to go on forever.
+test "there's snow for 277, and with all of them standing, gusts still end in new mornings" {
+  set_time_limit(2m)
+  var world = evening_with([(at(12, 0), 5000)])
+  for cell in grid.floor {
+    if world.allows_snowman(cell) { world.build_or_topple(cell) }
+  }
+
+  expect world.snow.snowmen.sum() == 277 * 18 and world.snow.lying.sum() == 14
+  for seed in 0..32 {
+    world.shake(:west, 0.0, seed)
+    world.hurry()
+  }
+
+  expect world.diary.mornings.last()?.number == 33
+}

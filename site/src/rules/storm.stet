@@ -30,6 +30,8 @@ pub type Storm {
   shares: List<F64>,
   // The fraction of a unit that each cell is due, which lands once it adds up to a whole one.
   due: List<F64>,
+  // The cells that last gusts have carried snow to.
+  heaped: Set<Cell> = Set(),
 }
 
 pub fn Storm.new(village: Village, wind: Wind, seed: Int) -> Storm {
@@ -72,12 +74,17 @@ pub fn Storm.tick(edit self, edit snow: Snow) {
 pub fn Storm.is_over(self, snow: Snow) -> Bool { @energy <= 0.0 and snow.airborne == 0 }
 
 // Carries one unit to this cell from another. If no other has any, the storm has to blow again.
+// No gust takes back what another brought, or two could trade the last loose unit forever.
 pub fn Storm.last_gust(edit self, edit snow: Snow, to: Cell) {
   proved require grid.is_on_floor(to)
 
-  match @rng.choice(grid.floor.filter(cell => cell != to and snow.lying[cell] > 0)) {
+  @heaped.add(to)
+  match @rng.choice(grid.floor.filter(cell => snow.lying[cell] > 0 and not @heaped.has(cell))) {
     some(from) => snow.shift(from, to, 1)
-    none => @energy = 1.0
+    none => {
+      @energy = 1.0
+      @heaped = Set()
+    }
   }
 }
 

@@ -65,6 +65,14 @@ test "a last gust moves one unit, or blows hard if there's none to be had" {
   expect not storm.is_over(fallen)
 }
 
+test "a last gust doesn't take back what the one before brought" {
+  var fallen = Snow(), storm = Storm(Village(), :west, 1)
+  fallen.land(at(0, 0), 5000)
+  storm.last_gust(edit fallen, at(5, 5))
+  storm.last_gust(edit fallen, at(0, 0))
+  expect fallen.lying[at(5, 5)] == 1 and not storm.is_over(fallen)
+}
+
 test "even the lightest shake lifts about a fifth of the snow" (seed: Int) {
   (_, storm) = after_shaking(settled(Village(), :west, seed), 0.0)
   expect 750 <= storm.most_airborne <= 1250
