@@ -16,6 +16,8 @@ pub type Slot<T> {
   // What storage held when this tab last read it or saved to it.
   text: Text? = none,
   is_unreadable: Bool = false,
+  // Whether that text has anything in it that wasn't read, as one from a later release may.
+  has_unread_part: Bool = false,
   pub readonly has_failed: Bool = false,
 }
   // No save gives a globe a place on the shelf, so none brings back one that was thrown away.
@@ -56,7 +58,15 @@ pub fn Slot.read_again<T: Json + Equal + Copy + Owned>(edit self) -> ignorable B
   text = Storage.get(:local, key_of(@globe, @part))
   if @has_failed or text == @text { return false }
 
-  found = if text is some(saved) { json.try_decode<T>(saved) } else { none }
+  var found: T? = none
+  @has_unread_part = false
+  if text is some(saved) {
+    found = some(json.decode_saved<T>(saved)) catch _ {
+      @has_unread_part = true
+      json.try_decode<T>(saved)
+    }
+  }
+
   @is_unreadable = text is not none and found is none
   @text = text
   if @is_unreadable or found == @found { return false }
@@ -70,12 +80,35 @@ pub fn Slot.save<T: Json + Copy>(edit self, take value: T) {
     key == key_of(old @globe, old @part) or key == key_of(old @globe, old @set_aside)
   }
 
+  // What wasn't read is never saved over until it has been set aside.
+  claim before Storage.set_if_unchanged(_, _, _, _) {
+    if old @has_unread_part and old @text is some(unread) {
+      any Storage.set(_, key, kept) returned true {
+        key == key_of(old @globe, old @set_aside) and kept is some(all) and all.contains(unread)
+      }
+    }
+  }
+
   text = json.encode(value)
   @found = value
   @has_failed = true
-  if @is_unreadable and not Storage.set(:local, key_of(@globe, @set_aside), @text) { return }
+  if @has_unread_part and @text is some(unread) {
+    key = key_of(@globe, @set_aside)
+    if not Storage.set(:local, key, added_to(Storage.get(:local, key), unread)) { return }
+  }
+
   if not Storage.set_if_unchanged(:local, key_of(@globe, @part), @text, text) { return }
   @text = text
   @is_unreadable = false
+  @has_unread_part = false
   @has_failed = false
+}
+
+// What was set aside before stays too. A save that's tried again adds nothing more.
+fn added_to(earlier: Text?, text: Str) -> Text {
+  claim result.contains(text)
+  claim if earlier is some(kept) { result.starts_with(kept) }
+
+  kept = earlier else return text
+  if kept.contains(text) { kept } else { "{kept}\n{text}" }
 }

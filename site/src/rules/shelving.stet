@@ -15,7 +15,7 @@ pub const first_globe: GlobeId = 0
 // another's globe, or bring one back.
 //
 // The street is saved apart from the winter, so that no tab's digging can overwrite what was built
-// in another. Text that can't be read is set aside before it's saved over.
+// in another. Text that can't all be read is set aside before it's saved over.
 pub table Part  | word: Str {
   place         | "shelf"
   street        | "street"
