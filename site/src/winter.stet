@@ -74,6 +74,8 @@ pub fn take_in_hand(id: GlobeId) {
 // Takes the first globe if another tab has thrown this one away. A tab that was frozen may not have
 // heard of that, so each save asks first.
 fn let_go_if_thrown_away() -> ignorable Bool {
+  claim result or identical(@world, old @world)
+
   globes = cupboard.globes()
   if globes.has(@held) { return false }
   cupboard.sweep_up(@held)
@@ -165,6 +167,8 @@ fn hear_other_tabs() {
 
 // Returns whether another tab had saved anything new.
 fn catch_up() -> ignorable Bool {
+  claim result or identical(@world, old @world)
+
   is_street_new = @saved_street.read_again()
   if is_street_new { take_street() }
   is_winter_new = @saved_winter.read_again()
