@@ -278,10 +278,12 @@ pub proof fn digging_ends_with(village: Village, ground: Set<Cell>, cleared: Set
       prove every way: List<Cell> {
         if leads(village, way, from, home.plot.doorstep) { cleared.has(home.plot.doorstep) }
       } by {
+        // If that door were cut off, this would be a way out, and there's none.
         prove not paths.is_way_out(village, cleared, way)
       }
     }
   }
 
+  // So the paths have every door that the ground has.
   prove doors_on(village, cleared) == doors_on(village, ground)
 }
