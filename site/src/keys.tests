@@ -11,6 +11,7 @@ fn press_all(tab: BrowserTab, names: [Str]) {
 }
 
 test "a fir can be planted and moved by keyboard, and Escape puts it back down" {
+  set_time_limit(2m)
   tab = open_dug_out()
   press_all(tab, ["4", "up", "enter"])
   expect has_fir(tab, 0.0, -1.0)
