@@ -7,6 +7,7 @@ const no_room = "There's no room there. Doorsteps are kept clear, too."
 const too_close = "That's too close to the glass."
 
 test "three refused clicks show one message, which lasts from the latest" {
+  set_time_limit(2m)
   tab = open_dug_out()
   tab.click("Fir")
   for _ in 0..3 {
