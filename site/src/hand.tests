@@ -1,7 +1,11 @@
 import test_tabs { BrowserTab, css, wait }
 import ./helpers {
-  canvas, drag_through, entries, headline, is_red, ledger, open_globe, point_to, rose_cottage_wall,
+  canvas, drag_through, entries, headline, is_red, ledger, on_canvas, open_globe, open_touch_screen,
+  point_to, rose_cottage_wall, saved_street_of, tap_on,
 }
+import ./picture/camera { Spot }
+import ./rules/alder_lane
+import ./rules/cottage { Household }
 import ./rules/tools { Tool }
 
 with test_tabs
@@ -153,4 +157,31 @@ test "the button rattles the globe for a moment, and shakes it hard even straigh
   expect tab.is_visible("Morning 3") and tab.has_text(css(".weather"), "A blizzard")
   wait(2s)
   expect tab.bounding_box(canvas()) == at_rest
+}
+
+test "a tap on a cottage puts the focus in its name, and typing changes only that" {
+  set_time_limit(5m)
+  (width, height) = each((390, 740), (1280, 800))
+  for id, home in alder_lane.village().cottages {
+    tab = open_touch_screen(width, height, browser: "for cottage {id}")
+    middle = Spot.of(home.plot.middle)
+    tap_on(tab, middle.x, middle.y, z: 2.0)
+    expect tab.is_focused("Name of cottage {id + 1}") and tab.is_disabled("Undo")
+
+    for key in ["end", "r", "o", "s", "e"] { tab.press(key) }
+    var renamed = alder_lane.village()
+    renamed.set_household(id, Household { ..home.household, name: "{home.name()}rose" })
+    expect saved_street_of(tab) == renamed and ledger(tab)[1] == 0
+    expect headline(tab) == "6 of 6 cottages dug out."
+    tab.close()
+  }
+}
+
+test "a finger that's dragged from a cottage across the globe shakes it, and opens nothing" {
+  tab = open_touch_screen(390, 740)
+  from = on_canvas(tab, Spot { x: 7.0, y: 5.0, z: 2.0 })
+  tab.finger_down(css(".stage"), from.x, from.y)
+  tab.finger_move(css(".stage"), from.x - 150.0, from.y)
+  tab.finger_up()
+  expect headline(tab) == "The wind is in the northeast." and tab.is_visible("Morning 1")
 }

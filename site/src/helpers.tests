@@ -49,6 +49,12 @@ pub fn click_on(tab: BrowserTab, x: F64, y: F64, z: F64 = 0.3) {
   tab.pointer_up()
 }
 
+pub fn tap_on(tab: BrowserTab, x: F64, y: F64, z: F64 = 0.3) {
+  point = on_canvas(tab, Spot { x, y, z })
+  tab.finger_down(css(".stage"), point.x, point.y)
+  tab.finger_up()
+}
+
 pub fn drag_between(tab: BrowserTab, from: (F64, F64), to: (F64, F64)) {
   point_to(tab, from.0, from.1)
   tab.pointer_down()
@@ -69,6 +75,18 @@ pub fn open_dug_out() -> BrowserTab {
   tab = open_globe()
   tab.click("Hurry")
   wait(2500ms)
+  tab
+}
+
+// It's a first visit, and the first morning is over.
+pub fn open_touch_screen(width: Int, height: Int, browser: Str = "tab") -> BrowserTab {
+  tab = open_blank_tab(browser: browser)
+  tab.add_touch_screen()
+  tab.resize(width, height)
+  tab.visit("/")
+  tab.set_frame_rate(4)
+  tab.tap("Hurry")
+  wait(500ms)
   tab
 }
 
