@@ -1,7 +1,9 @@
+import json
+import random
 import test_tabs { BrowserTab, css, wait }
 import ./helpers {
-  canvas, drag_through, entries, headline, is_red, ledger, on_canvas, open_globe, open_touch_screen,
-  point_to, rose_cottage_wall, saved_street_of, tap_on,
+  all_stored, canvas, click_on, drag_through, entries, headline, is_red, ledger, on_canvas,
+  open_globe, open_touch_screen, point_to, rose_cottage_wall, saved_street_of, tap_on,
 }
 import ./picture/camera { Spot }
 import ./rules/alder_lane
@@ -184,4 +186,40 @@ test "a finger that's dragged from a cottage across the globe shakes it, and ope
   tab.finger_move(css(".stage"), from.x - 150.0, from.y)
   tab.finger_up()
   expect headline(tab) == "The wind is in the northeast." and tab.is_visible("Morning 1")
+}
+
+// Where the focus is, which tool is in hand, what's being said, and all that's been saved.
+fn outcome(tab: BrowserTab) -> (Text, List<Text>, List<(Text, Text?)>) {
+  focus = if tab.count(css(":focus")) == 0 { "" } else { tab.name_of(css(":focus")) }
+  (focus, tab.texts(css("[aria-pressed=true], .toast, .headline")), all_stored(tab))
+}
+
+test "a tap does just what a click does, with any tool, anywhere on the globe" {
+  set_time_limit(10m)
+  (width, height) = each((390, 740), (1280, 800))
+  clicked = open_touch_screen(width, height, browser: "mouse")
+  tapped = open_touch_screen(width, height, browser: "finger")
+  evening = clicked.stored(:local, "winter")
+  var rng = random.new(width)
+  for tool in Tool.all {
+    // One is a cottage, and the other is anywhere, even in the sky.
+    roof = Spot.of(alder_lane.village().cottages[rng.below(6)].plot.middle).raised(2.5)
+    anywhere = Spot {
+      x: rng.float() * 18.0 - 9.0,
+      y: rng.float() * 18.0 - 9.0,
+      z: rng.float() * 6.0,
+    }
+
+    for spot in [roof, anywhere] {
+      for tab in [clicked, tapped] {
+        tab.store(:local, "street", json.encode(alder_lane.village()))
+        tab.store(:local, "winter", evening)
+        tab.click(tool.label)
+      }
+
+      click_on(clicked, spot.x, spot.y, z: spot.z)
+      tap_on(tapped, spot.x, spot.y, z: spot.z)
+      expect outcome(tapped) == outcome(clicked)
+    }
+  }
 }
