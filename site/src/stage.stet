@@ -23,7 +23,11 @@ pub view Stage() {
     on.blur={hand.leave()}
     on.pointerdown={hand.press(event)}
     on.pointermove={hand.move(event)}
-    on.pointerup={hand.release(event)}
+    on.pointerup={
+      if event.touch or event.pen { take_focus() }
+      hand.release(event)
+    }
+    on.touchend.prevent={}
     on.pointercancel={hand.let_go(event)}
     on.pointerleave={hand.leave()}
   >
@@ -35,6 +39,13 @@ pub view Stage() {
       on.mount={await animate(element)}
     ></canvas>
   </div>
+}
+
+// A browser follows a tap with a mouse's press and click, on whatever is under the finger by then,
+// and the tap may have scrolled the page. So the stage prevents those, and takes the focus itself.
+fn take_focus() {
+  stage = document.get_element_by_id("globe") else panic("the stage heard the tap")
+  stage.focus(prevent_scroll: true, focus_visible: false)
 }
 
 fn animate(canvas: HTMLCanvasElement) {
