@@ -2,6 +2,7 @@ import json
 import test_tabs { BrowserTab, TestColor, TestFile, css, open_blank_tab, open_tab, wait }
 import ./picture/camera { Camera, Point, Spot }
 import ./rules/globe { Keepsake }
+import ./rules/shelving { Part }
 import ./rules/village { Village }
 
 // A few frames a second are enough, since the globe goes by the clock.
@@ -90,6 +91,15 @@ pub fn open_touch_screen(width: Int, height: Int, browser: Str = "tab") -> Brows
   tab
 }
 
+pub fn open_new_globe() -> BrowserTab {
+  tab = open_globe()
+  tab.click("Shelf")
+  tab.click("New globe")
+  tab.click("Hurry")
+  tab.click("Diary")
+  tab
+}
+
 pub fn open_emptied() -> BrowserTab {
   tab = open_globe()
   tab.click("Hurry")
@@ -100,9 +110,20 @@ pub fn open_emptied() -> BrowserTab {
   tab
 }
 
+// The key of this part of the globe that's last on the shelf.
+pub fn newest_key(tab: BrowserTab, part: Part) -> Text {
+  shelf = shelving.globes_in(tab.stored_keys(:local))
+  shelving.key_of(shelf[shelf.size - 1], part)
+}
+
 pub fn saved_street_of(tab: BrowserTab) -> Village {
-  saved = tab.stored(:local, "street") else panic("a street has been saved")
+  saved = tab.stored(:local, newest_key(tab, :street)) else panic("a street has been saved")
   json.try_decode<Village>(saved) else panic("the page saves what it can read")
+}
+
+pub fn saved_winter_of(tab: BrowserTab) -> Keepsake {
+  saved = tab.stored(:local, newest_key(tab, :winter)) else panic("a morning has been saved")
+  json.try_decode<Keepsake>(saved) else panic("the page saves what it can read")
 }
 
 pub fn color_of(tab: BrowserTab, x: F64, y: F64, z: F64) -> TestColor {

@@ -3,7 +3,7 @@ import json
 import test_tabs { BrowserTab, css, wait }
 import ./helpers {
   all_stored, click_on, color_of, drag_between, entries, has_fir, headline, ledger, on_canvas,
-  open_bytes, open_dug_out, open_globe, pages, point_to, save_file, shake_and_hurry, choose_globe,
+  open_bytes, open_dug_out, open_globe, open_new_globe, pages, point_to, save_file, shake_and_hurry, choose_globe,
   engrave, engraving, open_two_globes, warning,
 }
 import ./picture/camera { Spot }
@@ -28,15 +28,6 @@ fn has_snowman(tab: BrowserTab, x: F64, y: F64) -> Bool {
 
 fn snow_in(tab: BrowserTab) -> Snow {
   (parcel.from_file(save_file(tab).text()) else panic("its file opens")).winter.snow
-}
-
-fn open_new_globe() -> BrowserTab {
-  tab = open_globe()
-  tab.click("Shelf")
-  tab.click("New globe")
-  tab.click("Hurry")
-  tab.click("Diary")
-  tab
 }
 
 test "a snowman is built at a click, Undo passes over it, and it's saved at once" {

@@ -2,7 +2,7 @@ import json
 import test_tabs { BrowserTab, becomes_true, css, wait }
 import ./helpers {
   click_on, drag_through, entries, has_fir, headline, ledger, open_dug_out, open_globe, open_saved,
-  engrave, engraving, shake_and_hurry, warning,
+  engrave, engraving, saved_winter_of, shake_and_hurry, warning,
 }
 import ./rules/grid
 import ./rules/snow { Snow }
@@ -57,11 +57,6 @@ test "two tabs that dig at once agree, and neither can undo the other's building
   second.click("Hurry")
   for tab in [first, second] { expect has_fir(tab, 9.0, 8.0) and has_fir(tab, 1.0, -1.0) }
   expect entries(first) == entries(second) and headline(first) == "6 of 6 cottages dug out."
-}
-
-fn saved_winter_of(tab: BrowserTab) -> Keepsake {
-  saved = tab.stored(:local, "winter") else panic("a morning has been saved")
-  json.try_decode<Keepsake>(saved) else panic("the page saves what it can read")
 }
 
 // Each try begins from the same snow and the same diary, so only the seed can tell them apart.
