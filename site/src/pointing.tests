@@ -1,13 +1,16 @@
 // Which thing a click lands on.
+import math { pi }
 import test_tabs { BrowserTab, css, wait }
 import ./helpers {
-  click_on, ledger, open_dug_out, open_new_globe, pages, saved_street_of, saved_winter_of,
-  shake_and_hurry,
+  canvas, click_on, ledger, on_canvas, open_dug_out, open_new_globe, open_saved, pages,
+  saved_street_of, saved_winter_of, shake_and_hurry,
 }
 import ./picture/camera { Camera, Spot }
 import ./picture/surface { Surface }
 import ./rules/alder_lane
+import ./rules/globe { Keepsake }
 import ./rules/grid { Cell, at }
+import ./rules/snow { Snow }
 import ./rules/village { Village }
 
 with test_tabs
@@ -112,4 +115,97 @@ test "over twelve mornings, a click on a resident's snowman knocks it down, and 
   }
 
   expect tried >= 10
+}
+
+// The snow is this deep around the middle, where the snowman has this much. The rest is far off.
+fn open_with_snowman(street: Village, cell: Cell, units: Size, depth: Size) -> BrowserTab {
+  var fallen = Snow()
+  fallen.land(cell, units)
+  fallen.pack_snowman(cell, cell, units)
+  cleared = street.cottages.values().map(home => home.plot.doorstep)
+  for near in grid.floor {
+    if grid.square_distance(near, at(0, 0)) <= 16 and not cleared.has(near) {
+      fallen.land(near, depth)
+    }
+  }
+
+  fallen.land(at(12, 0), 5000)
+  tab = open_saved(street, Keepsake { snow: fallen, wind: none, cleared })
+  tab.set_frame_rate(4)
+  tab
+}
+
+test "a snowman is knocked down at its top, however little is made and however deep the snow" {
+  set_time_limit(3m)
+  (units, top) = each((2, 0.2), (9, 0.8), (18, 1.44))
+  depth = each(0, 90)
+  tab = open_with_snowman(Village(), at(0, 0), Size(units), Size(depth))
+  tab.click("Snowman")
+  expect tab.has_text(css(".advice"), "Click anywhere on one to knock it down.")
+  click_on(tab, 0.0, 0.0, z: snow_height_at(tab, Village(), at(0, 0)) + top)
+  expect ledger(tab) == [5000, 0, 0, 5000]
+}
+
+fn one_cottage() -> Village {
+  var street = Village()
+  street.add_cottage(at(0, 0), :west) catch _ { panic("there's room") }
+  street
+}
+
+test "a click on a snowman doesn't reach the cottage behind it" {
+  set_time_limit(2m)
+  tab = open_with_snowman(one_cottage(), at(1, 2), 18, 0)
+  for tool in ["Hold", "Move", "Remove"] {
+    tab.click(tool)
+    click_on(tab, 1.0, 2.0, z: head)
+    expect tab.is_focused(css(".stage")) and tab.is_disabled("Undo") and ledger(tab)[2] == 18
+  }
+
+  click_on(tab, 1.0, 2.0, z: 2.0)
+  expect saved_street_of(tab) == Village()
+}
+
+test "a click on a cottage doesn't reach the snowman behind it" {
+  set_time_limit(2m)
+  tab = open_with_snowman(one_cottage(), at(-1, -2), 18, 0)
+  tab.click("Snowman")
+  click_on(tab, -1.0, -2.0, z: head)
+  expect saved_winter_of(tab).snow.snowmen[at(-1, -2)] == 18
+}
+
+// The canvas is moved by this many pixels and turned by this many degrees.
+fn sway_of(tab: BrowserTab) -> List<F64> {
+  style = tab.attribute(canvas(), "style") else panic("it has one")
+  style.replace("px", " ").replace("deg", " ").words().list().filter_map(word => word.to_float())
+}
+
+type Motion = turning | swaying | swaying_with_reduced_motion
+
+test "a piece is taken where it's drawn, even while the globe is on the move" {
+  set_time_limit(2m)
+  motion = each(Motion.all)
+  var street = Village()
+  street.add_prop(at(-8, -6), :lamp)
+  tab = open_with_snowman(street, at(0, 0), 0, 0)
+  tab.set_reduced_motion(motion == :swaying_with_reduced_motion)
+  tab.click("Remove")
+  tab.set_frame_rate(20)
+  tab.click(if motion == :turning { "Turn left" } else { "Shake the globe" })
+  var point = on_canvas(tab, Spot { x: -8.0, y: -6.0, z: 2.3 })
+  if motion != :turning {
+    wait(150ms)
+    [right, down, degrees] = sway_of(tab) else panic("it has swayed")
+    expect right > 20.0
+    if motion == :swaying {
+      stage = tab.bounding_box(css(".stage"))
+      (x, y) = (point.x - stage.width * 0.5, point.y - stage.height * 0.85)
+      (cos, sin) = ((degrees * pi / 180.0).cos(), (degrees * pi / 180.0).sin())
+      point = point.plus(right + x * cos - y * sin - x, down + x * sin + y * cos - y)
+    }
+  }
+
+  tab.point_at(css(".stage"), point.x, point.y)
+  tab.pointer_down()
+  tab.pointer_up()
+  expect saved_street_of(tab) == Village()
 }

@@ -1,4 +1,11 @@
 import math { tau }
+import random { Rng }
+import test_tabs { BrowserTab, wait }
+import /site/src/helpers { canvas, open_saved }
+import /site/src/rules/cottage { Household }
+import /site/src/rules/globe { Globe, Keepsake }
+import /site/src/rules/snow { Snow }
+import ./color { byte, hex }
 
 test "a roof picks its cottage, unless a lamp is in front of it" {
   var street = Village()
@@ -45,4 +52,120 @@ test "each post of a fence can be picked at any height, from any side" (posts: L
       }
     }
   }
+}
+
+// Things are crowded around a blue cottage, on bare ground or in deep snow. The first snowman is
+// half made, and the second has all the snow that's left over.
+fn crowded_globe(edit rng: Rng, depth: Size) -> Globe {
+  var street = Village(), fallen = Snow()
+  street.add_cottage(grid.at(0, 0), grid.Direction.all[rng.below(4)])
+  street.set_household(0, Household { name: "Home", residents: "Mum", paint: :blue })
+  var free = grid.floor.filter(
+    cell => street.is_vacant(cell) and grid.square_distance(cell, grid.at(0, 0)) <= 10
+  )
+  rng.shuffle(edit free)
+  for i, prop in [Prop.fir, Prop.fir, Prop.lamp, Prop.lamp, Prop.fence, Prop.fence, Prop.fence] {
+    street.add_prop(free[i], prop)
+  }
+
+  // A roof with less than three shows through, in much the same gray as the ground.
+  fallen.land(grid.at(0, 0), [0, 3, 9][rng.below(3)])
+  for cell in free { fallen.land(cell, depth) }
+  for (cell, units) in [(free[7], Size(9)), (free[8], Size(5000))] {
+    fallen.land(cell, units)
+    fallen.pack_snowman(cell, cell, fallen.lying[cell] - depth)
+  }
+
+  Globe.resume(
+    street,
+    Keepsake { snow: fallen, wind: none, cleared: [street.cottages[0].plot.doorstep] },
+    1,
+  )
+}
+
+type Sight = cottage | fir | lamp | fence | snowman | something_white | ground
+
+// A cottage's walls, roof and chimney, and the rest, as they look in each light.
+const inks: Map<(Int, Int, Int), Sight> = Map.of(
+  [
+    (0x5b8cb8, Sight.cottage),
+    (0x7d5a52, Sight.cottage),
+    (0xa8604a, Sight.cottage),
+    (0x2f6b52, Sight.fir),
+    (0x2b2f45, Sight.lamp),
+    (0x96643f, Sight.fence),
+    (0x272338, Sight.snowman),
+  ].flat_map(
+    ((code, sight)) => [0.0, 0.1, 0.2, 0.8, 1.0].map(sun => (hex(code).lit(1.0, sun), sight))
+  ),
+  ((ink, sight)) => ((Int(byte(ink.red)), Int(byte(ink.green)), Int(byte(ink.blue))), sight),
+)
+
+// What a pixel shows, going only by its color. A blend at an edge or in a lamp's glow shows none.
+fn sight_at(tab: BrowserTab, x: Int, y: Int) -> Sight? {
+  color = tab.color_at(canvas(), F64(x) + 0.5, F64(y) + 0.5)
+  match (color.r, color.g, color.b) {
+    (240..=255, 240..=255, 245..=255) => :something_white
+    (135..=165, 130..=152, 160..=170) => :ground
+    else => inks.get((color.r, color.g, color.b))
+  }
+}
+
+fn is_near_something(tab: BrowserTab, x: Int, y: Int, pixels: Int) -> Bool {
+  for right in -pixels..=pixels {
+    for down in -pixels..=pixels {
+      if right * right + down * down > pixels * pixels { continue }
+      if sight_at(tab, x + right, y + down) != :ground { return true }
+    }
+  }
+
+  false
+}
+
+fn taken_at(view_from: Camera, world: Globe, point: Point) -> Sight {
+  cell = piece_at(view_from, world.village, point) else return :ground
+  match world.village.props.get(cell) {
+    some(:fir) => :fir
+    some(:lamp) => :lamp
+    some(:fence) => :fence
+    none => if world.snow.snowmen[cell] > 0 { :snowman } else { :cottage }
+  }
+}
+
+test "each pixel of a crowded street picks the thing whose color it has, from any side"
+    with test_tabs {
+  set_time_limit(5m)
+  eighths = each(0..8)
+  (is_bare, view_from) = (eighths < 5, Camera(camera.first_angle + F64(eighths) * tau / 8.0))
+  var rng = random.new(eighths), seen = Set<Sight>(), mistakes = List<Text>()
+  world = crowded_globe(edit rng, if is_bare { 0 } else { 60 })
+  tab = open_saved(world.village, world.keepsake())
+  tab.set_frame_rate(4)
+  for _ in 0..eighths { tab.click("Turn left") }
+  wait(500ms)
+
+  scale = tab.bounding_box(canvas()).width / camera.width
+  doorstep = view_from.project(Spot.of(world.village.cottages[0].plot.doorstep))
+  for x in 262..422 by 3 {
+    for y in 290 + x % 11..450 by 11 {
+      point = Point { x: (F64(x) + 0.5) / scale, y: (F64(y) + 0.5) / scale }
+      is_resident = (point.x - doorstep.x).abs() < 14.0 and -34.0 < point.y - doorstep.y < 6.0
+      sight = sight_at(tab, x, y) else continue
+      if is_resident { continue }
+      seen.add(sight)
+      taken = taken_at(view_from, world, point)
+      is_right = match sight {
+        :something_white => not is_bare or taken != :ground
+        :ground => taken == :ground
+          or is_near_something(tab, x, y, if taken is :cottage | :snowman { 3 } else { 9 })
+        else => taken == sight
+      }
+
+      if not is_right {
+        mistakes.push("({x}, {y}) shows {sight.name}, and takes {taken.name}")
+      }
+    }
+  }
+
+  expect mistakes == [] and seen.size >= 5
 }
