@@ -3,6 +3,7 @@ import ./picture/camera { Point, Spot }
 import ./picture/picking
 import ./rules/drifts { Wind }
 import ./rules/grid { Cell }
+import ./stage
 import ./winter
 import ./workshop
 
@@ -130,12 +131,13 @@ fn wind_along(stroke: Point) -> Wind {
 // The cell that the tool would be used on.
 fn target_of(event: PointerEvent) -> Cell? {
   if workshop.tool is :hand | :move | :remove {
-    piece = try picking.piece_at(workshop.view_from, winter.world.village, in_picture(event))
-    return if workshop.tool == :hand and winter.world.village.props.has(piece) {
-      none
-    } else {
-      piece
-    }
+    piece = try stage.thing_under(event)
+    if workshop.tool == :hand and winter.world.village.props.has(piece) { return none }
+    return if has_snowman(piece) { none } else { piece }
+  }
+
+  if workshop.tool == :snowman and stage.thing_under(event) is some(cell) and has_snowman(cell) {
+    return cell
   }
 
   cell = try picking.ground_at(workshop.view_from, in_picture(event))
@@ -143,6 +145,8 @@ fn target_of(event: PointerEvent) -> Cell? {
   // The snow is drawn a little past the floor, and a click there deserves an answer.
   if grid.neighbors(cell).any(grid.is_on_floor) { cell } else { none }
 }
+
+fn has_snowman(cell: Cell) -> Bool { winter.world.snow.snowmen[cell] > 0 }
 
 // One short stroke, for someone who has only a keyboard.
 pub fn flick(right: F64, down: F64) {

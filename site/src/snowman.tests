@@ -3,8 +3,8 @@ import json
 import test_tabs { BrowserTab, css, wait }
 import ./helpers {
   all_stored, click_on, color_of, drag_between, entries, has_fir, headline, ledger, on_canvas,
-  open_bytes, open_dug_out, open_globe, open_new_globe, pages, point_to, save_file, shake_and_hurry, choose_globe,
-  engrave, engraving, open_two_globes, warning,
+  open_bytes, open_dug_out, open_globe, open_new_globe, pages, point_to, save_file, shake_and_hurry,
+  choose_globe, engrave, engraving, open_two_globes, warning,
 }
 import ./picture/camera { Spot }
 import ./rules/diary { Diary, Morning }

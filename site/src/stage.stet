@@ -1,13 +1,15 @@
 // The canvas, and the loop that draws it.
 import browser
 import ./hand
-import ./picture/camera
+import ./picture/camera { Point }
 import ./picture/scene { Scene }
+import ./rules/grid { Cell }
 import ./sway { Sway }
 import ./winter
 import ./workshop
 
 var swaying = Sway()
+var picture = Scene(winter.world)
 
 pub view Stage() {
   live offset = @swaying.offset
@@ -41,6 +43,19 @@ pub view Stage() {
   </div>
 }
 
+// The cell of the piece or the snowman that's drawn under the pointer.
+pub fn thing_under(event: PointerEvent) -> Cell? {
+  if event.target_is_self { return none }
+
+  // The browser measures these on the canvas itself, however that has swayed.
+  pointer = try (try browser.event_of(event.handle)).as<MouseEvent>()
+  scale = camera.width / event.width
+  @picture.thing_at(winter.world, Point {
+    x: pointer.offset_x * scale,
+    y: pointer.offset_y * scale,
+  })
+}
+
 // A browser follows a tap with a mouse's press and click, on whatever is under the finger by then,
 // and the tap may have scrolled the page. So the stage prevents those, and takes the focus itself.
 fn take_focus() {
@@ -50,7 +65,6 @@ fn take_focus() {
 
 fn animate(canvas: HTMLCanvasElement) {
   pen = canvas.get_context("2d") else return
-  var picture = Scene(winter.world)
   var last_frame = await Window.next_frame()
   loop {
     now = await Window.next_frame()
@@ -60,9 +74,9 @@ fn animate(canvas: HTMLCanvasElement) {
     last_frame = now
     winter.advance(seconds)
     @swaying.advance(hand.pull, seconds)
-    picture.advance(winter.world, workshop.angle, seconds)
+    @picture.advance(winter.world, workshop.angle, seconds)
     prepare(canvas, pen)
-    picture.draw(pen, winter.world, workshop.shown_hints)
+    @picture.draw(pen, winter.world, workshop.shown_hints)
   }
 }
 

@@ -14,7 +14,7 @@ table advice_for(tool: Tool) -> Str {
   :lamp    => "Click the snow to light a lamp."
   :move    => "Drag anything that's built to a new place."
   :remove  => "Click something to take it away, or drag along a row."
-  :snowman => "Click the snow to build a snowman. Click its foot to knock it down."
+  :snowman => "Click the snow to build a snowman. Click anywhere on one to knock it down."
 }
 
 pub view Toolbox() {

@@ -57,6 +57,8 @@ pub fn Camera.project(self, spot: Spot) -> Point {
   floor_center.plus(across * cell_size, (@nearness(spot) * slant - spot.z) * cell_size)
 }
 
+pub fn Camera.points(self, spots: [Spot]) -> List<Point> { spots.map(spot => @project(spot)) }
+
 // The spot on the floor that's this many cells to the right of the middle, and in front of it.
 pub fn Camera.on_floor(self, across: F64, near: F64) -> Spot {
   Spot { x: across * @cos + near * @sin, y: near * @cos - across * @sin }

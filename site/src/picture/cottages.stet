@@ -2,9 +2,10 @@
 import browser
 import /site/src/rules/cottage { Cottage, Paint }
 import /site/src/rules/grid { Direction }
-import ./camera { Point, Spot }
+import ./camera { Camera, Point, Spot }
 import ./color { Color, hex, lamplight, snow_white }
 import ./painter { Painter }
+import ./patch { Patch }
 import ./surface { Surface, toward_sun }
 
 // These are in cells.
@@ -51,10 +52,30 @@ fn Wall.panel(self, left: F64, right: F64, bottom: F64, top: F64) -> List<Spot> 
   [@spot(left, bottom), @spot(right, bottom), @spot(right, top), @spot(left, top)]
 }
 
+// From the back to the front.
+fn walls_of(view_from: Camera, home: Cottage) -> List<Wall> {
+  Direction.all.map(facing => Wall.of(home, facing)).sorted_by(wall => view_from.nearness(wall.out))
+}
+
+// All that `draw` covers, but for the smoke.
+pub fn patches(view_from: Camera, ground: Surface, home: Cottage, roof_snow: Int) -> List<Patch> {
+  walls = walls_of(view_from, home)
+  slopes = walls.filter(wall => not wall.has_gable)
+  var all = walls[2..].map(wall => Patch { points: view_from.points(outline(ground, wall)) })
+  for wall in slopes {
+    slope = slope_over(view_from, wall)
+    all.push(slope)
+    all.extend(snow_on(slope, roof_snow))
+  }
+
+  foot = view_from.project(chimney_foot(home, slopes[0]))
+  all
+    + [-1.0, 1.0].map(sign => Patch { points: chimney_side(foot, sign) })
+    + [Patch { points: [foot.plus(-3.2, -19.5), foot.plus(3.2, -19.5)], rounding: 6.0 }]
+}
+
 pub fn draw(painter: Painter, ground: Surface, home: Cottage, roof_snow: Int, is_reached: Bool) {
-  walls = Direction.all
-    .map(facing => Wall.of(home, facing))
-    .sorted_by(wall => painter.camera.nearness(wall.out))
+  walls = walls_of(painter.camera, home)
   slopes = walls.filter(wall => not wall.has_gable)
 
   // The far slope is steeper than our line of sight unless we see the ridge nearly end on.
@@ -66,9 +87,7 @@ pub fn draw(painter: Painter, ground: Surface, home: Cottage, roof_snow: Int, is
 
   if not is_far_slope_hidden { roof(painter, slopes[0], roof_snow) }
   roof(painter, slopes[1], roof_snow)
-
-  gable = Spot { x: slopes[0].along.x.abs(), y: slopes[0].along.y.abs() }
-  chimney(painter, Spot.of(home.plot.middle).moved(gable, -0.55).raised(ridge), F64(home.id))
+  chimney(painter, chimney_foot(home, slopes[0]), F64(home.id))
 }
 
 fn side(painter: Painter, ground: Surface, wall: Wall, color: Color, is_reached: Bool) {
@@ -142,45 +161,60 @@ fn casement(painter: Painter, wall: Wall, at: F64, sill: F64, half: F64) {
   )
 }
 
-fn roof(painter: Painter, wall: Wall, snow_units: Int) {
+fn slope_over(view_from: Camera, wall: Wall) -> Patch {
   reach = half_width + overhang
   (left, right) = (wall.spot(-reach, 0.0), wall.spot(reach, 0.0))
-  slope = painter.points([
+  points = view_from.points([
     left.moved(wall.out, overhang).raised(eaves - overhang),
     right.moved(wall.out, overhang).raised(eaves - overhang),
     right.moved(wall.out, -half_width).raised(ridge),
     left.moved(wall.out, -half_width).raised(ridge),
   ])
-  painter.cushion(slope, 3.0, painter.lit(dark_wood, sun: wall.sun()))
-  painter.polygon(slope, painter.lit(hex(0x7d5a52), sun: wall.sun()))
+  Patch { points, rounding: 3.0 }
+}
+
+// Its shaded underside, and then its top.
+fn snow_on(slope: Patch, units: Int) -> [Patch; 2] {
+  thickness = F64(min(units, 9))
+  [
+    Patch {
+      points: slope.points.map(point => point.plus(0.0, -0.6 * thickness)),
+      rounding: thickness,
+    },
+    Patch {
+      points: slope.points.map(point => point.plus(0.0, -thickness)),
+      rounding: thickness * 0.8,
+    },
+  ]
+}
+
+fn roof(painter: Painter, wall: Wall, snow_units: Int) {
+  slope = slope_over(painter.camera, wall)
+  painter.patch(slope, painter.lit(dark_wood, sun: wall.sun()))
+  painter.polygon(slope.points, painter.lit(hex(0x7d5a52), sun: wall.sun()))
   if snow_units == 0 { return }
 
-  thickness = F64(min(snow_units, 9))
+  [under, top] = snow_on(slope, snow_units)
   painter.pen.save()
-  painter.pen.global_alpha = painter.pen.global_alpha * min(thickness / 3.0, 1.0)
-  painter.cushion(
-    slope.map(point => point.plus(0.0, -0.6 * thickness)),
-    thickness,
-    painter.lit(snow_white, sun: 0.35),
-  )
-  painter.cushion(
-    slope.map(point => point.plus(0.0, -thickness)),
-    thickness * 0.8,
-    painter.lit(snow_white, sun: 0.5 + wall.sun() / 2.0),
-  )
+  painter.pen.global_alpha = painter.pen.global_alpha * min(F64(snow_units) / 3.0, 1.0)
+  painter.patch(under, painter.lit(snow_white, sun: 0.35))
+  painter.patch(top, painter.lit(snow_white, sun: 0.5 + wall.sun() / 2.0))
   painter.pen.restore()
+}
+
+fn chimney_foot(home: Cottage, under_eaves: Wall) -> Spot {
+  gable = Spot { x: under_eaves.along.x.abs(), y: under_eaves.along.y.abs() }
+  Spot.of(home.plot.middle).moved(gable, -0.55).raised(ridge)
+}
+
+fn chimney_side(foot: Point, sign: F64) -> List<Point> {
+  [foot.plus(sign * 5.0, -3.0), foot, foot.plus(0.0, -19.0), foot.plus(sign * 5.0, -19.0)]
 }
 
 fn chimney(painter: Painter, foot: Spot, phase: F64) {
   at = painter.camera.project(foot)
-  painter.polygon(
-    [at.plus(-5.0, -3.0), at.plus(0.0, 0.0), at.plus(0.0, -19.0), at.plus(-5.0, -19.0)],
-    painter.lit(brick, sun: 0.1),
-  )
-  painter.polygon(
-    [at.plus(5.0, -3.0), at.plus(0.0, 0.0), at.plus(0.0, -19.0), at.plus(5.0, -19.0)],
-    painter.lit(brick),
-  )
+  painter.polygon(chimney_side(at, -1.0), painter.lit(brick, sun: 0.1))
+  painter.polygon(chimney_side(at, 1.0), painter.lit(brick))
   painter.oval(at.plus(0.0, -19.5), 6.2, 3.0, painter.lit(snow_white))
   painter.oval(at.plus(0.0, -19.8), 3.0, 1.3, painter.lit(dark_wood))
   for puff in 0..7 {

@@ -6,10 +6,11 @@ import /site/src/rules/globe { Globe }
 import /site/src/rules/grid { Cell }
 import /site/src/rules/people { Person }
 import /site/src/rules/village { Prop, Village }
-import ./camera { Spot }
+import ./camera { Camera, Spot }
 import ./cottages
 import ./folk
 import ./painter { Painter }
+import ./patch { Silhouette }
 import ./props
 import ./surface { Surface }
 
@@ -53,6 +54,23 @@ pub fn draw_street(painter: Painter, street: Village, ground: Surface) {
       else => panic("nothing else is built")
     }
   }
+}
+
+// The pieces and the snowmen, in the order that they're drawn. The residents are left out, so that
+// one who walks by doesn't take a click that was meant for a cottage.
+pub fn silhouettes(view_from: Camera, globe: Globe, ground: Surface) -> List<Silhouette> {
+  all = built(globe.village) + snowmen_and_residents(globe)
+  all.sorted_by(((spot, _)) => view_from.nearness(spot)).filter_map(((spot, figure)) => {
+    cell = try spot.cell()
+    patches = match figure {
+      :cottage(home) => cottages.patches(view_from, ground, home, globe.snow.lying[cell])
+      :prop(_, prop) => props.patches(view_from, ground, globe.village, cell, prop)
+      :snowman(units) => folk.snowman_patches(view_from.project(ground.under(spot)), units)
+      :person(_) | :shovel(_, _) => return none
+    }
+
+    some(Silhouette { cell, patches })
+  })
 }
 
 table opacity(is_standing: Bool, is_planned: Bool) -> F64 {

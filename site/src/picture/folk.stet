@@ -7,6 +7,7 @@ import /site/src/rules/spoil { snowman_size }
 import ./camera { Point, Spot }
 import ./color { hex, snow_white }
 import ./painter { Painter }
+import ./patch { Patch }
 import ./surface { Surface, path_spot }
 
 const wools = [0xd8402f, 0x2563b0, 0xeaa820, 0x1f8a64, 0x8d4bb0, 0xe86f2d, 0xd95b8c]
@@ -114,32 +115,51 @@ pub fn planned_route(painter: Painter, ground: Surface, cells: [Cell]) {
   }
 }
 
-// A snowman gains its body, its chest and its head in turn, and is dressed once it's whole.
-pub fn snowman(painter: Painter, spot: Spot, units: Int) {
-  foot = painter.camera.project(spot)
-  painter.oval(foot.plus(-4.0, -1.0), 11.0, 4.5, "rgb(90 115 200 / 0.35)")
+// A snowman gains its body, its chest and its head in turn. Each has a center and a radius.
+fn snowballs(foot: Point, units: Int) -> List<(Point, F64)> {
+  var balls = List<(Point, F64)>()
   for i, (height, radius) in [(6.0, 8.0), (16.5, 6.2), (25.0, 4.6)] {
     grown = min(3.0 * F64(units) / F64(snowman_size) - F64(i), 1.0)
     if grown > 0.0 {
-      snowball(
-        painter,
-        foot.plus(0.0, radius * (1.0 - grown.sqrt()) - height),
-        radius * grown.sqrt(),
-      )
+      balls.push((foot.plus(0.0, radius * (1.0 - grown.sqrt()) - height), radius * grown.sqrt()))
     }
   }
 
+  balls
+}
+
+fn arm(foot: Point, sign: F64) -> Patch {
+  Patch { points: [foot.plus(sign * 5.5, -17.5), foot.plus(sign * 12.0, -22.5)], rounding: 1.1 }
+}
+
+fn brim(foot: Point) -> Patch {
+  Patch { points: [foot.plus(-5.0, -28.8), foot.plus(5.0, -28.8)], rounding: 1.5 }
+}
+
+fn crown(foot: Point) -> List<Point> {
+  [foot.plus(-3.0, -29.0), foot.plus(3.0, -29.0), foot.plus(3.2, -35.0), foot.plus(-3.2, -35.0)]
+}
+
+// All that `snowman` covers, but for its shadow.
+pub fn snowman_patches(foot: Point, units: Int) -> List<Patch> {
+  balls = snowballs(foot, units)
+    .map(((center, radius)) => Patch { points: [center], rounding: 2.0 * radius })
+  if units < snowman_size { return balls }
+  balls + [arm(foot, -1.0), arm(foot, 1.0), brim(foot), Patch { points: crown(foot) }]
+}
+
+// It's dressed once it's whole.
+pub fn snowman(painter: Painter, spot: Spot, units: Int) {
+  foot = painter.camera.project(spot)
+  painter.oval(foot.plus(-4.0, -1.0), 11.0, 4.5, "rgb(90 115 200 / 0.35)")
+  for (center, radius) in snowballs(foot, units) { snowball(painter, center, radius) }
   if units >= snowman_size { dress_snowman(painter, foot) }
 }
 
 fn dress_snowman(painter: Painter, foot: Point) {
   black = painter.lit(coal)
   for sign in [-1.0, 1.0] {
-    painter.line(
-      [foot.plus(sign * 5.5, -17.5), foot.plus(sign * 12.0, -22.5)],
-      1.1,
-      painter.lit(hex(0x553826)),
-    )
+    painter.patch(arm(foot, sign), painter.lit(hex(0x553826)))
     painter.dot(foot.plus(sign * 1.7, -26.0), 0.75, black)
     painter.dot(foot.plus(0.0, -15.5 + sign * 1.7), 0.8, black)
   }
@@ -150,11 +170,8 @@ fn dress_snowman(painter: Painter, foot: Point) {
     2.2,
     painter.lit(hex(wools[0])),
   )
-  painter.line([foot.plus(-5.0, -28.8), foot.plus(5.0, -28.8)], 1.5, black)
-  painter.polygon(
-    [foot.plus(-3.0, -29.0), foot.plus(3.0, -29.0), foot.plus(3.2, -35.0), foot.plus(-3.2, -35.0)],
-    black,
-  )
+  painter.patch(brim(foot), black)
+  painter.polygon(crown(foot), black)
 }
 
 // Its shaded rim is what lets it be seen against more snow.

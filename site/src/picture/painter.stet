@@ -3,6 +3,7 @@ import browser
 import math { tau }
 import ./camera { Camera, Point, Spot }
 import ./color { Color }
+import ./patch { Patch }
 
 pub const serif = `"Iowan Old Style", Palatino, Georgia, "Liberation Serif", serif`
 
@@ -37,6 +38,14 @@ pub fn Painter.cushion(self, points: [Point], rounding: F64, style: Str) {
   @pen.line_width = rounding
   @pen.stroke_style = style
   @pen.stroke()
+}
+
+pub fn Painter.patch(self, patch: Patch, style: Str) {
+  if patch.points.size == 2 {
+    @line(patch.points, patch.rounding, style)
+  } else {
+    @cushion(patch.points, patch.rounding, style)
+  }
 }
 
 pub fn Painter.oval(self, center: Point, radius_x: F64, radius_y: F64, style: Str) {
@@ -78,6 +87,4 @@ pub fn Painter.gradient(self, from: Point, to: Point, styles: [Text]) -> CanvasG
   blend
 }
 
-pub fn Painter.points(self, spots: [Spot]) -> List<Point> {
-  spots.map(spot => @camera.project(spot))
-}
+pub fn Painter.points(self, spots: [Spot]) -> List<Point> { @camera.points(spots) }

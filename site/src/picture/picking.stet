@@ -1,8 +1,11 @@
 // Works out what the pointer is over.
+import /site/src/rules/globe { Globe }
 import /site/src/rules/grid { Cell }
-import /site/src/rules/village { Prop, Village }
-import ./camera { Camera, Point, Spot, cell_size }
-import ./cottages
+import /site/src/rules/village { Village }
+import ./camera { Camera, Point, Spot }
+import ./figures
+import ./patch { Patch, Silhouette }
+import ./surface { Surface }
 
 // The usual height of the snow, which is what someone means to point at.
 pub const snow_level = 0.3
@@ -25,41 +28,39 @@ fn share_on_grid(from: F64, to: F64) -> F64 {
   if to.abs() <= edge { 1.0 } else { (to.clamp(-edge, edge) - from) / (to - from) }
 }
 
-// The middle cell of the nearest thing that's drawn at this point, so a roof counts as its cottage.
-pub fn piece_at(view_from: Camera, village: Village, point: Point) -> Cell? {
-  var hits = List<Cell>()
-  for _, home in village.cottages {
-    if is_within(view_from, home.plot.middle, cottage_outline, point) {
-      hits.push(home.plot.middle)
+// How far a click may miss by, in the picture's units.
+const edge_reach = 2.0
+const thin_reach = 8.0
+
+// The middle cell of the piece or the snowman that's drawn in front at this point. A near miss only
+// counts where none is drawn, and only of a part that can be seen.
+pub fn thing_at(view_from: Camera, globe: Globe, ground: Surface, point: Point) -> Cell? {
+  if point.minus(camera.glass_center).length() > camera.glass_radius { return none }
+  things = figures.silhouettes(view_from, globe, ground)
+  if things.last_where(thing => thing.covers(point)) is some(front) { return front.cell }
+
+  var misses = List<(Cell, F64)>()
+  for i, thing in things {
+    for (patch, reach) in near_misses(view_from, globe.village, thing) {
+      gap = patch.distance_to(point)
+      if gap <= reach
+          and not things[i + 1..].any(nearer => nearer.covers(patch.nearest_to(point))) {
+        misses.push((thing.cell, gap))
+      }
     }
   }
 
-  for cell, prop in village.props {
-    if is_within(view_from, cell, outline_of(prop), point) { hits.push(cell) }
-  }
-
-  nearest = try hits.max_by(cell => view_from.nearness(Spot.of(cell)))
-  if village.props.get(nearest) != :fence { return nearest }
-
-  // A fence is mostly gaps, so one post doesn't hide another.
-  posts = hits.filter(cell => village.props.get(cell) == :fence)
-  posts.min_by(cell => (view_from.project(Spot.of(cell)).x - point.x).abs())
+  misses.min_by(((_, gap)) => gap)?.0
 }
 
-// A rough shape in cells, which narrows from its foot to its top.
-data Outline { half_foot: F64, half_top: F64, height: F64 }
+// Each part of it that may be missed, and by how much.
+fn near_misses(view_from: Camera, village: Village, thing: Silhouette) -> List<(Patch, F64)> {
+  prop = village.props.get(thing.cell)
+  reach = if prop is some(:fence | :lamp) { thin_reach } else { edge_reach }
+  parts = thing.patches.map(patch => (patch, reach))
+  if prop is none { return parts }
 
-const cottage_outline = Outline { half_foot: 1.6, half_top: 1.2, height: cottages.ridge + 0.6 }
-
-table outline_of(prop: Prop) -> Outline {
-  :fence => Outline { half_foot: 0.5, half_top: 0.5, height: 1.3 }
-  :fir   => Outline { half_foot: 1.1, half_top: 0.2, height: 3.6 }
-  :lamp  => Outline { half_foot: 0.35, half_top: 0.35, height: 2.8 }
-}
-
-fn is_within(view_from: Camera, cell: Cell, outline: Outline, point: Point) -> Bool {
-  offset = point.minus(view_from.project(Spot.of(cell)))
-  up = -offset.y / cell_size
-  half = camera.mix(outline.half_foot, outline.half_top, up / outline.height)
-  -outline.half_foot / 3.0 <= up <= outline.height and offset.x.abs() / cell_size <= half
+  // The click that put a prop there still finds it, even if a drift has since buried its foot.
+  foot = view_from.project(Spot.of(thing.cell).raised(snow_level))
+  parts + [(Patch { points: [foot] }, thin_reach)]
 }

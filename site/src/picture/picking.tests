@@ -5,7 +5,15 @@ import /site/src/helpers { canvas, open_saved }
 import /site/src/rules/cottage { Household }
 import /site/src/rules/globe { Globe, Keepsake }
 import /site/src/rules/snow { Snow }
+import /site/src/rules/village { Prop, Village }
 import ./color { byte, hex }
+import ./field { Field }
+
+// The ground is bare and flat.
+fn piece_at(view_from: Camera, street: Village, point: Point) -> Cell? {
+  flat = Surface { height: Field(), sun: Field(), bare: Field() }
+  thing_at(view_from, Globe(street, :west, 0), flat, point)
+}
 
 test "a roof picks its cottage, unless a lamp is in front of it" {
   var street = Village()
@@ -15,6 +23,43 @@ test "a roof picks its cottage, unless a lamp is in front of it" {
   expect piece_at(front, street, front.project(Spot { x: 0.0, y: 0.0, z: 3.0 })) == grid.at(0, 0)
   expect piece_at(front, street, front.project(Spot { x: 1.0, y: 2.0, z: 2.3 })) == grid.at(1, 2)
   expect piece_at(front, street, front.project(Spot { x: 4.0, y: 0.0 })) is none
+}
+
+test "a near miss takes a lamp or a post, unless a cottage is really drawn there" {
+  prop = each(Prop.lamp, Prop.fence)
+  var street = Village()
+  street.add_prop(grid.at(0, 2), prop)
+
+  // From this side, a lone post and its pickets are all in a line.
+  side = Camera(tau / 4.0)
+  beside = side.project(Spot { x: 0.0, y: 2.0, z: 0.9 }).plus(9.0, 0.0)
+  expect piece_at(side, street, beside) == grid.at(0, 2)
+  expect piece_at(side, street, beside.plus(1.0, 0.0)) is none
+  street.add_cottage(grid.at(-2, 2), :west)
+  expect piece_at(side, street, beside) == grid.at(-2, 2)
+}
+
+test "a near miss doesn't take a post that's hidden behind a cottage" {
+  var street = Village()
+  street.add_prop(grid.at(1, -2), :fence)
+  front = Camera(-0.05)
+  past_the_eaves = front.project(Spot { x: 1.72, y: -2.0, z: 0.9 })
+  expect piece_at(front, street, past_the_eaves) == grid.at(1, -2)
+  street.add_cottage(grid.at(0, 0), :south)
+  expect piece_at(front, street, past_the_eaves) is none
+}
+
+test "a prop is found where it was put, even once a drift has lifted its foot" {
+  var street = Village()
+  street.add_prop(grid.at(0, 0), each(Prop.all))
+  drift = Surface {
+    height: Field.smoothed(List.filled(grid.cell_count, 1.5)),
+    sun: Field(),
+    bare: Field(),
+  }
+
+  point = Camera(0.0).project(Spot { x: 0.0, y: 0.0, z: snow_level })
+  expect thing_at(Camera(0.0), Globe(street, :west, 0), drift, point) == grid.at(0, 0)
 }
 
 test "a stroke ends under the pointer, or else outside the glass on the way to it" (
@@ -38,7 +83,9 @@ test "a stroke ends under the pointer, or else outside the glass on the way to i
 
 type Near = Int where -2 <= it <= 2
 
-test "each post of a fence can be picked at any height, from any side" (posts: List<(Near, Near)>) {
+test "each post of a fence can be picked at its tip, and lower down unless one is in front" (
+  posts: List<(Near, Near)>,
+) {
   var street = Village()
   for (x, y) in posts {
     street.add_prop(grid.at(x, y), :fence) catch _ { continue }
@@ -47,8 +94,13 @@ test "each post of a fence can be picked at any height, from any side" (posts: L
   for eighths in 0..8 {
     view_from = Camera(camera.first_angle + F64(eighths) * tau / 8.0)
     for cell, _ in street.props {
-      for z in [0.0, snow_level, 1.2] {
-        expect piece_at(view_from, street, view_from.project(Spot.of(cell).raised(z))) == cell
+      foot = view_from.project(Spot.of(cell))
+      expect piece_at(view_from, street, view_from.project(Spot.of(cell).raised(1.2))) == cell
+      for z in [0.0, snow_level] {
+        picked = piece_at(view_from, street, view_from.project(Spot.of(cell).raised(z)))
+          else panic("a post is there")
+        apart = view_from.project(Spot.of(picked)).minus(foot)
+        expect picked == cell or (0.0 < apart.y < 32.0 and apart.x.abs() < 19.0)
       }
     }
   }
@@ -122,8 +174,8 @@ fn is_near_something(tab: BrowserTab, x: Int, y: Int, pixels: Int) -> Bool {
   false
 }
 
-fn taken_at(view_from: Camera, world: Globe, point: Point) -> Sight {
-  cell = piece_at(view_from, world.village, point) else return :ground
+fn taken_at(view_from: Camera, world: Globe, ground: Surface, point: Point) -> Sight {
+  cell = thing_at(view_from, world, ground, point) else return :ground
   match world.village.props.get(cell) {
     some(:fir) => :fir
     some(:lamp) => :lamp
@@ -144,6 +196,7 @@ test "each pixel of a crowded street picks the thing whose color it has, from an
   for _ in 0..eighths { tab.click("Turn left") }
   wait(500ms)
 
+  ground = Surface(world.village, world.snow.lying, world.cleared())
   scale = tab.bounding_box(canvas()).width / camera.width
   doorstep = view_from.project(Spot.of(world.village.cottages[0].plot.doorstep))
   for x in 262..422 by 3 {
@@ -153,7 +206,7 @@ test "each pixel of a crowded street picks the thing whose color it has, from an
       sight = sight_at(tab, x, y) else continue
       if is_resident { continue }
       seen.add(sight)
-      taken = taken_at(view_from, world, point)
+      taken = taken_at(view_from, world, ground, point)
       is_right = match sight {
         :something_white => not is_bare or taken != :ground
         :ground => taken == :ground

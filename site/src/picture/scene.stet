@@ -1,13 +1,15 @@
 // The whole picture, and the things about it that change slowly and are no part of the rules.
 import browser
 import /site/src/rules/globe { Globe }
-import ./camera { Camera }
+import /site/src/rules/grid { Cell }
+import ./camera { Camera, Point }
 import ./figures
 import ./flakes { Current }
 import ./glass
 import ./hints { Hints }
 import ./horizon
 import ./painter { Painter }
+import ./picking
 import ./snowfield { Snowfield }
 
 const seconds_to_dawn = 1.6
@@ -38,6 +40,11 @@ pub fn Scene.advance(edit self, globe: Globe, angle: F64, seconds: F64) {
   }
 
   @daylight = (@daylight + brightening).clamp(0.0, 1.0)
+}
+
+// This goes by the picture as it was last drawn, which may be halfway through a turn.
+pub fn Scene.thing_at(self, globe: Globe, point: Point) -> Cell? {
+  picking.thing_at(Camera(@angle), globe, @field.surface, point)
 }
 
 pub fn Scene.draw(edit self, pen: CanvasRenderingContext2D, globe: Globe, hints: Hints) {
