@@ -2,7 +2,8 @@ import json
 import test_tabs { BrowserTab, becomes_true, css, wait }
 import ./helpers {
   click_on, drag_through, entries, has_fir, headline, ledger, open_dug_out, open_globe, open_saved,
-  engrave, engraving, saved_winter_of, shake_and_hurry, warning,
+  all_stored, engrave, engraving, newest_key, open_new_globe, pages, saved_winter_of,
+  shake_and_hurry, warning,
 }
 import ./rules/grid
 import ./rules/snow { Snow }
@@ -312,4 +313,54 @@ test "however a saved street is spoiled, the page says so just when Alder Lane s
   tab.click("Hurry")
   tab.reload()
   expect not tab.is_visible(unreadable) and engraving(tab) == "A"
+}
+
+// The second globe had a fir, a snowman and an empty first page, until its fir became an oak. It
+// has been open for half a minute since. This also returns all that was stored when it was opened.
+fn open_oak_street() -> (BrowserTab, List<(Text, Text?)>) {
+  tab = open_new_globe()
+  tab.click("Fir")
+  click_on(tab, 9.0, 8.0)
+  tab.click("Snowman")
+  click_on(tab, 0.0, 2.0)
+  wait(500ms)
+  replace_in_street(tab, "fir", "oak")
+  before = all_stored(tab)
+  tab.reload()
+  wait(30s)
+  expect tab.is_visible(unreadable)
+  (tab, before)
+}
+
+fn replace_in_street(tab: BrowserTab, word: Str, with_word: Str) {
+  key = newest_key(tab, :street)
+  saved = tab.stored(:local, key) else panic("it has a street")
+  tab.store(:local, key, saved.replace(word, with_word), is_heard: false)
+}
+
+test "nothing that happens in Alder Lane is saved while it stands in for a street" {
+  set_time_limit(3m)
+  (tab, before) = open_oak_street()
+  shake_and_hurry(tab)
+  tab.click("Snowman")
+  click_on(tab, 0.0, 0.0)
+  expect all_stored(tab) == before and not tab.is_visible(warning)
+
+  replace_in_street(tab, "oak", "fir")
+  tab.reload()
+  expect ledger(tab) == [4982, 0, 18, 5000] and pages(tab).size == 1 and entries(tab).is_empty()
+  expect saved_winter_of(tab).snow.snowmen[grid.at(0, 2)] == 18
+}
+
+test "changing a street that can't be read sets aside its snow and diary too" {
+  set_time_limit(3m)
+  (tab, before) = open_oak_street()
+  tab.click("Fir")
+  click_on(tab, 9.0, 8.0)
+  tab.click("Hurry")
+  tab.reload()
+  expect has_fir(tab, 9.0, 8.0) and engraving(tab) == "Alder Lane, 1987"
+  expect not tab.is_visible(unreadable) and not tab.is_visible(warning)
+  expect before.has((newest_key(tab, :street), tab.stored(:local, newest_key(tab, :unread_street))))
+  expect before.has((newest_key(tab, :winter), tab.stored(:local, newest_key(tab, :unread_winter))))
 }
