@@ -15,7 +15,7 @@ pub type Slot<T> {
   found: T? = none,
   // What storage held when this tab last read it or saved to it.
   text: Text? = none,
-  is_unreadable: Bool = false,
+  pub readonly is_unreadable: Bool = false,
   // Whether that text has anything in it that wasn't read, as one from a later release may.
   has_unread_part: Bool = false,
   pub readonly has_failed: Bool = false,

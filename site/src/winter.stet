@@ -191,6 +191,9 @@ fn take_winter() {
 }
 
 fn save_winter() {
+  // Snow and a diary belong to their street, so none is saved while that can't be read.
+  claim before slot.Slot<Keepsake>.save(_, _) { not @saved_street.is_unreadable }
+
   if let_go_if_thrown_away() { return }
   if @saved_street.has_failed { @saved_street.save(@world.village) }
 

@@ -1,9 +1,10 @@
 import json
+import random
 import test_tabs { BrowserTab, becomes_true, css, wait }
 import ./helpers {
   click_on, drag_through, entries, has_fir, headline, ledger, open_dug_out, open_globe, open_saved,
-  all_stored, engrave, engraving, newest_key, open_new_globe, pages, saved_winter_of,
-  shake_and_hurry, warning,
+  all_stored, engrave, engraving, newest_key, open_new_globe, pages, saved_street_of,
+  saved_winter_of, shake_and_hurry, warning,
 }
 import ./rules/grid
 import ./rules/snow { Snow }
@@ -363,4 +364,84 @@ test "changing a street that can't be read sets aside its snow and diary too" {
   expect not tab.is_visible(unreadable) and not tab.is_visible(warning)
   expect before.has((newest_key(tab, :street), tab.stored(:local, newest_key(tab, :unread_street))))
   expect before.has((newest_key(tab, :winter), tab.stored(:local, newest_key(tab, :unread_winter))))
+}
+
+type Pastime = watching | hurrying | shaking | making_a_snowman | reloading
+
+type Outcome =
+  | mended
+  | mended_unheard
+  | changed
+  | changed_once_there_is_room
+  | changed_in_another_tab
+
+fn pass_time(tab: BrowserTab, pastime: Pastime) {
+  match pastime {
+    :watching => wait(3s)
+    :hurrying => tab.press_in(css(".stage"), "h")
+    :shaking => tab.press_in(css(".stage"), "s")
+    :making_a_snowman => for key in ["8", "down", "enter"] { tab.press_in(css(".stage"), key) }
+    :reloading => tab.reload()
+  }
+}
+
+test "whatever is done while a street can't be read, and however that ends, its winter stays whole" {
+  set_time_limit(10m)
+  (outcome, ends_in_a_storm) = (each(Outcome.all), each(false, true))
+  var evening = Globe(mill_road(), :east, 1), rng = random.new(Int(outcome))
+  evening.hurry()
+  (street, winter) = (json.encode(mill_road()), json.encode(evening.keepsake()))
+  tab = open_saved(mill_road(), evening.keepsake())
+  tab.set_frame_rate(4)
+  tab.store(:local, "street", street[1..], is_heard: false)
+  tab.reload()
+  before = all_stored(tab)
+  var pastimes = Pastime.all.list()
+  rng.shuffle(edit pastimes)
+  for pastime in pastimes
+      + [Pastime.hurrying]
+      + if ends_in_a_storm { [Pastime.shaking].list() } else { [] } {
+    pass_time(tab, pastime)
+    expect all_stored(tab) == before and not tab.is_visible(warning)
+  }
+
+  match outcome {
+    :mended | :mended_unheard => tab.store(:local, "street", street, is_heard: outcome == :mended)
+    :changed => engrave(tab, "A")
+    :changed_once_there_is_room => {
+      tab.set_storage_full(true)
+      engrave(tab, "A")
+      pass_time(tab, :hurrying)
+      expect all_stored(tab) == before and tab.is_visible(warning)
+      tab.set_storage_full(false)
+    }
+    :changed_in_another_tab => engrave(open_globe(), "A")
+  }
+
+  pass_time(tab, :hurrying)
+  wait(500ms)
+  if outcome is :mended | :mended_unheard {
+    expect tab.stored(:local, "winter") == winter and engraving(tab) == "Mill Road"
+  } else {
+    expect tab.stored(:local, "winter.unread") == winter
+    expect tab.stored(:local, "street.unread") == street[1..] and saved_street_of(tab).name == "A"
+  }
+
+  // From here on it's saved like any other.
+  shake_and_hurry(tab)
+  expect saved_winter_of(tab).diary.mornings.size == pages(tab).size and not tab.is_visible(warning)
+}
+
+test "a tab whose street is saved over by one that it can't read leaves that one's winter alone" {
+  set_time_limit(2m)
+  tab = open_dug_out()
+  engrave(tab, "A")
+  tab.store(:local, "street", "\{", is_heard: each(true, false))
+  before = all_stored(tab)
+  shake_and_hurry(tab)
+  expect all_stored(tab) == before and tab.is_visible(warning)
+
+  engrave(tab, "B")
+  tab.click("Hurry")
+  expect before.has(("winter", tab.stored(:local, "winter.unread"))) and not tab.is_visible(warning)
 }
