@@ -57,7 +57,7 @@ claim before winter.rebuild(_) {
 
 // Nothing that's done to one globe changes another. These are all the ways to write to storage, and
 // each has a claim about whose keys it writes.
-claim never uses Storage.set except [Slot.save, cupboard.write, cupboard.note_in]
+claim never uses Storage.set except [Slot.save, Slot.keep_a_copy, cupboard.write, cupboard.note_in]
 
 claim never uses cupboard.write except [
   cupboard.add,
@@ -66,7 +66,8 @@ claim never uses cupboard.write except [
   cupboard.sweep_up,
 ]
 
-claim never uses Slot.save except [winter.set_village, winter.save_winter]
+claim never uses Slot.save except [winter.save_street, winter.save_winter]
+claim never uses winter.save_street except [winter.set_village, winter.save_winter]
 
 // Throwing away can't be undone.
 claim before cupboard.throw_away(_) { dialog.confirm returned true }

@@ -244,7 +244,7 @@ test "a globe that can't be read stays on the shelf, is left alone, and harms no
 
   choose_globe(tab, 2)
   engrave(tab, "A")
-  expect shelf_rows(tab) == [alder_row, "A 6 cottages, Morning 2 In hand"]
+  expect shelf_rows(tab) == [alder_row, "A 6 cottages, Morning 1 In hand"]
   throw_away_row(tab, 2)
   expect not tab.stored_keys(:local).any(key => key.has('/'))
 }

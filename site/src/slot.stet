@@ -90,18 +90,39 @@ pub fn Slot.save<T: Json + Copy>(edit self, take value: T) {
   }
 
   text = json.encode(value)
-  @found = value
-  @has_failed = true
-  if @has_unread_part and @text is some(unread) {
-    key = key_of(@globe, @set_aside)
-    if not Storage.set(:local, key, added_to(Storage.get(:local, key), unread)) { return }
-  }
-
+  @hold_back(value)
+  if @has_unread_part and @text is some(unread) and not @put_aside(unread) { return }
   if not Storage.set_if_unchanged(:local, key_of(@globe, @part), @text, text) { return }
   @text = text
   @is_unreadable = false
   @has_unread_part = false
   @has_failed = false
+}
+
+// Counts as a save that failed, so it's warned of and tried again.
+pub fn Slot.hold_back<T>(edit self, take value: T) {
+  @found = value
+  @has_failed = true
+}
+
+// Sets aside all that storage holds of this just now. Returns false if there's no room.
+pub fn Slot.keep_a_copy(self) -> Bool {
+  claim before Storage.set(_, key, _) { key == key_of(@globe, @set_aside) }
+  claim if result {
+    any Storage.get(_, key) returned stored {
+      key == key_of(@globe, @part)
+        and if stored is some(whole) {
+          any Storage.set(_, _, kept) returned true { kept is some(all) and all.contains(whole) }
+        }
+    }
+  }
+
+  @put_aside(Storage.get(:local, key_of(@globe, @part)) else return true)
+}
+
+fn Slot.put_aside(self, text: Str) -> Bool {
+  key = key_of(@globe, @set_aside)
+  Storage.set(:local, key, added_to(Storage.get(:local, key), text))
 }
 
 // What was set aside before stays too. A save that's tried again adds nothing more.

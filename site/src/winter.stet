@@ -134,16 +134,28 @@ pub fn redo_step() {
 // had thrown the globe away.
 fn set_village(street: Village) -> ignorable Bool {
   if let_go_if_thrown_away() { return false }
-  if @saved_street.read_again() {
-    take_street()
+  if take_street() {
     messages.say("The street was changed in another tab, so do that again.")
     return false
   }
 
-  @saved_street.save(street)
+  save_street(street)
   @world.rebuild(street)
   @is_typing = false
   true
+}
+
+fn save_street(street: Village) {
+  // A street that can't be read is only saved over once its snow and diary have been set aside.
+  claim before slot.Slot<Village>.save(saved, _) {
+    if saved.is_unreadable { slot.Slot<Keepsake>.keep_a_copy returned true }
+  }
+
+  if @saved_street.is_unreadable and not @saved_winter.keep_a_copy() {
+    return @saved_street.hold_back(street)
+  }
+
+  @saved_street.save(street)
 }
 
 // A snowman is part of the snow, so it's saved with that, and is no step of the history.
@@ -169,17 +181,27 @@ fn hear_other_tabs() {
 fn catch_up() -> ignorable Bool {
   claim result or identical(@world, old @world)
 
-  is_street_new = @saved_street.read_again()
-  if is_street_new { take_street() }
+  is_street_new = take_street()
   is_winter_new = @saved_winter.read_again()
   if is_winter_new { take_winter() }
   is_street_new or is_winter_new
 }
 
-fn take_street() {
-  @world.rebuild(@saved_street.value())
+// Takes the street that another tab has saved, and returns false if there's none.
+fn take_street() -> ignorable Bool {
+  was_standing_in = @saved_street.is_standing_in()
+  if not @saved_street.read_again() { return false }
+  if was_standing_in {
+    // Nothing that happened in Alder Lane goes with it.
+    @world = as_it_was_left()
+    @before_storm = @saved_winter.value()
+  } else {
+    @world.rebuild(@saved_street.value())
+  }
+
   @is_typing = false
   @history.clear()
+  true
 }
 
 fn take_winter() {
@@ -195,18 +217,19 @@ fn save_winter() {
   claim before slot.Slot<Keepsake>.save(_, _) { not @saved_street.is_unreadable }
 
   if let_go_if_thrown_away() { return }
-  if @saved_street.has_failed { @saved_street.save(@world.village) }
+  if @saved_street.has_failed { save_street(@world.village) }
 
   // Another tab's morning mustn't be rewritten to fit a street that only this one has.
   if @saved_street.has_failed and @is_winter_theirs { return }
 
-  kept = keepsake()
-  if kept == @saved_winter.value() and not @saved_winter.has_failed { return }
-
   // A tab that was frozen may not have heard of another's saves, and takes them in place of its
   // own. That winter's paths only make sense in that street.
-  if @saved_street.read_again() { take_street() }
+  take_street()
+  if @saved_street.is_standing_in() { return }
+  kept = keepsake()
+  if kept == @saved_winter.value() and not @saved_winter.has_failed { return }
   if @saved_winter.read_again() { return take_winter() }
+  if @saved_street.is_unreadable { return @saved_winter.hold_back(kept) }
   @saved_winter.save(kept)
   @is_winter_theirs = false
 }

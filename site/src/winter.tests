@@ -278,6 +278,7 @@ test "a street that can't be read is left alone, and the page says so until the 
   tab.click("Fir")
   click_on(tab, 9.0, 8.0)
   expect not tab.is_visible(unreadable)
+  tab.click("Hurry")
   tab.reload()
   expect has_fir(tab, 9.0, 8.0) and not tab.is_visible(unreadable)
   expect tab.stored(:local, "street.unread") == cut
