@@ -3,7 +3,6 @@ import ./picture/camera { Point, Spot }
 import ./picture/picking
 import ./rules/drifts { Wind }
 import ./rules/grid { Cell }
-import ./stage
 import ./winter
 import ./workshop
 
@@ -27,12 +26,13 @@ pub var pull = Point {}
 // Whether it's still moving from a press of the button.
 var is_rattling = false
 
-pub fn press(event: PointerEvent) {
+// Here and below, `thing` is the cell of the piece or the snowman that's drawn under the pointer.
+pub fn press(event: PointerEvent, thing: Cell?) {
   claim identical(winter.world.village, old winter.world.village)
 
   if event.button != 0 or (@grip is some(held) and held.pointer != event.id) { return }
   workshop.cancel()
-  workshop.aim_at(target_of(event))
+  workshop.aim_at(target_of(event, thing))
   var gesture = Gesture.click
   if workshop.tool.is_dragged and workshop.aim is some(cell) {
     workshop.begin_stroke()
@@ -43,7 +43,7 @@ pub fn press(event: PointerEvent) {
   @grip = Grip { pointer: event.id, began: in_window(event), gesture }
 }
 
-pub fn move(event: PointerEvent) {
+pub fn move(event: PointerEvent, thing: Cell?) {
   claim identical(winter.world.village, old winter.world.village)
 
   // Once a drag has shaken the globe it's a shake, until it's let go.
@@ -58,7 +58,7 @@ pub fn move(event: PointerEvent) {
     workshop.aim is not none
   }
 
-  held = @grip else return workshop.aim_at(target_of(event))
+  held = @grip else return workshop.aim_at(target_of(event, thing))
   if held.pointer != event.id { return }
   match held.gesture {
     :click => swing(held, held.began, event)
@@ -129,15 +129,13 @@ fn wind_along(stroke: Point) -> Wind {
 }
 
 // The cell that the tool would be used on.
-fn target_of(event: PointerEvent) -> Cell? {
-  if workshop.tool is :hand | :move | :remove {
-    piece = try stage.thing_under(event)
-    if workshop.tool == :hand and winter.world.village.props.has(piece) { return none }
-    return if has_snowman(piece) { none } else { piece }
-  }
-
-  if workshop.tool == :snowman and stage.thing_under(event) is some(cell) and has_snowman(cell) {
-    return cell
+fn target_of(event: PointerEvent, thing: Cell?) -> Cell? {
+  is_snowman = thing is some(spot) and winter.world.snow.snowmen[spot] > 0
+  match workshop.tool {
+    :hand => return if winter.world.village.cottage_at(try thing) is none { none } else { thing }
+    :move | :remove => return if is_snowman { none } else { thing }
+    :snowman if is_snowman => return thing
+    else => {}
   }
 
   cell = try picking.ground_at(workshop.view_from, in_picture(event))
@@ -145,8 +143,6 @@ fn target_of(event: PointerEvent) -> Cell? {
   // The snow is drawn a little past the floor, and a click there deserves an answer.
   if grid.neighbors(cell).any(grid.is_on_floor) { cell } else { none }
 }
-
-fn has_snowman(cell: Cell) -> Bool { winter.world.snow.snowmen[cell] > 0 }
 
 // One short stroke, for someone who has only a keyboard.
 pub fn flick(right: F64, down: F64) {

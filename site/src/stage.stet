@@ -23,8 +23,8 @@ pub view Stage() {
     role="application"
     aria-label="The snow globe. Aim with the arrow keys, and use the tool with Enter."
     on.blur={hand.leave()}
-    on.pointerdown={hand.press(event)}
-    on.pointermove={hand.move(event)}
+    on.pointerdown={hand.press(event, thing_under(event))}
+    on.pointermove={hand.move(event, thing_under(event))}
     on.pointerup={
       if event.touch or event.pen { take_focus() }
       hand.release(event)
@@ -44,7 +44,7 @@ pub view Stage() {
 }
 
 // The cell of the piece or the snowman that's drawn under the pointer.
-pub fn thing_under(event: PointerEvent) -> Cell? {
+fn thing_under(event: PointerEvent) -> Cell? {
   if event.target_is_self { return none }
 
   // The browser measures these on the canvas itself, however that has swayed.
