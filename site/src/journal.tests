@@ -1,5 +1,8 @@
-import test_tabs { BrowserTab, css, role, wait }
-import ./helpers { entries, headline, ledger, open_globe, open_saved }
+import test_tabs { BrowserTab, becomes_true, css, role, wait }
+import ./helpers {
+  choose_globe, click_on, drag_between, entries, headline, ledger, open_globe, open_new_globe,
+  open_saved, pages, shake_and_hurry,
+}
 import ./rules/globe { Keepsake }
 import ./rules/grid
 import ./rules/snow { Snow }
@@ -154,4 +157,53 @@ test "an earlier morning opens at its top, and the newest at its end" {
 
   tab.click("Later morning")
   expect tab.is_visible("Morning 3") and is_in_sight(tab, css(".ending"))
+}
+
+fn ending(tab: BrowserTab) -> List<Text> {
+  tab.click("Diary")
+  tab.texts(css(".ending"))
+}
+
+test "a morning that's reopened and then left has no ending on return, and later gets a true one" {
+  set_time_limit(5m)
+  is_reloaded = each(false, true)
+  tab = open_new_globe()
+  tab.click("Cottage")
+  for (x, y) in [(-6.0, -5.0), (-6.0, 4.0), (6.0, -5.0), (6.0, 4.0), (-3.0, 9.0)] {
+    click_on(tab, x, y)
+  }
+
+  tab.click("Fence")
+  drag_between(tab, (0.0, -12.0), (0.0, 12.0))
+  shake_and_hurry(tab)
+  wait(2s)
+  no_way =
+    "There was no way through to Wren House and The Old Forge, so they waved from the window."
+  expect ending(tab) == [no_way]
+
+  // With nothing left to dig, it stays as it is.
+  finished = pages(tab)
+  tab.reload()
+  expect pages(tab) == finished
+  wait(1s)
+  expect pages(tab) == finished
+
+  tab.click("Remove")
+  click_on(tab, 0.0, 0.0, z: 1.1)
+  if is_reloaded {
+    tab.reload()
+  } else {
+    for row in [1, 2] { choose_globe(tab, row) }
+  }
+
+  expect ending(tab) == []
+  expect becomes_true(60s, () => entries(tab).count(entry => entry.contains(" at ")) == 4)
+  expect ending(tab) == []
+  is_wren_reached = entries(tab).any(entry => entry.ends_with("at Wren House."))
+
+  shake_and_hurry(tab)
+  tab.click("Earlier morning")
+  other = if is_wren_reached { "The Old Forge" } else { "Wren House" }
+  expect ending(tab) == ["Then the snow came again, with {other} still cut off."]
+  expect pages(tab)[0] == finished[0]
 }
