@@ -35,11 +35,13 @@ pub spec fn Diary.has_new_page(self, before: Diary) -> Bool {
 }
 
 // The pages are those that `before` had, and whatever has been added is stamped with this time.
+// Only the last may have another ending.
 pub spec fn Diary.carries_on_from(self, before: Diary, minutes: Int) -> Bool {
   @mornings.size == before.mornings.size and every i, page in @mornings {
     earlier = before.mornings[i]
     page.number == earlier.number
       and page.weather == earlier.weather
+      and (i == @mornings.size - 1 or page.ending == earlier.ending)
       and page.entries.starts_with(earlier.entries)
       and every j in earlier.entries.size..page.entries.size {
         page.entries[j].time == clock_time(minutes)
@@ -212,7 +214,7 @@ const snowman_remarks: List<Text> = [
 ]
 
 // The entries may tell of cottages that have since been removed.
-fn ending(village: Village, stranded: [Cottage], entries: [Entry]) -> Text {
+pub fn ending(village: Village, stranded: [Cottage], entries: [Entry]) -> Text {
   if village.cottages.size == 0 and entries.is_empty() {
     "Nobody lives here yet, and the snow lay untouched."
   } else if village.cottages.size == 0 {

@@ -242,6 +242,14 @@ fn Digging.start_counting(edit self) {
   @goal = goal
 }
 
+// Nobody is digging, and every door that could be reached has been.
+pub fn Digging.has_nothing_to_dig(self, village: Village) -> Bool {
+  @digger is none
+    and village.cottages.all(
+      (_, home) => @cleared.has(home.plot.doorstep) or not @ground.has(home.plot.doorstep)
+    )
+}
+
 // The cottage that's being dug out.
 pub fn Digging.bound_for(self, village: Village) -> Cottage? {
   village.behind_door(try (try @digger).ahead.last())

@@ -48,6 +48,15 @@ pub type Globe {
   // When a morning's digging ends, the dug-out cottages can all reach each other, and no group that
   // can is larger.
   claim if @phase is :morning(work) { work.keeps_to_largest(@village) }
+  // Today's page has an ending only when there's nothing left to dig, and it's the one for its
+  // entries and for who is dug out. A morning that's over has one.
+  claim if @phase is :morning(work) and @diary.mornings.last() is some(today) {
+    match today.ending {
+      some(words) => work.has_nothing_to_dig(@village)
+        and words == diary.ending(@village, paths.cut_off(@village, work.cleared), today.entries)
+      none => not work.is_finished
+    }
+  }
   // No snowman stands where something is built, or on a doorstep.
   claim spoil.snowmen_have_room(@village, @snow)
 

@@ -521,6 +521,39 @@ test "however the street is divided, a largest group is dug out, and keeps the p
   }
 }
 
+// The street is saved at once, and the diary only with its next entry.
+test "whatever is built on a finished morning, leaving it gives the page that staying would" (
+  lots: List<Lot>,
+  boundaries: List<Boundary>,
+  work: Work,
+  seed: u8,
+) {
+  set_time_limit(2m)
+  var stayed = Globe(parceled(lots, boundaries), :north, seed)
+  stayed.hurry()
+  stayed.shake(:west, 0.0, seed)
+  stayed.hurry()
+  kept = stayed.keepsake()
+  stayed.rebuild(after(work, stayed.village))
+  var left = Globe.resume(stayed.village, kept, seed), in_storm = copy left
+
+  // One tick is enough to find that there's nothing to dig.
+  stayed.tick()
+  expect left.diary == stayed.diary
+
+  var shaken = copy stayed
+  shaken.shake(:west, 0.0, seed)
+  in_storm.shake(:west, 0.0, seed)
+  expect in_storm.diary == shaken.diary and in_storm.caught_up(kept, seed).diary == shaken.diary
+
+  left.hurry()
+  stayed.hurry()
+  expect left.diary.mornings[0] == kept.diary.mornings[0]
+  if largest_groups(stayed.village).all(group => group == dug_out(stayed)) {
+    expect left.today().ending == stayed.today().ending
+  }
+}
+
 test "at dawn, each group that ties for largest is first out about as often, and no other ever is" {
   set_time_limit(2m)
 
