@@ -57,7 +57,7 @@ pub fn take_in_hand(id: GlobeId) {
   // Nothing of the last globe is left to be saved into this one, or undone into it.
   claim @held == id and @saved_street.globe == id and @saved_winter.globe == id
   claim identical(@world.village, @saved_street.value())
-  claim identical(@world.diary, @saved_winter.value().diary)
+  claim @world.diary.has_entries_of(@saved_winter.value().diary)
   claim not @history.can_undo() and not @history.can_redo()
 
   @held = id

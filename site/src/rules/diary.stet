@@ -49,6 +49,12 @@ pub spec fn Diary.carries_on_from(self, before: Diary, minutes: Int) -> Bool {
   }
 }
 
+// It's the same diary, but for the last page's ending.
+pub spec fn Diary.has_entries_of(self, other: Diary) -> Bool {
+  @carries_on_from(other, 0)
+    and every i, page in @mornings { page.entries == other.mornings[i].entries }
+}
+
 // All that's written in `other` is here too, apart from old pages that have had to make room.
 pub fn Diary.has_all_of(self, other: Diary) -> Bool {
   other.mornings.all(theirs => {
@@ -141,8 +147,14 @@ pub fn Diary.record(edit self, news: News, minutes: Int, village: Village, clear
       remark = snowman_remarks[(today.number + today.entries.size).floor_mod(snowman_remarks.size)]
       today.entries.push(Entry { time, text: "{name_of(who, village)} made a snowman {remark}." })
     }
-    :finished => today.ending = ending(village, paths.cut_off(village, cleared), today.entries)
+    :finished => @finish(village, cleared)
   }
+}
+
+pub fn Diary.finish(edit self, village: Village, cleared: Set<Cell>) {
+  if @mornings.is_empty() { return }
+  edit today = @mornings[@mornings.size - 1]
+  today.ending = ending(village, paths.cut_off(village, cleared), today.entries)
 }
 
 // There may be more to dig after the village has changed.

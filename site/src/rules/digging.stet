@@ -206,6 +206,17 @@ pub fn Digging.tick(edit self, village: Village, edit snow: Snow) -> News? {
   }
 
   claim if old @digger is not none { @has_dug_on(old self, old snow, snow) }
+
+  // The end is news once, and comes just when there's nothing left to dig.
+  claim (result == :finished) == (@is_finished and not old @is_finished)
+  claim if old @is_finished or old @has_nothing_to_dig(village) {
+    @is_finished
+      and identical(@cleared, old @cleared)
+      and identical(@ground, old @ground)
+      and (result is none or result == :finished)
+  }
+
+  claim if result == :finished { @has_nothing_to_dig(village) }
   claim if spoil.snowmen_have_room(village, old snow) { spoil.snowmen_have_room(village, snow) }
 
   for edit person in @strollers { person.stroll(@cleared, edit @rng) }

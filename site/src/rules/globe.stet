@@ -104,22 +104,31 @@ pub fn Globe.resume(take village: Village, kept: Keepsake, seed: Int) -> Globe {
     if village.is_vacant(cell) { result.snow.snowmen[cell] == kept.snow.snowmen[cell] }
   }
 
-  claim identical(result.diary, kept.diary) and result.ticks_dug == kept.ticks_dug
+  claim result.diary.has_entries_of(kept.diary) and result.ticks_dug == kept.ticks_dug
 
-  // The street may have been saved later than the snow.
-  var fallen = kept.snow
+  // The street may have been saved later than the snow and the diary.
+  var fallen = kept.snow, pages = kept.diary
   spoil.topple_those_built_on(village, edit fallen)
   phase: Phase = match kept.wind {
     some(wind) => :storm(Storm(village, wind, seed))
     none => :morning(Digging(village, fallen, Set.of(kept.cleared), seed, so_far: kept.progress))
   }
 
-  Globe { village, snow: fallen, phase, diary: kept.diary, ticks_dug: kept.ticks_dug }
+  if phase is :morning(work) and pages.mornings.last()?.ending is not none {
+    if work.has_nothing_to_dig(village) {
+      pages.finish(village, work.cleared)
+    } else {
+      pages.reopen()
+    }
+  }
+
+  Globe { village, snow: fallen, phase, diary: pages, ticks_dug: kept.ticks_dug }
 }
 
-// What's left of it in this street, where snowmen and paths may have been built on.
+// What's left of it in this street, where snowmen and paths may have been built on. The diary stays
+// as it was written.
 pub fn Keepsake.fitted_to(self, street: Village) -> Keepsake {
-  Globe.resume(street, self, 0).keepsake()
+  Keepsake { ..Globe.resume(street, self, 0).keepsake(), diary: @diary }
 }
 
 // Whether a globe with this street could be in this state, so that it resumes with nothing mended.
@@ -139,13 +148,14 @@ pub fn Keepsake.is_possible_in(self, street: Village) -> Bool {
 pub fn Globe.caught_up(self, kept: Keepsake, seed: Int) -> Globe {
   claim identical(result.village, @village) and result.diary.has_all_of(kept.diary)
 
+  theirs = Globe.resume(@village, kept, seed)
   if @phase is :storm(blowing) and blowing.was_shaken {
-    var theirs = kept.diary
-    theirs.interrupt(paths.cut_off(@village, Set.of(kept.cleared)))
-    return Globe { ..self, diary: theirs }
+    var pages = theirs.diary
+    pages.interrupt(paths.cut_off(@village, theirs.cleared()))
+    return Globe { ..self, diary: pages }
   }
 
-  Globe.resume(@village, kept, seed)
+  theirs
 }
 
 // The seed is only used if this begins a storm. Shaking during one adds to it.

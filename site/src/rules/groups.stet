@@ -268,6 +268,9 @@ pub proof fn digging_ends_with(village: Village, ground: Set<Cell>, cleared: Set
   }
 
   claim is_largest_dug_out(village, cleared)
+  claim every home in village.cottages.values() {
+    ground.has(home.plot.doorstep) == cleared.has(home.plot.doorstep)
+  }
 
   prove every home in village.cottages.values() {
     ground.has(home.plot.doorstep) == cleared.has(home.plot.doorstep)

@@ -141,10 +141,15 @@ test "whatever has happened in a globe, its file opens as the same globe" (
 ) {
   set_time_limit(2m)
   var world = Globe(alder_lane.village(), :west, seed), before_storm = world.keepsake()
+  var street_before_storm = copy world.village
   for step in [Step.hurry] + steps {
     match step {
       :shake(wind, is_hard) => {
-        if world.phase is :morning(_) { before_storm = world.keepsake() }
+        if world.phase is :morning(_) {
+          before_storm = world.keepsake()
+          street_before_storm = world.village
+        }
+
         world.shake(wind, if is_hard { 1.0 } else { 0.0 }, seed)
       }
       :watch(ticks) => for _ in 0..2 * Int(ticks) { world.tick() }
@@ -176,7 +181,18 @@ test "whatever has happened in a globe, its file opens as the same globe" (
     file = Parcel.of(world.village, kept).to_file() else panic("every globe has a file")
     opened = from_file(file) else panic("and it opens")
     there = Globe.resume(opened.street, opened.winter, Int(seed) + 1)
-    expect there.village == world.village and there.diary == kept.diary
+    expect there.village == world.village and opened.winter.diary == kept.diary
+
+    // Building in a storm reopens the morning before it, so that one ends as it would have then.
+    if world.phase is :storm(_) and world.village != street_before_storm {
+      var expected = Globe.resume(street_before_storm, before_storm, 0)
+      expected.rebuild(world.village)
+      if before_storm.diary.mornings.last()?.ending is not none { expected.tick() }
+      expect there.diary == expected.diary
+    } else {
+      expect there.diary == kept.diary
+    }
+
     expect there.snow.to_shovel() == kept.snow.to_shovel()
     if world.phase is :morning(_) { expect there.keepsake() == kept }
   }
