@@ -3,7 +3,8 @@ import random
 import test_tabs { BrowserTab, css, wait }
 import ./helpers {
   all_stored, canvas, click_on, drag_through, entries, headline, is_red, ledger, on_canvas,
-  open_globe, open_touch_screen, point_to, rose_cottage_wall, saved_street_of, tap_on,
+  open_globe, open_touch_screen, point_to, rose_cottage_wall, saved_street_of, shake_and_hurry,
+  tap_on,
 }
 import ./picture/camera { Spot }
 import ./rules/alder_lane
@@ -221,5 +222,37 @@ test "a tap does just what a click does, with any tool, anywhere on the globe" {
       tap_on(tapped, spot.x, spot.y, z: spot.z)
       expect outcome(tapped) == outcome(clicked)
     }
+  }
+}
+
+test "a click near the edge of Cottage chooses it, just after a shake" {
+  set_time_limit(2m)
+  tab = open_globe()
+  tab.resize(1280, 800)
+  tab.set_frame_rate(20)
+  button = tab.bounding_box("Cottage")
+  for delay in [300ms, 600ms, 900ms] {
+    tab.click("Hold")
+    shake_and_hurry(tab)
+    wait(delay)
+    tab.point_at("Cottage", button.width - 4.0, button.height / 2.0)
+    tab.click("Cottage")
+    expect tab.attribute("Cottage", "aria-pressed") == "true"
+    wait(1s)
+  }
+}
+
+test "each click on Save to a file saves one, all through the second after a shake" {
+  set_time_limit(2m)
+  tab = open_globe()
+  tab.resize(1280, 800)
+  tab.set_frame_rate(20)
+  tab.click("Shelf")
+  tab.click("Shake the globe")
+  for clicks in 1..=10 {
+    wait(100ms)
+    tab.point_at("Save to a file", 4.0, 10.0)
+    tab.click("Save to a file")
+    expect tab.downloads().size == clicks
   }
 }
