@@ -256,3 +256,28 @@ test "each click on Save to a file saves one, all through the second after a sha
     expect tab.downloads().size == clicks
   }
 }
+
+// A step fails if it can't reach its point.
+test "however far the globe is pulled, and whichever way, it covers no part of any button" {
+  set_time_limit(5m)
+  (width, height, right, down) =
+    each((1280, 800, -200.0, 0.0), (1280, 800, 200.0, 0.0), (390, 740, 0.0, 200.0))
+  tab = open_touch_screen(width, height)
+  tab.click("Shelf")
+  at_rest = tab.bounding_box(canvas())
+  tab.finger_down(css(".stage"), 180.0, 120.0)
+  tab.finger_move(css(".stage"), 180.0 + right, 120.0 + down)
+  wait(500ms)
+  expect tab.bounding_box(canvas()) != at_rest
+  for label in Tool.all.map(tool => tool.label)
+      + ["Shake the globe", "Help", "Diary", "New globe", "Save to a file", "Hurry"] {
+    box = tab.bounding_box(label)
+    for (x, y) in [
+      (1.0, box.height / 2.0),
+      (box.width - 1.0, box.height / 2.0),
+      (box.width / 2.0, 1.0),
+    ] {
+      tab.point_at(label, x, y)
+    }
+  }
+}
