@@ -33,6 +33,7 @@ body {
   margin-inline: auto;
   padding: 1.25rem;
   overflow: clip;
+  isolation: isolate;
   background: none;
 }
 
@@ -41,11 +42,12 @@ body {
 .room > header .alert { margin-top: 0.6rem; font-size: 0.875rem; text-align: start }
 h1 { color: var(--cream); font-size: 2.1rem; font-weight: 400; font-style: italic; line-height: 1.05 }
 
+/* The globe sways behind all else in the room, so it never takes a click that's on a button. */
 .stage {
   grid-area: stage;
   place-self: center;
   width: min(100%, (100dvh - 2.5rem) * 0.9);
-  z-index: 1;
+  z-index: -1;
   border-radius: 1.5rem;
   cursor: grab;
   touch-action: none;
