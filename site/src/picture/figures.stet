@@ -6,7 +6,7 @@ import /site/src/rules/globe { Globe }
 import /site/src/rules/grid { Cell }
 import /site/src/rules/people { Person }
 import /site/src/rules/village { Prop, Village }
-import ./camera { Camera, Spot }
+import ./camera { Camera, Point, Spot }
 import ./cottages
 import ./folk
 import ./painter { Painter }
@@ -56,11 +56,22 @@ pub fn draw_street(painter: Painter, street: Village, ground: Surface) {
   }
 }
 
-// The pieces and the snowmen, in the order that they're drawn. The residents are left out, so that
-// one who walks by doesn't take a click that was meant for a cottage.
-pub fn silhouettes(view_from: Camera, globe: Globe, ground: Surface) -> List<Silhouette> {
+// Nothing is drawn farther than this to either side of its spot. A cottage's eaves come nearest.
+const widest_half = 2.3 * camera.cell_size
+
+// The pieces and the snowmen that may come within `reach` of this point, in the order that they're
+// drawn. The residents are left out, so that one who walks by doesn't take a cottage's click.
+pub fn silhouettes(
+  view_from: Camera,
+  globe: Globe,
+  ground: Surface,
+  point: Point,
+  reach: F64,
+) -> List<Silhouette> {
   all = built(globe.village) + snowmen_and_residents(globe)
-  all.sorted_by(((spot, _)) => view_from.nearness(spot)).filter_map(((spot, figure)) => {
+  near =
+    all.filter(((spot, _)) => (view_from.project(spot).x - point.x).abs() <= widest_half + reach)
+  near.sorted_by(((spot, _)) => view_from.nearness(spot)).filter_map(((spot, figure)) => {
     cell = try spot.cell()
     patches = match figure {
       :cottage(home) => cottages.patches(view_from, ground, home, globe.snow.lying[cell])

@@ -36,7 +36,7 @@ const thin_reach = 8.0
 // counts where none is drawn, and only of a part that can be seen.
 pub fn thing_at(view_from: Camera, globe: Globe, ground: Surface, point: Point) -> Cell? {
   if point.minus(camera.glass_center).length() > camera.glass_radius { return none }
-  things = figures.silhouettes(view_from, globe, ground)
+  things = figures.silhouettes(view_from, globe, ground, point, thin_reach)
   if things.last_where(thing => thing.covers(point)) is some(front) { return front.cell }
 
   var misses = List<(Cell, F64)>()
