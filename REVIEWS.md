@@ -1,5 +1,8 @@
 # Reviews
 
+The six bugs below have all been fixed. The owner has settled the questions too: README.md now gives
+Undo's limit, and the other six stay as they are.
+
 ## 2027-01-08, at 49dd9a3
 
 A place is (cells east, cells south) of the middle. All of this was seen in Chromium.

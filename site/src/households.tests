@@ -150,3 +150,14 @@ test "the page's keys still work after a click on the households' page" {
   tab.press("s")
   expect headline(tab).starts_with("The wind is in the")
 }
+
+test "Undo keeps 200 steps" {
+  set_time_limit(5m)
+  tab = open_globe()
+  helpers.engrave(tab, "A")
+  tab.focus("Turn cottage 6")
+  for _ in 0..200 { tab.press("enter") }
+  for _ in 0..199 { tab.press("ctrl+z") }
+  tab.click("Undo")
+  expect tab.is_disabled("Undo") and tab.value("Engraved on the base") == "A"
+}
