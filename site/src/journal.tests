@@ -5,8 +5,8 @@ import ./helpers {
 }
 import ./rules/globe { Keepsake }
 import ./rules/grid
+import ./rules/samples { cottages_at, ten_cottages, two_cottages }
 import ./rules/snow { Snow }
-import ./rules/village { Village }
 
 with test_tabs
 
@@ -45,8 +45,7 @@ test "whoever is said to be digging is the next to be written of" {
 }
 
 test "the diary counts the shovelfuls between two doors in snow that's nine deep" {
-  var street = Village(), fallen = Snow(), pages = diary.Diary {}
-  for x in [0, 4] { street.add_cottage(grid.at(x, 0), :south) }
+  var fallen = Snow(), pages = diary.Diary {}
 
   // The snow that's left over lands at the far north.
   for depth in [9, 5] {
@@ -54,7 +53,7 @@ test "the diary counts the shovelfuls between two doors in snow that's nine deep
   }
 
   pages.begin_morning("Cold.")
-  tab = open_saved(street, Keepsake { snow: fallen, wind: none, diary: pages })
+  tab = open_saved(two_cottages(), Keepsake { snow: fallen, wind: none, diary: pages })
   tab.click("Hurry")
 
   // The way is four cells long, and a third of the first step's spoil has been thrown on it.
@@ -68,8 +67,7 @@ test "the diary counts the shovelfuls between two doors in snow that's nine deep
 
 test "in a street that's fenced into equal halves, each half has mornings when it's dug out" {
   set_time_limit(5m)
-  var street = Village()
-  for (x, y) in [(-6, -5), (-6, 4), (6, -5), (6, 4)] { street.add_cottage(grid.at(x, y), :south) }
+  var street = cottages_at([(-6, -5), (-6, 4), (6, -5), (6, 4)])
   for y in -12..=12 { street.add_prop(grid.at(0, y), :fence) }
   tab = open_saved(street, Keepsake { snow: Snow(), wind: :west })
   var endings = Set<Text>()
@@ -88,13 +86,7 @@ test "in a street that's fenced into equal halves, each half has mornings when i
 }
 
 fn open_ten_cottages() -> BrowserTab {
-  var street = Village()
-  for y in [-7, -2, 3] {
-    for x in [-5, 0, 5] { street.add_cottage(grid.at(x, y), :south) }
-  }
-
-  street.add_cottage(grid.at(0, 8), :south)
-  tab = open_saved(street, Keepsake { snow: Snow(), wind: :west })
+  tab = open_saved(ten_cottages(), Keepsake { snow: Snow(), wind: :west })
   tab.set_frame_rate(4)
   tab
 }

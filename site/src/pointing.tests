@@ -10,6 +10,7 @@ import ./picture/surface { Surface }
 import ./rules/alder_lane
 import ./rules/globe { Keepsake }
 import ./rules/grid { Cell, at }
+import ./rules/samples { one_cottage }
 import ./rules/snow { Snow }
 import ./rules/village { Village }
 
@@ -146,15 +147,9 @@ test "a snowman is knocked down at its top, however little is made and however d
   expect ledger(tab) == [5000, 0, 0, 5000]
 }
 
-fn one_cottage() -> Village {
-  var street = Village()
-  street.add_cottage(at(0, 0), :west) catch _ { panic("there's room") }
-  street
-}
-
 test "a click on a snowman doesn't reach the cottage behind it" {
   set_time_limit(2m)
-  tab = open_with_snowman(one_cottage(), at(1, 2), 18, 0)
+  tab = open_with_snowman(one_cottage(facing: :west), at(1, 2), 18, 0)
   for tool in ["Hold", "Move", "Remove"] {
     tab.click(tool)
     click_on(tab, 1.0, 2.0, z: head)
@@ -167,7 +162,7 @@ test "a click on a snowman doesn't reach the cottage behind it" {
 
 test "a click on a cottage doesn't reach the snowman behind it" {
   set_time_limit(2m)
-  tab = open_with_snowman(one_cottage(), at(-1, -2), 18, 0)
+  tab = open_with_snowman(one_cottage(facing: :west), at(-1, -2), 18, 0)
   tab.click("Snowman")
   click_on(tab, -1.0, -2.0, z: head)
   expect saved_winter_of(tab).snow.snowmen[at(-1, -2)] == 18

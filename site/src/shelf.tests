@@ -8,6 +8,7 @@ import ./picture/camera { Camera, Spot }
 import ./rules/cottage { Household }
 import ./rules/globe { Globe, Keepsake }
 import ./rules/grid
+import ./rules/samples { ten_cottages }
 
 with test_tabs
 
@@ -415,15 +416,8 @@ test "a saved street that no file could hold still shows, and the page says why 
 // It has ten cottages, the longest names, thirty mornings, and a fir wherever one can stand at the
 // back.
 fn largest_globe() -> Parcel {
-  var street = Village()
+  var street = ten_cottages()
   street.name = "W".repeat(32)
-  for y in [-7, -2, 3] {
-    for x in [-5, 0, 5] {
-      street.add_cottage(grid.at(x, y), :south) catch _ { panic("it fits") }
-    }
-  }
-
-  street.add_cottage(grid.at(0, 8), :south) catch _ { panic("it fits") }
   household = Household { name: "明".repeat(28), residents: "小".repeat(80), paint: :red }
   for id in 0..10 { street.set_household(id, household) }
   for cell in grid.floor {

@@ -7,6 +7,7 @@ import ./helpers {
   saved_winter_of, shake_and_hurry, warning,
 }
 import ./rules/grid
+import ./rules/samples { two_cottages }
 import ./rules/snow { Snow }
 
 with test_tabs
@@ -115,12 +116,8 @@ test "a tab that's left in a storm keeps the mornings that another has written m
 }
 
 fn mill_road() -> Village {
-  var street = Village()
+  var street = two_cottages()
   street.name = "Mill Road"
-  for x in [0, 4] {
-    street.add_cottage(grid.at(x, 0), :south) catch _ { panic("there's room") }
-  }
-
   street
 }
 

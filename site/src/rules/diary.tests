@@ -1,10 +1,5 @@
 import ./grid { at }
-
-fn two_cottages() -> Village {
-  var street = Village()
-  for x in [0, 4] { street.add_cottage(at(x, 0), :south) }
-  street
-}
+import ./samples { two_cottages }
 
 test "an entry says who reached whom, and when" {
   var diary = Diary {}

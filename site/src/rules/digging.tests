@@ -1,11 +1,5 @@
 import ./grid { at }
-
-// Rose Cottage, The Bakery and Wren House have their doorsteps at x = -6, 0 and 4, along y = 2.
-fn terrace() -> Village {
-  var street = Village()
-  for x in [-6, 0, 4] { street.add_cottage(at(x, 0), :south) }
-  street
-}
+import ./samples { terrace }
 
 fn even_snow() -> Snow {
   var fallen = Snow()

@@ -2,13 +2,8 @@ import ./alder_lane
 import ./cottage { Household }
 import ./grid { Direction, at, cell_count }
 import ./people { Resident }
+import ./samples { cottages_at, first_morning }
 import ./village { Prop }
-
-fn first_morning(seed: Int) -> Globe {
-  var globe = Globe(alder_lane.village(), :west, seed)
-  globe.hurry()
-  globe
-}
 
 test "a morning in Alder Lane reaches each of its cottages once" {
   globe = first_morning(1)
@@ -34,9 +29,7 @@ test "the same shake gives a different morning each time" {
 }
 
 fn hamlet(xs: [Int]) -> Globe {
-  var street = Village()
-  for x in xs { street.add_cottage(at(x, 0), :south) }
-  var globe = Globe(street, :west, 0)
+  var globe = Globe(cottages_at(xs.map(x => (x, 0))), :west, 0)
   globe.hurry()
   globe
 }

@@ -4,11 +4,11 @@ import ./diary { Morning }
 import ./drifts { Wind }
 import ./globe { Globe }
 import ./grid { at }
+import ./samples { first_morning }
 import ./tools { Stroke }
 
 fn evening() -> Parcel {
-  var world = Globe(alder_lane.village(), :west, 1)
-  world.hurry()
+  var world = first_morning(1)
   world.shake(:east, 1.0, 2)
   world.hurry()
   Parcel.of(world.village, world.keepsake())

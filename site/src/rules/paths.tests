@@ -1,11 +1,5 @@
 import ./grid { at }
-
-// The doorsteps are at x = -6, 0 and 4, along y = 2.
-fn terrace() -> Village {
-  var street = Village()
-  for x in [-6, 0, 4] { street.add_cottage(at(x, 0), :south) }
-  street
-}
+import ./samples { terrace }
 
 fn next_door(fallen: Snow) -> Cell? {
   route = try next_route(terrace(), fallen, Set.of([at(0, 2)]))

@@ -1,12 +1,6 @@
 import ./cottage { Household }
 import ./grid { at }
-
-// Rose Cottage has three residents, and The Bakery has two.
-fn two_cottages() -> Village {
-  var street = Village()
-  for x in [0, 4] { street.add_cottage(at(x, 0), :south) }
-  street
-}
+import ./samples { two_cottages }
 
 fn lane_to(last_x: Int) -> Set<Cell> { Set.of(List.filled_by(last_x + 1, x => at(x, 2))) }
 

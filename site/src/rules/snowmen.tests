@@ -2,6 +2,7 @@ import ./alder_lane
 import ./diary { Diary, Morning }
 import ./globe { Globe, Keepsake }
 import ./grid { at }
+import ./samples { first_morning }
 import ./village { Refusal }
 
 // There's one cottage, at (-5, -4). Whatever isn't in these heaps is on its roof.
@@ -88,14 +89,8 @@ test "it takes just the snow that a slow model does, and is refused when that fi
   }
 }
 
-fn dug_out() -> Globe {
-  var world = Globe(alder_lane.village(), :west, 1)
-  world.hurry()
-  world
-}
-
 test "a snowman that's off the paths leaves a finished morning as it was" {
-  var world = dug_out()
+  var world = first_morning(1)
   before = copy world
   for _ in 0..2 {
     world.build_or_topple(at(9, 8))
@@ -106,7 +101,7 @@ test "a snowman that's off the paths leaves a finished morning as it was" {
 
 test "wherever a snowman blocks a path, everyone is reached again, and the diary doesn't name it" {
   set_time_limit(2m)
-  evening = dug_out()
+  evening = first_morning(1)
   written = evening.diary.mornings[0].entries.size
   for cell in evening.cleared() {
     if not evening.village.is_vacant(cell) { continue }

@@ -1,10 +1,5 @@
 import ./grid { at }
-
-fn one_cottage() -> Village {
-  var village = Village()
-  village.add_cottage(at(0, 0), :south)
-  village
-}
+import ./samples { one_cottage }
 
 test "nothing can be built on a cottage, on its doorstep or outside the glass" {
   var village = one_cottage()
