@@ -157,8 +157,9 @@ pub fn engraving(tab: BrowserTab) -> Text {
   tab.value("Engraved on the base")
 }
 
-pub fn shake_and_hurry(tab: BrowserTab) {
+pub fn shake_and_hurry(tab: BrowserTab, watching: Duration = 0s) {
   tab.click("Shake the globe")
+  if watching > 0s { wait(watching) }
   tab.click("Hurry")
 }
 

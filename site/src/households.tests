@@ -1,16 +1,10 @@
 import test_tabs { BrowserTab, css, wait }
 import ./helpers {
   click_on, entries, headline, is_red, ledger, open_dug_out, open_globe, rose_cottage_wall,
+  shake_and_hurry,
 }
 
 with test_tabs
-
-fn next_morning(tab: BrowserTab) {
-  tab.click("Shake the globe")
-  wait(1s)
-  tab.click("Hurry")
-  tab.click("Diary")
-}
 
 test "a clicked cottage can be renamed, and its household outlasts a storm" {
   tab = open_dug_out()
@@ -21,7 +15,8 @@ test "a clicked cottage can be renamed, and its household outlasts a storm" {
   tab.type("Name of cottage 1", "our house")
   tab.type("Residents of cottage 1", "Mum,  Dad, Josie,")
   expect headline(tab) == "6 of 6 cottages dug out."
-  next_morning(tab)
+  shake_and_hurry(tab, watching: 1s)
+  tab.click("Diary")
   expect entries(tab).any(
     entry => entry.ends_with("Mum, Dad and Josie at our house.")
       or entry == "Mum was first out, and cleared the step at our house."
@@ -62,7 +57,8 @@ test "an emptied globe keeps its snow, can be shaken, and can be filled again by
   tab.click("Empty the globe")
   tab.click("Empty it")
   expect tab.is_visible("Nobody lives here yet. Choose Cottage, and click the snow.")
-  next_morning(tab)
+  shake_and_hurry(tab, watching: 1s)
+  tab.click("Diary")
   expect tab.is_visible("Nobody lives here yet, and the snow lay untouched.")
   expect ledger(tab) == [5000, 0, 0, 5000] and not is_red(rose_cottage_wall(tab))
 

@@ -5,7 +5,7 @@ import ./helpers {
 }
 import ./rules/globe { Keepsake }
 import ./rules/grid
-import ./rules/samples { cottages_at, ten_cottages, two_cottages }
+import ./rules/samples { cottages_at, evenly, snow_of, ten_cottages, two_cottages }
 import ./rules/snow { Snow }
 
 with test_tabs
@@ -45,13 +45,9 @@ test "whoever is said to be digging is the next to be written of" {
 }
 
 test "the diary counts the shovelfuls between two doors in snow that's nine deep" {
-  var fallen = Snow(), pages = diary.Diary {}
-
   // The snow that's left over lands at the far north.
-  for depth in [9, 5] {
-    for cell in grid.floor { fallen.land(cell, Size(depth)) }
-  }
-
+  fallen = snow_of(evenly(grid.floor, 9) + evenly(grid.floor, 5))
+  var pages = diary.Diary {}
   pages.begin_morning("Cold.")
   tab = open_saved(two_cottages(), Keepsake { snow: fallen, wind: none, diary: pages })
   tab.click("Hurry")
@@ -72,8 +68,7 @@ test "in a street that's fenced into equal halves, each half has mornings when i
   tab = open_saved(street, Keepsake { snow: Snow(), wind: :west })
   var endings = Set<Text>()
   for _ in 0..40 {
-    tab.click("Shake the globe")
-    tab.click("Hurry")
+    shake_and_hurry(tab)
     expect headline(tab) == "2 of 4 cottages dug out."
     endings.add(tab.texts(css(".ending"))[0])
   }
@@ -115,8 +110,7 @@ test "in any window, on any page and however it's scrolled, the heading and arro
   set_time_limit(2m)
   tab = open_ten_cottages()
   tab.click("Hurry")
-  tab.click("Shake the globe")
-  tab.click("Hurry")
+  shake_and_hurry(tab)
   for (width, height) in [(1000, 640), (1280, 800), (1600, 900)] {
     tab.resize(width, height)
     for arrow in ["Earlier morning", "Later morning"] {
@@ -135,10 +129,7 @@ test "an earlier morning opens at its top, and the newest at its end" {
   tab = open_ten_cottages()
   tab.resize(1000, 640)
   tab.click("Hurry")
-  for _ in 0..2 {
-    tab.click("Shake the globe")
-    tab.click("Hurry")
-  }
+  for _ in 0..2 { shake_and_hurry(tab) }
 
   for arrow in ["Earlier morning", "Earlier morning", "Later morning"] {
     tab.scroll_by(css(".leaf"), 0.0, 5000.0)

@@ -10,7 +10,7 @@ import ./picture/surface { Surface }
 import ./rules/alder_lane
 import ./rules/globe { Keepsake }
 import ./rules/grid { Cell, at }
-import ./rules/samples { one_cottage }
+import ./rules/samples { evenly, one_cottage, snow_of }
 import ./rules/snow { Snow }
 import ./rules/village { Village }
 
@@ -120,17 +120,10 @@ test "over twelve mornings, a click on a resident's snowman knocks it down, and 
 
 // The snow is this deep around the middle, where the snowman has this much. The rest is far off.
 fn open_with_snowman(street: Village, cell: Cell, units: Size, depth: Size) -> BrowserTab {
-  var fallen = Snow()
-  fallen.land(cell, units)
-  fallen.pack_snowman(cell, cell, units)
   cleared = street.cottages.values().map(home => home.plot.doorstep)
-  for near in grid.floor {
-    if grid.square_distance(near, at(0, 0)) <= 16 and not cleared.has(near) {
-      fallen.land(near, depth)
-    }
-  }
-
-  fallen.land(at(12, 0), 5000)
+  middle =
+    grid.floor.filter(near => grid.square_distance(near, at(0, 0)) <= 16 and not cleared.has(near))
+  fallen = snow_of(evenly(middle, depth) + [(at(12, 0), 5000)], snowmen: [(cell, units)])
   tab = open_saved(street, Keepsake { snow: fallen, wind: none, cleared })
   tab.set_frame_rate(4)
   tab

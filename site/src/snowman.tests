@@ -11,6 +11,7 @@ import ./rules/diary { Diary, Morning }
 import ./rules/globe { Keepsake }
 import ./rules/grid { Cell, at }
 import ./rules/parcel { Parcel }
+import ./rules/samples { Heaps, cottages_at, snow_of }
 import ./rules/snow { Snow }
 import ./rules/tools { Tool }
 import ./rules/village { Village }
@@ -99,14 +100,9 @@ test "it's refused wherever a fir would be, in the same words, and nothing chang
 }
 
 // The morning is over, and the Snowman tool is in hand.
-fn open_file_of(street: Village, heaps: [(Cell, Size)], cleared: List<Cell> = []) -> BrowserTab {
-  var fallen = Snow()
-  for (cell, units) in heaps {
-    if grid.is_on_floor(cell) { fallen.land(cell, units) }
-  }
-
+fn open_file_of(street: Village, heaps: Heaps, cleared: List<Cell> = []) -> BrowserTab {
   page = Morning { number: 1, weather: "Calm.", ending: "It was quiet." }
-  winter = Keepsake { snow: fallen, wind: none, diary: Diary { mornings: [page] }, cleared }
+  winter = Keepsake { snow: snow_of(heaps), wind: none, diary: Diary { mornings: [page] }, cleared }
   tab = open_globe()
   open_bytes(tab, json.encode(Parcel { street, winter }).bytes)
   tab.click("Snowman")
@@ -123,12 +119,10 @@ test "it takes the snow on its own spot, and then the nearest" {
 
 test "it needs 18 on the ground, however much is on a roof" {
   set_time_limit(2m)
-  var street = Village()
-  street.add_cottage(at(-5, -4), :south)
   (on_roof, on_ground, counts) =
     each((4983, 17, [5000, 0, 0, 5000]), (4982, 18, [4982, 0, 18, 5000]))
-  heaps = [(at(-5, -4), Size(on_roof)), (at(5, 5), Size(on_ground))]
-  tab = open_file_of(street, heaps, cleared: [at(-5, -2)])
+  heaps: Heaps = [(at(-5, -4), Size(on_roof)), (at(5, 5), Size(on_ground))]
+  tab = open_file_of(cottages_at([(-5, -4)]), heaps, cleared: [at(-5, -2)])
   click_on(tab, 0.0, 0.0)
   expect tab.is_visible("There isn't enough snow on the ground.") == (on_ground == 17)
   expect ledger(tab) == counts and snow_in(tab).lying[at(-5, -4)] == on_roof
@@ -172,10 +166,8 @@ fn is_aim_red(tab: BrowserTab, x: F64, y: F64) -> Bool {
 test "the square that marks the aim is red just where a click would be refused" {
   set_time_limit(2m)
   on_ground = each(17, 18)
-  var street = Village()
-  street.add_cottage(at(-5, -4), :south)
-  heaps = [(at(5, 5), Size(on_ground)), (at(-5, -4), Size(5000))]
-  tab = open_file_of(street, heaps, cleared: [at(-5, -2)])
+  heaps: Heaps = [(at(5, 5), Size(on_ground)), (at(-5, -4), Size(5000))]
+  tab = open_file_of(cottages_at([(-5, -4)]), heaps, cleared: [at(-5, -2)])
   wait(2500ms)
   expect is_aim_red(tab, 5.0, 5.0) == (on_ground == 17)
 }

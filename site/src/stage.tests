@@ -5,22 +5,17 @@ import ./helpers {
 import ./rules/cottage { Household }
 import ./rules/globe { Keepsake }
 import ./rules/grid { at }
-import ./rules/snow { Snow }
-import ./rules/village { Village }
+import ./rules/samples { cottages_at, evenly, snow_of }
 
 with test_tabs
 
 // Nine units lie everywhere, but for a path that runs south from one cottage as far as y = 4. Its
 // spoil is in a snowman.
 fn open_prepared() -> BrowserTab {
-  var street = Village(), fallen = Snow()
-  street.add_cottage(at(0, -6), :south)
-  for cell in grid.floor { fallen.land(cell, 9) }
-  for cell in grid.floor { fallen.land(cell, 5) }
   path = List.filled_by(9, i => at(0, i - 4))
-  for cell in path { fallen.pack_snowman(cell, at(6, 0), 9) }
-
-  open_saved(street, Keepsake { snow: fallen, wind: none, cleared: path })
+  beside = grid.floor.filter(cell => not path.has(cell))
+  fallen = snow_of(evenly(beside, 9) + evenly(beside, 5), snowmen: [(at(6, 0), 81)])
+  open_saved(cottages_at([(0, -6)]), Keepsake { snow: fallen, wind: none, cleared: path })
 }
 
 test "a path and a snowman are drawn just where they are" {
@@ -37,13 +32,9 @@ test "a path and a snowman are drawn just where they are" {
 
 // With only a doorstep to stand on, the fourth resident is just in front of the first.
 test "a child is drawn shorter than a grown-up" {
-  var street = Village(), fallen = Snow()
-  street.add_cottage(at(0, -6), :south)
+  var street = cottages_at([(0, -6)])
   street.set_household(0, Household { name: "Home", residents: "Mum, Dad, Jo, Kit", paint: :blue })
-  for cell in grid.floor {
-    if cell != at(0, -4) { fallen.land(cell, 10) }
-  }
-
+  fallen = snow_of(evenly(grid.floor.filter(cell => cell != at(0, -4)), 10))
   tab = open_saved(street, Keepsake { snow: fallen, wind: none, cleared: [at(0, -4)] })
   yellow_hat = TestColor { r: 234, g: 168, b: 32, a: 255 }
   orange_hat = TestColor { r: 232, g: 111, b: 45, a: 255 }

@@ -1,11 +1,7 @@
 import ./grid { at }
-import ./samples { terrace }
+import ./samples { evenly, snow_of, terrace }
 
-fn even_snow() -> Snow {
-  var fallen = Snow()
-  for cell in grid.floor { fallen.land(cell, 9) }
-  fallen
-}
+fn even_snow() -> Snow { snow_of(evenly(grid.floor, 9)) }
 
 // The Bakery's step is already clear.
 fn from_the_bakery(street: Village, edit fallen: Snow, seed: Int = 1) -> Digging {

@@ -1,7 +1,8 @@
-// Streets and mornings that several tests begin from.
+// Streets, snow and mornings that several tests begin from.
 import ./alder_lane
 import ./globe { Globe }
-import ./grid { Direction, at }
+import ./grid { Cell, Direction, at }
+import ./snow { Snow }
 import ./village { Village }
 
 // They're built in this order, as Rose Cottage, The Bakery, Wren House and so on.
@@ -27,6 +28,29 @@ pub const ten_places: List<(Int, Int)> = [
 ]
 
 pub fn ten_cottages() -> Village { cottages_at(ten_places) }
+
+// So many units on each of these cells.
+pub type Heaps = List<(Cell, Size)>
+
+pub fn evenly(cells: [Cell], depth: Size) -> Heaps { cells.map(cell => (cell, depth)) }
+
+// The snowmen are made first, and then the heaps in turn, until the snow runs out. Any that's left
+// over is in the air.
+pub fn snow_of(heaps: Heaps, snowmen: Heaps = []) -> Snow {
+  var fallen = Snow()
+  for (cell, units) in snowmen {
+    if not grid.is_on_floor(cell) { panic("a snowman is outside the glass") }
+    fallen.land(cell, units)
+    fallen.pack_snowman(cell, cell, units)
+  }
+
+  for (cell, units) in heaps {
+    if not grid.is_on_floor(cell) { panic("a heap is outside the glass") }
+    fallen.land(cell, units)
+  }
+
+  fallen
+}
 
 // Alder Lane, once its first morning is over.
 pub fn first_morning(seed: Int) -> Globe {

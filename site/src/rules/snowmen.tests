@@ -2,19 +2,14 @@ import ./alder_lane
 import ./diary { Diary, Morning }
 import ./globe { Globe, Keepsake }
 import ./grid { at }
-import ./samples { first_morning }
+import ./samples { Heaps, cottages_at, first_morning, snow_of }
 import ./village { Refusal }
 
 // There's one cottage, at (-5, -4). Whatever isn't in these heaps is on its roof.
-fn evening_with(heaps: [(Cell, Size)]) -> Globe {
-  var street = Village(), fallen = Snow()
-  street.add_cottage(at(-5, -4), :south)
+fn evening_with(heaps: Heaps) -> Globe {
+  var street = cottages_at([(-5, -4)])
   street.add_prop(at(1, 1), :fir)
-  for (cell, units) in heaps {
-    if grid.is_on_floor(cell) { fallen.land(cell, units) }
-  }
-
-  fallen.land(at(-5, -4), 5000)
+  fallen = snow_of(heaps + [(at(-5, -4), 5000)])
   pages = Diary { mornings: [Morning { number: 1, weather: "Calm." }] }
   Globe.resume(street, Keepsake { snow: fallen, wind: none, diary: pages }, 1)
 }
