@@ -1,6 +1,9 @@
 import ./alder_lane
 import ./cottage { Household }
 import ./grid { Direction, at, cell_count }
+import ./models {
+  agrees_with_itself, is_one_piece, largest_groups, least_shoveling, steps_from, times_in,
+}
 import ./people { Resident }
 import ./samples { cottages_at, first_morning }
 import ./village { Prop }
@@ -36,7 +39,7 @@ fn hamlet(xs: [Int]) -> Globe {
 
 fn Globe.today(self) -> diary.Morning { @diary.mornings.last() else panic("a storm has ended") }
 
-// Left to chance, four of these mornings were word for word the same as the one before.
+// With so little to dig, chance alone would make some of these mornings word for word the same.
 test "two hundred light shakes of two cottages never repeat a page, or yesterday's first dig" {
   set_time_limit(2m)
   var globe = hamlet([-3, 3])
@@ -106,32 +109,6 @@ test "even the lightest shake leaves every household something to dig" {
   expect dug.size == 6 and dug.all(shovelfuls => shovelfuls > 0)
 }
 
-// A slow model of the diggers' choice, which shares no code with it. A flood spreads from the paths
-// and melts one unit from every cell that it touches in each round, until it's at a cut-off door.
-fn least_shoveling(globe: Globe) -> Int? {
-  var flooded = globe.cleared()
-  var left = List.filled_by(cell_count, cell => globe.snow.lying[cell] + globe.snow.snowmen[cell])
-  doors = globe.village.cottages.values()
-    .map(home => home.plot.doorstep)
-    .filter(door => not flooded.has(door))
-  open = grid.floor.filter(cell => globe.village.is_open(cell))
-  var rounds = 0
-  while not doors.any(door => flooded.has(door)) {
-    shore = open.filter(
-      cell => not flooded.has(cell) and [-1, 1, -27, 27].any(step => flooded.has(cell + step))
-    )
-    if shore.is_empty() { return none }
-    melted = shore.filter(cell => left[cell] == 0)
-    for cell in melted { flooded.add(cell) }
-    if melted.is_empty() {
-      for cell in shore { left[cell] -= 1 }
-      rounds += 1
-    }
-  }
-
-  rounds
-}
-
 test "each dig takes exactly the least shoveling that was possible" {
   set_time_limit(2m)
   wind = each(Wind.all)
@@ -145,28 +122,6 @@ test "each dig takes exactly the least shoveling that was possible" {
   // The first entry is for the first riser's own step.
   written = globe.diary.mornings[0].entries.filter_map(entry => entry.shovelfuls)
   expect written.size == 6 and written[1..] == expected
-}
-
-// How many steps along the paths each of their cells is from this one. It shares no code with them.
-fn steps_from(start: Cell, cleared: Set<Cell>) -> Map<Int, Int> {
-  var steps = Map<Int, Int>(), waiting = Deque<Int>()
-  steps[start] = 0
-  waiting.push_back(start)
-  while waiting.pop_front() is some(cell) {
-    for next in [cell - 1, cell + 1, cell - 27, cell + 27] {
-      if cleared.has(next) and not steps.has(next) {
-        steps[next] = steps[cell] + 1
-        waiting.push_back(next)
-      }
-    }
-  }
-
-  steps
-}
-
-fn is_one_piece(cleared: Set<Cell>) -> Bool {
-  start = grid.floor.first_where(cell => cleared.has(cell)) else return cleared.is_empty()
-  steps_from(start, cleared).size == cleared.size
 }
 
 test "each job goes to whoever is nearest and didn't dig the last, and the diary names them" {
@@ -296,15 +251,6 @@ test "a street that's emptied and begun again has one first riser, and its snow 
   expect globe.today().ending == "There was nobody else to dig to."
 }
 
-// The minutes since seven o'clock, as a reader would work them out from the page.
-fn times_in(morning: diary.Morning) -> List<Int> {
-  morning.entries.map(entry => {
-    (hours, some(minutes)) = entry.time.cut(':') else panic("a time has a colon")
-    ((hours.to_int() else panic("bad hours")) - 7) * 60
-      + (minutes.to_int() else panic("bad minutes"))
-  })
-}
-
 test "the diary's clock goes on through building and a reload, and starts again with each morning" {
   var globe = first_morning(1), street = copy globe.village
   finished_at = times_in(globe.today()).last() else panic("someone dug")
@@ -329,7 +275,7 @@ test "the diary's clock goes on through building and a reload, and starts again 
   expect times_in(globe.today())[0] < 10
 }
 
-// The clock used to go round from 23:59 to 0:01.
+// The digging goes on past midnight, and the clock has to stop at 23:59.
 test "a morning that's kept going by building never shows an earlier time" {
   var globe = hamlet([-6])
   globe = Globe.resume(globe.village, Keepsake { ..globe.keepsake(), ticks_dug: 1000 * 4 }, 1)
@@ -394,32 +340,7 @@ fn Globe.meddle(edit self, meddling: Meddling) {
   @rebuild(changed)
 }
 
-// What a page says of its morning has to fit the entries that are on it.
-fn agrees_with_itself(page: diary.Morning) -> Bool {
-  digs = page.entries.filter(entry => entry.shovelfuls is not none)
-  ending = page.ending else ""
-  for i, entry in digs {
-    if entry.text.contains("first out") != (i == 0) { return false }
-  }
-
-  (digs.is_empty() or not ending.contains("untouched"))
-    and (digs.size <= 1 or not ending.contains("quiet"))
-}
-
-// A slow model of who can reach whom. With no cottages, the one group has nobody in it.
-fn largest_groups(street: Village) -> List<List<Int>> {
-  (open, homes) =
-    (Set.of(grid.floor.filter(cell => street.is_open(cell))), street.cottages.values())
-  all = homes.map(home => {
-    steps = steps_from(home.plot.doorstep, open)
-    homes.filter(other => steps.has(other.plot.doorstep)).map(other => Int(other.id))
-  })
-
-  if all.is_empty() { return [[]] }
-  all.filter(group => all.all(other => other.size <= group.size))
-}
-
-fn dug_out(globe: Globe) -> List<Int> {
+fn homes_reached(globe: Globe) -> List<Int> {
   globe.village.cottages.values()
     .filter(home => globe.cleared().has(home.plot.doorstep))
     .map(home => Int(home.id))
@@ -442,7 +363,7 @@ test "however a morning is meddled with, it ends with one network that reaches a
   expect least_shoveling(globe) is none
   expect paths.busiest_part(globe.village, globe.cleared()) == globe.cleared()
   expect is_one_piece(globe.cleared())
-  expect largest_groups(globe.village).has(dug_out(globe))
+  expect largest_groups(globe.village).has(homes_reached(globe))
   expect globe.village.cottages.size == 0 or not globe.cleared().is_empty()
   expect grid.floor.all(cell => globe.snow.snowmen[cell] == 0 or globe.village.is_vacant(cell))
   expect globe.snow.snowmen.all(units => units <= 18)
@@ -497,9 +418,9 @@ test "however the street is divided, a largest group is dug out, and keeps the p
   set_time_limit(2m)
   var globe = Globe(parceled(lots, boundaries), :north, seed)
   globe.hurry()
-  expect largest_groups(globe.village).has(dug_out(globe))
+  expect largest_groups(globe.village).has(homes_reached(globe))
   for (work, is_reloaded) in changes {
-    (street, were_out) = (after(work, globe.village), dug_out(globe))
+    (street, were_out) = (after(work, globe.village), homes_reached(globe))
     if is_reloaded {
       globe = Globe.resume(street, globe.keepsake(), seed)
     } else {
@@ -509,7 +430,7 @@ test "however the street is divided, a largest group is dug out, and keeps the p
     globe.hurry()
     largest = largest_groups(street)
     staying = largest.filter(group => group.any(id => were_out.has(id)))
-    expect (if staying.is_empty() { largest } else { staying }).has(dug_out(globe))
+    expect (if staying.is_empty() { largest } else { staying }).has(homes_reached(globe))
     expect is_one_piece(globe.cleared()) and globe.today().number == 1
   }
 }
@@ -542,7 +463,7 @@ test "whatever is built on a finished morning, leaving it gives the page that st
   left.hurry()
   stayed.hurry()
   expect left.diary.mornings[0] == kept.diary.mornings[0]
-  if largest_groups(stayed.village).all(group => group == dug_out(stayed)) {
+  if largest_groups(stayed.village).all(group => group == homes_reached(stayed)) {
     expect left.today().ending == stayed.today().ending
   }
 }
@@ -572,8 +493,8 @@ test "turning the only cottage that's dug out doesn't give the paths to an equal
 ) {
   var globe = Globe(parceled([3, 5], [0]), :west, seed)
   globe.hurry()
-  were_out = dug_out(globe)
+  were_out = homes_reached(globe)
   for lot in [3, 5] { globe.rebuild(after(:turn(Lot(lot)), globe.village)) }
   globe.hurry()
-  expect dug_out(globe) == were_out
+  expect homes_reached(globe) == were_out
 }

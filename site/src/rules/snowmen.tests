@@ -2,6 +2,7 @@ import ./alder_lane
 import ./diary { Diary, Morning }
 import ./globe { Globe, Keepsake }
 import ./grid { at }
+import ./models { lying_after }
 import ./samples { Heaps, cottages_at, first_morning, snow_of }
 import ./village { Refusal }
 
@@ -43,26 +44,6 @@ test "a storm is the first reason to refuse, then the spot, and then the snow" {
   for cell in [at(13, 0), at(1, 1), at(0, 0)] {
     expect world.build_or_topple(cell) fails Refusal.in_storm
   }
-}
-
-// A slow model, from the ticket's words. It widens a circle, and takes a shovelful at a time.
-fn lying_after(before: [Int], site: Cell) -> List<Int>? {
-  var lying = before.list(), taken = 0
-  for square in 0..=26 * 26 {
-    for y in -12..=12 {
-      for x in -12..=12 {
-        (east, south) = (x - x_of(site), y - y_of(site))
-        if east * east + south * south != square or (-6 <= x <= -4 and -5 <= y <= -3) { continue }
-        while lying[at(x, y)] > 0 {
-          lying[at(x, y)] -= 1
-          taken += 1
-          if taken == 18 { return lying }
-        }
-      }
-    }
-  }
-
-  none
 }
 
 type Near = Int where -8 <= it <= 8
@@ -132,7 +113,7 @@ test "a half-made snowman can be knocked down, and the residents don't add to mi
   expect not world.diary.mornings[0].entries.any(entry => entry.text.contains("snowman"))
 }
 
-// The last of these storms used to go on forever.
+// With only 14 shovelfuls loose, the last gusts run out of snow, and each storm still has to end.
 test "there's snow for 277, and with all of them standing, gusts still end in new mornings" {
   set_time_limit(2m)
   var world = evening_with([(at(12, 0), 5000)])
