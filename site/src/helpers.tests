@@ -1,7 +1,9 @@
 import json
 import test_tabs { BrowserTab, TestColor, TestFile, css, open_blank_tab, open_tab, wait }
 import ./picture/camera { Camera, Point, Spot }
+import ./rules/diary { Diary, Morning }
 import ./rules/globe { Keepsake }
+import ./rules/samples { Heaps, snow_of }
 import ./rules/shelving { Part }
 import ./rules/village { Village }
 
@@ -19,6 +21,18 @@ pub fn open_saved(street: Village, kept: Keepsake) -> BrowserTab {
   tab.visit("/")
   wait(100ms)
   tab
+}
+
+// It's morning, and only Rose Cottage's step is cleared. Whatever isn't in the heaps is on its
+// roof.
+pub fn open_at_dawn(street: Village, heaps: Heaps) -> BrowserTab {
+  plot = street.cottages[0].plot
+  open_saved(street, Keepsake {
+    snow: snow_of(heaps + [(plot.middle, 5000)]),
+    wind: none,
+    diary: Diary { mornings: [Morning { number: 1, weather: "Calm." }] },
+    cleared: [plot.doorstep],
+  })
 }
 
 pub fn headline(tab: BrowserTab) -> Text { tab.texts(css(".headline"))[0] }

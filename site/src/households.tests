@@ -1,8 +1,10 @@
 import test_tabs { BrowserTab, css, wait }
 import ./helpers {
   click_on, entries, headline, is_red, ledger, open_dug_out, open_globe, rose_cottage_wall,
-  shake_and_hurry,
+  shake_and_hurry, open_new_globe, saved_street_of,
 }
+import ./rules/grid { at }
+import ./rules/samples { one_cottage }
 
 with test_tabs
 
@@ -49,6 +51,25 @@ test "a cottage can be repainted, and once it's turned its new door is dug out" 
   expect headline(tab) == "5 of 6 cottages dug out."
   tab.click("Hurry")
   expect headline(tab) == "6 of 6 cottages dug out."
+}
+
+test "a cottage with no other side free isn't turned, and that's no step to undo" {
+  set_time_limit(2m)
+  tab = open_new_globe()
+  tab.click("Cottage")
+  click_on(tab, 0.0, 0.0)
+  tab.click("Hurry")
+  tab.click("Fir")
+  for (x, y) in [(-2.0, 0.0), (0.0, -2.0), (2.0, 0.0)] { click_on(tab, x, y) }
+  var street = one_cottage()
+  for cell in [at(-2, 0), at(0, -2), at(2, 0)] { street.add_prop(cell, :fir) }
+
+  tab.click("Who lives here")
+  tab.click("Turn cottage 1")
+  expect tab.is_visible("No other side has room for a doorstep.") and saved_street_of(tab) == street
+  tab.click("Undo")
+  street.remove(at(2, 0))
+  expect saved_street_of(tab) == street
 }
 
 test "an emptied globe keeps its snow, can be shaken, and can be filled again by Undo" {

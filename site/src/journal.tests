@@ -1,7 +1,7 @@
 import test_tabs { BrowserTab, becomes_true, css, role, wait }
 import ./helpers {
   choose_globe, click_on, drag_between, entries, headline, ledger, open_globe, open_new_globe,
-  open_saved, pages, shake_and_hurry,
+  open_at_dawn, open_saved, pages, shake_and_hurry,
 }
 import ./rules/globe { Keepsake }
 import ./rules/grid
@@ -33,6 +33,15 @@ test "the diary tells of each cottage once, and its snowmen are the ledger's" {
   expect snowmen > 0 and ledger(tab) == [5000 - 18 * snowmen, 0, 18 * snowmen, 5000]
 }
 
+test "an empty globe asks for a cottage, and then counts it" {
+  tab = open_new_globe()
+  expect headline(tab) == "Build a cottage, and someone will move in."
+  tab.click("Cottage")
+  click_on(tab, 0.0, 0.0)
+  tab.click("Hurry")
+  expect headline(tab) == "1 of 1 cottage dug out."
+}
+
 test "whoever is said to be digging is the next to be written of" {
   tab = open_globe()
   expect headline(tab) == "The snow is settling."
@@ -59,6 +68,22 @@ test "the diary counts the shovelfuls between two doors in snow that's nine deep
   // ticks. If there's a snowman, it takes every other shovelful and is done at 61.
   times = tab.texts(css(".entries time"))
   expect times == if ledger(tab)[2] == 0 { ["7:03", "7:17"] } else { ["7:03", "7:15", "7:17"] }
+}
+
+test "an entry's verb goes by its count of shovelfuls" {
+  set_time_limit(2m)
+  (heap, begins, count) = each(
+    (0, "Ada walked over to", "0 shovelfuls"),
+    (1, "Ada soon reached", "1 shovelful"),
+    (69, "Ada soon reached", "69 shovelfuls"),
+    (70, "Ada dug through to", "70 shovelfuls"),
+    (109, "Ada dug through to", "109 shovelfuls"),
+    (110, "Ada battled through to", "110 shovelfuls"),
+  )
+  tab = open_at_dawn(two_cottages(), [(grid.at(4, 2), Size(heap))])
+  tab.click("Hurry")
+  expect entries(tab).last() == "{begins} Mr. Novak and Milena at The Bakery."
+  expect tab.texts(css(".entries small")) == [count]
 }
 
 test "in a street that's fenced into equal halves, each half has mornings when it's dug out" {

@@ -4,14 +4,14 @@ import test_tabs { BrowserTab, css, wait }
 import ./helpers {
   all_stored, click_on, color_of, drag_between, entries, has_fir, headline, ledger, on_canvas,
   open_bytes, open_dug_out, open_globe, open_new_globe, pages, point_to, save_file, shake_and_hurry,
-  choose_globe, engrave, engraving, open_two_globes, warning,
+  choose_globe, engrave, engraving, open_two_globes, warning, open_at_dawn, saved_winter_of,
 }
 import ./picture/camera { Spot }
 import ./rules/diary { Diary, Morning }
 import ./rules/globe { Keepsake }
 import ./rules/grid { Cell, at }
 import ./rules/parcel { Parcel }
-import ./rules/samples { Heaps, cottages_at, snow_of }
+import ./rules/samples { Heaps, cottages_at, evenly, snow_of }
 import ./rules/snow { Snow }
 import ./rules/tools { Tool }
 import ./rules/village { Village }
@@ -126,6 +126,26 @@ test "it needs 18 on the ground, however much is on a roof" {
   click_on(tab, 0.0, 0.0)
   expect tab.is_visible("There isn't enough snow on the ground.") == (on_ground == 17)
   expect ledger(tab) == counts and snow_in(tab).lying[at(-5, -4)] == on_roof
+}
+
+test "one that's built on a digger's way is gone around, and stays whole" {
+  set_time_limit(2m)
+  street = cottages_at([(-6, 0), (6, 0)])
+  ground = grid.floor.filter(cell => street.cottage_at(cell) is none and cell != at(-6, 2))
+  tab = open_at_dawn(street, evenly(ground, 1))
+  tab.click("Snowman")
+
+  // She takes five ticks to a cell, so she's about two cells along the row of the doorsteps.
+  wait(250ms)
+  expect headline(tab) == "Ada is digging out The Bakery."
+  click_on(tab, 3.0, 2.0)
+  begun = saved_winter_of(tab).cleared
+  expect begun.has(at(-5, 2)) and begun.all(cell => at(-6, 2) <= cell < at(-2, 2))
+
+  tab.click("Hurry")
+  expect entries(tab) == ["Ada soon reached Mr. Novak and Milena at The Bakery."]
+  expect tab.texts(css(".entries small")) == ["7 shovelfuls"]
+  expect snow_in(tab).snowmen[at(3, 2)] == 18
 }
 
 test "it waits for a new globe's first snow, and a copy made then has nothing of the last globe" {

@@ -131,6 +131,23 @@ test "a tab that slept through another's building doesn't save its old street ov
   expect tab.value("Engraved on the base") == "Mill Road"
 }
 
+test "a tab that slept through another's engraving takes that, and asks for the click again" {
+  set_time_limit(2m)
+  tab = open_dug_out()
+  engrave(tab, "A")
+  var theirs = saved_street_of(tab)
+  theirs.name = "Mill Road"
+  tab.store(:local, "street", json.encode(theirs), is_heard: false)
+  tab.click("Fir")
+  click_on(tab, 9.0, 8.0)
+  expect tab.is_visible("The street was changed in another tab, so do that again.")
+  expect engraving(tab) == "Mill Road" and not has_fir(tab, 9.0, 8.0) and tab.is_disabled("Undo")
+
+  click_on(tab, 9.0, 8.0)
+  theirs.add_prop(grid.at(9, 8), :fir)
+  expect has_fir(tab, 9.0, 8.0) and saved_street_of(tab) == theirs
+}
+
 type Deafness = asleep | storage_was_full | both
 type Saving = typing | undoing | hurrying
 
@@ -196,6 +213,29 @@ test "a street whose save failed isn't saved later over one that another tab has
   expect tab.is_visible(warning)
   tab.reload()
   expect engraving(tab) == "Pond Street"
+}
+
+test "a warning that's dismissed stays away until all has been saved, and a save fails again" {
+  set_time_limit(2m)
+  tab = open_dug_out()
+  tab.set_storage_full(true)
+  tab.click("Fir")
+  click_on(tab, 9.0, 8.0)
+  expect tab.is_visible(warning)
+  tab.click("Dismiss")
+  click_on(tab, 8.0, 8.0)
+  wait(500ms)
+  expect not tab.is_visible(warning)
+
+  tab.set_storage_full(false)
+  shake_and_hurry(tab)
+  props = saved_street_of(tab).props
+  expect props.get(grid.at(9, 8)) == :fir and props.get(grid.at(8, 8)) == :fir
+
+  tab.set_storage_full(true)
+  expect not tab.is_visible(warning)
+  click_on(tab, 7.0, 8.0)
+  expect tab.is_visible(warning)
 }
 
 type Loss = street | snow | both

@@ -2,8 +2,10 @@ import math { tau }
 import test_tabs { BrowserTab, css, wait }
 import ./helpers {
   click_on, color_of, entries, has_fir, headline, is_red, is_snowy, ledger, on_canvas, open_dug_out,
-  point_to, rose_cottage_wall, drag_between, open_emptied, saved_street_of,
+  point_to, rose_cottage_wall, drag_between, open_emptied, saved_street_of, all_stored,
+  open_new_globe,
 }
+import ./rules/samples { cottages_at, ten_cottages, ten_places }
 
 with test_tabs
 
@@ -44,6 +46,26 @@ test "a cottage at the very edge is refused, and a click on the sky does nothing
   expect tab.count(css(".toast")) == 0
   click_on(tab, 0.0, 12.0)
   expect tab.is_visible("That's too close to the glass.") and tab.is_disabled("Undo")
+}
+
+test "an eleventh cottage is refused, until one is removed" {
+  set_time_limit(2m)
+  tab = open_new_globe()
+  tab.click("Cottage")
+  for (x, y) in ten_places { click_on(tab, F64(x), F64(y)) }
+  tab.click("Hurry")
+  before = all_stored(tab)
+  click_on(tab, 5.0, 8.0)
+  expect tab.is_visible("The globe holds 10 cottages at most.")
+  expect all_stored(tab) == before and saved_street_of(tab) == ten_cottages()
+
+  tab.click("Remove")
+  click_on(tab, 0.0, 8.0, z: 2.0)
+  tab.click("Cottage")
+  click_on(tab, 5.0, 8.0)
+  saved = saved_street_of(tab)
+  expect saved == cottages_at(ten_places[..9] + [(5, 8)])
+  expect saved.cottages[9].name() == "Lantern Yard"
 }
 
 test "a click on the very rim of the snow says why nothing was built" {
