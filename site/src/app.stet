@@ -2,6 +2,7 @@ import widgets/dialog
 import widgets/toasts
 import widgets/tooltips
 import ./cupboard
+import ./edits
 import ./hand
 import ./households
 import ./keys
@@ -22,6 +23,13 @@ import ./winter
 claim never uses Globe.rebuild except [winter.set_village, winter.take_street]
 claim never uses Globe.new
 claim never uses Globe.resume except [winter.as_it_was_left, winter.take_winter, Keepsake.fitted_to]
+
+claim never uses winter.set_village except [
+  edits.rebuild,
+  edits.retype,
+  edits.undo_step,
+  edits.redo_step,
+]
 
 // Of all that the pointer does on the globe, only letting go can build.
 claim never uses winter.set_village except [
@@ -51,7 +59,7 @@ claim never uses keys.shake except [keys.obey]
 
 // Undo doesn't outlast a reload. So a change to the street is a tool's stroke or a cottage's turn,
 // or else it's asked about first.
-claim before winter.rebuild(_) {
+claim before edits.rebuild(_) {
   Stroke.applied_to returned _ or Village.turn_cottage returned _ or dialog.confirm returned true
 }
 

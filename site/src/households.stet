@@ -1,6 +1,7 @@
 // The notebook's page for naming the street, and saying who lives in it.
 import icons { Icon }
 import widgets/dialog
+import ./edits
 import ./messages
 import ./rules/alder_lane
 import ./rules/cottage { Cottage, CottageId, Household, Paint }
@@ -80,7 +81,7 @@ view HouseholdRow(home: Cottage) {
 fn engrave(name: Str) {
   var changed = copy winter.world.village
   changed.name = name
-  winter.retype(changed)
+  edits.retype(changed)
 }
 
 fn change_household(id: CottageId, change: fn(edit Household)) {
@@ -88,7 +89,7 @@ fn change_household(id: CottageId, change: fn(edit Household)) {
   var household = copy (changed.cottages.get(id) else return).household
   change(edit household)
   changed.set_household(id, household)
-  winter.retype(changed)
+  edits.retype(changed)
 }
 
 fn turn(id: CottageId) {
@@ -97,7 +98,7 @@ fn turn(id: CottageId) {
     return messages.say("No other side has room for a doorstep.")
   }
 
-  winter.rebuild(changed)
+  edits.rebuild(changed)
 }
 
 action start_over(question: Str, answer: Str, street: Village) {
@@ -108,5 +109,5 @@ action start_over(question: Str, answer: Str, street: Village) {
   is_sure = await dialog.confirm(question, detail: detail, accept: answer, is_destructive: true)
 
   // Another tab may have thrown that globe away meanwhile.
-  if is_sure and winter.held == asked_of { winter.rebuild(street) }
+  if is_sure and winter.held == asked_of { edits.rebuild(street) }
 }

@@ -1,6 +1,7 @@
 // The keyboard, and the help that lists its keys.
 import widgets/dialog
 import widgets/shortcuts { Command }
+import ./edits
 import ./hand
 import ./rules/snow
 import ./rules/tools { Tool }
@@ -82,7 +83,7 @@ fn press_on_globe(event: KeyEvent) -> Order? {
 
 fn obey(order: Order) {
   // No key but those for Undo, Redo and the tool rebuilds the street, so those that shake it don't.
-  claim never uses winter.set_village except [winter.undo_step, winter.redo_step, use_tool]
+  claim never uses winter.set_village except [edits.undo_step, edits.redo_step, use_tool]
   claim if order is :shake | :flick(_, _) {
     identical(winter.world.village, old winter.world.village)
   }
@@ -93,8 +94,8 @@ fn obey(order: Order) {
     :hurry => winter.hurry()
     :choose(tool) => workshop.choose(tool)
     :turn(eighths) => workshop.turn(eighths)
-    :undo => winter.undo_step()
-    :redo => winter.redo_step()
+    :undo => edits.undo_step()
+    :redo => edits.redo_step()
     :help => show_help()
     :nudge(right, down) => workshop.nudge(F64(right), F64(down))
     :use_tool => use_tool()

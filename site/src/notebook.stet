@@ -1,5 +1,6 @@
 // The notebook beside the globe, which has the diary, the list of households and the shelf.
 import widgets/tabs
+import ./edits
 import ./households { Households }
 import ./journal { Journal }
 import ./rules/cottage { CottageId }
@@ -43,7 +44,7 @@ pub view Notebook() {
         :diary => <Journal key={winter.held}/>
         :street => <div
           class="leaf"
-          on.focusin={winter.enter_field()}
+          on.focusin={edits.enter_field()}
           on.keydown={drop_stray_typing(event)}
         >
           <Households key={winter.held}/>

@@ -5,6 +5,7 @@ import ./picture/camera { Point }
 import ./picture/scene { Scene }
 import ./rules/grid { Cell }
 import ./sway { Sway }
+import ./ticker
 import ./winter
 import ./workshop
 
@@ -72,7 +73,7 @@ fn animate(canvas: HTMLCanvasElement) {
     // A hidden tab gets no frames, so a long gap counts as a short one.
     seconds = min(now - last_frame, 250.0) / 1000.0
     last_frame = now
-    winter.advance(seconds)
+    ticker.advance(seconds)
     @swaying.advance(hand.pull, seconds)
     @picture.advance(winter.world, workshop.angle, seconds)
     prepare(canvas, pen)

@@ -1,5 +1,6 @@
 // The buttons beside the globe.
 import icons { Icon }
+import ./edits
 import ./hand
 import ./keys
 import ./rules/tools { Tool }
@@ -34,14 +35,14 @@ pub view Toolbox() {
       <IconButton
         label="Undo"
         icon={icons.undo_2}
-        disabled={not winter.can_undo}
-        on.click={winter.undo_step()}
+        disabled={not edits.can_undo}
+        on.click={edits.undo_step()}
       />
       <IconButton
         label="Redo"
         icon={icons.redo_2}
-        disabled={not winter.can_redo}
-        on.click={winter.redo_step()}
+        disabled={not edits.can_redo}
+        on.click={edits.redo_step()}
       />
       <IconButton label="Help" icon={icons.circle_question_mark} on.click={keys.show_help()}/>
     </div>

@@ -1,10 +1,10 @@
-// The globe in hand, the clock that moves it, and what the browser keeps of it.
+// The globe in hand, and what the browser keeps of it.
 import storage
-import extra/undo
 import ./cupboard
+import ./edits
 import ./messages
 import ./rules/drifts { Wind }
-import ./rules/globe { Globe, Keepsake, ticks_per_second }
+import ./rules/globe { Globe, Keepsake }
 import ./rules/grid { Cell }
 import ./rules/parcel { Parcel }
 import ./rules/shelving { GlobeId }
@@ -34,19 +34,8 @@ tested claim @world.diary.has_all_of(@saved_winter.value().diary)
 // While there's a storm, this is the winter from before it.
 var before_storm = copy @saved_winter.value()
 
-// Undo is for building. Nobody can take back a storm.
-var history = undo.History<Village>.new(max_steps: 200)
-pub live can_undo = @history.can_undo()
-pub live can_redo = @history.can_redo()
-
-// Whether the latest step of the history is typing that may still go on.
-var is_typing = false
-
 // Whether it was another tab that last saved the snow.
 var is_winter_theirs = false
-
-// The part of a tick that's left over from the last frame.
-var ticks_due = 0.0
 
 fn as_it_was_left() -> Globe {
   Globe.resume(@saved_street.value(), @saved_winter.value(), new_seed())
@@ -58,15 +47,14 @@ pub fn take_in_hand(id: GlobeId) {
   claim @held == id and @saved_street.globe == id and @saved_winter.globe == id
   claim identical(@world.village, @saved_street.value())
   claim @world.diary.has_entries_of(@saved_winter.value().diary)
-  claim not @history.can_undo() and not @history.can_redo()
+  claim not edits.can_undo and not edits.can_redo
 
   @held = id
   @saved_street = slot.street_of(id)
   @saved_winter = slot.winter_of(id)
   @world = as_it_was_left()
   @before_storm = @saved_winter.value()
-  @history.clear()
-  @is_typing = false
+  edits.forget()
   @is_winter_theirs = false
   cupboard.note_taken(id)
 }
@@ -106,33 +94,9 @@ fn keepsake() -> Keepsake {
 // The globe in hand, with any changes that couldn't be saved.
 pub fn packed() -> Parcel { Parcel.of(@world.village, keepsake()) }
 
-pub fn rebuild(changed: Village) {
-  if changed == @world.village { return }
-  @history.record(@world.village)
-  set_village(changed)
-}
-
-// All that's typed in one visit to a field is undone as one step.
-pub fn retype(changed: Village) {
-  if not @is_typing { @history.record(@world.village) }
-  @is_typing = set_village(changed)
-}
-
-pub fn enter_field() { @is_typing = false }
-
-pub fn undo_step() {
-  var street = copy @world.village
-  if @history.undo(edit street) { set_village(street) }
-}
-
-pub fn redo_step() {
-  var street = copy @world.village
-  if @history.redo(edit street) { set_village(street) }
-}
-
 // Returns false if another tab had changed the street unheard, since that one is taken instead, or
 // had thrown the globe away.
-fn set_village(street: Village) -> ignorable Bool {
+pub fn set_village(street: Village) -> ignorable Bool {
   if let_go_if_thrown_away() { return false }
   if take_street() {
     messages.say("The street was changed in another tab, so do that again.")
@@ -141,7 +105,6 @@ fn set_village(street: Village) -> ignorable Bool {
 
   save_street(street)
   @world.rebuild(street)
-  @is_typing = false
   true
 }
 
@@ -199,8 +162,7 @@ fn take_street() -> ignorable Bool {
     @world.rebuild(@saved_street.value())
   }
 
-  @is_typing = false
-  @history.clear()
+  edits.forget()
   true
 }
 
@@ -247,12 +209,6 @@ pub fn hurry() {
   save_winter()
 }
 
-pub fn advance(seconds: F64) {
-  claim never uses set_village
-
-  @ticks_due += seconds * F64(ticks_per_second)
-  while @ticks_due >= 1.0 {
-    @ticks_due -= 1.0
-    if @world.tick() { save_winter() }
-  }
+pub fn tick() {
+  if @world.tick() { save_winter() }
 }

@@ -1,5 +1,6 @@
 // The tool that's in use, and where it's aimed.
 import math { tau }
+import ./edits
 import ./messages
 import ./notebook
 import ./picture/camera { Camera, Spot }
@@ -79,7 +80,7 @@ pub fn cancel() { @anchor = none }
 
 pub fn finish_stroke() {
   // The Snowman tool leaves the street, and its Undo and Redo, as they were.
-  claim if old @tool == :snowman { winter.rebuild never called }
+  claim if old @tool == :snowman { edits.rebuild never called }
 
   if @held_over is some(id) { return notebook.open_at_cottage(id) }
   finished = @stroke
@@ -91,7 +92,7 @@ fn carry_out(finished: Stroke) {
   if @tool == :snowman {
     winter.build_or_topple(finished.to)
   } else {
-    winter.rebuild(finished.applied_to(@street))
+    edits.rebuild(finished.applied_to(@street))
   }
 }
 
