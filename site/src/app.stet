@@ -12,8 +12,10 @@ import ./rules/globe { Globe, Keepsake }
 import ./rules/parcel { Parcel }
 import ./rules/tools { Stroke }
 import ./rules/village { Village }
+import ./saving
 import ./slot { Slot }
 import ./stage { Stage }
+import ./stored
 import ./toolbox { Toolbox }
 import ./winter
 
@@ -21,6 +23,7 @@ import ./winter
 // `set_village`, apart from taking the saved one when it takes a globe in hand or hears from
 // another tab.
 claim never uses Globe.rebuild except [winter.set_village, winter.take_street]
+claim before winter.take_street(_) { stored.read_street_again returned some(_) }
 claim never uses Globe.new
 claim never uses Globe.resume except [winter.as_it_was_left, winter.take_winter, Keepsake.fitted_to]
 
@@ -74,8 +77,9 @@ claim never uses cupboard.write except [
   cupboard.sweep_up,
 ]
 
-claim never uses Slot.save except [winter.save_street, winter.save_winter]
-claim never uses winter.save_street except [winter.set_village, winter.save_winter]
+claim never uses Slot.save except [stored.save_street, stored.save_winter]
+claim never uses stored.save_street except [winter.set_village, saving.save]
+claim never uses stored.save_winter except [saving.save]
 
 // Throwing away can't be undone.
 claim before cupboard.throw_away(_) { dialog.confirm returned true }
@@ -90,7 +94,7 @@ view Page() {
     <header>
       <h1>"One Winter Under Glass"</h1>
       // A short window has no room for both.
-      if winter.is_street_unread {
+      if stored.is_street_unread {
         <div class="alert warning" role="alert">
           "Your saved street couldn't be read, so this is Alder Lane."
         </div>
@@ -106,7 +110,7 @@ view Page() {
       <Notebook/>
       <Report/>
     </aside>
-    if winter.has_unsaved_changes { <SaveWarning/> }
+    if stored.has_unsaved_changes { <SaveWarning/> }
     <keys.Help/>
     <dialog.ConfirmDialog/>
     <toasts.ToastList/>

@@ -7,15 +7,18 @@ import uploads
 import widgets/dialog
 import ./cupboard
 import ./messages
+import ./other_tabs
 import ./picture/miniature
 import ./rules/parcel { Parcel }
 import ./rules/shelving { GlobeId, Refusal }
 import ./rules/village { Village }
+import ./saving
 import ./slot
+import ./stored
 import ./winter
 
 var globes = cupboard.globes()
-live other_tabs = storage.watch("", on.outside_change: @globes = cupboard.globes())
+live shelf_watcher = storage.watch("", on.outside_change: @globes = cupboard.globes())
 
 // Changing globes may be how this tab has found that one is gone.
 task list_again {
@@ -52,7 +55,7 @@ view ShelfRow(id: GlobeId) {
   var saved_street = slot.street_of(id)
   var saved_winter = slot.winter_of(id)
   live is_held = winter.held == id
-  live is_unread = if @is_held { winter.is_street_unread } else { @saved_street.is_standing_in() }
+  live is_unread = if @is_held { stored.is_street_unread } else { @saved_street.is_standing_in() }
   live street = if @is_unread {
     Village()
   } else if @is_held {
@@ -115,9 +118,9 @@ action choose(id: GlobeId) {
   skip if running
 
   if id == winter.held { return }
-  if not winter.save_again() and not await agrees_to_lose_changes() { return }
+  if not saving.save_again() and not await agrees_to_lose_changes() { return }
   @globes = cupboard.globes()
-  if @globes.has(id) { winter.take_in_hand(id) } else { messages.say(winter.thrown_away) }
+  if @globes.has(id) { winter.take_in_hand(id) } else { messages.say(other_tabs.thrown_away) }
 }
 
 fn agrees_to_lose_changes() -> Bool {
@@ -148,13 +151,13 @@ action throw_away(id: GlobeId, title: Str) {
   if not @globes.has(winter.held) { winter.take_in_hand(@globes[0]) }
 
   // That may have made room.
-  winter.save_again()
+  saving.save_again()
 }
 
 action add(contents: Parcel) {
   queue if running
 
-  if not winter.save_again() {
+  if not saving.save_again() {
     // There's nothing to ask if it would be refused anyway.
     cupboard.check_room(contents) catch refusal { return explain(refusal) }
     if not await agrees_to_lose_changes() { return }
