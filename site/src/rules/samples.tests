@@ -20,6 +20,12 @@ pub fn one_cottage(facing: Direction = :south) -> Village { cottages_at([(0, 0)]
 // Rose Cottage has three residents, and The Bakery has two.
 pub fn two_cottages() -> Village { cottages_at([(0, 0), (4, 0)]) }
 
+pub fn mill_road() -> Village {
+  var street = two_cottages()
+  street.name = "Mill Road"
+  street
+}
+
 // The doorsteps are at x = -6, 0 and 4, along y = 2.
 pub fn terrace() -> Village { cottages_at([(-6, 0), (0, 0), (4, 0)]) }
 
