@@ -68,7 +68,12 @@ claim before edits.rebuild(_) {
 
 // Nothing that's done to one globe changes another. These are all the ways to write to storage, and
 // each has a claim about whose keys it writes.
-claim never uses Storage.set except [Slot.save, Slot.keep_a_copy, cupboard.write, cupboard.note_in]
+claim never uses Storage.set except [
+  Slot.save,
+  Slot.set_aside_stored,
+  cupboard.write,
+  cupboard.note_in,
+]
 
 claim never uses cupboard.write except [
   cupboard.add,
@@ -94,7 +99,7 @@ view Page() {
     <header>
       <h1>"One Winter Under Glass"</h1>
       // A short window has no room for both.
-      if stored.is_street_unread {
+      if stored.is_standing_in {
         <div class="alert warning" role="alert">
           "Your saved street couldn't be read, so this is Alder Lane."
         </div>

@@ -55,8 +55,13 @@ view ShelfRow(id: GlobeId) {
   var saved_street = slot.street_of(id)
   var saved_winter = slot.winter_of(id)
   live is_held = winter.held == id
-  live is_unread = if @is_held { stored.is_street_unread } else { @saved_street.is_standing_in() }
-  live street = if @is_unread {
+  live is_standing_in = if @is_held {
+    stored.is_standing_in
+  } else {
+    @saved_street.is_standing_in()
+  }
+
+  live street = if @is_standing_in {
     Village()
   } else if @is_held {
     winter.world.village
@@ -65,7 +70,7 @@ view ShelfRow(id: GlobeId) {
   }
 
   live pages = if @is_held { winter.world.diary } else { @saved_winter.value().diary }
-  live title = if @is_unread { "Unreadable street" } else { shelving.title_of(@street) }
+  live title = if @is_standing_in { "Unreadable street" } else { shelving.title_of(@street) }
   live latest = @pages.mornings.last()?.number
   live watcher = storage.watch("", on.outside_change: read_again())
 
@@ -94,7 +99,7 @@ view ShelfRow(id: GlobeId) {
       <span class="label">
         <strong>{@title}</strong>
         <small>
-          if not @is_unread { "{@street.cottages.size.with_noun("cottage", "cottages")}, " }
+          if not @is_standing_in { "{@street.cottages.size.with_noun("cottage", "cottages")}, " }
           <span>
             if @latest is some(number) { "Morning {number}" } else { "no mornings yet" }
           </span>

@@ -45,12 +45,12 @@ test "a part is noticed however deep it is, in any globe, and whether or not the
   tab = open_two_globes()
   id = shelving.globes_in(tab.stored_keys(:local))[1]
   is_heard = each(true, false)
-  for (part, set_aside, field) in [
-    (Part.street, Part.unread_street, "paint"),
-    (Part.winter, Part.unread_winter, "diary"),
-    (Part.winter, Part.unread_winter, "airborne"),
-    (Part.winter, Part.unread_winter, "weather"),
-    (Part.winter, Part.unread_winter, "time"),
+  for (part, aside, field) in [
+    (Part.street, Part.street_aside, "paint"),
+    (Part.winter, Part.winter_aside, "diary"),
+    (Part.winter, Part.winter_aside, "airborne"),
+    (Part.winter, Part.winter_aside, "weather"),
+    (Part.winter, Part.winter_aside, "time"),
   ] {
     saved = tab.stored(:local, key_of(id, part)) else panic("it has been saved")
     later = with_part(saved, field, "icicles")
@@ -63,7 +63,7 @@ test "a part is noticed however deep it is, in any globe, and whether or not the
     }
 
     expect tab.stored(:local, key_of(id, part))?.contains("icicles") == false
-    expect tab.stored(:local, key_of(id, set_aside))?.ends_with(later) == true
+    expect tab.stored(:local, key_of(id, aside))?.ends_with(later) == true
   }
 
   throw_away_row(tab, 2)

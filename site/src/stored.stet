@@ -12,9 +12,9 @@ pub var winter = slot.winter_of(@street.globe)
 pub var is_winter_theirs = false
 
 // Whether Alder Lane is standing in for a saved street that can't be read.
-pub live is_street_unread = @street.is_standing_in()
+pub live is_standing_in = @street.is_standing_in()
 
-pub live has_unsaved_changes = @street.has_failed or @winter.has_failed
+pub live has_unsaved_changes = @street.is_unsaved() or @winter.is_unsaved()
 
 pub fn open(id: GlobeId) {
   @street = slot.street_of(id)
@@ -41,18 +41,21 @@ pub fn read_winter_again() -> Bool {
 pub fn save_street(changed: Village) {
   // A street that can't be read is only saved over once its snow and diary have been set aside.
   claim before Slot<Village>.save(saved, _) {
-    if saved.is_unreadable { Slot<Keepsake>.keep_a_copy returned true }
+    if saved.is_unreadable() { Slot<Keepsake>.set_aside_stored returned true }
   }
 
-  if @street.is_unreadable and not @winter.keep_a_copy() { return @street.hold_back(changed) }
+  if @street.is_unreadable() and not @winter.set_aside_stored() {
+    return @street.leave_unsaved(changed)
+  }
+
   @street.save(changed)
 }
 
 pub fn save_winter(kept: Keepsake) {
   // Snow and a diary belong to their street, so none is saved while that can't be read.
-  claim before Slot<Keepsake>.save(_, _) { not @street.is_unreadable }
+  claim before Slot<Keepsake>.save(_, _) { not @street.is_unreadable() }
 
-  if @street.is_unreadable { return @winter.hold_back(kept) }
+  if @street.is_unreadable() { return @winter.leave_unsaved(kept) }
   @winter.save(kept)
   @is_winter_theirs = false
 }

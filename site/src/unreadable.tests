@@ -118,8 +118,8 @@ test "changing a street that can't be read sets aside its snow and diary too" {
   tab.reload()
   expect has_fir(tab, 9.0, 8.0) and engraving(tab) == "Alder Lane, 1987"
   expect not tab.is_visible(unreadable) and not tab.is_visible(warning)
-  expect before.has((newest_key(tab, :street), tab.stored(:local, newest_key(tab, :unread_street))))
-  expect before.has((newest_key(tab, :winter), tab.stored(:local, newest_key(tab, :unread_winter))))
+  expect before.has((newest_key(tab, :street), tab.stored(:local, newest_key(tab, :street_aside))))
+  expect before.has((newest_key(tab, :winter), tab.stored(:local, newest_key(tab, :winter_aside))))
 }
 
 type Pastime = watching | hurrying | shaking | making_a_snowman | reloading

@@ -16,12 +16,12 @@ pub const first_globe: GlobeId = 0
 //
 // The street is saved apart from the winter, so that no tab's digging can overwrite what was built
 // in another. Text that can't all be read is set aside before it's saved over.
-pub table Part  | word: Str {
-  place         | "shelf"
-  street        | "street"
-  winter        | "winter"
-  unread_street | "street.unread"
-  unread_winter | "winter.unread"
+pub table Part | word: Str {
+  place        | "shelf"
+  street       | "street"
+  winter       | "winter"
+  street_aside | "street.unread"
+  winter_aside | "winter.unread"
 }
 
 pub fn key_of(globe: GlobeId, part: Part) -> Text {
