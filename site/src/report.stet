@@ -1,8 +1,8 @@
 // What's going on in the globe just now, and where all its snow is.
 import icons { Icon }
-import ./rules/diary
 import ./rules/globe { Globe }
 import ./rules/paths
+import ./rules/wording
 import ./winter
 
 pub view Report() {
@@ -38,7 +38,7 @@ fn headline(world: Globe) -> Text {
     :storm(_) => "The snow is settling."
     :morning(work) => if work.digger is some(digger)
         and work.bound_for(world.village) is some(home) {
-      "{diary.name_of(digger.who, world.village)} is digging out {home.name()}."
+      "{wording.name_of(digger.who, world.village)} is digging out {home.name()}."
     } else if world.village.cottages.size == 0 {
       "Build a cottage, and someone will move in."
     } else {

@@ -1,10 +1,10 @@
 // What the picture shows of a tool before it's used.
 import browser
 import /site/src/rules/cottage { Cottage, CottageId }
-import /site/src/rules/diary
 import /site/src/rules/grid { Cell }
 import /site/src/rules/tools { Stroke }
 import /site/src/rules/village { Village }
+import /site/src/rules/wording
 import ./camera { Spot }
 import ./cottages
 import ./painter { Painter, serif }
@@ -47,7 +47,7 @@ pub fn Hints.draw_square(self, painter: Painter) {
 pub fn Hints.draw_name(self, painter: Painter) {
   home = @named else return
   pen = painter.pen
-  residents = diary.listed(home.residents())
+  residents = wording.listed(home.residents())
   pen.font = "16px {serif}"
   width = min(max(pen.measure_text(home.name()).width, pen.measure_text(residents).width), 300.0)
   above = painter.camera.project(Spot.of(home.plot.middle).raised(cottages.ridge + 1.3))

@@ -1,6 +1,7 @@
 // The diary has a page for each morning. Its sentences are written as things happen, so an old page
 // keeps the names that were true then.
 import ./cottage { Cottage }
+import ./diary_clock { clock_time }
 import ./digging { News }
 import ./drifts { Wind }
 import ./grid { Cell }
@@ -8,6 +9,7 @@ import ./paths
 import ./people { Resident }
 import ./snow { Snow }
 import ./village { Village }
+import ./wording
 
 pub const pages_kept = 30
 
@@ -81,38 +83,6 @@ pub spec fn Diary.needs_new_first_dig(self, village: Village, fallen: Snow) -> B
   }
 }
 
-// Whether it keeps the diary's rules, as one from a file may not.
-pub fn Diary.is_in_order(self) -> Bool {
-  if @mornings.size > pages_kept { return false }
-  for i, page in @mornings {
-    if not (page.number > 0 and is_count(page.number) and page.is_in_order()) { return false }
-    if i > 0 and page.number - 1 != @mornings[i - 1].number { return false }
-    if @mornings[..i].any(earlier => earlier.weather == page.weather) { return false }
-  }
-
-  true
-}
-
-fn Morning.is_in_order(self) -> Bool {
-  var clock = 0
-  for entry in @entries {
-    minutes = minutes_at(entry.time) else return false
-    if minutes < clock or not is_count(entry.shovelfuls else 0) { return false }
-    clock = minutes
-  }
-
-  true
-}
-
-// Whether there's a page open, on which nothing was written later than this.
-pub fn Diary.can_go_on_at(self, minutes: Int) -> Bool {
-  today = @mornings.last() else return false
-  today.entries.all(entry => minutes_at(entry.time) is some(written) and written <= minutes)
-}
-
-// A count that no globe could ever reach would overflow once it was added to.
-pub fn is_count(number: Int) -> Bool { 0 <= number < (1 << 50) }
-
 pub fn Diary.begin_morning(edit self, report: Str) {
   proved require every page in @mornings { page.weather != report }
   claim @has_new_page(old self)
@@ -130,22 +100,16 @@ pub fn Diary.record(edit self, news: News, minutes: Int, village: Village, clear
   time = clock_time(minutes)
   match news {
     :first_out(who, shovelfuls) => {
-      home = village.cottages[who.home]
-
-      // If building has taken away all the paths, someone has to begin again.
-      verb = if today.entries.is_empty() { "was first out" } else { "came out" }
-      text = "{name_of(who, village)} {verb}, and cleared the step at {home.name()}."
+      text = wording.first_out(who, village, today.entries.is_empty())
       today.entries.push(Entry { time, text, shovelfuls })
     }
     :reached(who, host, shovelfuls) => {
-      home = village.cottages[host]
-      hosts = listed(home.residents())
-      text = "{name_of(who, village)} {verb_for(shovelfuls)} {hosts} at {home.name()}."
+      text = wording.reached(who, village, host, shovelfuls)
       today.entries.push(Entry { time, text, shovelfuls })
     }
     :built_snowman(who) => {
-      remark = snowman_remarks[(today.number + today.entries.size).floor_mod(snowman_remarks.size)]
-      today.entries.push(Entry { time, text: "{name_of(who, village)} made a snowman {remark}." })
+      text = wording.built_snowman(who, village, today.number + today.entries.size)
+      today.entries.push(Entry { time, text })
     }
     :finished => @finish(village, cleared)
   }
@@ -154,7 +118,7 @@ pub fn Diary.record(edit self, news: News, minutes: Int, village: Village, clear
 pub fn Diary.finish(edit self, village: Village, cleared: Set<Cell>) {
   if @mornings.is_empty() { return }
   edit today = @mornings[@mornings.size - 1]
-  today.ending = ending(village, paths.cut_off(village, cleared), today.entries)
+  today.ending = wording.ending(village, paths.cut_off(village, cleared), today.entries.size)
 }
 
 // There may be more to dig after the village has changed.
@@ -164,19 +128,8 @@ pub fn Diary.reopen(edit self) {
 
 pub fn Diary.interrupt(edit self, waiting: [Cottage]) {
   if @mornings.last() is some(today) and today.ending is none {
-    @mornings[@mornings.size - 1].ending = if waiting.is_empty() {
-      "Then the snow came again."
-    } else {
-      "Then the snow came again, with {names_of(waiting)} still cut off."
-    }
+    @mornings[@mornings.size - 1].ending = wording.interruption(waiting)
   }
-}
-
-pub fn weather(wind: Wind, most_airborne: Int, fallen: Snow) -> Text {
-  storm = storm_name(most_airborne * 100 / snow.total)
-  deepest = fallen.lying.max() else 0
-  "{storm} from the {wind.name}. The deepest drift stood {deepest} shovelfuls high, "
-    + "and {most_airborne.with_commas()} had been in the air."
 }
 
 // A cell where more snow would keep the coming morning from repeating another, or none if it's new
@@ -203,71 +156,3 @@ pub fn Diary.where_it_repeats(self, report: Str, village: Village, fallen: Snow)
 
 // How many shovelfuls the latest morning began with.
 fn Diary.first_dig(self) -> Int? { (try (try @mornings.last()).entries.first()).shovelfuls }
-
-table storm_name(percent_lifted: Int) -> Str {
-  0..=29  => "A flurry"
-  30..=74 => "A snowstorm"
-  else    => "A blizzard"
-}
-
-table verb_for(shovelfuls: Int) -> Str {
-  0        => "walked over to"
-  1..=69   => "soon reached"
-  70..=109 => "dug through to"
-  else     => "battled through to"
-}
-
-const snowman_remarks: List<Text> = [
-  "from the spoil",
-  "with a red scarf",
-  "to keep watch",
-  "in a top hat",
-  "on the way",
-]
-
-// The entries may tell of cottages that have since been removed.
-pub fn ending(village: Village, stranded: [Cottage], entries: [Entry]) -> Text {
-  if village.cottages.size == 0 and entries.is_empty() {
-    "Nobody lives here yet, and the snow lay untouched."
-  } else if village.cottages.size == 0 {
-    "Nobody lives here now."
-  } else if not stranded.is_empty() {
-    "There was no way through to {names_of(stranded)}, so they waved from the window."
-  } else if village.cottages.size == 1 and entries.size <= 1 {
-    "With no neighbors to dig to, it was a quiet day."
-  } else if village.cottages.size == 1 {
-    "There was nobody else to dig to."
-  } else {
-    "Every door was joined to every other, and the kettles went on."
-  }
-}
-
-fn clock_time(minutes: Int) -> Text {
-  shown = minute_of_day(minutes)
-  "{shown / 60}:{(shown % 60).zero_pad(2)}"
-}
-
-// Returns none for anything that the clock wouldn't show.
-fn minutes_at(time: Str) -> Int? {
-  (hour, some(minute)) = time.cut(':') else return none
-  minutes = (Int(try u8.of(try hour.to_int())) - 7) * 60 + try u8.of(try minute.to_int())
-  if minutes >= 0 and clock_time(minutes) == time { minutes } else { none }
-}
-
-// Each morning begins at seven. Building can keep it going, so the clock stops short of midnight.
-fn minute_of_day(minutes: Int) -> Int { 7 * 60 + min(minutes, 17 * 60 - 1) }
-
-pub proof fn the_clock_never_comes_round(earlier: Size, later: Size) {
-  claim if earlier <= later { minute_of_day(earlier) <= minute_of_day(later) < 24 * 60 }
-}
-
-pub fn name_of(who: Resident, village: Village) -> Text {
-  village.cottages[who.home].residents()[who.number]
-}
-
-fn names_of(homes: [Cottage]) -> Text { listed(homes.map(home => home.name())) }
-
-pub fn listed(names: [Text]) -> Text {
-  if names.size < 2 { return names.join("") }
-  "{names[..names.size - 1].join(", ")} and {names[names.size - 1]}"
-}

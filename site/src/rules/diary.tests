@@ -1,4 +1,5 @@
 import ./grid { at }
+import ./people { Resident }
 import ./samples { two_cottages }
 
 test "an entry says who reached whom, and when" {
@@ -53,16 +54,6 @@ test "a diary has all of an earlier one, and not of a later one or another that 
   expect not shaken.has_all_of(other) and not shaken.has_all_of(dug)
 }
 
-test "the weather gives the storm's size, its wind, its deepest drift and how much it lifted" {
-  var fallen = Snow()
-  fallen.land(at(0, 0), 12)
-  fallen.land(at(1, 0), 31)
-  expect weather(:northwest, 1000, fallen)
-    == "A flurry from the northwest. The deepest drift stood 31 shovelfuls high, "
-      + "and 1,000 had been in the air."
-  expect weather(:east, 4000, fallen).starts_with("A blizzard from the east.")
-}
-
 test "a morning repeats if any page has its weather, or a step has yesterday's first count" {
   var diary = Diary {}, fallen = Snow()
   fallen.land(at(5, 5), 20)
@@ -76,27 +67,4 @@ test "a morning repeats if any page has its weather, or a step has yesterday's f
   expect diary.where_it_repeats("Raw.", two_cottages(), fallen) == at(4, 2)
   fallen.land(at(4, 2), 1)
   expect diary.where_it_repeats("Raw.", two_cottages(), fallen) is none
-}
-
-test clock_time {
-  0    => "7:00"
-  59   => "7:59"
-  60   => "8:00"
-  1019 => "23:59"
-  1020 => "23:59"
-  9000 => "23:59"
-}
-
-test storm_name {
-  29 => "A flurry"
-  30 => "A snowstorm"
-  74 => "A snowstorm"
-  75 => "A blizzard"
-}
-
-test "the ending suits a village of one cottage, or of two" {
-  var street = two_cottages()
-  expect ending(street, [], []) == "Every door was joined to every other, and the kettles went on."
-  street.remove(at(4, 0))
-  expect ending(street, [], []) == "With no neighbors to dig to, it was a quiet day."
 }

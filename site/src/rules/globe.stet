@@ -2,6 +2,7 @@
 // morning.
 import json { Json }
 import ./diary { Diary }
+import ./diary_clock { minutes_after }
 import ./digging { Digging, Progress }
 import ./drifts { Wind }
 import ./grid { Cell }
@@ -11,9 +12,9 @@ import ./snowmen
 import ./spoil
 import ./storm { Storm }
 import ./village { Refusal, Village }
+import ./wording
 
 pub const ticks_per_second = 30
-const ticks_per_diary_minute = 4
 
 pub type Phase = storm(Storm) | morning(Digging)
 
@@ -39,7 +40,7 @@ pub type Globe {
   }
   claim every method except [hurry] {
     if old @phase is :morning(_) or @phase is :storm(_) {
-      @diary.carries_on_from(old @diary, @ticks_dug / ticks_per_diary_minute)
+      @diary.carries_on_from(old @diary, minutes_after(@ticks_dug))
     }
   }
   // A path that counts as cleared has no snow on it, and nothing built on it. The digging
@@ -53,7 +54,8 @@ pub type Globe {
   claim if @phase is :morning(work) and @diary.mornings.last() is some(today) {
     match today.ending {
       some(words) => work.has_nothing_to_dig(@village)
-        and words == diary.ending(@village, paths.cut_off(@village, work.cleared), today.entries)
+        and words
+          == wording.ending(@village, paths.cut_off(@village, work.cleared), today.entries.size)
       none => not work.is_finished
     }
   }
@@ -131,18 +133,6 @@ pub fn Keepsake.fitted_to(self, street: Village) -> Keepsake {
   Keepsake { ..Globe.resume(street, self, 0).keepsake(), diary: @diary }
 }
 
-// Whether a globe with this street could be in this state, so that it resumes with nothing mended.
-pub fn Keepsake.is_possible_in(self, street: Village) -> Bool {
-  fitted = @fitted_to(street)
-  fitted.snow == @snow
-    and fitted.cleared == @cleared.sorted()
-    and @diary.is_in_order()
-    and diary.is_count(@ticks_dug)
-    and diary.is_count(@progress.shovelfuls)
-    and (@wind is not none
-      or (@snow.airborne == 0 and @diary.can_go_on_at(@ticks_dug / ticks_per_diary_minute)))
-}
-
 // Carries on from what another tab has saved. A storm that was raised here is left to blow, and its
 // morning comes after theirs.
 pub fn Globe.caught_up(self, kept: Keepsake, seed: Int) -> Globe {
@@ -203,7 +193,7 @@ pub fn Globe.tick(edit self) -> ignorable Bool {
     :storm(blowing) => {
       blowing.tick(edit @snow)
       if not blowing.is_over(@snow) { return false }
-      report = diary.weather(blowing.wind, blowing.most_airborne, @snow)
+      report = wording.weather(blowing.wind, blowing.most_airborne, @snow)
       if @diary.where_it_repeats(report, @village, @snow) is some(cell) {
         blowing.last_gust(edit @snow, cell)
         return false
@@ -216,7 +206,7 @@ pub fn Globe.tick(edit self) -> ignorable Bool {
     :morning(work) => {
       if work.digger is not none { @ticks_dug += 1 }
       news = work.tick(@village, edit @snow) else return false
-      @diary.record(news, @ticks_dug / ticks_per_diary_minute, @village, work.cleared)
+      @diary.record(news, minutes_after(@ticks_dug), @village, work.cleared)
     }
   }
 

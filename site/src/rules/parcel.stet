@@ -1,5 +1,6 @@
 // A whole globe, packed up to be copied or put in a file.
 import json { Json }
+import ./file_checks
 import ./globe { Keepsake }
 import ./grid { Cell }
 import ./paths
@@ -34,17 +35,13 @@ spec fn Parcel.keeps_the_rules(self) -> Bool {
     and @winter.diary.has_no_repeats()
 }
 
-// A file is taken whole or not at all. Reading it tests the claims of Village and Snow.
+// A file is taken whole or not at all.
 pub fn from_file(text: Str) -> Parcel? {
   claim if result is some(contents) { text.size <= 5_000_000 and contents.keeps_the_rules() }
 
   if text.size > max_file_size { return none }
   contents = json.decode_saved<Parcel>(text) catch _ { return none }
-  if contents.street.has_short_names() and contents.winter.is_possible_in(contents.street) {
-    contents
-  } else {
-    none
-  }
+  if file_checks.is_sound(contents.street, contents.winter) { contents } else { none }
 }
 
 // Returns none in place of a file that wouldn't open as the same globe.

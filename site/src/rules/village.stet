@@ -47,15 +47,6 @@ pub proof fn a_cottage_is_three_cells_wide(plot: Plot, cell: Cell) {
 
 pub fn Village.new() -> Village { Village { cottages: Map(), props: Map() } }
 
-// Whether all that's written in it could have been typed.
-pub fn Village.has_short_names(self) -> Bool {
-  @name.utf16_size() <= longest_engraving
-    and @cottages.all(
-      (_, home) => home.household.name.utf16_size() <= cottage.longest_name
-        and home.household.residents.utf16_size() <= cottage.longest_residents
-    )
-}
-
 pub fn Village.cottage_at(self, cell: Cell) -> CottageId? {
   for id, home in @cottages {
     if home.plot.covers(cell) { return id }
