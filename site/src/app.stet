@@ -25,7 +25,7 @@ import ./winter
 claim never uses Globe.rebuild except [winter.set_village, winter.take_street]
 claim before winter.take_street(_) { stored.read_street_again returned some(_) }
 claim never uses Globe.new
-claim never uses Globe.resume except [winter.as_it_was_left, winter.take_winter, Keepsake.fitted_to]
+claim never uses Globe.resume except [winter.as_it_was_left, winter.take_winter]
 
 claim never uses winter.set_village except [
   edits.rebuild,

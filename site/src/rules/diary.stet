@@ -36,25 +36,30 @@ pub spec fn Diary.has_new_page(self, before: Diary) -> Bool {
       == before.mornings[if before.mornings.size < pages_kept { 0 } else { 1 }..]
 }
 
-// The pages are those that `before` had, and whatever has been added is stamped with this time.
-// Only the last may have another ending.
-pub spec fn Diary.carries_on_from(self, before: Diary, minutes: Int) -> Bool {
+// The pages are those that `before` had, with all their entries. Only the last may have another
+// ending.
+spec fn Diary.has_pages_of(self, before: Diary) -> Bool {
   @mornings.size == before.mornings.size and every i, page in @mornings {
     earlier = before.mornings[i]
     page.number == earlier.number
       and page.weather == earlier.weather
       and (i == @mornings.size - 1 or page.ending == earlier.ending)
       and page.entries.starts_with(earlier.entries)
-      and every j in earlier.entries.size..page.entries.size {
-        page.entries[j].time == clock_time(minutes)
-      }
+  }
+}
+
+// Whatever has been added to those pages is stamped with this time.
+pub spec fn Diary.carries_on_from(self, before: Diary, minutes: Int) -> Bool {
+  @has_pages_of(before) and every i, page in @mornings {
+    every j in before.mornings[i].entries.size..page.entries.size {
+      page.entries[j].time == clock_time(minutes)
+    }
   }
 }
 
 // It's the same diary, but for the last page's ending.
 pub spec fn Diary.has_entries_of(self, other: Diary) -> Bool {
-  @carries_on_from(other, 0)
-    and every i, page in @mornings { page.entries == other.mornings[i].entries }
+  @has_pages_of(other) and every i, page in @mornings { page.entries == other.mornings[i].entries }
 }
 
 // All that's written in `other` is here too, apart from old pages that have had to make room.
@@ -95,8 +100,7 @@ pub fn Diary.begin_morning(edit self, report: Str) {
 pub fn Diary.record(edit self, news: News, minutes: Int, village: Village, cleared: Set<Cell>) {
   claim @carries_on_from(old self, minutes)
 
-  if @mornings.is_empty() { return }
-  edit today = @mornings[@mornings.size - 1]
+  edit today = @mornings.last() else return
   time = clock_time(minutes)
   match news {
     :first_out(who, shovelfuls) => {
@@ -111,25 +115,27 @@ pub fn Diary.record(edit self, news: News, minutes: Int, village: Village, clear
       text = wording.built_snowman(who, village, today.number + today.entries.size)
       today.entries.push(Entry { time, text })
     }
-    :finished => @finish(village, cleared)
+    :finished => @settle_ending(village, cleared, is_over: true)
   }
 }
 
-pub fn Diary.finish(edit self, village: Village, cleared: Set<Cell>) {
-  if @mornings.is_empty() { return }
-  edit today = @mornings[@mornings.size - 1]
-  today.ending = wording.ending(village, paths.cut_off(village, cleared), today.entries.size)
+pub fn Diary.has_ending_today(self) -> Bool { @mornings.last()?.ending is not none }
+
+// Until the next storm, only this writes today's ending. The page has one just when the digging is
+// over, and it's the one for who is dug out now.
+pub fn Diary.settle_ending(edit self, village: Village, cleared: Set<Cell>, is_over: Bool) {
+  edit today = @mornings.last() else return
+  today.ending = if is_over {
+    wording.ending(village, paths.cut_off(village, cleared), today.entries.size)
+  } else {
+    none
+  }
 }
 
-// There may be more to dig after the village has changed.
-pub fn Diary.reopen(edit self) {
-  if not @mornings.is_empty() { @mornings[@mornings.size - 1].ending = none }
-}
-
+// A storm closes today's page for good.
 pub fn Diary.interrupt(edit self, waiting: [Cottage]) {
-  if @mornings.last() is some(today) and today.ending is none {
-    @mornings[@mornings.size - 1].ending = wording.interruption(waiting)
-  }
+  edit today = @mornings.last() else return
+  if today.ending is none { today.ending = wording.interruption(waiting) }
 }
 
 // A cell where more snow would keep the coming morning from repeating another, or none if it's new

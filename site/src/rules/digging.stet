@@ -179,22 +179,39 @@ pub fn Digging.notice_snowman(edit self, village: Village, snow: Snow, cell: Cel
   if not @is_finished or @cleared.has(cell) { @look_around(village, snow) }
 }
 
-// The paths stay where they are unless another group is larger. If they've been fenced in two, the
-// side with more doors on them keeps them. Otherwise, as at dawn, chance chooses a largest group.
+// If the paths can't stay where they are, as at dawn, chance chooses a largest group.
 fn Digging.choose_ground(edit self, village: Village, snow: Snow) {
   claim groups.is_largest(village, @ground) and identical(@cleared, old @cleared)
 
   largest = groups.largest(village)
-  if largest is [only] {
-    @ground = only
-    return
+  @ground = match ground_to_stay_on(largest, village, snow, @cleared, @ground) {
+    some(ground) => ground
+    none => @rng.choice(largest) else Set()
   }
+}
 
-  staying = largest.filter(ground => grid.floor.any(cell => ground.has(cell) and @ground.has(cell)))
-  busiest: read Set<Cell>? = staying.max_by(
-    ground => paths.connected(village, paths.still_usable(village, snow, @cleared, ground)).size
+// The paths stay where they are unless another group is larger. If they've been fenced in two, the
+// side with more doors on them keeps them. Returns none if several tie, and none is on `former`.
+fn ground_to_stay_on(
+  largest: [Set<Cell>],
+  village: Village,
+  snow: Snow,
+  cleared: Set<Cell>,
+  former: Set<Cell>,
+) -> Set<Cell>? {
+  if largest is [only] { return only }
+  staying = largest.filter(ground => grid.floor.any(cell => ground.has(cell) and former.has(cell)))
+  staying.max_by(
+    ground => paths.connected(village, paths.still_usable(village, snow, cleared, ground)).size
   )
-  @ground = if busiest is some(ground) { ground } else { @rng.choice(largest) else Set() }
+}
+
+// The paths that a digging would begin with, whatever its seed. Chance only chooses among groups
+// that have none of them.
+pub fn paths_that_stay(village: Village, snow: Snow, cleared: Set<Cell>) -> Set<Cell> {
+  ground =
+    ground_to_stay_on(groups.largest(village), village, snow, cleared, cleared) else return Set()
+  paths.still_usable(village, snow, cleared, ground)
 }
 
 pub fn Digging.tick(edit self, village: Village, edit snow: Snow) -> News? {

@@ -88,12 +88,11 @@ pub fn Globe.keepsake(self) -> Keepsake {
   claim identical(result.diary, @diary) and result.ticks_dug == @ticks_dug
 
   wind = if @phase is :storm(blowing) { some(blowing.wind) } else { none }
-  cleared = @cleared()
   Keepsake {
     snow: @snow,
     wind,
     diary: @diary,
-    cleared: grid.floor.filter(cell => cleared.has(cell)),
+    cleared: in_order(@cleared()),
     ticks_dug: @ticks_dug,
     progress: if @phase is :morning(work) { work.progress() } else { Progress {} },
   }
@@ -113,25 +112,31 @@ pub fn Globe.resume(take village: Village, kept: Keepsake, seed: Int) -> Globe {
   spoil.topple_those_built_on(village, edit fallen)
   phase: Phase = match kept.wind {
     some(wind) => :storm(Storm(village, wind, seed))
-    none => :morning(Digging(village, fallen, Set.of(kept.cleared), seed, so_far: kept.progress))
-  }
-
-  if phase is :morning(work) and pages.mornings.last()?.ending is not none {
-    if work.has_nothing_to_dig(village) {
-      pages.finish(village, work.cleared)
-    } else {
-      pages.reopen()
+    none => {
+      work = Digging(village, fallen, Set.of(kept.cleared), seed, so_far: kept.progress)
+      is_still_over = pages.has_ending_today() and work.has_nothing_to_dig(village)
+      pages.settle_ending(village, work.cleared, is_still_over)
+      :morning(work)
     }
   }
 
   Globe { village, snow: fallen, phase, diary: pages, ticks_dug: kept.ticks_dug }
 }
 
-// What's left of it in this street, where snowmen and paths may have been built on. The diary stays
-// as it was written.
+// What's left of it in this street, where snowmen and paths may have been built on. A storm has no
+// paths and no digging.
 pub fn Keepsake.fitted_to(self, street: Village) -> Keepsake {
-  Keepsake { ..Globe.resume(street, self, 0).keepsake(), diary: @diary }
+  var fallen = @snow
+  spoil.topple_those_built_on(street, edit fallen)
+  if @wind is not none {
+    return Keepsake { ..self, snow: fallen, cleared: [], progress: Progress {} }
+  }
+
+  usable = digging.paths_that_stay(street, fallen, Set.of(@cleared))
+  Keepsake { ..self, snow: fallen, cleared: in_order(usable) }
 }
+
+fn in_order(cleared: Set<Cell>) -> List<Cell> { grid.floor.filter(cell => cleared.has(cell)) }
 
 // Carries on from what another tab has saved. A storm that was raised here is left to blow, and its
 // morning comes after theirs.
@@ -234,7 +239,7 @@ pub fn Globe.rebuild(edit self, take village: Village) {
     :storm(blowing) => blowing.blow_around(@village)
     :morning(work) => {
       work.look_around(@village, @snow)
-      @diary.reopen()
+      @diary.settle_ending(@village, work.cleared, work.is_finished)
     }
   }
 }
@@ -284,7 +289,7 @@ pub fn Globe.build_or_topple(edit self, cell: Cell) {
 
   if edit @phase is :morning(work) {
     work.notice_snowman(@village, @snow, cell)
-    if not work.is_finished { @diary.reopen() }
+    @diary.settle_ending(@village, work.cleared, work.is_finished)
   }
 }
 

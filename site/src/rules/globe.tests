@@ -468,6 +468,22 @@ test "whatever is built on a finished morning, leaving it gives the page that st
   }
 }
 
+test "a winter that's fitted to a street has the snow and paths that it would resume with there" (
+  lots: List<Lot>,
+  boundaries: List<Boundary>,
+  changes: List<Work>,
+  seed: u8,
+) {
+  set_time_limit(2m)
+  var globe = Globe(parceled(lots, boundaries), :north, seed), street = copy globe.village
+  globe.hurry()
+  for work in changes { street = after(work, street) }
+  for kept in [globe.keepsake(), Keepsake { ..globe.keepsake(), wind: :west }] {
+    resumed = Globe.resume(street, kept, seed).keepsake()
+    expect kept.fitted_to(street) == Keepsake { ..resumed, diary: kept.diary }
+  }
+}
+
 test "at dawn, each group that ties for largest is first out about as often, and no other ever is" {
   set_time_limit(2m)
 
