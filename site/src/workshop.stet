@@ -7,8 +7,9 @@ import ./picture/camera { Camera, Spot }
 import ./picture/hints { Hints }
 import ./rules/cottage { CottageId, max_cottages }
 import ./rules/grid { Cell, Direction }
+import ./rules/snowmen
 import ./rules/tools { Stroke, Tool }
-import ./rules/village { Refusal, Village }
+import ./rules/village { Village }
 import ./winter
 
 pub var tool = Tool.hand
@@ -85,7 +86,12 @@ pub fn finish_stroke() {
   if @held_over is some(id) { return notebook.open_at_cottage(id) }
   finished = @stroke
   @anchor = none
-  carry_out(finished else return) catch refusal { explain(refusal) }
+  carry_out(finished else return) catch refusal {
+    messages.say(match refusal {
+      village.Refusal(reason) => why_not_built(reason)
+      snowmen.Refusal(reason) => why_no_snowman(reason)
+    })
+  }
 }
 
 fn carry_out(finished: Stroke) {
@@ -96,12 +102,13 @@ fn carry_out(finished: Stroke) {
   }
 }
 
-fn explain(refusal: Refusal) {
-  messages.say(match refusal {
-    :against_glass => "That's too close to the glass."
-    :occupied => "There's no room there. Doorsteps are kept clear, too."
-    :too_many_cottages => "The globe holds {max_cottages} cottages at most."
-    :in_storm => "Wait for the snow to settle."
-    :too_little_snow => "There isn't enough snow on the ground."
-  })
+table why_not_built(refusal: village.Refusal) -> Text {
+  :against_glass     => "That's too close to the glass."
+  :occupied          => "There's no room there. Doorsteps are kept clear, too."
+  :too_many_cottages => "The globe holds {max_cottages} cottages at most."
+}
+
+table why_no_snowman(refusal: snowmen.Refusal) -> Text {
+  :in_storm        => "Wait for the snow to settle."
+  :too_little_snow => "There isn't enough snow on the ground."
 }

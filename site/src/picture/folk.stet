@@ -3,7 +3,7 @@ import browser
 import math { pi }
 import /site/src/rules/grid { Cell }
 import /site/src/rules/people { Person, ticks_per_step }
-import /site/src/rules/spoil { snowman_size }
+import /site/src/rules/snowmen { snowman_size }
 import ./camera { Point, Spot }
 import ./color { hex, snow_white }
 import ./painter { Painter }

@@ -8,6 +8,7 @@ import ./paths
 import ./people { Person, Resident }
 import ./routes { Route }
 import ./snow { Snow }
+import ./snowmen
 import ./spoil
 import ./village { Village }
 
@@ -234,7 +235,7 @@ pub fn Digging.tick(edit self, village: Village, edit snow: Snow) -> News? {
   }
 
   claim if result == :finished { @has_nothing_to_dig(village) }
-  claim if spoil.snowmen_have_room(village, old snow) { spoil.snowmen_have_room(village, snow) }
+  claim if snowmen.have_room(village, old snow) { snowmen.have_room(village, snow) }
 
   for edit person in @strollers { person.stroll(@cleared, edit @rng) }
   @thrown_to = none
@@ -322,7 +323,7 @@ fn Digging.plan_snowman(edit self, village: Village, snow: Snow, route: Route) {
   claim identical(self, Digging { ..old self, snowman: @snowman, rng: @rng })
 
   standing = snow.snowmen.count(units => units > 0)
-  if route.shoveling >= 2 * spoil.snowman_size and @rng.below(4) > standing {
+  if route.shoveling >= 2 * snowmen.snowman_size and @rng.below(4) > standing {
     @snowman = spoil.snowman_site(village, snow, @cleared_and(route.cells), route.cells)
   }
 }
@@ -338,7 +339,7 @@ fn Digging.shovel(
   proved require @is_true_to(village, snow) and digger.ahead.has(cell) and snow.depth(cell) > 0
   claim @is_true_to(village, snow)
   claim @has_shoveled(old self, digger.ahead, cell, old snow, snow)
-  claim if spoil.snowmen_have_room(village, old snow) { spoil.snowmen_have_room(village, snow) }
+  claim if snowmen.have_room(village, old snow) { snowmen.have_room(village, snow) }
 
   keep_clear = @cleared_and(digger.ahead)
   if @snowman is some(site) and (keep_clear.has(site) or not village.is_vacant(site)) {
@@ -351,7 +352,7 @@ fn Digging.shovel(
   if @snowman is some(site) and @shovelfuls % 2 == 0 {
     snow.pack_snowman(cell, site, 1)
     @thrown_to = site
-    if snow.snowmen[site] < spoil.snowman_size { return none }
+    if snow.snowmen[site] < snowmen.snowman_size { return none }
     @snowman = none
     return :built_snowman(digger.who)
   }

@@ -9,9 +9,8 @@ import ./grid { Cell }
 import ./paths
 import ./snow { Snow }
 import ./snowmen
-import ./spoil
 import ./storm { Storm }
-import ./village { Refusal, Village }
+import ./village { Village }
 import ./wording
 
 pub const ticks_per_second = 30
@@ -60,7 +59,7 @@ pub type Globe {
     }
   }
   // No snowman stands where something is built, or on a doorstep.
-  claim spoil.snowmen_have_room(@village, @snow)
+  claim snowmen.have_room(@village, @snow)
 
 // A new globe's snow is all in the air, and about to settle.
 pub fn Globe.new(take village: Village, wind: Wind, seed: Int) -> Globe {
@@ -109,7 +108,7 @@ pub fn Globe.resume(take village: Village, kept: Keepsake, seed: Int) -> Globe {
 
   // The street may have been saved later than the snow and the diary.
   var fallen = kept.snow, pages = kept.diary
-  spoil.topple_those_built_on(village, edit fallen)
+  snowmen.topple_those_built_on(village, edit fallen)
   phase: Phase = match kept.wind {
     some(wind) => :storm(Storm(village, wind, seed))
     none => {
@@ -127,7 +126,7 @@ pub fn Globe.resume(take village: Village, kept: Keepsake, seed: Int) -> Globe {
 // paths and no digging.
 pub fn Keepsake.fitted_to(self, street: Village) -> Keepsake {
   var fallen = @snow
-  spoil.topple_those_built_on(street, edit fallen)
+  snowmen.topple_those_built_on(street, edit fallen)
   if @wind is not none {
     return Keepsake { ..self, snow: fallen, cleared: [], progress: Progress {} }
   }
@@ -234,7 +233,7 @@ pub fn Globe.rebuild(edit self, take village: Village) {
   claim (@phase is :storm(_)) == (old @phase is :storm(_))
 
   @village = village
-  spoil.topple_those_built_on(@village, edit @snow)
+  snowmen.topple_those_built_on(@village, edit @snow)
   match edit @phase {
     :storm(blowing) => blowing.blow_around(@village)
     :morning(work) => {
@@ -246,10 +245,10 @@ pub fn Globe.rebuild(edit self, take village: Village) {
 
 // Fails unless a snowman can be knocked down or built here.
 fn Globe.check_snowman(self, cell: Cell) {
-  if @phase is :storm(_) { fail Refusal.in_storm }
+  if @phase is :storm(_) { fail snowmen.Refusal.in_storm }
   if @snow.snowmen[cell] > 0 { return }
   @village.check_vacant(cell)
-  if not snowmen.has_enough_snow(@village, @snow) { fail Refusal.too_little_snow }
+  if not snowmen.has_enough_snow(@village, @snow) { fail snowmen.Refusal.too_little_snow }
 }
 
 pub fn Globe.allows_snowman(self, cell: Cell) -> Bool {

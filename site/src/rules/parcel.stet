@@ -4,7 +4,7 @@ import ./file_checks
 import ./globe { Keepsake }
 import ./grid { Cell }
 import ./paths
-import ./spoil
+import ./snowmen
 import ./village { Village }
 
 pub const max_file_size = 5_000_000
@@ -29,7 +29,7 @@ spec fn Parcel.keeps_the_rules(self) -> Bool {
     and (every _, home in @street.cottages {
       home.household.name.utf16_size() <= 28 and home.household.residents.utf16_size() <= 80
     })
-    and spoil.snowmen_have_room(@street, @winter.snow)
+    and snowmen.have_room(@street, @winter.snow)
     and (every cell in @winter.cleared { paths.is_bare(@street, @winter.snow, cell) })
     and @winter.diary.mornings.size <= 30
     and @winter.diary.has_no_repeats()

@@ -1,8 +1,27 @@
-// Where the snow comes from for a snowman that's built by hand.
+// Where snowmen may stand, and where the snow comes from for one that's built by hand.
 import ./grid { Cell, cell_count, x_of, y_of }
 import ./snow { Snow }
-import ./spoil { snowman_size }
 import ./village { Village }
+
+pub const snowman_size = 18
+
+// Why one can't be built or knocked down by hand. A spot that's taken is for the village to refuse.
+pub type Refusal = in_storm | too_little_snow
+
+pub spec fn have_room(village: Village, snow: Snow) -> Bool {
+  every cell in 0..cell_count { snow.snowmen[cell] == 0 or village.is_vacant(cell) }
+}
+
+pub fn topple_those_built_on(village: Village, edit snow: Snow) {
+  claim every cell: Cell {
+    snow.depth(cell) == old snow.depth(cell)
+      and snow.snowmen[cell] == if village.is_vacant(cell) { old snow.snowmen[cell] } else { 0 }
+  }
+
+  for cell in 0..cell_count {
+    if not village.is_vacant(cell) { snow.topple_snowman(cell) }
+  }
+}
 
 fn on_ground(village: Village, snow: Snow, cell: Cell) -> Int {
   claim result == if is_roof(village, cell) { 0 } else { snow.lying[cell] }

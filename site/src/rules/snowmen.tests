@@ -4,7 +4,6 @@ import ./globe { Globe, Keepsake }
 import ./grid { at }
 import ./models { lying_after }
 import ./samples { Heaps, cottages_at, first_morning, snow_of }
-import ./village { Refusal }
 
 // There's one cottage, at (-5, -4). Whatever isn't in these heaps is on its roof.
 fn evening_with(heaps: Heaps) -> Globe {
@@ -35,9 +34,9 @@ test "a doorstep is ground, and neither a roof nor another snowman is" {
 
 test "a storm is the first reason to refuse, then the spot, and then the snow" {
   var world = evening_with([])
-  expect world.build_or_topple(at(13, 0)) fails Refusal.against_glass
+  expect world.build_or_topple(at(13, 0)) fails village.Refusal.against_glass
   for cell in [at(1, 1), at(-5, -2), at(-6, -5)] {
-    expect world.build_or_topple(cell) fails Refusal.occupied
+    expect world.build_or_topple(cell) fails village.Refusal.occupied
   }
 
   world.shake(:west, 0.0, 1)

@@ -1,9 +1,7 @@
 // Where a digger puts the snow that comes off a path.
-import ./grid { Cell, cell_count }
+import ./grid { Cell }
 import ./snow { Snow }
 import ./village { Village }
-
-pub const snowman_size = 18
 
 // These are measured against the height of a bank, so a digger would rather throw to a corner cell
 // than onto a bank alongside that's 14 units higher.
@@ -39,19 +37,4 @@ pub fn snowman_site(village: Village, snow: Snow, keep_clear: Set<Cell>, route: 
   }
 
   none
-}
-
-pub spec fn snowmen_have_room(village: Village, snow: Snow) -> Bool {
-  every cell in 0..cell_count { snow.snowmen[cell] == 0 or village.is_vacant(cell) }
-}
-
-pub fn topple_those_built_on(village: Village, edit snow: Snow) {
-  claim every cell: Cell {
-    snow.depth(cell) == old snow.depth(cell)
-      and snow.snowmen[cell] == if village.is_vacant(cell) { old snow.snowmen[cell] } else { 0 }
-  }
-
-  for cell in 0..cell_count {
-    if not village.is_vacant(cell) { snow.topple_snowman(cell) }
-  }
 }

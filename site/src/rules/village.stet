@@ -8,8 +8,7 @@ pub type Prop = fence | fir | lamp
 
 pub const longest_engraving = 32
 
-// The last two are only for snowmen.
-pub type Refusal = against_glass | occupied | too_many_cottages | in_storm | too_little_snow
+pub type Refusal = against_glass | occupied | too_many_cottages
 
 pub type Village {
   pub name: Text = "",
