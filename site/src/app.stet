@@ -63,7 +63,7 @@ claim never uses keys.shake except [keys.obey]
 // Undo doesn't outlast a reload. So a change to the street is a tool's stroke or a cottage's turn,
 // or else it's asked about first.
 claim before edits.rebuild(_) {
-  Stroke.applied_to returned _ or Village.turn_cottage returned _ or dialog.confirm returned true
+  Stroke.change_in returned _ or Village.turn_cottage returned _ or dialog.confirm returned true
 }
 
 // Nothing that's done to one globe changes another. These are all the ways to write to storage, and

@@ -43,15 +43,19 @@ live stroke = if @aim is some(to) {
 
 live held_over = if @tool == :hand and @aim is some(cell) { @street.cottage_at(cell) } else { none }
 
-live is_snowman_refused =
-  @tool == :snowman and @aim is some(cell) and not winter.world.allows_snowman(cell)
+// The street as the stroke would leave it, or none if the stroke would be refused.
+live preview = if @stroke is some(aimed) { preview_of(aimed) } else { none }
 
-pub live shown_hints = Hints(
-  @street,
-  @stroke,
-  if @held_over is none { @pointed_out } else { @held_over },
-  @is_snowman_refused,
-)
+pub live shown_hints =
+  Hints(@street, @stroke, @preview, if @held_over is none { @pointed_out } else { @held_over })
+
+fn preview_of(aimed: Stroke) -> Village? {
+  change = aimed.change_in(@street) catch _ { return none }
+  match take change {
+    :street(changed) => changed
+    :snowman(cell) => if winter.world.allows_snowman(cell) { @street } else { none }
+  }
+}
 
 // The direction that looks most like this one on the screen.
 fn on_screen(right: F64, down: F64) -> Direction {
@@ -95,10 +99,9 @@ pub fn finish_stroke() {
 }
 
 fn carry_out(finished: Stroke) {
-  if @tool == :snowman {
-    winter.build_or_topple(finished.to)
-  } else {
-    edits.rebuild(finished.applied_to(@street))
+  match finished.change_in(@street) {
+    :street(changed) => edits.rebuild(changed)
+    :snowman(cell) => winter.build_or_topple(cell)
   }
 }
 

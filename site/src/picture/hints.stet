@@ -14,20 +14,18 @@ import ./picking { snow_level }
 pub data Hints { preview: Village? = none, square: Square? = none, named: Cottage? = none }
 pub data Square { middle: Cell, half: F64 }
 
-// `is_refused` is for a stroke that the village alone can't judge.
-pub fn Hints.new(village: Village, aimed: Stroke?, named: CottageId?, is_refused: Bool) -> Hints {
-  var hints = Hints {}
+pub fn Hints.new(
+  village: Village,
+  aimed: Stroke?,
+  take preview: Village?,
+  named: CottageId?,
+) -> Hints {
+  var hints = Hints { preview }
   if named is some(id) { hints.named = village.cottages.get(id) }
-  if aimed is some(stroke) {
-    if not is_refused {
-      hints.preview = some(stroke.applied_to(village)) catch _ { none }
-    }
-
-    if grid.is_on_floor(stroke.to) {
-      hints.square = Square {
-        middle: stroke.to,
-        half: if stroke.tool == :cottage { 1.5 } else { 0.5 },
-      }
+  if aimed is some(stroke) and grid.is_on_floor(stroke.to) {
+    hints.square = Square {
+      middle: stroke.to,
+      half: if stroke.tool == :cottage { 1.5 } else { 0.5 },
     }
   }
 

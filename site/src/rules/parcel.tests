@@ -154,7 +154,10 @@ test "whatever has happened in a globe, its file opens as the same globe" (
       }
       :watch(ticks) => for _ in 0..2 * Int(ticks) { world.tick() }
       :hurry => world.hurry()
-      :build(stroke) => world.rebuild(stroke.applied_to(world.village) catch _ { continue })
+      :build(stroke) => match stroke.change_in(world.village) catch _ { continue } {
+        :street(changed) => world.rebuild(changed)
+        :snowman(cell) => world.build_or_topple(cell) catch _ { continue }
+      }
       :snowman(cell) => world.build_or_topple(cell) catch _ { continue }
       :snowman_on_path(place) => {
         cleared = world.keepsake().cleared

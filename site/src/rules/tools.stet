@@ -1,5 +1,5 @@
-// What each tool does to the village. A stroke is worked out in the same way for its preview and
-// for the real thing.
+// What each tool does. A stroke is worked out in the same way for its preview and for the real
+// thing.
 import ./grid { Cell, Direction, x_of, y_of }
 import ./village { Refusal, Village }
 
@@ -19,18 +19,23 @@ pub table Tool | label: Str | is_dragged: Bool {
 // For a click, `from` and `to` are the same. `facing` is the way that a new door should face.
 pub data Stroke { tool: Tool, from: Cell, to: Cell, facing: Direction }
 
-pub fn Stroke.applied_to(self, take village: Village) -> Village {
+// What a stroke asks of the globe: to have this street, or to build or knock down a snowman here.
+pub type Change = street(Village) | snowman(Cell)
+
+// Fails if the street has no room for what's being built or moved.
+pub fn Stroke.change_in(self, take village: Village) -> Change {
   match @tool {
-    :hand | :snowman => {}
+    :hand => {}
     :cottage => village.add_cottage(@to, @facing)
     :fence => run_fence(edit village, @from, @to)
     :fir => village.add_prop(@to, :fir)
     :lamp => village.add_prop(@to, :lamp)
     :move => village.move(@from, @to)
     :remove => for cell in line(@from, @to) { village.remove(cell) }
+    :snowman => return :snowman(@to)
   }
 
-  village
+  :street(village)
 }
 
 // A fence stops at the glass, skips whatever is in its way, and is only refused if none of it fits.

@@ -2,7 +2,9 @@ import ./grid { at }
 import ./village { Prop }
 
 fn dragged(tool: Tool, from: Cell, to: Cell, street: Village) -> Village {
-  Stroke { tool, from, to, facing: :south }.applied_to(street)
+  change = Stroke { tool, from, to, facing: :south }.change_in(street)
+  :street(changed) = change else panic("this tool builds in the street")
+  changed
 }
 
 test "a line runs from end to end with no gaps" (from: Cell, to: Cell) {
