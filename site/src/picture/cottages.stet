@@ -71,7 +71,7 @@ pub fn patches(view_from: Camera, ground: Surface, home: Cottage, roof_snow: Int
   foot = view_from.project(chimney_foot(home, slopes[0]))
   all
     + [-1.0, 1.0].map(sign => Patch { points: chimney_side(foot, sign) })
-    + [Patch { points: [foot.plus(-3.2, -19.5), foot.plus(3.2, -19.5)], rounding: 6.0 }]
+    + [Patch.around_oval(cap_center(foot), cap_radius_x, cap_radius_y)]
 }
 
 pub fn draw(painter: Painter, ground: Surface, home: Cottage, roof_snow: Int, is_reached: Bool) {
@@ -211,11 +211,17 @@ fn chimney_side(foot: Point, sign: F64) -> List<Point> {
   [foot.plus(sign * 5.0, -3.0), foot, foot.plus(0.0, -19.0), foot.plus(sign * 5.0, -19.0)]
 }
 
+// The snow on top of a chimney is an oval.
+const cap_radius_x = 6.2
+const cap_radius_y = 3.0
+
+fn cap_center(foot: Point) -> Point { foot.plus(0.0, -19.5) }
+
 fn chimney(painter: Painter, foot: Spot, phase: F64) {
   at = painter.camera.project(foot)
   painter.polygon(chimney_side(at, -1.0), painter.lit(brick, sun: 0.1))
   painter.polygon(chimney_side(at, 1.0), painter.lit(brick))
-  painter.oval(at.plus(0.0, -19.5), 6.2, 3.0, painter.lit(snow_white))
+  painter.oval(cap_center(at), cap_radius_x, cap_radius_y, painter.lit(snow_white))
   painter.oval(at.plus(0.0, -19.8), 3.0, 1.3, painter.lit(dark_wood))
   for puff in 0..7 {
     age = (painter.seconds * 0.14 + F64(puff) / 7.0 + phase * 0.37) % 1.0

@@ -1,15 +1,13 @@
 // The shapes that things cover in the picture, for both drawing them and telling what's pointed at.
-import /site/src/rules/grid { Cell }
 import ./camera { Point }
 
 // A polygon that's swollen by half of `rounding`. With one point it's a dot, and with two a line.
 pub data Patch { points: List<Point>, rounding: F64 = 0.0 }
 
-// All that's covered by the piece or the snowman whose middle is on this cell.
-pub data Silhouette { cell: Cell, patches: List<Patch> }
-
-pub fn Silhouette.covers(self, point: Point) -> Bool {
-  @patches.any(patch => patch.distance_to(point) == 0.0)
+// The thick line that just holds an oval which is wider than it's high.
+pub fn Patch.around_oval(center: Point, radius_x: F64, radius_y: F64) -> Patch {
+  half = radius_x - radius_y
+  Patch { points: [center.plus(-half, 0.0), center.plus(half, 0.0)], rounding: 2.0 * radius_y }
 }
 
 // This is 0 for a point that's on it.

@@ -3,8 +3,8 @@ import /site/src/rules/globe { Globe }
 import /site/src/rules/grid { Cell }
 import /site/src/rules/village { Village }
 import ./camera { Camera, Point, Spot }
-import ./figures
-import ./patch { Patch, Silhouette }
+import ./patch { Patch }
+import ./silhouettes { Silhouette }
 import ./surface { Surface }
 
 // The usual height of the snow, which is what someone means to point at.
@@ -36,7 +36,7 @@ const thin_reach = 8.0
 // counts where none is drawn, and only of a part that can be seen.
 pub fn thing_at(view_from: Camera, globe: Globe, ground: Surface, point: Point) -> Cell? {
   if point.minus(camera.glass_center).length() > camera.glass_radius { return none }
-  things = figures.silhouettes(view_from, globe, ground, point, thin_reach)
+  things = silhouettes.near(point, thin_reach, view_from, globe, ground)
   if things.last_where(thing => thing.covers(point)) is some(front) { return front.cell }
 
   var misses = List<(Cell, F64)>()
