@@ -1,6 +1,7 @@
 // What the pointer is doing: shaking the globe, or using a tool in it.
 import ./picture/camera { Point, Spot }
 import ./picture/picking
+import ./picture/silhouettes { Thing }
 import ./rules/drifts { Wind }
 import ./rules/grid { Cell }
 import ./winter
@@ -9,8 +10,11 @@ import ./workshop
 // The hand has to travel this many pixels to raise a gust, so that an unsteady click is no shake.
 const gust_distance = 24.0
 
+// Where the pointer is in the picture of a globe at rest, and what's drawn under it just now.
+pub data Pointer { point: Point, thing: Thing? }
+
 // `began` and `last_gust` are in the window's pixels, and `to_foot` is in the picture's units.
-data Grip { pointer: Int, began: Point, gesture: Gesture }
+data Grip { pointer_id: Int, began: Point, gesture: Gesture }
 
 type Gesture =
   | click
@@ -26,24 +30,23 @@ pub var pull = Point {}
 // Whether it's still moving from a press of the button.
 var is_rattling = false
 
-// Here and below, `thing` is the cell of the piece or the snowman that's drawn under the pointer.
-pub fn press(event: PointerEvent, thing: Cell?) {
+pub fn press(event: PointerEvent, pointer: Pointer) {
   claim identical(winter.world.village, old winter.world.village)
 
-  if event.button != 0 or (@grip is some(held) and held.pointer != event.id) { return }
+  if event.button != 0 or (@grip is some(held) and held.pointer_id != event.id) { return }
   workshop.cancel()
-  workshop.aim_at(target_of(event, thing))
+  workshop.aim_at(target_of(pointer))
   var gesture = Gesture.click
   if workshop.tool.is_dragged and workshop.aim is some(cell) {
     workshop.begin_stroke()
     foot = workshop.view_from.project(Spot.of(cell).raised(picking.snow_level))
-    gesture = :drag_tool(cell, foot.minus(in_picture(event)))
+    gesture = :drag_tool(cell, foot.minus(pointer.point))
   }
 
-  @grip = Grip { pointer: event.id, began: in_window(event), gesture }
+  @grip = Grip { pointer_id: event.id, began: in_window(event), gesture }
 }
 
-pub fn move(event: PointerEvent, thing: Cell?) {
+pub fn move(event: PointerEvent, pointer: Pointer) {
   claim identical(winter.world.village, old winter.world.village)
 
   // Once a drag has shaken the globe it's a shake, until it's let go.
@@ -53,18 +56,18 @@ pub fn move(event: PointerEvent, thing: Cell?) {
 
   // A tool that's being dragged is aimed somewhere, however far the pointer has gone.
   claim if old @grip is some(held)
-      and held.pointer == event.id
+      and held.pointer_id == event.id
       and held.gesture is :drag_tool(_, _) {
     workshop.aim is not none
   }
 
-  held = @grip else return workshop.aim_at(target_of(event, thing))
-  if held.pointer != event.id { return }
+  held = @grip else return workshop.aim_at(target_of(pointer))
+  if held.pointer_id != event.id { return }
   match held.gesture {
     :click => swing(held, held.began, event)
     :shake(last_gust) => swing(held, last_gust, event)
     :drag_tool(from, to_foot) => workshop.aim_at(
-      picking.ground_toward(workshop.view_from, from, in_picture(event).plus(to_foot.x, to_foot.y))
+      picking.ground_toward(workshop.view_from, from, pointer.point.plus(to_foot.x, to_foot.y))
     )
   }
 }
@@ -76,7 +79,7 @@ pub fn release(event: PointerEvent) {
   }
 
   held = @grip else return
-  if held.pointer != event.id { return }
+  if held.pointer_id != event.id { return }
   match held.gesture {
     :click => workshop.finish_stroke()
     :drag_tool(_, _) => if workshop.anchor is not none { workshop.finish_stroke() }
@@ -88,7 +91,7 @@ pub fn release(event: PointerEvent) {
 
 // Ends the gesture without using the tool.
 pub fn let_go(event: PointerEvent) {
-  if @grip?.pointer != event.id { return }
+  if @grip?.pointer_id != event.id { return }
   @grip = none
   @pull = Point {}
   leave()
@@ -129,16 +132,18 @@ fn wind_along(stroke: Point) -> Wind {
 }
 
 // The cell that the tool would be used on.
-fn target_of(event: PointerEvent, thing: Cell?) -> Cell? {
-  is_snowman = thing is some(spot) and winter.world.snow.snowmen[spot] > 0
-  match workshop.tool {
-    :hand => return if winter.world.village.cottage_at(try thing) is none { none } else { thing }
-    :move | :remove => return if is_snowman { none } else { thing }
-    :snowman if is_snowman => return thing
-    else => {}
+fn target_of(pointer: Pointer) -> Cell? {
+  match (workshop.tool, pointer.thing) {
+    (:hand, some(:cottage(cell))) => cell
+    (:move | :remove, some(:cottage(cell) | :prop(cell, _))) => cell
+    (:hand | :move | :remove, _) => none
+    (:snowman, some(:snowman(cell))) => cell
+    else => ground_under(pointer)
   }
+}
 
-  cell = try picking.ground_at(workshop.view_from, in_picture(event))
+fn ground_under(pointer: Pointer) -> Cell? {
+  cell = try picking.ground_at(workshop.view_from, pointer.point)
 
   // The snow is drawn a little past the floor, and a click there deserves an answer.
   if grid.neighbors(cell).any(grid.is_on_floor) { cell } else { none }
@@ -180,8 +185,3 @@ task rattle {
 }
 
 fn in_window(event: PointerEvent) -> Point { Point { x: event.client_x, y: event.client_y } }
-
-fn in_picture(event: PointerEvent) -> Point {
-  scale = camera.width / event.width
-  Point { x: event.x * scale, y: event.y * scale }
-}

@@ -1,9 +1,9 @@
 // The canvas, and the loop that draws it.
 import browser
-import ./hand
+import ./hand { Pointer }
 import ./picture/camera { Point }
 import ./picture/scene { Scene }
-import ./rules/grid { Cell }
+import ./picture/silhouettes { Thing }
 import ./sway { Sway }
 import ./ticker
 import ./winter
@@ -24,8 +24,8 @@ pub view Stage() {
     role="application"
     aria-label="The snow globe. Aim with the arrow keys, and use the tool with Enter."
     on.blur={hand.leave()}
-    on.pointerdown={hand.press(event, thing_under(event))}
-    on.pointermove={hand.move(event, thing_under(event))}
+    on.pointerdown={hand.press(event, pointer_of(event))}
+    on.pointermove={hand.move(event, pointer_of(event))}
     on.pointerup={
       if event.touch or event.pen { take_focus() }
       hand.release(event)
@@ -44,17 +44,22 @@ pub view Stage() {
   </div>
 }
 
-// The cell of the piece or the snowman that's drawn under the pointer.
-fn thing_under(event: PointerEvent) -> Cell? {
+fn pointer_of(event: PointerEvent) -> Pointer {
+  Pointer { point: in_picture(event.x, event.y, event.width), thing: thing_under(event) }
+}
+
+fn thing_under(event: PointerEvent) -> Thing? {
   if event.target_is_self { return none }
 
   // The browser measures these on the canvas itself, however that has swayed.
-  pointer = try (try browser.event_of(event.handle)).as<MouseEvent>()
-  scale = camera.width / event.width
-  @picture.thing_at(winter.world, Point {
-    x: pointer.offset_x * scale,
-    y: pointer.offset_y * scale,
-  })
+  on_canvas = try (try browser.event_of(event.handle)).as<MouseEvent>()
+  @picture.thing_at(winter.world, in_picture(on_canvas.offset_x, on_canvas.offset_y, event.width))
+}
+
+// From the pixels of a stage that's this wide to the picture's units.
+fn in_picture(x: F64, y: F64, stage_width: F64) -> Point {
+  scale = camera.width / stage_width
+  Point { x: x * scale, y: y * scale }
 }
 
 // A browser follows a tap with a mouse's press and click, on whatever is under the finger by then,

@@ -1,10 +1,9 @@
 // Works out what the pointer is over.
 import /site/src/rules/globe { Globe }
 import /site/src/rules/grid { Cell }
-import /site/src/rules/village { Village }
 import ./camera { Camera, Point, Spot }
 import ./patch { Patch }
-import ./silhouettes { Silhouette }
+import ./silhouettes { Silhouette, Thing }
 import ./surface { Surface }
 
 // The usual height of the snow, which is what someone means to point at.
@@ -32,20 +31,20 @@ fn share_on_grid(from: F64, to: F64) -> F64 {
 const edge_reach = 2.0
 const thin_reach = 8.0
 
-// The middle cell of the piece or the snowman that's drawn in front at this point. A near miss only
-// counts where none is drawn, and only of a part that can be seen.
-pub fn thing_at(view_from: Camera, globe: Globe, ground: Surface, point: Point) -> Cell? {
+// The piece or the snowman that's drawn in front at this point. A near miss only counts where none
+// is drawn, and only of a part that can be seen.
+pub fn thing_at(view_from: Camera, globe: Globe, ground: Surface, point: Point) -> Thing? {
   if point.minus(camera.glass_center).length() > camera.glass_radius { return none }
-  things = silhouettes.near(point, thin_reach, view_from, globe, ground)
-  if things.last_where(thing => thing.covers(point)) is some(front) { return front.cell }
+  shapes = silhouettes.near(point, thin_reach, view_from, globe, ground)
+  if shapes.last_where(shape => shape.covers(point)) is some(front) { return front.thing }
 
-  var misses = List<(Cell, F64)>()
-  for i, thing in things {
-    for (patch, reach) in near_misses(view_from, globe.village, thing) {
+  var misses = List<(Thing, F64)>()
+  for i, shape in shapes {
+    for (patch, reach) in near_misses(view_from, shape) {
       gap = patch.distance_to(point)
       if gap <= reach
-          and not things[i + 1..].any(nearer => nearer.covers(patch.nearest_to(point))) {
-        misses.push((thing.cell, gap))
+          and not shapes[i + 1..].any(nearer => nearer.covers(patch.nearest_to(point))) {
+        misses.push((shape.thing, gap))
       }
     }
   }
@@ -54,13 +53,12 @@ pub fn thing_at(view_from: Camera, globe: Globe, ground: Surface, point: Point) 
 }
 
 // Each part of it that may be missed, and by how much.
-fn near_misses(view_from: Camera, village: Village, thing: Silhouette) -> List<(Patch, F64)> {
-  prop = village.props.get(thing.cell)
-  reach = if prop is some(:fence | :lamp) { thin_reach } else { edge_reach }
-  parts = thing.patches.map(patch => (patch, reach))
-  if prop is none { return parts }
+fn near_misses(view_from: Camera, shape: Silhouette) -> List<(Patch, F64)> {
+  reach = if shape.thing is :prop(_, :fence | :lamp) { thin_reach } else { edge_reach }
+  parts = shape.patches.map(patch => (patch, reach))
+  :prop(cell, _) = shape.thing else return parts
 
   // The click that put a prop there still finds it, even if a drift has since buried its foot.
-  foot = view_from.project(Spot.of(thing.cell).raised(snow_level))
+  foot = view_from.project(Spot.of(cell).raised(snow_level))
   parts + [(Patch { points: [foot] }, thin_reach)]
 }

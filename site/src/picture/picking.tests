@@ -9,10 +9,16 @@ import /site/src/rules/village { Prop, Village }
 import ./color { byte, hex }
 import ./field { Field }
 
+fn cell_of(thing: Thing?) -> Cell? {
+  match try thing {
+    :cottage(cell) | :prop(cell, _) | :snowman(cell) => cell
+  }
+}
+
 // The ground is bare and flat.
 fn piece_at(view_from: Camera, street: Village, point: Point) -> Cell? {
   flat = Surface { height: Field(), sun: Field(), bare: Field() }
-  thing_at(view_from, Globe(street, :west, 0), flat, point)
+  cell_of(thing_at(view_from, Globe(street, :west, 0), flat, point))
 }
 
 test "a roof picks its cottage, unless a lamp is in front of it" {
@@ -51,7 +57,8 @@ test "a near miss doesn't take a post that's hidden behind a cottage" {
 
 test "a prop is found where it was put, even once a drift has lifted its foot" {
   var street = Village()
-  street.add_prop(grid.at(0, 0), each(Prop.all))
+  prop = each(Prop.all)
+  street.add_prop(grid.at(0, 0), prop)
   drift = Surface {
     height: Field.smoothed(List.filled(grid.cell_count, 1.5)),
     sun: Field(),
@@ -59,7 +66,7 @@ test "a prop is found where it was put, even once a drift has lifted its foot" {
   }
 
   point = Camera(0.0).project(Spot { x: 0.0, y: 0.0, z: snow_level })
-  expect thing_at(Camera(0.0), Globe(street, :west, 0), drift, point) == grid.at(0, 0)
+  expect thing_at(Camera(0.0), Globe(street, :west, 0), drift, point) == :prop(grid.at(0, 0), prop)
 }
 
 test "a stroke ends under the pointer, or else outside the glass on the way to it" (
@@ -175,12 +182,16 @@ fn is_near_something(tab: BrowserTab, x: Int, y: Int, pixels: Int) -> Bool {
 }
 
 fn taken_at(view_from: Camera, world: Globe, ground: Surface, point: Point) -> Sight {
-  cell = thing_at(view_from, world, ground, point) else return :ground
-  match world.village.props.get(cell) {
-    some(:fir) => :fir
-    some(:lamp) => :lamp
-    some(:fence) => :fence
-    none => if world.snow.snowmen[cell] > 0 { :snowman } else { :cottage }
+  match thing_at(view_from, world, ground, point) {
+    some(:cottage(cell)) if world.village.cottage_at(cell) is not none => :cottage
+    some(:prop(cell, prop)) if world.village.props.get(cell) == prop => match prop {
+      :fir => :fir
+      :lamp => :lamp
+      :fence => :fence
+    }
+    some(:snowman(cell)) if world.snow.snowmen[cell] > 0 => :snowman
+    some(_) => panic("no such thing is on that cell")
+    none => :ground
   }
 }
 

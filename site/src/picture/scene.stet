@@ -1,7 +1,6 @@
 // The whole picture, and the things about it that change slowly and are no part of the rules.
 import browser
 import /site/src/rules/globe { Globe }
-import /site/src/rules/grid { Cell }
 import ./camera { Camera, Point }
 import ./figures
 import ./flakes { Current }
@@ -10,6 +9,7 @@ import ./hints { Hints }
 import ./horizon
 import ./painter { Painter }
 import ./picking
+import ./silhouettes { Thing }
 import ./snowfield { Snowfield }
 
 const seconds_to_dawn = 1.6
@@ -43,7 +43,7 @@ pub fn Scene.advance(edit self, globe: Globe, angle: F64, seconds: F64) {
 }
 
 // This goes by the picture as it was last drawn, which may be halfway through a turn.
-pub fn Scene.thing_at(self, globe: Globe, point: Point) -> Cell? {
+pub fn Scene.thing_at(self, globe: Globe, point: Point) -> Thing? {
   picking.thing_at(Camera(@angle), globe, @field.surface, point)
 }
 

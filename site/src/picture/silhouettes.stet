@@ -1,6 +1,7 @@
 // The parts of the picture that the pieces and the snowmen cover.
 import /site/src/rules/globe { Globe }
 import /site/src/rules/grid { Cell }
+import /site/src/rules/village { Prop }
 import ./camera { Camera, Point }
 import ./cottages
 import ./folk
@@ -9,8 +10,10 @@ import ./patch { Patch }
 import ./props
 import ./surface { Surface }
 
-// All that's covered by the piece or the snowman whose middle is on this cell.
-pub data Silhouette { cell: Cell, patches: List<Patch> }
+// Something that can be pointed at, and the cell that its middle is on.
+pub type Thing = cottage(Cell) | prop(Cell, Prop) | snowman(Cell)
+
+pub data Silhouette { thing: Thing, patches: List<Patch> }
 
 pub fn Silhouette.covers(self, point: Point) -> Bool {
   @patches.any(patch => patch.distance_to(point) == 0.0)
@@ -34,15 +37,15 @@ pub fn near(
     all.filter(((spot, _)) => (view_from.project(spot).x - point.x).abs() <= widest_half + reach)
   lineup.back_to_front(close, view_from).map(((spot, figure)) => match figure {
     :cottage(home, roof_snow, _) => Silhouette {
-      cell: home.plot.middle,
+      thing: :cottage(home.plot.middle),
       patches: cottages.patches(view_from, ground, home, roof_snow),
     }
     :prop(cell, prop, _) => Silhouette {
-      cell,
+      thing: :prop(cell, prop),
       patches: props.patches(view_from, ground, globe.village, cell, prop),
     }
     :snowman(cell, units) => Silhouette {
-      cell,
+      thing: :snowman(cell),
       patches: folk.snowman_patches(view_from.project(ground.under(spot)), units),
     }
     :person(_) | :shovel(_, _) => panic("the residents were left out")
