@@ -1,7 +1,7 @@
 import test_tabs { BrowserTab, css, wait }
 import ./helpers {
-  click_on, entries, headline, is_red, ledger, open_dug_out, open_globe, rose_cottage_wall,
-  shake_and_hurry, open_new_globe, saved_street_of,
+  click_on, entries, headline, is_red, ledger, open_dug_out, open_globe, open_new_globe,
+  rose_cottage_wall, saved_street_of, shake_and_hurry,
 }
 import ./rules/grid { at }
 import ./rules/samples { one_cottage }

@@ -1,7 +1,7 @@
 import test_tabs { BrowserTab, becomes_true, css, role, wait }
 import ./helpers {
-  choose_globe, click_on, drag_between, entries, headline, ledger, open_globe, open_new_globe,
-  open_at_dawn, open_saved, pages, shake_and_hurry,
+  choose_globe, click_on, drag_between, entries, headline, ledger, open_at_dawn, open_globe,
+  open_new_globe, open_saved, pages, shake_and_hurry,
 }
 import ./rules/globe { Keepsake }
 import ./rules/grid

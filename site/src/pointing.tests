@@ -11,7 +11,6 @@ import ./rules/alder_lane
 import ./rules/globe { Keepsake }
 import ./rules/grid { Cell, at }
 import ./rules/samples { evenly, one_cottage, snow_of }
-import ./rules/snow { Snow }
 import ./rules/village { Village }
 
 with test_tabs

@@ -1,8 +1,8 @@
 import test_tabs { BrowserTab, TestColor, TestFile, css, open_blank_tab, wait }
 import ./helpers {
-  add_mill_road, open_saved, engrave, warning, all_stored, open_dug_out, choose_globe, click_on,
-  is_red, is_snowy, has_fir, headline, held_row, ledger, open_globe, open_two_globes, pages,
-  point_to, shake_and_hurry, shelf_rows, throw_away_row, open_bytes, save_file,
+  add_mill_road, all_stored, choose_globe, click_on, engrave, has_fir, headline, held_row, is_red,
+  is_snowy, ledger, open_bytes, open_dug_out, open_globe, open_saved, open_two_globes, pages,
+  point_to, save_file, shake_and_hurry, shelf_rows, throw_away_row, warning,
 }
 import ./picture/camera { Camera, Spot }
 import ./rules/cottage { Household }

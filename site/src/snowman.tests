@@ -2,9 +2,9 @@
 import json
 import test_tabs { BrowserTab, css, wait }
 import ./helpers {
-  all_stored, click_on, color_of, drag_between, entries, has_fir, headline, ledger, on_canvas,
-  open_bytes, open_dug_out, open_globe, open_new_globe, pages, point_to, save_file, shake_and_hurry,
-  choose_globe, engrave, engraving, open_two_globes, warning, open_at_dawn, saved_winter_of,
+  all_stored, choose_globe, click_on, color_of, drag_between, engrave, engraving, entries, has_fir,
+  headline, ledger, on_canvas, open_at_dawn, open_bytes, open_dug_out, open_globe, open_new_globe,
+  open_two_globes, pages, point_to, save_file, saved_winter_of, shake_and_hurry, warning,
 }
 import ./picture/camera { Spot }
 import ./rules/diary { Diary, Morning }
@@ -13,7 +13,6 @@ import ./rules/grid { Cell, at }
 import ./rules/parcel { Parcel }
 import ./rules/samples { Heaps, cottages_at, evenly, snow_of }
 import ./rules/snow { Snow }
-import ./rules/tools { Tool }
 import ./rules/village { Village }
 
 with test_tabs

@@ -1,9 +1,9 @@
 import math { tau }
 import test_tabs { BrowserTab, css, wait }
 import ./helpers {
-  click_on, color_of, entries, has_fir, headline, is_red, is_snowy, ledger, on_canvas, open_dug_out,
-  point_to, rose_cottage_wall, drag_between, open_emptied, saved_street_of, all_stored,
-  open_new_globe,
+  all_stored, click_on, color_of, drag_between, entries, has_fir, headline, is_red, is_snowy,
+  ledger, on_canvas, open_dug_out, open_emptied, open_new_globe, point_to, rose_cottage_wall,
+  saved_street_of,
 }
 import ./rules/samples { cottages_at, ten_cottages, ten_places }
 

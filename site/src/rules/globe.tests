@@ -1,6 +1,6 @@
 import ./alder_lane
 import ./cottage { Household }
-import ./grid { Direction, at, cell_count }
+import ./grid { Direction, at }
 import ./models {
   agrees_with_itself, is_one_piece, largest_groups, least_shoveling, steps_from, times_in,
 }
